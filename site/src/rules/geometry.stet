@@ -1,0 +1,120 @@
+// Points, straight legs and obstacles. Everything is in whole hundredths of a pace, so that an
+// evening plays out identically on every machine.
+
+pub const pace = 100
+
+// A point along a leg is rounded to whole units, so it may lie this far to one side of it.
+const rounding = 2
+
+pub type Length = Int where 0 <= it <= 1_000_000
+
+pub data Point { x: Int, y: Int }
+Point is Ordered
+
+pub fn Point.new(x: Int, y: Int) -> Point { Point { x, y } }
+
+pub data Leg { from: Point, to: Point }
+Leg is Ordered
+
+pub fn Leg.new(from: Point, to: Point) -> Leg { Leg { from, to } }
+
+pub fn legs_of(points: [Point]) -> List<Leg> {
+  List.filled_by(max(points.size - 1, 0), i => Leg(points[i], points[i + 1]))
+}
+
+fn squared_distance(a: Point, b: Point) -> Int {
+  (a.x - b.x) * (a.x - b.x) + (a.y - b.y) * (a.y - b.y)
+}
+
+// This rounds up, so that rounding never makes two legs shorter than the straight line.
+pub fn distance(a: Point, b: Point) -> Length {
+  F64(squared_distance(a, b)).sqrt().ceil().to_int_clamped(0, 1_000_000)
+}
+
+pub fn Leg.length(self) -> Length { distance(@from, @to) }
+
+// The same leg, written the same way whichever way it was walked.
+pub fn Leg.undirected(self) -> Leg {
+  if @to < @from { Leg(@to, @from) } else { self }
+}
+
+// The point that's `part` out of `whole` of the way along.
+pub fn Leg.point_at(self, part: Int, whole: Int) -> Point {
+  Point(@from.x + (@to.x - @from.x) * part / whole, @from.y + (@to.y - @from.y) * part / whole)
+}
+
+// Positive to the right of the leg as it's seen on the screen, negative to its left.
+fn Leg.side_of(self, point: Point) -> Int {
+  (@to.x - @from.x) * (point.y - @from.y) - (@to.y - @from.y) * (point.x - @from.x)
+}
+
+pub fn Leg.nearest_to(self, point: Point) -> Point {
+  along = (@to.x - @from.x) * (point.x - @from.x) + (@to.y - @from.y) * (point.y - @from.y)
+  whole = squared_distance(@from, @to)
+  if along <= 0 { @from } else if along >= whole { @to } else { @point_at(along, whole) }
+}
+
+pub fn Leg.is_within(self, reach: Int, point: Point) -> Bool {
+  if point.x + reach < min(@from.x, @to.x) or point.x - reach > max(@from.x, @to.x) { return false }
+  if point.y + reach < min(@from.y, @to.y) or point.y - reach > max(@from.y, @to.y) { return false }
+  squared_distance(@nearest_to(point), point) <= reach * reach
+}
+
+pub fn Leg.holds(self, point: Point) -> Bool { @is_within(2 * rounding, point) }
+
+pub fn Leg.covers(self, other: Leg) -> Bool { @holds(other.from) and @holds(other.to) }
+
+fn Leg.separates(self, other: Leg) -> Bool {
+  (a, b) = (@side_of(other.from), @side_of(other.to))
+  (a < 0 and b > 0) or (a > 0 and b < 0)
+}
+
+// Legs that only touch don't cross.
+pub fn Leg.crosses(self, other: Leg) -> Bool { @separates(other) and other.separates(self) }
+
+// Where the legs cross, unless one of them merely ends on the other.
+fn Leg.crossing(self, other: Leg) -> Point? {
+  if not @crosses(other) or @holds(other.from) or @holds(other.to) { return none }
+  if other.holds(@from) or other.holds(@to) { return none }
+  (before, after) = (other.side_of(@from).abs(), other.side_of(@to).abs())
+  @point_at(before, before + after)
+}
+
+pub fn crossings(legs: [Leg]) -> List<Point> {
+  legs.flat_map(a => legs.filter_map(b => if a < b { a.crossing(b) } else { none }))
+}
+
+// How sharply a walk turns at `at`, in degrees from 0 to 180.
+pub fn turn_at(before: Point, at: Point, after: Point) -> Int {
+  ahead = (at.x - before.x) * (after.x - at.x) + (at.y - before.y) * (after.y - at.y)
+  aside = Leg(before, at).side_of(after).abs()
+  F64(aside).atan2(F64(ahead)).to_degrees().round().to_int_clamped(0, 180)
+}
+
+// A convex shape that nobody can walk through. Its corners go clockwise on the screen.
+pub data Obstacle { corners: List<Point> }
+
+pub fn rectangle(center: Point, half_width: Int, half_height: Int) -> Obstacle {
+  (w, h) = (half_width, half_height)
+  around(center, [(-w, -h), (w, -h), (w, h), (-w, h)])
+}
+
+pub fn octagon(center: Point, radius: Int) -> Obstacle {
+  (r, s) = (radius, radius * 41 / 100)
+  around(center, [(-s, -r), (s, -r), (r, -s), (r, s), (s, r), (-s, r), (-r, s), (-r, -s)])
+}
+
+fn around(center: Point, offsets: [(Int, Int)]) -> Obstacle {
+  Obstacle { corners: offsets.map(((x, y)) => Point(center.x + x, center.y + y)) }
+}
+
+// A leg may touch an obstacle or run along its side.
+pub fn Obstacle.blocks(self, leg: Leg) -> Bool {
+  for i, corner in @corners {
+    side = Leg(corner, @corners[(i + 1) % @corners.size])
+    if side.side_of(leg.from) <= 0 and side.side_of(leg.to) <= 0 { return false }
+  }
+
+  @corners.any(corner => leg.side_of(corner) < 0)
+    and @corners.any(corner => leg.side_of(corner) > 0)
+}
