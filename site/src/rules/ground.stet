@@ -1,0 +1,123 @@
+// The square as one walker finds it, and the easiest way across it.
+import ./easiest { Effort, easiest_way, is_way, total }
+import ./geometry { Leg, Obstacle, Point, crossings, legs_of, octagon, pace }
+
+pub const square_width = 44 * pace
+pub const square_height = 28 * pace
+
+// Effort is counted so that a trodden pace is exactly half as hard as a fresh one.
+pub const fresh_pace = 2 * pace
+pub const hop = 10 * fresh_pace
+
+// This is far more than any walk adds up to, so a barred step is never part of the easiest way
+// while there's another.
+pub const barred = 1_000_000_000
+
+// Someone who shuns a trail keeps `clearance` away from its corners, and turns at about `berth`.
+const clearance = pace
+pub const berth = 160
+
+// `shunned` has the prints that this walker won't tread in, and `corners` has the places where
+// those turn, meet or end.
+pub data Ground {
+  obstacles: List<Obstacle> = [],
+  trodden: List<Leg> = [],
+  shunned: List<Leg> = [],
+  corners: List<Point> = [],
+}
+
+// A walker's own doors aren't among the corners, since everyone has to use them.
+pub fn corners_of(shunned: [Leg], own_doors: [Point]) -> List<Point> {
+  all = shunned.flat_map(leg => [leg.from, leg.to]) + crossings(shunned)
+  distinct(all.filter(point => not own_doors.has(point)))
+}
+
+pub fn distinct<T: Ordered + Equal + Copy + Owned>(items: [T]) -> List<T> {
+  var kept = List<T>()
+  for item in items.sorted() {
+    if kept.last() != item { kept.push(item) }
+  }
+
+  kept
+}
+
+pub fn Ground.bars(self, step: Leg) -> Bool {
+  @obstacles.any(obstacle => obstacle.blocks(step))
+    or @shunned.any(prints => prints.covers(step))
+    or @corners.any(corner => step.is_within(clearance, corner))
+}
+
+pub fn Ground.is_trodden(self, step: Leg) -> Bool { @trodden.any(leg => leg.covers(step)) }
+
+pub fn Ground.hops(self, step: Leg) -> Size { @shunned.count(prints => prints.crosses(step)) }
+
+pub fn Ground.effort(self, step: Leg) -> Effort {
+  claim if @bars(step) { result == barred }
+  claim if not @bars(step) {
+    result == @hops(step) * hop + step.length() * if @is_trodden(step) { 1 } else { 2 }
+  }
+
+  if @bars(step) { return barred }
+  walking = if @is_trodden(step) { step.length() } else { 2 * step.length() }
+  walking + @hops(step) * hop
+}
+
+pub fn Ground.effort_of(self, way: [Point]) -> Int { legs_of(way).sum(step => @effort(step)) }
+
+fn is_clear_of_walls(point: Point) -> Bool {
+  margin = 3 * pace / 2
+  margin <= point.x <= square_width - margin and margin <= point.y <= square_height - margin
+}
+
+fn paces_along(leg: Leg) -> List<Point> {
+  count = max(leg.length() / pace, 1)
+  List.filled_by(count + 1, i => leg.point_at(i, count))
+}
+
+// The places where turning could make a walk easier: at an obstacle's corner, at any pace of a
+// trail, where trails cross, and just clear of shunned prints. They're sorted, so that a tie
+// can't be settled by the order in which earlier people came.
+pub fn Ground.turning_places(self) -> List<Point> {
+  places = @obstacles.flat_map(obstacle => obstacle.corners)
+    + @trodden.flat_map(leg => paces_along(leg.undirected()))
+    + crossings(@trodden)
+    + @corners.flat_map(corner => octagon(corner, berth).corners)
+    + @shunned.flat_map(leg => octagon(leg.undirected().point_at(1, 2), berth).corners)
+  distinct(places.filter(place => {
+    is_clear_of_walls(place) and not @shunned.any(prints => prints.is_within(clearance, place))
+  }))
+}
+
+fn Ground.steps_between(self, stops: [Point]) -> List<List<Effort>> {
+  claim result.size == stops.size and easiest.is_square(result)
+  claim every a, from in stops {
+    every b, to in stops { result[a][b] == @effort(Leg(from, to)) }
+  }
+
+  stops.map(from => stops.map(to => @effort(Leg(from, to))))
+}
+
+// Which stops to turn at on the way from the first one to the second.
+fn Ground.easiest_order(self, stops: [Point]) -> List<Int> {
+  proved require stops.size >= 2
+  claim is_way(result, stops.size, 0, 1)
+  claim every other: List<Int> {
+    if is_way(other, stops.size, 0, 1) {
+      total(@steps_between(stops), result) <= total(@steps_between(stops), other)
+    }
+  }
+
+  easiest_way(@steps_between(stops), 0, 1)
+}
+
+// The way is always planned from the same end, so that a trail doesn't show which way it was
+// walked, even where two ways tie.
+pub fn Ground.easiest(self, from: Point, to: Point) -> List<Point> {
+  claim result.size >= 2 and result[0] == from and result[result.size - 1] == to
+
+  is_backward = to < from
+  var stops: List<Point> = if is_backward { [to, from] } else { [from, to] }
+  stops.append(@turning_places())
+  way = @easiest_order(stops).map(stop => stops[stop])
+  if is_backward { way.reversed() } else { way }
+}
