@@ -1,0 +1,96 @@
+// Plays out an evening. The real one and the player's theory both go through `play`.
+import ./geometry { Leg, Obstacle, Point, legs_of, pace, rectangle }
+import ./ground { Ground, corners_of }
+import ./people { Person, shuns }
+import ./town { Shop, Square }
+
+pub data Crossing { walker: Person, from: Shop, to: Shop }
+
+pub fn Crossing.new(walker: Person, from: Shop, to: Shop) -> Crossing {
+  Crossing { walker, from, to }
+}
+
+pub fn Crossing.reversed(self) -> Crossing { Crossing(@walker, @to, @from) }
+
+pub fn Crossing.uses_door(self, shop: Shop) -> Bool { @from == shop or @to == shop }
+
+pub fn Crossing.has_doors_of(self, other: Crossing) -> Bool {
+  @uses_door(other.from) and @uses_door(other.to)
+}
+
+// The van stands lengthwise from west to east, with its middle on a grid of two paces.
+pub const parking_grid = 2 * pace
+pub type ParkingColumn = Int where 4 <= it <= 18
+pub type ParkingRow = Int where 3 <= it <= 11
+pub data Van { column: ParkingColumn, row: ParkingRow }
+
+pub fn Van.center(self) -> Point { Point(@column * parking_grid, @row * parking_grid) }
+
+pub fn Van.obstacle(self) -> Obstacle { rectangle(@center(), 450, 250) }
+
+pub fn Van.nearest(point: Point) -> Van {
+  Van {
+    column: ((point.x + parking_grid / 2) / parking_grid).clamp(4, 18),
+    row: ((point.y + parking_grid / 2) / parking_grid).clamp(3, 11),
+  }
+}
+
+pub fn parking_places() -> List<Van> {
+  var places = List<Van>()
+  for column in 4..=18 {
+    for row in 3..=11 { places.push(Van { column, row }) }
+  }
+
+  places
+}
+
+// The crossings are in order, earliest first.
+pub data Evening { crossings: List<Crossing>, van: Van? = none }
+
+// `broken` has the legs on which this walker was the first.
+pub data Trail { crossing: Crossing, points: List<Point>, broken: List<Leg> }
+
+pub fn ground_for(square: Square, van: Van?, earlier: [Trail], crossing: Crossing) -> Ground {
+  var obstacles = square.fixtures.map(fixture => fixture.obstacle())
+  if van is some(parked) { obstacles.push(parked.obstacle()) }
+  shunned = shunned_prints(crossing.walker, earlier)
+  corners = corners_of(shunned, [square.doorstep(crossing.from), square.doorstep(crossing.to)])
+  Ground { obstacles, trodden: earlier.flat_map(trail => trail.broken), shunned, corners }
+}
+
+// Where shunned trails run together they're listed once, since one hop clears them all.
+fn shunned_prints(walker: Person, earlier: [Trail]) -> List<Leg> {
+  var prints = List<Leg>()
+  for trail in earlier {
+    if not shuns(walker, trail.crossing.walker) { continue }
+    for leg in legs_of(trail.points) {
+      if not prints.any(listed => listed.covers(leg)) { prints.push(leg.undirected()) }
+    }
+  }
+
+  prints
+}
+
+pub fn walk(square: Square, van: Van?, earlier: [Trail], crossing: Crossing) -> Trail {
+  claim result.crossing == crossing
+  claim result.points.first() == square.doorstep(crossing.from)
+  claim result.points.last() == square.doorstep(crossing.to)
+
+  underfoot = ground_for(square, van, earlier, crossing)
+  points = underfoot.easiest(square.doorstep(crossing.from), square.doorstep(crossing.to))
+  broken = legs_of(points).filter(leg => not underfoot.is_trodden(leg)).map(leg => leg.undirected())
+  Trail { crossing, points, broken }
+}
+
+// Everyone crosses once, over the snow as those before them left it.
+pub fn play(square: Square, evening: Evening) -> List<Trail> {
+  claim result.size == evening.crossings.size
+  claim every i, trail in result {
+    trail == walk(square, evening.van, result[..i], evening.crossings[i])
+  }
+
+  var trails = List<Trail>()
+  for crossing in evening.crossings { trails.push(walk(square, evening.van, trails, crossing)) }
+
+  trails
+}
