@@ -2,31 +2,31 @@
 import ./geometry { Obstacle, Point, octagon, pace, rectangle }
 import ./ground { square_height, square_width }
 
-pub table Shop | title: Str   | keeper: Str   | neon: Literal {
-  noodles      | "Noodle Bar" | "Mrs Lin"     | "#ff6b4a"
-  pharmacy     | "Pharmacy"   | "Mr Okafor"   | "#3dffa2"
-  dance        | "Dance Hall" | "Madame Rosa" | "#ff5cd0"
-  metro        | "Metro"      | "Stan"        | "#58b0ff"
-  laundry      | "Laundry"    | "Mrs Kowal"   | "#4df3ff"
-  bakery       | "Bakery"     | "Yusuf"       | "#ffc44d"
-  barber       | "Barber"     | "Enzo"        | "#ff6b8b"
-  records      | "Records"    | "Nico"        | "#b98aff"
-  cinema       | "Cinema"     | "Miss Vale"   | "#ffc44d"
-  hotel        | "Hotel"      | "Mr Pruitt"   | "#ff5c8a"
-  florist      | "Florist"    | "Iris"        | "#7dff6b"
-  baths        | "Baths"      | "Olga"        | "#4df3ff"
-  pawnshop     | "Pawnshop"   | "Mr Greaves"  | "#ff9a4d"
-  cafe         | "Café"       | "Luc"         | "#ff6b4a"
-  books        | "Books"      | "Miss Adler"  | "#58b0ff"
-  toys         | "Toyshop"    | "Mr Tock"     | "#ff5cd0"
-  arcade       | "Arcade"     | "Zed"         | "#b98aff"
-  fish         | "Fish Bar"   | "Big Maud"    | "#4df3ff"
-  jazz         | "Jazz Club"  | "Slim"        | "#ff9a4d"
-  garage       | "Garage"     | "Rita"        | "#ffe14d"
-  tailor       | "Tailor"     | "Mr Singh"    | "#ff5cd0"
-  diner        | "Diner"      | "Dolores"     | "#ff6b6b"
-  radios       | "Radios"     | "Sparks"      | "#58b0ff"
-  billiards    | "Billiards"  | "Chalky"      | "#3dffa2"
+pub table Shop | title: Str    | keeper: Str   | neon: Literal {
+  noodles      | "Noodle Bar"  | "Mrs Lin"     | "#ff6b4a"
+  pharmacy     | "Pharmacy"    | "Mr Okafor"   | "#3dffa2"
+  dance        | "Dance Hall"  | "Madame Rosa" | "#ff5cd0"
+  metro        | "Metro"       | "Stan"        | "#58b0ff"
+  laundry      | "Laundry"     | "Mrs Kowal"   | "#4df3ff"
+  bakery       | "Bakery"      | "Yusuf"       | "#ffc44d"
+  barber       | "Barber"      | "Enzo"        | "#ff6b8b"
+  records      | "Record Shop" | "Nico"        | "#b98aff"
+  cinema       | "Cinema"      | "Miss Vale"   | "#ffc44d"
+  hotel        | "Hotel"       | "Mr Pruitt"   | "#ff5c8a"
+  florist      | "Florist"     | "Iris"        | "#7dff6b"
+  baths        | "Baths"       | "Olga"        | "#4df3ff"
+  pawnshop     | "Pawnshop"    | "Mr Greaves"  | "#ff9a4d"
+  cafe         | "Café"        | "Luc"         | "#ff6b4a"
+  books        | "Bookshop"    | "Miss Adler"  | "#58b0ff"
+  toys         | "Toyshop"     | "Mr Tock"     | "#ff5cd0"
+  arcade       | "Arcade"      | "Zed"         | "#b98aff"
+  fish         | "Fish Bar"    | "Big Maud"    | "#4df3ff"
+  jazz         | "Jazz Club"   | "Slim"        | "#ff9a4d"
+  garage       | "Garage"      | "Rita"        | "#ffe14d"
+  tailor       | "Tailor"      | "Mr Singh"    | "#ff5cd0"
+  diner        | "Diner"       | "Dolores"     | "#ff6b6b"
+  radios       | "Radio Shop"  | "Sparks"      | "#58b0ff"
+  billiards    | "Billiards"   | "Chalky"      | "#3dffa2"
 }
 
 pub type Side = north | west | east | south
