@@ -19,6 +19,10 @@ pub table shuns(walker: Person, earlier: Person) -> Bool {
 // Nothing in the snow can tell one ordinary walker from another.
 pub fn Person.is_ordinary(self) -> Bool { not (self is :pip | :otto | :felix) }
 
+pub fn Person.walks_like(self, other: Person) -> Bool {
+  self == other or (@is_ordinary() and other.is_ordinary())
+}
+
 pub proof fn ordinary_people_are_alike(a: Person, b: Person, other: Person) {
   require a.is_ordinary() and b.is_ordinary()
   claim not shuns(a, other) and shuns(other, a) == shuns(other, b)

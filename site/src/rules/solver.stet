@@ -62,10 +62,10 @@ fn doors_with_prints_left(evidence: Evidence, trails: [Trail]) -> List<Shop> {
 
 // Every way to deal the ordinary people onto their trails, with each trail walked either way.
 pub fn castings(reading: Evening) -> List<Evening> {
-  ordinary = reading.crossings.map(it => it.walker).filter(who => who.is_ordinary())
+  cast = reading.crossings.map(it => it.walker)
   var dealt: List<List<Crossing>> = [[]]
   for crossing in reading.crossings {
-    walkers: List<Person> = if crossing.walker.is_ordinary() { ordinary } else { [crossing.walker] }
+    walkers = cast.filter(who => who.walks_like(crossing.walker))
     dealt = dealt.flat_map(so_far => extensions(so_far, crossing, walkers))
   }
 
