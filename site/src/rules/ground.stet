@@ -7,15 +7,15 @@ pub const square_height = 28 * pace
 
 // Effort is counted so that a trodden pace is exactly half as hard as a fresh one.
 pub const fresh_pace = 2 * pace
-pub const hop = 10 * fresh_pace
+pub const hop = 20 * fresh_pace
 
 // This is far more than any walk adds up to, so a barred step is never part of the easiest way
 // while there's another.
 pub const barred = 1_000_000_000
 
-// Someone who shuns a trail keeps `clearance` away from its corners, and turns at about `berth`.
-const clearance = pace
-pub const berth = 160
+// Someone who shuns a trail likes to stay `clearance` from its corners, and so turns at `berth`.
+const clearance = 2 * pace
+pub const berth = 240
 
 // `shunned` has the prints that this walker won't tread in, and `corners` has the places where
 // those turn, meet or end.
@@ -43,13 +43,16 @@ pub fn distinct<T: Ordered + Equal + Copy + Owned>(items: [T]) -> List<T> {
 
 pub fn Ground.bars(self, step: Leg) -> Bool {
   @obstacles.any(obstacle => obstacle.blocks(step))
-    or @shunned.any(prints => prints.covers(step))
-    or @corners.any(corner => step.is_within(clearance, corner))
+    or @shunned.any(prints => prints.covers(step) or step.covers(prints))
 }
 
 pub fn Ground.is_trodden(self, step: Leg) -> Bool { @trodden.any(leg => leg.covers(step)) }
 
-pub fn Ground.hops(self, step: Leg) -> Size { @shunned.count(prints => prints.crosses(step)) }
+// Brushing past a corner of the shunned prints is as bad as hopping over them.
+pub fn Ground.hops(self, step: Leg) -> Int {
+  @shunned.count(prints => prints.crosses(step))
+    + @corners.count(corner => step.is_within(clearance, corner))
+}
 
 pub fn Ground.effort(self, step: Leg) -> Effort {
   claim if @bars(step) { result == barred }
@@ -65,7 +68,7 @@ pub fn Ground.effort(self, step: Leg) -> Effort {
 pub fn Ground.effort_of(self, way: [Point]) -> Int { legs_of(way).sum(step => @effort(step)) }
 
 fn is_clear_of_walls(point: Point) -> Bool {
-  margin = 3 * pace / 2
+  margin = 220
   margin <= point.x <= square_width - margin and margin <= point.y <= square_height - margin
 }
 

@@ -42,7 +42,7 @@ test "shunned prints are walked round when that's easier than hopping them twice
 test "shunned prints that go from wall to wall are hopped once" {
   ground = shunning([Point(2000, 0), Point(2400, 2800)])
   expect ground.easiest(west, east) == [west, east]
-  expect ground.effort_of([west, east]) == 54 * fresh_pace
+  expect ground.effort_of([west, east]) == 64 * fresh_pace
 }
 
 test "someone whose own way has been trodden by shunned feet walks beside it" {
