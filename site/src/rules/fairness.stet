@@ -1,7 +1,7 @@
 // Decides whether a person could work an evening out: whether its picture is clear enough to
 // read, and whether its bends say everything that the picture does.
 import ./clues { Clue }
-import ./evening { Crossing, Evening }
+import ./evening { Crossing, Evening, Van }
 import ./geometry { Leg, Point, crossings, distance, pace, turn_at }
 import ./tracks { Track }
 
@@ -36,7 +36,7 @@ fn is_end_clear(leg: Leg, end: Point, far_end: Point) -> Bool {
 
 // The readings that are left to someone who reasons from the clues alone, and never replays
 // anything. A trail that no clue mentions is missing from them.
-pub fn deduced_readings(clues: [Clue], van: evening.Van?) -> List<Evening> {
+pub fn deduced_readings(clues: [Clue], van: Van?) -> List<Evening> {
   var trails = List<Crossing>()
   for clue in clues {
     for crossing in [clue.crossing, clue.earlier() else clue.crossing] {
@@ -44,8 +44,14 @@ pub fn deduced_readings(clues: [Clue], van: evening.Van?) -> List<Evening> {
     }
   }
 
-  found_van = if clues.any(clue => clue.cause is :van) { van } else { none }
+  found_van = if van is some(parked) and shows_van(clues, parked) { van } else { none }
   orders(trails, clues).map(crossings => Evening { crossings, van: found_van })
+}
+
+// With two of its corners marked by bends, the van fits in only one place.
+fn shows_van(clues: [Clue], van: Van) -> Bool {
+  clues.any(clue => clue.cause is :van)
+    and van.obstacle().corners.count(corner => clues.any(clue => clue.way.has(corner))) >= 2
 }
 
 fn orders(waiting: [Crossing], clues: [Clue]) -> List<List<Crossing>> {
