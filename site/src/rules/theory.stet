@@ -1,0 +1,78 @@
+// The player's account of an evening, which may be half finished.
+import json { Json }
+import ./evening { Crossing, Evening, Van }
+import ./people { Person }
+import ./solver { Evidence }
+import ./town { Shop }
+
+pub type End = from | to
+
+pub data Guess { key walker: Person, from: Shop? = none, to: Shop? = none }
+Guess is Json
+
+pub fn Guess.door(self, end: End) -> Shop? {
+  if end == :from { @from } else { @to }
+}
+
+pub fn Guess.crossing(self) -> Crossing? { Crossing(@walker, try @from, try @to) }
+
+fn Guess.turned_round(self) -> Guess { Guess { walker: @walker, from: @to, to: @from } }
+
+// Choosing the door that's already at the other end turns the walk round.
+fn Guess.with_door(self, end: End, shop: Shop?) -> Guess {
+  if shop is not none and @turned_round().door(end) == shop { return @turned_round() }
+  if end == :from { Guess { ..self, from: shop } } else { Guess { ..self, to: shop } }
+}
+
+// The guesses are in order, earliest first.
+pub type Theory { pub readonly guesses: List<Guess>, pub van: Van? = none }
+  // Nobody goes in at the door that they came out of.
+  claim every guess in @guesses { guess.from is none or guess.from != guess.to }
+
+Theory is Json
+
+pub fn Theory.new(cast: [Person]) -> Theory {
+  claim result.walkers() == cast
+
+  Theory { guesses: cast.map(walker => Guess { walker }) }
+}
+
+fn Theory.walkers(self) -> List<Person> { @guesses.map(guess => guess.walker) }
+
+pub fn Theory.set_door(edit self, walker: Person, end: End, shop: Shop?) {
+  claim @walkers() == old @walkers()
+  claim every i, guess in old @guesses { guess.walker == walker or @guesses[i] == guess }
+  claim every guess in @guesses { guess.walker != walker or guess.door(end) == shop }
+
+  @guesses = @guesses.map(it => if it.walker == walker { it.with_door(end, shop) } else { it })
+}
+
+pub fn Theory.turn_round(edit self, walker: Person) {
+  claim @walkers() == old @walkers()
+
+  @guesses = @guesses.map(it => if it.walker == walker { it.turned_round() } else { it })
+}
+
+pub fn Theory.move(edit self, walker: Person, place: Size) {
+  // Nobody is lost or doubled, and everyone keeps their doors.
+  claim is_permutation(@guesses, old @guesses)
+
+  now = @guesses.find_where(guess => guess.walker == walker) else return
+  moved = @guesses.remove(now)
+  @guesses.insert(min(place, @guesses.size), moved)
+}
+
+// Anyone who doesn't have both doors yet stays at home.
+pub fn Theory.evening(self) -> Evening {
+  Evening { crossings: @guesses.filter_map(guess => guess.crossing()), van: @van }
+}
+
+pub fn Theory.unfinished(self) -> List<Guess> { @guesses.filter(guess => guess.crossing() is none) }
+
+// A saved theory may have been edited by hand, or be about a night that has since been rewritten.
+pub fn Theory.suits(self, evidence: Evidence) -> Bool {
+  doors = @guesses.flat_map(guess => [guess.from, guess.to]).filter_map(door => door)
+  @walkers().sorted_by(who => Int(who)) == evidence.cast
+    and doors.all(shop => evidence.square.has(shop))
+    and (evidence.has_van or @van is none)
+}

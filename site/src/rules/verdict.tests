@@ -1,0 +1,34 @@
+import ./evening { Crossing, Evening }
+import ./stories { written }
+
+pub fn theory_of(account: Evening) -> Theory {
+  var made = Theory(account.crossings.map(it => it.walker))
+  for crossing in account.crossings {
+    made.set_door(crossing.walker, :from, crossing.from)
+    made.set_door(crossing.walker, :to, crossing.to)
+  }
+
+  made.van = account.van
+  made
+}
+
+test "the answer solves its night, and no single slip in it does" {
+  puzzle = Night(written[each(0..written.size)])
+  right = theory_of(puzzle.story.answer)
+  expect judge(puzzle, right).verdict == :solved
+  for i, guess in right.guesses {
+    var turned = copy right, moved = copy right, blank = copy right
+    turned.turn_round(guess.walker)
+    expect judge(puzzle, turned).verdict is :contradicted(_)
+    moved.move(guess.walker, if i == 0 { 1 } else { i - 1 })
+    expect judge(puzzle, moved).verdict != :solved
+    blank.set_door(guess.walker, :to, none)
+    expect judge(puzzle, blank).verdict == :unfinished
+  }
+}
+
+test "the right people without the van leave the wrong tracks" {
+  puzzle = Night(written[6])
+  expect judge(puzzle, theory_of(Evening { ..puzzle.story.answer, van: none })).verdict
+    == :wrong_tracks
+}
