@@ -1,0 +1,28 @@
+// Where things go in the picture. It's drawn in the rules' own units, with the buildings outside
+// the square's edges.
+import ../rules/geometry { Leg, Point }
+
+pub const left = -600
+pub const top = -800
+pub const width = 5600
+pub const height = 4100
+pub const view_box = "{left} {top} {width} {height}"
+
+// The walls stand this far behind the doorsteps.
+pub const pavement = 110
+
+pub fn percent_across(point: Point) -> F64 { F64(point.x - left) * 100.0 / F64(width) }
+
+pub fn percent_down(point: Point) -> F64 { F64(point.y - top) * 100.0 / F64(height) }
+
+pub fn line_through(points: [Point]) -> Text {
+  if points.is_empty() { return "" }
+  "M" + points.map(point => "{point.x} {point.y}").join("L")
+}
+
+// The leg, moved sideways to the right of whoever walks it.
+pub fn shifted(leg: Leg, offset: Int) -> Leg {
+  length = max(leg.length(), 1)
+  (dx, dy) = ((leg.from.y - leg.to.y) * offset / length, (leg.to.x - leg.from.x) * offset / length)
+  Leg(Point(leg.from.x + dx, leg.from.y + dy), Point(leg.to.x + dx, leg.to.y + dy))
+}
