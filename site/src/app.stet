@@ -1,11 +1,16 @@
-import ./rules/night { Night }
-import ./rules/stories { written }
-import ./scene/photo { Photo }
-
-var tonight = Night(written[0])
+import widgets/tooltips
+import ./desk/notebook { Notebook }
+import ./scene/stage { Stage }
 
 view Page() {
-  <main class="dark">
-    <Photo square={@tonight.story.square} shown={@tonight.evidence.tracks}/>
-  </main>
+  <div class="game dark">
+    <header class="masthead">
+      <h1>"Who Crossed the Snow " <em>"First"</em></h1>
+    </header>
+    <main>
+      <Stage/>
+    </main>
+    <Notebook/>
+    <tooltips.Tooltips/>
+  </div>
 }

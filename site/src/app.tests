@@ -1,7 +1,45 @@
 import test_tabs { css, open_tab }
 
-test "the first night shows five tracks, one of them walked twice" with test_tabs {
+with test_tabs
+
+test "the first night shows five tracks, one of them walked twice" {
   tab = open_tab("/")
   expect tab.count(css(".water path")) == 5
   expect tab.texts(css(".tally")) == ["2"]
+}
+
+test "clicking doors fills in one person after another, and draws their arrows" {
+  tab = open_tab("/")
+  for door in ["Noodle Bar door", "Record Shop door", "Metro door"] { tab.click(door) }
+  expect (tab.value("Ada from"), tab.value("Ada to")) == ("noodles", "records")
+  expect (tab.value("Bruno from"), tab.value("Bruno to")) == ("metro", "")
+  expect tab.attribute(css("[data-walker=ada] .shaft"), "d") == "M600 0L3500 2800"
+}
+
+test "clicking a door twice takes it back" {
+  tab = open_tab("/")
+  tab.click("Metro door")
+  tab.click("Metro door")
+  expect (tab.value("Ada from"), tab.value("Ada to")) == ("", "")
+}
+
+test "picking someone who has both doors starts their walk over" {
+  tab = open_tab("/")
+  for target in ["Metro door", "Bakery door", "Pick doors for Ada", "Barber door"] {
+    tab.click(target)
+  }
+
+  expect (tab.value("Ada from"), tab.value("Ada to"), tab.value("Bruno from")) == ("barber", "", "")
+}
+
+test "the theory can be turned round and reordered by the keys, and outlasts a reload" {
+  tab = open_tab("/")
+  tab.type("Ada from", "Metro")
+  tab.type("Ada to", "Bakery")
+  tab.click("Turn Ada round")
+  tab.focus("Move Ada")
+  for key in ["space", "down", "space"] { tab.press(key) }
+  tab.reload()
+  expect tab.texts(css(".who b")) == ["Bruno", "Ada"]
+  expect (tab.value("Ada from"), tab.value("Ada to")) == ("bakery", "metro")
 }

@@ -29,7 +29,7 @@ pub type Theory { pub readonly guesses: List<Guess>, pub van: Van? = none }
   // Nobody goes in at the door that they came out of.
   claim every guess in @guesses { guess.from is none or guess.from != guess.to }
 
-Theory is Json
+pub Theory is Json
 
 pub fn Theory.new(cast: [Person]) -> Theory {
   claim result.walkers() == cast
@@ -45,6 +45,21 @@ pub fn Theory.set_door(edit self, walker: Person, end: End, shop: Shop?) {
   claim every guess in @guesses { guess.walker != walker or guess.door(end) == shop }
 
   @guesses = @guesses.map(it => if it.walker == walker { it.with_door(end, shop) } else { it })
+}
+
+// Pointing at a door fills whichever end is blank, or starts the walk over if neither is. Pointing
+// at someone's only door takes it back.
+pub fn Theory.point_at_door(edit self, walker: Person, shop: Shop) {
+  guess = @guesses.first_where(it => it.walker == walker) else return
+  match (guess.from, guess.to) {
+    (none, _) => @set_door(walker, :from, shop)
+    (some(from), none) if from == shop => @set_door(walker, :from, none)
+    (some(_), none) => @set_door(walker, :to, shop)
+    (some(_), some(_)) => {
+      @set_door(walker, :to, none)
+      @set_door(walker, :from, shop)
+    }
+  }
 }
 
 pub fn Theory.turn_round(edit self, walker: Person) {

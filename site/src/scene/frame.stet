@@ -26,3 +26,8 @@ pub fn shifted(leg: Leg, offset: Int) -> Leg {
   (dx, dy) = ((leg.from.y - leg.to.y) * offset / length, (leg.to.x - leg.from.x) * offset / length)
   Leg(Point(leg.from.x + dx, leg.from.y + dy), Point(leg.to.x + dx, leg.to.y + dy))
 }
+
+// In degrees clockwise from east.
+pub fn heading(leg: Leg) -> F64 {
+  F64(leg.to.y - leg.from.y).atan2(F64(leg.to.x - leg.from.x)).to_degrees().round()
+}

@@ -1,0 +1,1 @@
+.pin { position: absolute; display: grid; place-content: center; width: 0; height: 0; }

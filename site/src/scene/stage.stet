@@ -1,0 +1,40 @@
+// The picture, with everything that's drawn on it or can be pressed in it.
+import extra/zoomable { Zoomable }
+import icons { Icon }
+import ../state/casebook
+import ../state/pencil
+import ./frame
+import ./photo { Photo }
+import ./pin { Pin }
+import ./sketch { Sketch }
+
+pub view Stage() {
+  live square = casebook.tonight.story.square
+
+  <Zoomable label={@square.name} most={3.0}>
+    <div class="stage">
+      <Photo square={@square} shown={casebook.tonight.evidence.tracks}/>
+      <div class="rain"></div>
+      <svg class="marks" viewBox={frame.view_box} aria-hidden="true">
+        <Sketch square={@square} guesses={casebook.notes.theory.guesses}/>
+      </svg>
+      <Doorsteps/>
+    </div>
+  </Zoomable>
+}
+
+view Doorsteps() {
+  for door in casebook.tonight.story.square.doors {
+    <Pin at={door.point()}>
+      <button
+        class="plain doorstep"
+        aria-label="{door.shop.title} door"
+        style.color={pencil.subject?.walker.color else "white"}
+        disabled={pencil.subject is none}
+        on.click={pencil.point_at_door(door.shop)}
+      >
+        <Icon name={icons.door_open}/>
+      </button>
+    </Pin>
+  }
+}

@@ -1,0 +1,34 @@
+// The open night, and the player's notes on every night, which are kept in the browser.
+import json { Json }
+import storage
+import ../rules/night { Night }
+import ../rules/stories { written }
+import ../rules/theory { Theory }
+
+pub data Notes { number: Int, theory: Theory }
+Notes is Json
+
+data Saved { notes: List<Notes> = [] }
+Saved is Json
+
+live saved = storage.slot("casebook", Saved {})
+
+pub var number = 1
+pub var tonight = Night(written[0])
+
+live blank_notes = Notes { number: @number, theory: Theory(@tonight.evidence.cast) }
+pub live notes = @saved.value.notes_like(@blank_notes, @tonight)
+
+fn Saved.notes_like(self, blank: Notes, open: Night) -> Notes {
+  @notes.first_where(it => it.number == blank.number and it.theory.suits(open.evidence)) else blank
+}
+
+pub fn jot(change: pure fn(edit Notes)) {
+  (blank, open) = (@blank_notes, @tonight)
+  @saved.change(all => {
+    var changed = all.notes_like(blank, open)
+    change(edit changed)
+    all.notes.retain(it => it.number != blank.number)
+    all.notes.push(changed)
+  })
+}
