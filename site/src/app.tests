@@ -1,4 +1,4 @@
-import test_tabs { css, open_tab }
+import test_tabs { css, open_tab, wait }
 
 with test_tabs
 
@@ -42,4 +42,19 @@ test "the theory can be turned round and reordered by the keys, and outlasts a r
   tab.reload()
   expect tab.texts(css(".who b")) == ["Bruno", "Ada"]
   expect (tab.value("Ada from"), tab.value("Ada to")) == ("bakery", "metro")
+}
+
+test "a remark goes into the notebook once its shopkeeper is asked, and only once" {
+  tab = open_tab("/")
+  expect tab.count(css(".fact")) == 0
+  tab.click("Talk to Mrs Lin")
+  tab.click("Talk to Mrs Lin")
+  expect tab.has_text(css(".bubble"), "Ada finished her broth")
+  expect tab.texts(css(".fact")) == ["Ada set out from the Noodle Bar."]
+  tab.click("Ask Mrs Kowal at the Laundry")
+  wait(6s)
+  expect tab.count(css(".bubble")) == 0
+  tab.reload()
+  expect tab.texts(css(".fact"))
+    == ["Ada set out from the Noodle Bar.", "Nobody set out from the Laundry."]
 }

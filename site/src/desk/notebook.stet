@@ -6,6 +6,7 @@ import ../rules/theory { End, Guess }
 import ../rules/town { Shop }
 import ../state/casebook
 import ../state/pencil
+import ./remarks { Remarks }
 
 pub view Notebook() {
   live story = casebook.tonight.story
@@ -28,6 +29,7 @@ pub view Notebook() {
         view row(guess) { <GuessRow guess={guess}/> }
       </Sortable>
     </section>
+    <Remarks/>
   </aside>
 }
 

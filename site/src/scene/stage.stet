@@ -6,6 +6,7 @@ import ../state/pencil
 import ./frame
 import ./photo { Photo }
 import ./pin { Pin }
+import ./shopkeepers { Shopkeepers }
 import ./sketch { Sketch }
 
 pub view Stage() {
@@ -19,6 +20,7 @@ pub view Stage() {
         <Sketch square={@square} guesses={casebook.notes.theory.guesses}/>
       </svg>
       <Doorsteps/>
+      <Shopkeepers/>
     </div>
   </Zoomable>
 }

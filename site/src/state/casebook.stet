@@ -4,8 +4,9 @@ import storage
 import ../rules/night { Night }
 import ../rules/stories { written }
 import ../rules/theory { Theory }
+import ../rules/town { Shop }
 
-pub data Notes { number: Int, theory: Theory }
+pub data Notes { number: Int, theory: Theory, heard: List<Shop> = [] }
 Notes is Json
 
 data Saved { notes: List<Notes> = [] }
