@@ -1,4 +1,5 @@
 import widgets/tooltips
+import ./desk/desk { Desk }
 import ./desk/notebook { Notebook }
 import ./scene/stage { Stage }
 
@@ -9,6 +10,7 @@ view Page() {
     </header>
     <main>
       <Stage/>
+      <Desk/>
     </main>
     <Notebook/>
     <tooltips.Tooltips/>

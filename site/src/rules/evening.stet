@@ -50,6 +50,8 @@ pub data Evening { crossings: List<Crossing>, van: Van? = none }
 // `broken` has the legs on which this walker was the first.
 pub data Trail { crossing: Crossing, points: List<Point>, broken: List<Leg> }
 
+pub fn Trail.length(self) -> Int { legs_of(@points).sum(leg => leg.length()) }
+
 pub fn ground_for(square: Square, van: Van?, earlier: [Trail], crossing: Crossing) -> Ground {
   var obstacles = square.fixtures.map(fixture => fixture.obstacle())
   if van is some(parked) { obstacles.push(parked.obstacle()) }

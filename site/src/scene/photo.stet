@@ -3,7 +3,7 @@ import ../rules/town { Fixture, Square }
 import ../rules/tracks { Track }
 import ./buildings { Buildings }
 import ./frame
-import ./slush { Slush, Tallies }
+import ./slush { Slush }
 
 pub view Photo(square: Square, shown: List<Track>) {
   <svg
@@ -35,7 +35,6 @@ pub view Photo(square: Square, shown: List<Track>) {
     <Slush square={square} shown={shown}/>
     for i, fixture in square.fixtures key i { <Landmark fixture={fixture}/> }
     <Buildings square={square}/>
-    <Tallies shown={shown}/>
   </svg>
 }
 

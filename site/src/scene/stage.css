@@ -1,6 +1,17 @@
 .stage { position: relative; width: 100%; overflow: clip; container-type: inline-size; }
 .marks { position: absolute; inset: 0; width: 100%; height: 100%; }
 
+/* The snow is dimmed while something glows on it. */
+.dusk {
+  position: absolute;
+  inset: 0;
+  background: radial-gradient(ellipse at 50% 55%, #080a2499 45%, #080a2422 85%);
+  opacity: 0;
+  transition: opacity 0.5s;
+}
+
+.dusk.fallen { opacity: 1; }
+
 .rain {
   position: absolute;
   inset: -360px 0 0;

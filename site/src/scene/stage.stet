@@ -3,11 +3,14 @@ import extra/zoomable { Zoomable }
 import icons { Icon }
 import ../state/casebook
 import ../state/pencil
+import ../state/replay
+import ./footprints { Footprints, Mismatches }
 import ./frame
 import ./photo { Photo }
 import ./pin { Pin }
 import ./shopkeepers { Shopkeepers }
 import ./sketch { Sketch }
+import ./slush { Tallies }
 
 pub view Stage() {
   live square = casebook.tonight.story.square
@@ -15,9 +18,16 @@ pub view Stage() {
   <Zoomable label={@square.name} most={3.0}>
     <div class="stage">
       <Photo square={@square} shown={casebook.tonight.evidence.tracks}/>
+      <div class="dusk" class.fallen={replay.showing is not none}></div>
       <div class="rain"></div>
       <svg class="marks" viewBox={frame.view_box} aria-hidden="true">
-        <Sketch square={@square} guesses={casebook.notes.theory.guesses}/>
+        if replay.showing is some(walked) {
+          if replay.outcome is not none { <Mismatches stretches={walked.stretches}/> }
+          <Footprints trails={walked.trails} reached={replay.reached}/>
+        } else {
+          <Sketch square={@square} guesses={casebook.notes.theory.guesses}/>
+        }
+        <Tallies shown={casebook.tonight.evidence.tracks}/>
       </svg>
       <Doorsteps/>
       <Shopkeepers/>

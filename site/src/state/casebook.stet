@@ -6,7 +6,7 @@ import ../rules/stories { written }
 import ../rules/theory { Theory }
 import ../rules/town { Shop }
 
-pub data Notes { number: Int, theory: Theory, heard: List<Shop> = [] }
+pub data Notes { number: Int, theory: Theory, heard: List<Shop> = [], false_starts: Int = 0, is_solved: Bool = false }
 Notes is Json
 
 data Saved { notes: List<Notes> = [] }

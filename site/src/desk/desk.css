@@ -1,0 +1,27 @@
+.desk {
+  display: grid;
+  flex: 1;
+  grid-template-columns: minmax(0, 1fr) auto;
+  align-items: center;
+  gap: 0.6rem 1rem;
+  padding: 0.6rem 0.9rem;
+  border: 1px solid #2c2f5c;
+  border-radius: 10px;
+  background: #12142e;
+}
+
+.message { color: #bcc4ec; font-size: 0.9rem; line-height: 1.35; }
+.message :global(p) { margin: 0; }
+.message :global(.lead) { margin-bottom: 0.2rem; color: white; font: 1.15rem/1.25 var(--font-heading); }
+.message :global(.solved) { color: #c8ffe4; text-shadow: 0 0 14px #3dffa2; }
+
+.tools { display: grid; grid-template-columns: 1fr 1fr; gap: 0.4rem; min-width: 11.5rem; }
+.walk { grid-column: 1 / -1; }
+.walk:enabled { box-shadow: 0 0 18px #ff5cd066; }
+
+@media (max-width: 36rem) {
+  .desk { grid-template-columns: minmax(0, 1fr); }
+  .message { min-height: 6.5rem; }
+  .tools { order: -1; grid-template-columns: 1.5fr 1fr 1fr; }
+  .walk { grid-column: auto; }
+}

@@ -1,0 +1,50 @@
+// The strip under the picture, which has the tools and says what's going on.
+import icons { Icon }
+import ../state/casebook
+import ../state/gossip
+import ../state/pencil
+import ../state/replay
+import ./report { Report }
+
+pub view Desk() {
+  <section class="desk" aria-label="Desk">
+    <div class="message" role="status">
+      if replay.is_walking {
+        <p>"Your theory steps out into the snow…"</p>
+      } else if replay.outcome is some(outcome) {
+        <Report outcome={outcome}/>
+      } else {
+        <Prompt/>
+      }
+    </div>
+    <div class="tools">
+      <button
+        class="primary walk"
+        disabled={casebook.notes.theory.evening().crossings.is_empty()}
+        on.click={if replay.is_walking { replay.skip_to_end() } else { replay.walk_out() }}
+      >
+        <Icon name={icons.footprints}/>
+        if replay.is_walking { "Skip ahead" } else { "Walk it out" }
+      </button>
+    </div>
+  </section>
+}
+
+view Prompt() {
+  <p class="lead">
+    if pencil.subject is some(guess) {
+      "Click the door that "
+      <b style.color={guess.walker.color}>{guess.walker.title}</b>
+      if guess.from is none { " came out of." } else { " went into." }
+    } else {
+      "Put everyone in order in the notebook, then walk it out."
+    }
+  </p>
+  <p>
+    if casebook.notes.heard.is_empty() and not gossip.unheard.is_empty() {
+      "Not sure? The shopkeepers with speech bubbles saw something. "
+    }
+    "Everyone took the easiest way, and a trodden pace is half as hard as a fresh one. "
+    "A number on a track is how many people walked it."
+  </p>
+}

@@ -1,0 +1,33 @@
+import test_tabs { BrowserTab, css, wait }
+
+pub fn give_doors(tab: BrowserTab, walker: Str, from: Str, to: Str) {
+  tab.type("{walker} from", from)
+  tab.type("{walker} to", to)
+}
+
+pub fn move_up(tab: BrowserTab, walker: Str, places: Int = 1) {
+  tab.focus("Move {walker}")
+  tab.press("space")
+  for _ in 0..places { tab.press("up") }
+  tab.press("space")
+}
+
+pub fn walk_out(tab: BrowserTab) {
+  tab.click("Walk it out")
+  tab.click("Skip ahead")
+  wait(100ms)
+}
+
+pub fn headline(tab: BrowserTab) -> Text { tab.texts(css(".message .lead")).join("|") }
+
+// The doors are right for the first night, but Ada is still ahead of Bruno.
+pub fn give_first_doors(tab: BrowserTab) {
+  give_doors(tab, "Ada", "Noodle Bar", "Record Shop")
+  give_doors(tab, "Bruno", "Metro", "Laundry")
+}
+
+pub fn solve_first_night(tab: BrowserTab) {
+  give_first_doors(tab)
+  move_up(tab, "Bruno")
+  walk_out(tab)
+}
