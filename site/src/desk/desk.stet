@@ -1,5 +1,6 @@
 // The strip under the picture, which has the tools and says what's going on.
 import icons { Icon }
+import ../rules/stories { written }
 import ../state/casebook
 import ../state/gossip
 import ../state/pencil
@@ -18,16 +19,24 @@ pub view Desk() {
       }
     </div>
     <div class="tools">
-      <button
-        class="primary walk"
-        disabled={casebook.notes.theory.evening().crossings.is_empty()}
-        on.click={if replay.is_walking { replay.skip_to_end() } else { replay.walk_out() }}
-      >
-        <Icon name={icons.footprints}/>
-        if replay.is_walking { "Skip ahead" } else { "Walk it out" }
-      </button>
+      if replay.outcome == :solved and casebook.number < written.size {
+        <button class="primary walk" on.click={casebook.turn_to(casebook.number + 1)}>"Next night" <Icon name={icons.arrow_right}/></button>
+      } else {
+        <WalkButton/>
+      }
     </div>
   </section>
+}
+
+view WalkButton() {
+  <button
+    class="primary walk"
+    disabled={casebook.notes.theory.evening().crossings.is_empty()}
+    on.click={if replay.is_walking { replay.skip_to_end() } else { replay.walk_out() }}
+  >
+    <Icon name={icons.footprints}/>
+    if replay.is_walking { "Skip ahead" } else { "Walk it out" }
+  </button>
 }
 
 view Prompt() {

@@ -37,6 +37,22 @@
 h2 { margin: 0.15rem 0 0.3rem; font: bold 1.75rem/1.15 var(--font-heading); }
 .opening { margin: 0; font: 1.02rem/1.35 var(--font-heading); }
 
+.stamp {
+  float: right;
+  display: grid;
+  margin: 0 0 0 0.5rem;
+  padding: 0.15rem 0.55rem;
+  border: 3px double;
+  border-radius: 6px;
+  color: #17694a;
+  line-height: 1.15;
+  text-align: center;
+  rotate: 5deg;
+}
+
+.stamp b { letter-spacing: 0.14em; text-transform: uppercase; }
+.stamp small { color: inherit; font-size: 0.7rem; }
+
 .notebook :global(ul:has(.guess)) { gap: 0.3rem; }
 .notebook :global(li:has(.guess)) { gap: 0; padding: 0.25rem 0.5rem 0.3rem 0; border-color: #d5cab1; background: #f8f3e7; }
 

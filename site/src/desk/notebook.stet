@@ -13,6 +13,7 @@ pub view Notebook() {
 
   <aside class="notebook light" aria-label="Notebook">
     <header>
+      if casebook.notes.is_solved { <Stamp/> }
       <p class="dateline">"Night {casebook.number} · {@story.square.name}"</p>
       <h2>{@story.title}</h2>
       <p class="opening">{@story.opening}</p>
@@ -31,6 +32,12 @@ pub view Notebook() {
     </section>
     <Remarks/>
   </aside>
+}
+
+view Stamp() {
+  live walks = casebook.notes.false_starts + 1
+
+  <p class="stamp"><b>"Solved"</b><small>{@walks.with_noun("walk", "walks")}</small></p>
 }
 
 view GuessRow(guess: Guess) {

@@ -6,16 +6,29 @@ import ../rules/stories { written }
 import ../rules/theory { Theory }
 import ../rules/town { Shop }
 
-pub data Notes { number: Int, theory: Theory, heard: List<Shop> = [], false_starts: Int = 0, is_solved: Bool = false }
+pub data Notes {
+  number: Int,
+  theory: Theory,
+  heard: List<Shop> = [],
+  false_starts: Int = 0,
+  is_solved: Bool = false,
+}
+
 Notes is Json
 
-data Saved { notes: List<Notes> = [] }
+data Saved { last_opened: Int = 1, notes: List<Notes> = [] }
 Saved is Json
 
 live saved = storage.slot("casebook", Saved {})
 
-pub var number = 1
-pub var tonight = Night(written[0])
+pub var number = if 1 <= @saved.value.last_opened <= written.size {
+  @saved.value.last_opened
+} else {
+  1
+}
+
+pub live tonight = Night(written[@number - 1])
+pub live solved_numbers = @saved.value.notes.filter(it => it.is_solved).map(it => it.number)
 
 live blank_notes = Notes { number: @number, theory: Theory(@tonight.evidence.cast) }
 pub live notes = @saved.value.notes_like(@blank_notes, @tonight)
@@ -32,4 +45,9 @@ pub fn jot(change: pure fn(edit Notes)) {
     all.notes.retain(it => it.number != blank.number)
     all.notes.push(changed)
   })
+}
+
+pub fn turn_to(wanted: Int) {
+  @number = wanted
+  @saved.change(all => all.last_opened = wanted)
 }

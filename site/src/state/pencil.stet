@@ -16,3 +16,9 @@ pub fn point_at_door(shop: Shop) {
   casebook.jot(notes => notes.theory.point_at_door(walker, shop))
   if not casebook.notes.theory.unfinished().any(guess => guess.walker == walker) { @picked = none }
 }
+
+task put_down {
+  restart on casebook.number
+
+  @picked = none
+}

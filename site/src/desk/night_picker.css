@@ -1,0 +1,18 @@
+nav { display: flex; flex-wrap: wrap; gap: 0.35rem; }
+
+.lamp {
+  display: grid;
+  place-items: center;
+  min-width: 1.9rem;
+  height: 1.9rem;
+  min-height: 0;
+  padding: 0;
+  border: 1px solid #3a3e73;
+  border-radius: 1rem;
+  color: #bcc4ec;
+  font-size: 0.85rem;
+}
+
+.lamp:hover { border-color: #bcc4ec; }
+.lamp.lit { border-color: #ffc44d; background: #ffc44d; box-shadow: 0 0 12px #ffc44d88; color: #26233a; }
+.lamp[aria-current] { border: 2px solid white; font-weight: bold; }
