@@ -3,9 +3,21 @@ import icons { Icon }
 import ../rules/stories { written }
 import ../state/casebook
 import ../state/gossip
+import ../state/hint
 import ../state/pencil
 import ../state/replay
+import ./hint_text { HintText }
 import ./report { Report }
+
+fn walk_out() {
+  hint.dismiss()
+  replay.walk_out()
+}
+
+fn ask_for_hint() {
+  replay.clear()
+  hint.ask()
+}
 
 pub view Desk() {
   <section class="desk" aria-label="Desk">
@@ -14,16 +26,21 @@ pub view Desk() {
         <p>"Your theory steps out into the snow…"</p>
       } else if replay.outcome is some(outcome) {
         <Report outcome={outcome}/>
+      } else if hint.showing is some(clue) {
+        <HintText clue={clue}/>
       } else {
         <Prompt/>
       }
     </div>
     <div class="tools">
       if replay.outcome == :solved and casebook.number < written.size {
-        <button class="primary walk" on.click={casebook.turn_to(casebook.number + 1)}>"Next night" <Icon name={icons.arrow_right}/></button>
+        <button class="primary walk" on.click={casebook.turn_to(casebook.number + 1)}>
+          "Next night" <Icon name={icons.arrow_right}/>
+        </button>
       } else {
         <WalkButton/>
       }
+      <button on.click={ask_for_hint()}><Icon name={icons.lightbulb}/>"Hint"</button>
     </div>
   </section>
 }
@@ -32,7 +49,7 @@ view WalkButton() {
   <button
     class="primary walk"
     disabled={casebook.notes.theory.evening().crossings.is_empty()}
-    on.click={if replay.is_walking { replay.skip_to_end() } else { replay.walk_out() }}
+    on.click={if replay.is_walking { replay.skip_to_end() } else { walk_out() }}
   >
     <Icon name={icons.footprints}/>
     if replay.is_walking { "Skip ahead" } else { "Walk it out" }

@@ -1,6 +1,6 @@
 // The notebook: tonight's story, and the player's theory.
-import extra/sortable { Sortable }
 import icons { Icon }
+import extra/sortable { Sortable }
 import ../rules/people { habit }
 import ../rules/theory { End, Guess }
 import ../rules/town { Shop }
@@ -35,9 +35,10 @@ pub view Notebook() {
 }
 
 view Stamp() {
-  live walks = casebook.notes.false_starts + 1
+  live walks = (casebook.notes.false_starts + 1).with_noun("walk", "walks")
+  live hints = casebook.notes.hints.size.with_noun("hint", "hints")
 
-  <p class="stamp"><b>"Solved"</b><small>{@walks.with_noun("walk", "walks")}</small></p>
+  <p class="stamp"><b>"Solved"</b><small>"{@walks}, {@hints}"</small></p>
 }
 
 view GuessRow(guess: Guess) {
@@ -73,7 +74,9 @@ view DoorField(guess: Guess, end: End) {
     aria-label="{guess.walker.title} {end.name}"
     class.blank={guess.door(end) is none}
     value={guess.door(end)?.name else ""}
-    on.change={casebook.jot(notes => notes.theory.set_door(guess.walker, end, Shop.from_name(value)))}
+    on.change={casebook.jot(
+      notes => notes.theory.set_door(guess.walker, end, Shop.from_name(value))
+    )}
   >
     <option value="">"{end.name}…"</option>
     for door in casebook.tonight.story.square.doors {

@@ -13,7 +13,11 @@ pub view Report(outcome: Verdict) {
     :unfinished => {
       missing = casebook.notes.theory.unfinished().map(guess => guess.walker.title).join(", ")
       <p class="lead">
-        if @has_strays { "Someone has already left the real tracks." } else { "So far, the footprints fit." }
+        if @has_strays {
+          "Someone has already left the real tracks."
+        } else {
+          "So far, the footprints fit."
+        }
         " Still without doors: {missing}."
       </p>
     }

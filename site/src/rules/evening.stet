@@ -18,6 +18,11 @@ pub fn Crossing.has_doors_of(self, other: Crossing) -> Bool {
   @uses_door(other.from) and @uses_door(other.to)
 }
 
+// Whether the two would leave the same trail in the same snow.
+pub fn Crossing.looks_like(self, other: Crossing) -> Bool {
+  @has_doors_of(other) and @walker.walks_like(other.walker)
+}
+
 // The van stands lengthwise from west to east, with its middle on a grid of two paces.
 pub const parking_grid = 2 * pace
 pub type ParkingColumn = Int where 4 <= it <= 18

@@ -83,8 +83,7 @@ pub fn is_deducible(real: Evening, clues: [Clue], readings: [Evening]) -> Bool {
 fn look_alike(a: Evening, b: Evening) -> Bool {
   if a.van != b.van or a.crossings.size != b.crossings.size { return false }
   for i, one in a.crossings {
-    other = b.crossings[i]
-    if not (one.has_doors_of(other) and one.walker.walks_like(other.walker)) { return false }
+    if not one.looks_like(b.crossings[i]) { return false }
   }
 
   true

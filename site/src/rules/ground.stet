@@ -124,3 +124,6 @@ pub fn Ground.easiest(self, from: Point, to: Point) -> List<Point> {
   way = @easiest_order(stops).map(stop => stops[stop])
   if is_backward { way.reversed() } else { way }
 }
+
+// An effort, as the number of fresh paces that it feels like.
+pub fn in_paces(effort: Int) -> Text { (F64(effort) / F64(fresh_pace)).to_fixed(1) }

@@ -40,6 +40,11 @@ pub fn expect_fair(story: Story) {
   for i, trail in trails {
     underfoot = ground_for(story.square, story.answer.van, trails[..i], trail.crossing)
     expect legs_of(trail.points).all(leg => not underfoot.bars(leg))
+
+    // A hint tells Otto's swerve from Pip's by his following a trail somewhere.
+    if trail.crossing.walker == :otto and puzzle.evidence.cast.has(:pip) {
+      expect legs_of(trail.points).any(leg => underfoot.is_trodden(leg))
+    }
   }
 
   for remark in story.remarks {

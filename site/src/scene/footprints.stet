@@ -44,7 +44,10 @@ pub view Footprints(trails: List<Trail>, reached: Int) {
     walker = trail.crossing.walker
     <g class="footprints" color={walker.color} data-walker={walker.name}>
       for print in @prints[i] if print.along < reached key print.along {
-        <path d={boot} transform="translate({print.at.x} {print.at.y}) rotate({print.degrees}) scale(1.2)"/>
+        <path
+          d={boot}
+          transform="translate({print.at.x} {print.at.y}) rotate({print.degrees}) scale(1.2)"
+        />
       }
     </g>
   }

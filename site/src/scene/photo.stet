@@ -41,7 +41,10 @@ pub view Photo(square: Square, shown: List<Track>) {
 view Textures() {
   <filter id="drifts" x="0" y="0" width="1" height="1" color-interpolation-filters="sRGB">
     <feTurbulence type="fractalNoise" baseFrequency="0.0009 0.0022" numOctaves="5" seed="4"/>
-    <feColorMatrix values="0.24 0 0 0 0.28  0.25 0 0 0 0.33  0.24 0 0 0 0.53  0 0 0 0 1" result="drifts"/>
+    <feColorMatrix
+      values="0.24 0 0 0 0.28  0.25 0 0 0 0.33  0.24 0 0 0 0.53  0 0 0 0 1"
+      result="drifts"
+    />
     <feTurbulence type="fractalNoise" baseFrequency="0.07"/>
     <feColorMatrix values="0 0 0 0 1  0 0 0 0 1  0 0 0 0 1  1.6 0 0 0 -1"/>
     <feComposite in2="drifts"/>

@@ -13,7 +13,10 @@ pub view Sketch(square: Square, guesses: List<Guess>) {
         line = Leg(from, square.doorstep(shop))
         tip = line.point_at(line.length() - 170, line.length())
         <path class="shaft" d={line_through([line.from, line.to])}/>
-        <path d="M-90 -55L0 0L-90 55" transform="translate({tip.x} {tip.y}) rotate({heading(line)})"/>
+        <path
+          d="M-90 -55L0 0L-90 55"
+          transform="translate({tip.x} {tip.y}) rotate({heading(line)})"
+        />
       }
     </g>
   }

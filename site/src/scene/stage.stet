@@ -1,11 +1,13 @@
 // The picture, with everything that's drawn on it or can be pressed in it.
-import extra/zoomable { Zoomable }
 import icons { Icon }
+import extra/zoomable { Zoomable }
 import ../state/casebook
+import ../state/hint
 import ../state/pencil
 import ../state/replay
 import ./footprints { Footprints, Mismatches }
 import ./frame
+import ./hint_marks { HintMarks }
 import ./photo { Photo }
 import ./pin { Pin }
 import ./shopkeepers { Shopkeepers }
@@ -18,12 +20,14 @@ pub view Stage() {
   <Zoomable label={@square.name} most={3.0}>
     <div class="stage">
       <Photo square={@square} shown={casebook.tonight.evidence.tracks}/>
-      <div class="dusk" class.fallen={replay.showing is not none}></div>
+      <div class="dusk" class.fallen={replay.showing is not none or hint.showing is not none}></div>
       <div class="rain"></div>
       <svg class="marks" viewBox={frame.view_box} aria-hidden="true">
         if replay.showing is some(walked) {
           if replay.outcome is not none { <Mismatches stretches={walked.stretches}/> }
           <Footprints trails={walked.trails} reached={replay.reached}/>
+        } else if hint.showing is some(clue) {
+          <HintMarks clue={clue}/>
         } else {
           <Sketch square={@square} guesses={casebook.notes.theory.guesses}/>
         }

@@ -6,10 +6,12 @@ import ../rules/stories { written }
 import ../rules/theory { Theory }
 import ../rules/town { Shop }
 
+// `hints` has the positions of the clues that were shown before the night was solved.
 pub data Notes {
   number: Int,
   theory: Theory,
   heard: List<Shop> = [],
+  hints: List<Int> = [],
   false_starts: Int = 0,
   is_solved: Bool = false,
 }

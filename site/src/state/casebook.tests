@@ -25,7 +25,7 @@ test "the stamp counts walks, but not one that's watched again or comes after th
   walk_out(tab)
   tab.click("Turn Ada round")
   walk_out(tab)
-  expect tab.texts(css(".stamp small")) == ["2 walks"]
+  expect tab.texts(css(".stamp small")) == ["2 walks, 0 hints"]
 }
 
 test "leaving in the middle of a right walk doesn't solve the next night" {

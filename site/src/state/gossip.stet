@@ -6,7 +6,8 @@ var latest: Remark? = none
 
 pub live being_said = casebook.tonight.story.remarks.first_where(remark => remark == @latest)
 
-pub live unheard = casebook.tonight.story.remarks.filter(it => not casebook.notes.heard.has(it.shop))
+pub live unheard =
+  casebook.tonight.story.remarks.filter(it => not casebook.notes.heard.has(it.shop))
 
 pub action ask(remark: Remark) {
   restart if running

@@ -36,10 +36,14 @@ pub action walk_out() {
 
 pub fn skip_to_end() { @reached = @full_length }
 
+pub fn clear() {
+  walk_out.stop()
+  @showing = none
+}
+
 // Footprints never outlast the theory that made them, even if another tab changes it.
 task sweep_up {
   restart on casebook.number, casebook.notes.theory
 
-  walk_out.stop()
-  @showing = none
+  clear()
 }

@@ -1,0 +1,70 @@
+// Chooses the bends that a theory has most to learn from, and puts them into words.
+import ./clues { Clue }
+import ./evening { Crossing, Evening, Van }
+import ./ground { in_paces }
+import ./night { Night }
+
+// Whether an evening agrees with what the bend proves.
+fn heeds(proposed: Evening, clue: Clue, real_van: Van?) -> Bool {
+  place = proposed.crossings.find_where(it => it.looks_like(clue.crossing)) else return false
+  earlier = clue.earlier() else return proposed.van == real_van
+  proposed.crossings[..place].any(it => it.looks_like(earlier))
+}
+
+// These are the bends that the theory doesn't yet account for. If there are none, they're the
+// bends on the trails where it has the wrong person, direction or place.
+pub fn hints_for(puzzle: Night, proposed: Evening) -> List<Clue> {
+  claim result.is_empty() == puzzle.clues.is_empty()
+  claim every hint in result { puzzle.clues.has(hint) }
+
+  real = puzzle.story.answer
+  unheeded = puzzle.clues.filter(clue => not heeds(proposed, clue, real.van))
+  if not unheeded.is_empty() { return unheeded }
+
+  missed = real.crossings.filter(it => proposed.crossings.find(it) != real.crossings.find(it))
+  nearby =
+    puzzle.clues.filter(clue => missed.any(it => it == clue.crossing or it == clue.earlier()))
+  if nearby.is_empty() { puzzle.clues } else { nearby }
+}
+
+// The doors are named in a fixed order, so as not to tell which way the trail was walked.
+fn trail_name(crossing: Crossing) -> Text {
+  [crossing.from, crossing.to].sorted_by(shop => Int(shop)).map(shop => shop.title).join("–")
+}
+
+pub fn conclusion(puzzle: Night, clue: Clue) -> Text {
+  trail = trail_name(clue.crossing)
+  match clue.cause {
+    :joined(earlier) => "The {trail} trail came after the {trail_name(earlier)} trail."
+    :shunned(earlier) if clue.crossing.walker == :otto =>
+      "The {trail} trail is Otto's, and came after Felix's {trail_name(earlier)} trail."
+    :shunned(earlier) =>
+      "The {trail} trail is Pip's, and came after the {trail_name(earlier)} trail."
+    :van => {
+      middle = puzzle.story.answer.van?.center() else panic("a van clue needs a van")
+      row = if clue.bend().y < middle.y { "top" } else { "bottom" }
+      side = if clue.bend().x < middle.x { "left" } else { "right" }
+      "The {trail} trail went round the van's {row} {side} corner."
+    }
+  }
+}
+
+pub fn reasoning(puzzle: Night, clue: Clue) -> Text {
+  against = "the dashed way would be easier, {in_paces(clue.without_cause.shortcut)} paces against {in_paces(clue.without_cause.walked)}"
+  in_favor =
+    "the bend wins, {in_paces(clue.with_cause.walked)} against {in_paces(clue.with_cause.shortcut)}"
+  match clue.cause {
+    :joined(_) => "See it bend at the ring. Without the other trail, {against}. With that trail there to follow, {in_favor}."
+    :shunned(_) => "At the ring it swerves in open snow. Without the other trail, {against}. With those prints there to shun, {in_favor}. {who_would(puzzle, clue)}"
+    :van => "See it bend at the ring, although {against}. Something was standing in the way."
+  }
+}
+
+fn who_would(puzzle: Night, clue: Clue) -> Str {
+  if clue.crossing.walker == :pip { return "And like Pip, this walker never joins a trail." }
+  if puzzle.evidence.cast.has(:pip) {
+    return "This walker also follows a trail, so it can't be Pip."
+  }
+
+  "Only Otto shuns prints, and only his brother's."
+}

@@ -1,0 +1,37 @@
+import ./stories { written }
+
+fn conclusions(number: Int, proposed: Evening) -> List<Text> {
+  puzzle = Night(written[number - 1])
+  hints_for(puzzle, proposed).map(clue => conclusion(puzzle, clue))
+}
+
+test "a bend that the theory already explains isn't hinted at" {
+  first = "The Pharmacy–Bakery trail came after the Dance Hall–Metro trail."
+  second = "The Noodle Bar–Barber trail came after the Pharmacy–Bakery trail."
+  (straight, bent) = (Crossing(:ada, :dance, :metro), Crossing(:bruno, :bakery, :pharmacy))
+  expect conclusions(2, Evening { crossings: [] }) == [first, second]
+  expect conclusions(2, Evening { crossings: [bent, straight] }) == [first, second]
+  expect conclusions(2, Evening { crossings: [straight, bent] }) == [second]
+}
+
+test "when only a direction is wrong, the hint is a bend on that trail" {
+  var proposed = copy written[1].answer
+  proposed.crossings[2] = proposed.crossings[2].reversed()
+  expect conclusions(2, proposed)
+    == ["The Noodle Bar–Barber trail came after the Pharmacy–Bakery trail."]
+}
+
+test "a misplaced van is shown by its corner" {
+  proposed = Evening { ..written[6].answer, van: Van { column: 5, row: 5 } }
+  expect conclusions(7, proposed)[0]
+    == "The Arcade–Tailor trail went round the van's top right corner."
+}
+
+test "brothers who are swapped are shown Otto's swerve" {
+  var proposed = copy written[5].answer
+  proposed.crossings[1].walker = :otto
+  proposed.crossings[3].walker = :felix
+  expect conclusions(6, proposed).has(
+    "The Jazz Club–Billiards trail is Otto's, and came after Felix's Fish Bar–Radio Shop trail."
+  )
+}

@@ -1,0 +1,47 @@
+import test_tabs { css, open_tab }
+import ../helpers { give_doors, headline, solve_first_night }
+
+with test_tabs
+
+// Ada's legs are 14.65, 17.11 and 14.06 paces, and her doors are 40.3 apart.
+test "a hint rings a bend, and gives the figures that prove its point" {
+  tab = open_tab("/")
+  tab.click("Hint")
+  expect headline(tab) == "The Noodle Bar–Record Shop trail came after the Metro–Laundry trail."
+  expect tab.has_text(css(".reasoning"), "easier, 40.3 paces against 45.8.")
+  expect tab.has_text(css(".reasoning"), "the bend wins, 37.3 against 40.3.")
+  expect (tab.attribute(css(".ring"), "cx"), tab.attribute(css(".ring"), "cy")) == ("1200", "1336")
+  expect tab.attribute(css(".hint .walked"), "d") == "M600 0L1200 1336L2900 1529L3500 2800"
+  expect tab.attribute(css(".hint .shortcut"), "d") == "M600 0L3500 2800"
+  tab.click("Hide hint")
+  expect tab.count(css(".ring")) == 0
+}
+
+test "asking again goes round the useful bends, and a hint doesn't follow you to another night" {
+  tab = open_tab("/")
+  tab.click("Night 2")
+  for trail in ["The Pharmacy–Bakery", "The Noodle Bar–Barber", "The Pharmacy–Bakery"] {
+    tab.click("Hint")
+    expect headline(tab).starts_with(trail)
+  }
+
+  tab.click("Night 3")
+  expect tab.count(css(".ring")) == 0
+}
+
+test "with the right trails and the wrong people, a hint has a bend and a shopkeeper" {
+  tab = open_tab("/")
+  give_doors(tab, "Ada", "Metro", "Laundry")
+  give_doors(tab, "Bruno", "Noodle Bar", "Record Shop")
+  tab.click("Hint")
+  expect tab.count(css(".ring")) == 1
+  expect tab.texts(css(".objection")) == ["Have a word with Mrs Lin at the Noodle Bar."]
+}
+
+test "the same hint is counted once" {
+  tab = open_tab("/")
+  tab.click("Hint")
+  tab.click("Hint")
+  solve_first_night(tab)
+  expect tab.texts(css(".stamp small")) == ["1 walk, 1 hint"]
+}
