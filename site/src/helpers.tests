@@ -31,3 +31,11 @@ pub fn solve_first_night(tab: BrowserTab) {
   move_up(tab, "Bruno")
   walk_out(tab)
 }
+
+// Clicks the picture this many paces across and down from the square's top left corner.
+pub fn click_snow(tab: BrowserTab, across: F64, down: F64) {
+  wait(1s)
+  tab.point_at(css(".marks"), across * 100.0, down * 100.0)
+  tab.pointer_down()
+  tab.pointer_up()
+}

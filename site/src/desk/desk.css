@@ -16,6 +16,7 @@
 .message :global(.solved) { color: #c8ffe4; text-shadow: 0 0 14px #3dffa2; }
 
 .tools { display: grid; grid-template-columns: 1fr 1fr; gap: 0.4rem; min-width: 11.5rem; }
+.tools [aria-pressed="true"] { border-color: #ffe14d; color: #ffe14d; }
 .walk { grid-column: 1 / -1; }
 .walk:enabled { box-shadow: 0 0 18px #ff5cd066; }
 

@@ -6,17 +6,27 @@ import ../state/gossip
 import ../state/hint
 import ../state/pencil
 import ../state/replay
+import ../state/tape
 import ./hint_text { HintText }
 import ./report { Report }
+import ./tape_text { TapeText }
 
 fn walk_out() {
   hint.dismiss()
+  tape.put_away()
   replay.walk_out()
 }
 
 fn ask_for_hint() {
   replay.clear()
+  tape.put_away()
   hint.ask()
+}
+
+// A hint's marks stay on the picture, so that its figures can be checked.
+fn toggle_tape() {
+  replay.clear()
+  if tape.is_out { tape.put_away() } else { tape.take_out() }
 }
 
 pub view Desk() {
@@ -26,6 +36,8 @@ pub view Desk() {
         <p>"Your theory steps out into the snow…"</p>
       } else if replay.outcome is some(outcome) {
         <Report outcome={outcome}/>
+      } else if tape.is_out {
+        <TapeText/>
       } else if hint.showing is some(clue) {
         <HintText clue={clue}/>
       } else {
@@ -40,6 +52,7 @@ pub view Desk() {
       } else {
         <WalkButton/>
       }
+      <button aria-pressed={tape.is_out} on.click={toggle_tape()}><Icon name={icons.ruler}/>"Tape"</button>
       <button on.click={ask_for_hint()}><Icon name={icons.lightbulb}/>"Hint"</button>
     </div>
   </section>

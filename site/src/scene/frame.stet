@@ -1,6 +1,7 @@
 // Where things go in the picture. It's drawn in the rules' own units, with the buildings outside
 // the square's edges.
 import ../rules/geometry { Leg, Point }
+import ../rules/ground { square_height, square_width }
 
 pub const left = -600
 pub const top = -800
@@ -30,4 +31,11 @@ pub fn shifted(leg: Leg, offset: Int) -> Leg {
 // In degrees clockwise from east.
 pub fn heading(leg: Leg) -> F64 {
   F64(leg.to.y - leg.from.y).atan2(F64(leg.to.x - leg.from.x)).to_degrees().round()
+}
+
+// The point under a pointer that's this share of the way across and down, if it's in the square.
+pub fn point_under(across: F64, down: F64) -> Point? {
+  x = left + (try (across * F64(width)).round().to_int())
+  y = top + (try (down * F64(height)).round().to_int())
+  if 0 <= x <= square_width and 0 <= y <= square_height { Point(x, y) } else { none }
 }

@@ -1,10 +1,12 @@
 // The picture, with everything that's drawn on it or can be pressed in it.
 import icons { Icon }
 import extra/zoomable { Zoomable }
+import ../rules/measuring { snap }
 import ../state/casebook
 import ../state/hint
 import ../state/pencil
 import ../state/replay
+import ../state/tape
 import ./footprints { Footprints, Mismatches }
 import ./frame
 import ./hint_marks { HintMarks }
@@ -13,6 +15,12 @@ import ./pin { Pin }
 import ./shopkeepers { Shopkeepers }
 import ./sketch { Sketch }
 import ./slush { Tallies }
+import ./tape_marks { TapeButtons, TapeLine }
+
+fn click_snow(event: PointerEvent) {
+  point = frame.point_under(event.x / event.width, event.y / event.height) else return
+  if tape.is_out { tape.peg(snap(casebook.tonight.evidence, point)) }
+}
 
 pub view Stage() {
   live square = casebook.tonight.story.square
@@ -22,7 +30,7 @@ pub view Stage() {
       <Photo square={@square} shown={casebook.tonight.evidence.tracks}/>
       <div class="dusk" class.fallen={replay.showing is not none or hint.showing is not none}></div>
       <div class="rain"></div>
-      <svg class="marks" viewBox={frame.view_box} aria-hidden="true">
+      <svg class="marks" viewBox={frame.view_box} aria-hidden="true" on.click={click_snow(event)}>
         if replay.showing is some(walked) {
           if replay.outcome is not none { <Mismatches stretches={walked.stretches}/> }
           <Footprints trails={walked.trails} reached={replay.reached}/>
@@ -32,8 +40,9 @@ pub view Stage() {
           <Sketch square={@square} guesses={casebook.notes.theory.guesses}/>
         }
         <Tallies shown={casebook.tonight.evidence.tracks}/>
+        <TapeLine/>
       </svg>
-      <Doorsteps/>
+      if tape.is_out { <TapeButtons/> } else { <Doorsteps/> }
       <Shopkeepers/>
     </div>
   </Zoomable>

@@ -2,6 +2,7 @@
 import ../rules/people { Person }
 import ../rules/town { Shop }
 import ./casebook
+import ./tape
 
 var picked: Person? = none
 
@@ -9,7 +10,10 @@ var picked: Person? = none
 pub live subject = casebook.notes.theory.guesses.first_where(guess => guess.walker == @picked)
   else casebook.notes.theory.unfinished().first()
 
-pub fn pick(walker: Person?) { @picked = walker }
+pub fn pick(walker: Person) {
+  tape.put_away()
+  @picked = walker
+}
 
 pub fn point_at_door(shop: Shop) {
   walker = @subject?.walker else return

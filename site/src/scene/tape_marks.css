@@ -1,0 +1,33 @@
+path { fill: none; stroke-linejoin: round; }
+circle { fill: #ffe14d; }
+.tape { stroke: #ffe14d; stroke-width: 36; }
+.ticks { stroke: #26233a; stroke-width: 36; stroke-dasharray: 8 92; }
+.chord { stroke: #ffe14d; stroke-width: 12; stroke-dasharray: 30 30; }
+
+.landmark {
+  width: max(2.6cqw, 18px);
+  height: max(2.6cqw, 18px);
+  min-height: 0;
+  padding: 0;
+  border: 2px solid #ffe14d;
+  border-radius: 50%;
+}
+
+.landmark:hover { background: #ffe14d88; }
+
+.reading {
+  display: grid;
+  gap: 0;
+  min-height: 0;
+  padding: 0.2em 0.45em;
+  border: 1px solid #ffe14d;
+  border-radius: 6px;
+  background: #fffbe6;
+  color: #26233a;
+  font-size: clamp(0.65rem, 1.6cqw, 0.9rem);
+  line-height: 1;
+  text-align: center;
+}
+
+.reading span { font-size: 0.8em; }
+.reading[aria-pressed="true"] { background: #12142e; color: #ffe14d; }
