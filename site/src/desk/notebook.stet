@@ -7,6 +7,7 @@ import ../rules/town { Shop }
 import ../state/casebook
 import ../state/pencil
 import ./remarks { Remarks }
+import ./van_row { VanRow }
 
 pub view Notebook() {
   live story = casebook.tonight.story
@@ -29,6 +30,7 @@ pub view Notebook() {
       >
         view row(guess) { <GuessRow guess={guess}/> }
       </Sortable>
+      if casebook.tonight.evidence.has_van { <VanRow/> }
     </section>
     <Remarks/>
   </aside>

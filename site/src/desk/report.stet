@@ -31,6 +31,9 @@ pub view Report(outcome: Verdict) {
       <p>{casebook.tonight.story.ending}</p>
     }
   }
+  if casebook.tonight.evidence.has_van and casebook.notes.theory.van is none {
+    <p>"You haven't parked the van yet. Click the snow where you think it stood."</p>
+  }
   if @has_strays {
     <p><span class="swatch red"></span>"Your theory puts more people here than the snow shows."</p>
   }

@@ -1,6 +1,7 @@
 // The picture, with everything that's drawn on it or can be pressed in it.
 import icons { Icon }
 import extra/zoomable { Zoomable }
+import ../rules/evening { Van }
 import ../rules/measuring { snap }
 import ../state/casebook
 import ../state/hint
@@ -9,6 +10,7 @@ import ../state/replay
 import ../state/tape
 import ./footprints { Footprints, Mismatches }
 import ./frame
+import ./ghost_van { GhostVan }
 import ./hint_marks { HintMarks }
 import ./photo { Photo }
 import ./pin { Pin }
@@ -19,7 +21,11 @@ import ./tape_marks { TapeButtons, TapeLine }
 
 fn click_snow(event: PointerEvent) {
   point = frame.point_under(event.x / event.width, event.y / event.height) else return
-  if tape.is_out { tape.peg(snap(casebook.tonight.evidence, point)) }
+  if tape.is_out {
+    tape.peg(snap(casebook.tonight.evidence, point))
+  } else if casebook.tonight.evidence.has_van {
+    casebook.park(Van.nearest(point))
+  }
 }
 
 pub view Stage() {
@@ -31,6 +37,7 @@ pub view Stage() {
       <div class="dusk" class.fallen={replay.showing is not none or hint.showing is not none}></div>
       <div class="rain"></div>
       <svg class="marks" viewBox={frame.view_box} aria-hidden="true" on.click={click_snow(event)}>
+        if casebook.notes.theory.van is some(van) { <GhostVan van={van}/> }
         if replay.showing is some(walked) {
           if replay.outcome is not none { <Mismatches stretches={walked.stretches}/> }
           <Footprints trails={walked.trails} reached={replay.reached}/>

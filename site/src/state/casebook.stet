@@ -1,6 +1,7 @@
 // The open night, and the player's notes on every night, which are kept in the browser.
 import json { Json }
 import storage
+import ../rules/evening { Van }
 import ../rules/night { Night }
 import ../rules/stories { written }
 import ../rules/theory { Theory }
@@ -53,3 +54,5 @@ pub fn turn_to(wanted: Int) {
   @number = wanted
   @saved.change(all => all.last_opened = wanted)
 }
+
+pub fn park(van: Van) { jot(notes => notes.theory.van = van) }
