@@ -50,14 +50,27 @@ pub fn conclusion(puzzle: Night, clue: Clue) -> Text {
 }
 
 pub fn reasoning(puzzle: Night, clue: Clue) -> Text {
-  against = "the dashed way would be easier, {in_paces(clue.without_cause.shortcut)} paces against {in_paces(clue.without_cause.walked)}"
-  in_favor =
-    "the bend wins, {in_paces(clue.with_cause.walked)} against {in_paces(clue.with_cause.shortcut)}"
+  (shortcut, walked) = (in_paces(clue.without_cause.shortcut), in_paces(clue.without_cause.walked))
+  bend_loses = "the dashed way would be easier, {shortcut} paces against {walked}"
   match clue.cause {
-    :joined(_) => "See it bend at the ring. Without the other trail, {against}. With that trail there to follow, {in_favor}."
-    :shunned(_) => "At the ring it swerves in open snow. Without the other trail, {against}. With those prints there to shun, {in_favor}. {who_would(puzzle, clue)}"
-    :van => "See it bend at the ring, although {against}. Something was standing in the way."
+    :joined(_) => "See it bend at the ring. Without the other trail, {bend_loses}. "
+      + "With that trail there to follow, {bend_wins(clue)}."
+    :shunned(_) => "At the ring it swerves in open snow. Without the other trail, {bend_loses}. "
+      + "{why_swerve(clue)} {who_would(puzzle, clue)}"
+    :van => "See it bend at the ring, although {bend_loses}. Something was standing in the way."
   }
+}
+
+fn bend_wins(clue: Clue) -> Text {
+  "the bend wins, {in_paces(clue.with_cause.walked)} against {in_paces(clue.with_cause.shortcut)}"
+}
+
+fn why_swerve(clue: Clue) -> Text {
+  if clue.with_cause.shortcut >= ground.barred {
+    return "But it would mean treading in those prints."
+  }
+
+  "With it there, and 20 paces for each hop or near miss, {bend_wins(clue)}."
 }
 
 fn who_would(puzzle: Night, clue: Clue) -> Str {

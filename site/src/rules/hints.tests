@@ -35,3 +35,12 @@ test "brothers who are swapped are shown Otto's swerve" {
     "The Jazz Club–Billiards trail is Otto's, and came after Felix's Fish Bar–Radio Shop trail."
   )
 }
+
+test "no hint quotes the effort of a way that's barred" {
+  puzzle = Night(written[each(0..written.size)])
+  for clue in puzzle.clues {
+    for word in reasoning(puzzle, clue).replace(".", " ").words() {
+      expect (word.to_int() else 0) < 300
+    }
+  }
+}
