@@ -16,12 +16,19 @@
 .message :global(.solved) { color: #c8ffe4; text-shadow: 0 0 14px #3dffa2; }
 
 .tools { display: grid; grid-template-columns: 1fr 1fr; gap: 0.4rem; min-width: 11.5rem; }
-.tools [aria-pressed="true"] { border-color: #ffe14d; color: #ffe14d; }
+.tools button:not(.primary) { border-color: #3a3e73; background: #1e2148; }
+.tools button[aria-pressed="true"] { border-color: #ffe14d; color: #ffe14d; }
 .walk { grid-column: 1 / -1; }
 .walk:enabled { box-shadow: 0 0 18px #ff5cd066; }
 
+@media (max-height: 50rem), (max-width: 75rem) {
+  .desk { padding-block: 0.35rem; }
+  .message { font-size: 0.82rem; line-height: 1.25; }
+  .message :global(.lead) { font-size: 1.02rem; line-height: 1.15; }
+}
+
 @media (max-width: 36rem) {
-  .desk { grid-template-columns: minmax(0, 1fr); }
+  .desk { grid-template-columns: minmax(0, 1fr); padding: 0.6rem; }
   .message { min-height: 6.5rem; }
   .tools { order: -1; grid-template-columns: 1.5fr 1fr 1fr; }
   .walk { grid-column: auto; }

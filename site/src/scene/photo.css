@@ -6,5 +6,6 @@
 .basin { fill: #27477a; stroke: #c5cff5; stroke-width: 44; }
 .cracks { fill: none; stroke: #9fd0ff; stroke-width: 7; opacity: 0.7; }
 .snowcap { fill: #dbe2ff; }
-.snowcap.shaded { fill: #9eaade; }
+.booth { fill: #173a3c; }
+.hatch { fill: #ffdf9e; filter: drop-shadow(0 0 50px #ffc44d); }
 .news { fill: #232a55; font: bold 96px var(--font-sans); text-anchor: middle; }

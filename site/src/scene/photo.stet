@@ -87,10 +87,10 @@ view Landmark(fixture: Fixture) {
     }
     :kiosk(center) => {
       <g transform="translate({center.x} {center.y})">
-        <rect class="basin" x="-215" y="-155" width="430" height="310" rx="20"/>
-        <path class="snowcap" d="M-215 -155h430l-130 155h-170z"/>
-        <path class="snowcap shaded" d="M-215 -155l130 155h170l130 -155v310h-430z"/>
-        <text class="news" y="120">"NEWS"</text>
+        <rect class="booth" x="-215" y="-40" width="430" height="215" rx="14"/>
+        <rect class="hatch" x="-175" y="25" width="350" height="115" rx="10"/>
+        <path class="snowcap" d="M-170 -180h340l75 150q0 30 -30 30h-430q-30 0 -30 -30z"/>
+        <text class="news" y="116">"NEWS"</text>
       </g>
     }
   }

@@ -4,8 +4,8 @@
 /* The snow is dimmed while something glows on it. */
 .dusk {
   position: absolute;
-  inset: 0;
-  background: radial-gradient(ellipse at 50% 55%, #080a2499 45%, #080a2422 85%);
+  inset: 16.8% 8.8% 9.6%;
+  background: #080a2466;
   opacity: 0;
   transition: opacity 0.5s;
 }

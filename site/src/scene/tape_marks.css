@@ -18,6 +18,8 @@ circle { fill: #ffe14d; }
 .reading {
   display: grid;
   gap: 0;
+  width: max-content;
+  height: max-content;
   min-height: 0;
   padding: 0.2em 0.45em;
   border: 1px solid #ffe14d;
