@@ -1,6 +1,6 @@
 // The strip under the picture, which has the tools and says what's going on.
 import icons { Icon }
-import ../rules/stories { written }
+import ../rules/calendar { NightNumber }
 import ../state/casebook
 import ../state/gossip
 import ../state/hint
@@ -45,14 +45,16 @@ pub view Desk() {
       }
     </div>
     <div class="tools">
-      if replay.outcome == :solved and casebook.number < written.size {
-        <button class="primary walk" on.click={casebook.turn_to(casebook.number + 1)}>
+      if replay.outcome == :solved and NightNumber.of(casebook.number + 1) is some(next) {
+        <button class="primary walk" on.click={casebook.turn_to(next)}>
           "Next night" <Icon name={icons.arrow_right}/>
         </button>
       } else {
         <WalkButton/>
       }
-      <button aria-pressed={tape.is_out} on.click={toggle_tape()}><Icon name={icons.ruler}/>"Tape"</button>
+      <button aria-pressed={tape.is_out} on.click={toggle_tape()}>
+        <Icon name={icons.ruler}/>"Tape"
+      </button>
       <button on.click={ask_for_hint()}><Icon name={icons.lightbulb}/>"Hint"</button>
     </div>
   </section>

@@ -13,6 +13,7 @@ nav { display: flex; flex-wrap: wrap; gap: 0.35rem; }
   font-size: 0.85rem;
 }
 
+select.lamp { width: auto; padding: 0 0.7rem; background: #12142e; text-align: center; cursor: pointer; }
 .lamp:hover { border-color: #bcc4ec; }
 .lamp.lit { border-color: #ffc44d; background: #ffc44d; box-shadow: 0 0 12px #ffc44d88; color: #26233a; }
 .lamp[aria-current] { border: 2px solid white; font-weight: bold; }

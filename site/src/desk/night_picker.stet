@@ -1,4 +1,5 @@
 // A lamp for each night, which is lit once that night is solved.
+import ../rules/calendar { NightNumber, last_night }
 import ../rules/stories { written }
 import ../state/casebook
 
@@ -18,5 +19,25 @@ pub view NightPicker() {
         "{number}"
       </button>
     }
+    <Shoebox/>
   </nav>
+}
+
+// The invented nights are too many for a lamp each.
+view Shoebox() {
+  live is_open = casebook.number > written.size
+
+  <select
+    class="lamp"
+    aria-label="More nights"
+    aria-current={if @is_open { "page" }}
+    value={if @is_open { "{casebook.number}" } else { "" }}
+    on.change={casebook.turn_to(NightNumber.of(value.to_int() else return) else return)}
+  >
+    <option value="" disabled>"More…"</option>
+    for number in written.size + 1..=last_night {
+      tick = if casebook.solved_numbers.has(number) { " ✓" } else { "" }
+      <option value="{number}">"Night {number}{tick}"</option>
+    }
+  </select>
 }

@@ -36,7 +36,13 @@ pub view Stage() {
       <Photo square={@square} shown={casebook.tonight.evidence.tracks}/>
       <div class="dusk" class.fallen={replay.showing is not none or hint.showing is not none}></div>
       <div class="rain"></div>
-      <svg class="marks" viewBox={frame.view_box} aria-hidden="true" on.click={click_snow(event)}>
+      <svg
+        class="marks"
+        viewBox={frame.view_box}
+        role="presentation"
+        aria-hidden="true"
+        on.click={click_snow(event)}
+      >
         if casebook.notes.theory.van is some(van) { <GhostVan van={van}/> }
         if replay.showing is some(walked) {
           if replay.outcome is not none { <Mismatches stretches={walked.stretches}/> }

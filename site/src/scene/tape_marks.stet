@@ -10,7 +10,9 @@ import ./pin { Pin }
 pub view TapeLine() {
   live points = tape.pegs.map(peg => peg.at)
 
-  if @points.size > 2 { <path class="chord" d={line_through([@points[0], @points[@points.size - 1]])}/> }
+  if @points.size > 2 {
+    <path class="chord" d={line_through([@points[0], @points[@points.size - 1]])}/>
+  }
   <path class="tape" d={line_through(@points)}/>
   <path class="ticks" d={line_through(@points)}/>
   for i, point in @points key i { <circle cx={point.x} cy={point.y} r="48"/> }
@@ -33,7 +35,9 @@ pub view TapeButtons() {
     <Pin at={frame.shifted(leg, 190).point_at(1, 2)}>
       <button class="plain reading" aria-pressed={is_trodden} on.click={tape.toggle_trodden(i)}>
         <b>{in_paces(@leg_efforts[i])}</b>
-        <span>if is_trodden { "trodden" } else { "fresh" }</span>
+        <span>
+          if is_trodden { "trodden" } else { "fresh" }
+        </span>
       </button>
     </Pin>
   }

@@ -1,9 +1,9 @@
 // The open night, and the player's notes on every night, which are kept in the browser.
 import json { Json }
 import storage
+import ../rules/calendar { NightNumber, story_for }
 import ../rules/evening { Van }
 import ../rules/night { Night }
-import ../rules/stories { written }
 import ../rules/theory { Theory }
 import ../rules/town { Shop }
 
@@ -24,13 +24,8 @@ Saved is Json
 
 live saved = storage.slot("casebook", Saved {})
 
-pub var number = if 1 <= @saved.value.last_opened <= written.size {
-  @saved.value.last_opened
-} else {
-  1
-}
-
-pub live tonight = Night(written[@number - 1])
+pub var number: NightNumber = NightNumber.of(@saved.value.last_opened) else 1
+pub live tonight = Night(story_for(@number))
 pub live solved_numbers = @saved.value.notes.filter(it => it.is_solved).map(it => it.number)
 
 live blank_notes = Notes { number: @number, theory: Theory(@tonight.evidence.cast) }
@@ -50,7 +45,7 @@ pub fn jot(change: pure fn(edit Notes)) {
   })
 }
 
-pub fn turn_to(wanted: Int) {
+pub fn turn_to(wanted: NightNumber) {
   @number = wanted
   @saved.change(all => all.last_opened = wanted)
 }

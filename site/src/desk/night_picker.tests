@@ -1,0 +1,41 @@
+import test_tabs { BrowserTab, css, open_tab }
+import ../helpers { click_snow, give_doors, headline, move_up, walk_out }
+import ../rules/calendar { story_for }
+
+with test_tabs
+
+fn enter_answer(tab: BrowserTab, number: NightNumber) {
+  answer = story_for(number).answer
+  for place, crossing in answer.crossings {
+    name = crossing.walker.title
+    give_doors(tab, name, crossing.from.title, crossing.to.title)
+    now = tab.texts(css(".who b")).find(name) else panic("{name} isn't in the notebook")
+    if now > place { move_up(tab, name, places: now - place) }
+  }
+
+  if answer.van is some(van) { click_snow(tab, F64(van.column * 2), F64(van.row * 2)) }
+}
+
+test "the last written night can be solved, and leads into the shoebox" {
+  set_time_limit(3m)
+  tab = open_tab("/")
+  tab.click("Night 9")
+  enter_answer(tab, 9)
+  walk_out(tab)
+  tab.click("Next night")
+  expect tab.value("More nights") == "10"
+  expect tab.texts(css("h2")) == ["A Busy Evening"]
+}
+
+test "the last night of all is ticked when it's solved, and has no next" {
+  set_time_limit(3m)
+  tab = open_tab("/")
+  tab.type("More nights", "Night 40")
+  enter_answer(tab, 40)
+  walk_out(tab)
+  expect headline(tab) == "That's just how it happened."
+  expect not tab.is_visible("Next night")
+  tab.click("Night 1")
+  tab.type("More nights", "Night 40 ✓")
+  expect tab.count(css(".stamp")) == 1
+}
