@@ -1,5 +1,6 @@
 import widgets/tooltips
 import ./desk/desk { Desk }
+import ./desk/handbook { Handbook }
 import ./desk/night_picker { NightPicker }
 import ./desk/notebook { Notebook }
 import ./scene/stage { Stage }
@@ -8,6 +9,7 @@ view Page() {
   <div class="game dark">
     <header class="masthead">
       <h1>"Who Crossed the Snow " <em>"First"</em></h1>
+      <Handbook/>
       <NightPicker/>
     </header>
     <main>

@@ -58,3 +58,29 @@ test "a remark goes into the notebook once its shopkeeper is asked, and only onc
   expect tab.texts(css(".fact"))
     == ["Ada set out from the Noodle Bar.", "Nobody set out from the Laundry."]
 }
+
+test "the rules open and close" {
+  tab = open_tab("/")
+  tab.click("Rules")
+  expect tab.is_visible("Some prints are shunned")
+  tab.press("escape")
+  expect not tab.is_visible("Some prints are shunned")
+}
+
+test "the busiest night fits a phone" {
+  tab = open_tab("/")
+  tab.resize(360, 740)
+  tab.click("Night 9")
+  tab.click("Park it")
+  tab.click("Hint")
+  expect not tab.overflows_horizontally(css("html"))
+  expect not tab.overflows_horizontally(css(".notebook"))
+}
+
+test "clicking about at random breaks nothing" {
+  set_time_limit(5m)
+  tab = open_tab("/")
+  tab.click("Night 7")
+  tab.run_random_steps(60)
+  expect tab.count(css(".photo")) == 1 and tab.count(css(".desk")) == 1
+}
