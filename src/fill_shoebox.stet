@@ -4,9 +4,12 @@
 import json
 import random
 import ../site/src/rules/calendar { Snapshot, Theme, last_night, square_for }
+import ../site/src/rules/evening { Evening, play }
 import ../site/src/rules/inventor { Recipe, invent }
 import ../site/src/rules/people { Person }
 import ../site/src/rules/stories { written }
+import ../site/src/rules/town { Square }
+import ../site/src/rules/tracks { Track, picture }
 
 const first_crowded_night = 22
 
@@ -16,7 +19,9 @@ table stars(theme: Theme) -> List<Person> {
   :quarrel       => [:otto, :felix]
 }
 
-fn snapshot(number: Int) -> Snapshot {
+fn picture_of(square: Square, answer: Evening) -> List<Track> { picture(play(square, answer)) }
+
+fn snapshot(number: Int, edit seen: Set<List<Track>>) -> Snapshot {
   var rng = random.new(number)
   theme = Theme.all[(number - written.size - 1) % Theme.all.size]
   ordinary = Person.all.filter(who => who.is_ordinary())
@@ -31,6 +36,10 @@ fn snapshot(number: Int) -> Snapshot {
   loop {
     made = invent(recipe, edit rng) else continue
     if made.facts.size > recipe.square.doors.size { continue }
+    shown = picture_of(recipe.square, made.evening)
+    if seen.has(shown) { continue }
+    seen.add(shown)
+
     witnesses = rng.sample(recipe.square.doors, made.facts.size)
     remarks = List.filled_by(made.facts.size, i => (witnesses[i].shop, made.facts[i]))
     return Snapshot { theme, answer: made.evening, remarks }
@@ -38,5 +47,8 @@ fn snapshot(number: Int) -> Snapshot {
 }
 
 fn main() {
-  for number in written.size + 1..=last_night { Console.print(json.encode(snapshot(number))) }
+  var seen = Set.of(written.map(story => picture_of(story.square, story.answer)))
+  for number in written.size + 1..=last_night {
+    Console.print(json.encode(snapshot(number, edit seen)))
+  }
 }

@@ -5,20 +5,32 @@ import widgets/dialog
 pub view Handbook() {
   var is_open = false
 
-  <button class="ghost small" on.click={@is_open = true}><Icon name={icons.book_open}/>"Rules"</button>
+  <button class="ghost small" on.click={@is_open = true}>
+    <Icon name={icons.book_open}/>"Rules"
+  </button>
   if @is_open {
     <dialog.Dialog class="handbook" aria-label="How to read snow" on.close={@is_open = false}>
       <header>
         <h2>"How to read snow"</h2>
-        <button class="ghost icon" aria-label="Close" on.click={@is_open = false}><Icon name={icons.x}/></button>
+        <button class="ghost icon" aria-label="Close" on.click={@is_open = false}>
+          <Icon name={icons.x}/>
+        </button>
       </header>
-      <Lesson title="Everyone takes the easiest way" earlier="M5 45H115" later="M8 8L30 45H85L105 76">
+      <Lesson
+        title="Everyone takes the easiest way"
+        earlier="M5 45H115"
+        later="M8 8L30 45H85L105 76"
+      >
         "Each person crossed once, from one door to another, and one at a time. A trodden pace is half as hard as a fresh one, however many have trodden it. So a bend onto a trail proves that the trail was already there."
       </Lesson>
       <Lesson title="Some prints are shunned" earlier="M35 4L60 42L85 4" later="M5 30L60 62L115 30">
-        "Pip shuns everyone's, and Otto shuns Felix's. They never walk along those prints. Hopping over them feels like 20 more paces, and so does each near miss: passing within two paces of a place where they bend, meet or end."
+        "Pip shuns everyone's, and Otto shuns Felix's. They never walk along those prints. Hopping over them feels like 20 more paces, and so does each near miss: passing within about three paces of a place where they bend, meet or end. Trails that run together take just one hop."
       </Lesson>
-      <Lesson title="Solid things are walked round" earlier="M42 32H80V54H42Z" later="M5 48L40 28H82L115 48">
+      <Lesson
+        title="Solid things are walked round"
+        earlier="M42 32H80V54H42Z"
+        later="M5 48L40 28H82L115 48"
+      >
         "The fountain and the kiosk are still there. The van isn't, but it stood in one place all evening, lying left to right, and people turned at its corners."
       </Lesson>
       <p>

@@ -1,3 +1,8 @@
+import ./easiest { easiest_way }
+import ./evening { ground_for, play }
+import ./geometry { Leg, Point }
+import ./ground { Ground, fresh_pace }
+
 test "each invented night has exactly one answer, and reasoning reaches it" {
   set_time_limit(5m)
   stories.expect_fair(story_for(each(written.size + 1..=last_night)))
@@ -6,4 +11,31 @@ test "each invented night has exactly one answer, and reasoning reaches it" {
 test "no two nights have the same picture" {
   pictures = List.filled_by(last_night, i => night.Night(story_for(i + 1)).evidence.tracks)
   expect Set.of(pictures).size == 40
+}
+
+// Walkers consider only a short list of places to turn. This lets them turn at any whole pace of
+// the square as well, as a player with the tape could.
+fn least_effort(underfoot: Ground, from: Point, to: Point) -> Int {
+  var stops: List<Point> = [from, to]
+  stops.append(underfoot.turning_places())
+  for x in 1..44 {
+    for y in 1..28 {
+      stop = Point(x * 100, y * 100)
+      if not underfoot.shunned.any(prints => prints.holds(stop)) { stops.push(stop) }
+    }
+  }
+
+  steps = stops.map(a => stops.map(b => underfoot.effort(Leg(a, b))))
+  underfoot.effort_of(easiest_way(steps, 0, 1).map(stop => stops[stop]))
+}
+
+test "on no night could anyone have saved a quarter of a pace by turning somewhere else" {
+  set_time_limit(15m)
+  story = story_for(each(1..=last_night))
+  trails = play(story.square, story.answer)
+  for i, trail in trails {
+    underfoot = ground_for(story.square, story.answer.van, trails[..i], trail.crossing)
+    best = least_effort(underfoot, trail.points[0], trail.points[trail.points.size - 1])
+    expect underfoot.effort_of(trail.points) - best < fresh_pace / 4
+  }
 }

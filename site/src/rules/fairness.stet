@@ -13,11 +13,17 @@ pub fn is_legible(shown: [Track]) -> Bool {
   legs = shown.map(track => track.leg)
   meetings = crossings(legs)
   junctions = legs.flat_map(leg => [leg.from, leg.to]) + meetings
-  shown.all(track => track.walkers <= 3 and track.leg.length() >= shortest_track)
+  shown.all(track => track.walkers <= 3 and not is_stub(track.leg, legs))
     and legs.all(a => legs.all(b => a == b or are_distinct(a, b)))
     and meetings.all(meeting => {
       junctions.count(point => distance(point, meeting) < 2 * pace) == 1
     })
+}
+
+// A short track is fine in the middle of a curve, but would be lost in a fork.
+fn is_stub(leg: Leg, legs: [Leg]) -> Bool {
+  is_in_curve = [leg.from, leg.to].all(end => legs.count(other => other.holds(end)) == 2)
+  leg.length() < shortest_track and not is_in_curve
 }
 
 fn are_distinct(a: Leg, b: Leg) -> Bool {

@@ -13,9 +13,8 @@ pub const hop = 20 * fresh_pace
 // while there's another.
 pub const barred = 1_000_000_000
 
-// Someone who shuns a trail likes to stay `clearance` from its corners, and so turns at `berth`.
-const clearance = 2 * pace
-pub const berth = 240
+// Someone who shuns a trail likes to stay this far from its corners.
+pub const berth = 3 * pace
 
 // `shunned` has the prints that this walker won't tread in, and `corners` has the places where
 // those turn, meet or end.
@@ -48,10 +47,14 @@ pub fn Ground.bars(self, step: Leg) -> Bool {
 
 pub fn Ground.is_trodden(self, step: Leg) -> Bool { @trodden.any(leg => leg.covers(step)) }
 
+// It's an octagon and not a circle, so that the easiest way round it turns only at known places.
+fn berth_of(corner: Point) -> Obstacle { octagon(corner, berth) }
+
 // Brushing past a corner of the shunned prints is as bad as hopping over them.
 pub fn Ground.hops(self, step: Leg) -> Int {
-  @shunned.count(prints => prints.crosses(step))
-    + @corners.count(corner => step.is_within(clearance, corner))
+  @shunned.count(prints => prints.crosses(step)) + @corners.count(
+    corner => step.is_within(berth * 5 / 4, corner) and berth_of(corner).blocks(step)
+  )
 }
 
 pub fn Ground.effort(self, step: Leg) -> Effort {
@@ -67,10 +70,7 @@ pub fn Ground.effort(self, step: Leg) -> Effort {
 
 pub fn Ground.effort_of(self, way: [Point]) -> Int { legs_of(way).sum(step => @effort(step)) }
 
-fn is_clear_of_walls(point: Point) -> Bool {
-  margin = 220
-  margin <= point.x <= square_width - margin and margin <= point.y <= square_height - margin
-}
+fn is_in_square(point: Point) -> Bool { 0 < point.x < square_width and 0 < point.y < square_height }
 
 fn paces_along(leg: Leg) -> List<Point> {
   count = max(leg.length() / pace, 1)
@@ -84,11 +84,24 @@ pub fn Ground.turning_places(self) -> List<Point> {
   places = @obstacles.flat_map(obstacle => obstacle.corners)
     + @trodden.flat_map(leg => paces_along(leg.undirected()))
     + crossings(@trodden)
-    + @corners.flat_map(corner => octagon(corner, berth).corners)
-    + @shunned.flat_map(leg => octagon(leg.undirected().point_at(1, 2), berth).corners)
-  distinct(places.filter(place => {
-    is_clear_of_walls(place) and not @shunned.any(prints => prints.is_within(clearance, place))
-  }))
+    + @corners.flat_map(corner => @places_round(corner))
+    + @shunned.flat_map(prints => places_beside(prints))
+  distinct(places.filter(place => is_in_square(place) and not @is_shunned(place)))
+}
+
+fn Ground.is_shunned(self, place: Point) -> Bool { @shunned.any(prints => prints.holds(place)) }
+
+// If the place to turn happens to be in the shunned prints, the snow just next to it will do.
+fn Ground.places_round(self, corner: Point) -> List<Point> {
+  berth_of(corner).corners.flat_map(place => {
+    if @is_shunned(place) { octagon(place, pace / 8).corners } else { [place] }
+  })
+}
+
+// These are for a walker whose own straight way is in the prints from end to end.
+fn places_beside(prints: Leg) -> List<Point> {
+  ring = octagon(prints.undirected().point_at(1, 2), 2 * pace)
+  ring.corners.filter(place => not prints.is_within(3 * pace / 2, place))
 }
 
 fn Ground.steps_between(self, stops: [Point]) -> List<List<Effort>> {

@@ -24,16 +24,15 @@ test "when only a direction is wrong, the hint is a bend on that trail" {
 test "a misplaced van is shown by its corner" {
   proposed = Evening { ..written[6].answer, van: Van { column: 5, row: 5 } }
   expect conclusions(7, proposed)[0]
-    == "The Arcade–Tailor trail went round the van's top right corner."
+    == "The Arcade–Billiards trail went round the van's top right corner."
 }
 
 test "brothers who are swapped are shown Otto's swerve" {
   var proposed = copy written[5].answer
   proposed.crossings[1].walker = :otto
   proposed.crossings[3].walker = :felix
-  expect conclusions(6, proposed).has(
-    "The Jazz Club–Billiards trail is Otto's, and came after Felix's Fish Bar–Radio Shop trail."
-  )
+  expect conclusions(6, proposed)
+    .has("The Fish Bar–Diner trail is Otto's, and came after Felix's Fish Bar–Billiards trail.")
 }
 
 test "no hint quotes the effort of a way that's barred" {

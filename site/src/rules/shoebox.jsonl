@@ -1,31 +1,31 @@
 {"theme":"crowd","answer":{"crossings":[{"walker":"bruno","from":"toys","to":"baths"},{"walker":"ada","from":"books","to":"cinema"},{"walker":"dov","from":"pawnshop","to":"baths"},{"walker":"celeste","from":"cinema","to":"cafe"}]},"remarks":[["cafe",{"entered":["ada","cinema"]}],["pawnshop",{"same_end":["bruno","dov"]}],["baths",{"was_last":"celeste"}],["cinema",{"just_before":["ada","dov"]}],["toys",{"left":["celeste","cinema"]}]]}
-{"theme":"child","answer":{"crossings":[{"walker":"bruno","from":"garage","to":"tailor"},{"walker":"ada","from":"tailor","to":"arcade"},{"walker":"pip","from":"radios","to":"arcade"},{"walker":"celeste","from":"radios","to":"jazz"}]},"remarks":[["billiards",{"entered":["ada","arcade"]}],["fish",{"nobody_entered":"radios"}],["garage",{"entered":["bruno","tailor"]}]]}
-{"theme":"van","answer":{"crossings":[{"walker":"dov","from":"barber","to":"pharmacy"},{"walker":"bruno","from":"pharmacy","to":"records"},{"walker":"ada","from":"records","to":"metro"},{"walker":"celeste","from":"noodles","to":"records"}],"van":{"column":10,"row":4}},"remarks":[["records",{"entered":["ada","metro"]}],["dance",{"was_last":"celeste"}],["noodles",{"same_end":["bruno","celeste"]}],["metro",{"left":["dov","barber"]}]]}
-{"theme":"quarrel","answer":{"crossings":[{"walker":"ada","from":"hotel","to":"cafe"},{"walker":"dov","from":"hotel","to":"baths"},{"walker":"felix","from":"florist","to":"baths"},{"walker":"otto","from":"cinema","to":"pawnshop"}]},"remarks":[["toys",{"nobody_entered":"hotel"}],["books",{"nobody_left":"baths"}],["cinema",{"just_before":["ada","dov"]}],["cafe",{"nobody_left":"pawnshop"}]]}
+{"theme":"child","answer":{"crossings":[{"walker":"bruno","from":"arcade","to":"tailor"},{"walker":"celeste","from":"fish","to":"tailor"},{"walker":"ada","from":"arcade","to":"radios"},{"walker":"pip","from":"garage","to":"jazz"}]},"remarks":[["garage",{"same_end":["bruno","celeste"]}],["arcade",{"earlier":["bruno","ada"]}],["jazz",{"just_before":["celeste","ada"]}],["radios",{"nobody_entered":"garage"}],["billiards",{"nobody_entered":"arcade"}]]}
+{"theme":"van","answer":{"crossings":[{"walker":"ada","from":"dance","to":"records"},{"walker":"celeste","from":"pharmacy","to":"records"},{"walker":"bruno","from":"pharmacy","to":"laundry"},{"walker":"dov","from":"metro","to":"laundry"}],"van":{"column":18,"row":11}},"remarks":[["records",{"nobody_left":"records"}],["laundry",{"same_end":["bruno","dov"]}],["barber",{"left":["celeste","pharmacy"]}],["pharmacy",{"just_before":["bruno","dov"]}],["metro",{"left":["bruno","pharmacy"]}]]}
+{"theme":"quarrel","answer":{"crossings":[{"walker":"ada","from":"toys","to":"baths"},{"walker":"felix","from":"cinema","to":"books"},{"walker":"otto","from":"books","to":"baths"},{"walker":"dov","from":"pawnshop","to":"baths"}]},"remarks":[["cafe",{"same_end":["otto","dov"]}],["florist",{"entered":["ada","baths"]}],["pawnshop",{"nobody_entered":"cinema"}],["hotel",{"earlier":["otto","dov"]}]]}
 {"theme":"crowd","answer":{"crossings":[{"walker":"bruno","from":"diner","to":"arcade"},{"walker":"celeste","from":"jazz","to":"diner"},{"walker":"dov","from":"garage","to":"jazz"},{"walker":"ada","from":"garage","to":"billiards"}]},"remarks":[["fish",{"entered":["celeste","diner"]}],["arcade",{"never_used":["bruno","jazz"]}],["radios",{"left":["bruno","diner"]}],["garage",{"nobody_entered":"garage"}],["tailor",{"never_used":["dov","billiards"]}],["diner",{"just_before":["dov","ada"]}]]}
-{"theme":"child","answer":{"crossings":[{"walker":"ada","from":"records","to":"metro"},{"walker":"bruno","from":"barber","to":"metro"},{"walker":"celeste","from":"pharmacy","to":"records"},{"walker":"pip","from":"barber","to":"dance"}]},"remarks":[["bakery",{"entered":["bruno","metro"]}],["barber",{"just_before":["bruno","celeste"]}],["noodles",{"nobody_entered":"barber"}],["dance",{"nobody_entered":"pharmacy"}],["laundry",{"entered":["ada","metro"]}],["pharmacy",{"earlier":["ada","celeste"]}]]}
-{"theme":"van","answer":{"crossings":[{"walker":"dov","from":"cafe","to":"cinema"},{"walker":"celeste","from":"toys","to":"cinema"},{"walker":"bruno","from":"cinema","to":"pawnshop"},{"walker":"ada","from":"pawnshop","to":"books"}],"van":{"column":4,"row":9}},"remarks":[["cinema",{"entered":["ada","books"]}],["florist",{"earlier":["dov","celeste"]}],["pawnshop",{"left":["celeste","toys"]}],["baths",{"entered":["dov","cinema"]}],["toys",{"left":["bruno","cinema"]}]]}
-{"theme":"quarrel","answer":{"crossings":[{"walker":"celeste","from":"tailor","to":"fish"},{"walker":"dov","from":"fish","to":"billiards"},{"walker":"felix","from":"arcade","to":"tailor"},{"walker":"otto","from":"garage","to":"jazz"}]},"remarks":[["billiards",{"left":["otto","garage"]}],["garage",{"just_before":["dov","felix"]}],["diner",{"entered":["felix","tailor"]}],["arcade",{"entered":["celeste","fish"]}],["fish",{"entered":["dov","billiards"]}]]}
+{"theme":"child","answer":{"crossings":[{"walker":"bruno","from":"noodles","to":"laundry"},{"walker":"ada","from":"noodles","to":"barber"},{"walker":"pip","from":"dance","to":"metro"},{"walker":"celeste","from":"bakery","to":"dance"}]},"remarks":[["records",{"nobody_entered":"noodles"}],["metro",{"was_first":"bruno"}],["laundry",{"nobody_left":"metro"}],["dance",{"left":["celeste","bakery"]}]]}
+{"theme":"van","answer":{"crossings":[{"walker":"bruno","from":"florist","to":"toys"},{"walker":"celeste","from":"florist","to":"books"},{"walker":"dov","from":"toys","to":"hotel"},{"walker":"ada","from":"baths","to":"pawnshop"}],"van":{"column":18,"row":11}},"remarks":[["pawnshop",{"entered":["ada","pawnshop"]}],["toys",{"left":["celeste","florist"]}],["baths",{"was_last":"ada"}],["cafe",{"left":["dov","toys"]}],["florist",{"entered":["bruno","toys"]}],["hotel",{"earlier":["celeste","dov"]}]]}
+{"theme":"quarrel","answer":{"crossings":[{"walker":"dov","from":"tailor","to":"diner"},{"walker":"celeste","from":"garage","to":"tailor"},{"walker":"felix","from":"radios","to":"jazz"},{"walker":"otto","from":"tailor","to":"radios"}]},"remarks":[["fish",{"entered":["otto","radios"]}],["tailor",{"left":["felix","radios"]}],["garage",{"earlier":["dov","felix"]}],["billiards",{"nobody_left":"diner"}],["jazz",{"nobody_entered":"garage"}],["radios",{"just_before":["celeste","felix"]}]]}
 {"theme":"crowd","answer":{"crossings":[{"walker":"dov","from":"bakery","to":"dance"},{"walker":"ada","from":"pharmacy","to":"bakery"},{"walker":"bruno","from":"dance","to":"metro"},{"walker":"celeste","from":"dance","to":"records"}]},"remarks":[["noodles",{"entered":["bruno","metro"]}],["laundry",{"left":["dov","bakery"]}],["dance",{"left":["celeste","dance"]}],["barber",{"entered":["ada","bakery"]}],["records",{"just_before":["dov","ada"]}],["pharmacy",{"was_last":"celeste"}]]}
-{"theme":"child","answer":{"crossings":[{"walker":"celeste","from":"pawnshop","to":"hotel"},{"walker":"bruno","from":"hotel","to":"toys"},{"walker":"pip","from":"cinema","to":"pawnshop"},{"walker":"dov","from":"baths","to":"pawnshop"}]},"remarks":[["toys",{"same_end":["dov","pip"]}],["hotel",{"left":["bruno","hotel"]}],["florist",{"earlier":["celeste","bruno"]}],["pawnshop",{"entered":["celeste","hotel"]}]]}
+{"theme":"child","answer":{"crossings":[{"walker":"celeste","from":"pawnshop","to":"cinema"},{"walker":"dov","from":"hotel","to":"pawnshop"},{"walker":"pip","from":"hotel","to":"toys"},{"walker":"bruno","from":"hotel","to":"cafe"}]},"remarks":[["hotel",{"just_before":["celeste","dov"]}],["books",{"nobody_entered":"hotel"}],["toys",{"just_before":["dov","pip"]}],["cinema",{"left":["celeste","pawnshop"]}]]}
 {"theme":"van","answer":{"crossings":[{"walker":"dov","from":"arcade","to":"billiards"},{"walker":"ada","from":"radios","to":"arcade"},{"walker":"bruno","from":"garage","to":"billiards"},{"walker":"celeste","from":"garage","to":"jazz"}],"van":{"column":10,"row":5}},"remarks":[["jazz",{"was_last":"celeste"}],["fish",{"nobody_entered":"garage"}],["diner",{"never_used":["bruno","arcade"]}],["billiards",{"same_end":["dov","bruno"]}],["tailor",{"nobody_entered":"radios"}],["garage",{"just_before":["bruno","celeste"]}]]}
-{"theme":"quarrel","answer":{"crossings":[{"walker":"ada","from":"bakery","to":"pharmacy"},{"walker":"felix","from":"metro","to":"pharmacy"},{"walker":"otto","from":"noodles","to":"records"},{"walker":"dov","from":"noodles","to":"laundry"}]},"remarks":[["records",{"same_end":["ada","felix"]}],["dance",{"nobody_entered":"noodles"}]]}
+{"theme":"quarrel","answer":{"crossings":[{"walker":"ada","from":"bakery","to":"pharmacy"},{"walker":"felix","from":"metro","to":"pharmacy"},{"walker":"otto","from":"bakery","to":"dance"},{"walker":"dov","from":"records","to":"dance"}]},"remarks":[["records",{"same_end":["ada","felix"]}],["dance",{"same_end":["otto","dov"]}]]}
 {"theme":"crowd","answer":{"crossings":[{"walker":"ada","from":"baths","to":"books"},{"walker":"dov","from":"baths","to":"pawnshop"},{"walker":"celeste","from":"cinema","to":"pawnshop"},{"walker":"bruno","from":"hotel","to":"pawnshop"}]},"remarks":[["florist",{"entered":["ada","books"]}],["pawnshop",{"same_end":["dov","bruno"]}],["hotel",{"just_before":["celeste","bruno"]}],["cinema",{"left":["celeste","cinema"]}]]}
-{"theme":"child","answer":{"crossings":[{"walker":"dov","from":"arcade","to":"diner"},{"walker":"bruno","from":"jazz","to":"diner"},{"walker":"celeste","from":"jazz","to":"radios"},{"walker":"ada","from":"billiards","to":"fish"},{"walker":"pip","from":"diner","to":"tailor"}]},"remarks":[["arcade",{"entered":["celeste","radios"]}],["garage",{"same_end":["dov","bruno"]}],["radios",{"entered":["pip","tailor"]}],["diner",{"left":["ada","billiards"]}],["billiards",{"left":["bruno","jazz"]}]]}
-{"theme":"van","answer":{"crossings":[{"walker":"ada","from":"records","to":"dance"},{"walker":"bruno","from":"pharmacy","to":"records"},{"walker":"celeste","from":"dance","to":"metro"},{"walker":"dov","from":"dance","to":"bakery"}],"van":{"column":18,"row":8}},"remarks":[["laundry",{"entered":["celeste","metro"]}],["pharmacy",{"just_before":["ada","bruno"]}],["noodles",{"entered":["dov","bakery"]}],["dance",{"entered":["bruno","records"]}],["records",{"left":["ada","records"]}]]}
-{"theme":"quarrel","answer":{"crossings":[{"walker":"dov","from":"cafe","to":"pawnshop"},{"walker":"felix","from":"pawnshop","to":"books"},{"walker":"celeste","from":"baths","to":"pawnshop"},{"walker":"otto","from":"books","to":"florist"},{"walker":"bruno","from":"florist","to":"toys"}]},"remarks":[["pawnshop",{"left":["bruno","florist"]}],["cafe",{"just_before":["felix","celeste"]}],["toys",{"entered":["otto","florist"]}],["cinema",{"same_end":["celeste","dov"]}],["baths",{"entered":["felix","books"]}]]}
+{"theme":"child","answer":{"crossings":[{"walker":"ada","from":"tailor","to":"arcade"},{"walker":"celeste","from":"radios","to":"arcade"},{"walker":"pip","from":"garage","to":"jazz"},{"walker":"dov","from":"garage","to":"billiards"},{"walker":"bruno","from":"jazz","to":"diner"}]},"remarks":[["fish",{"just_before":["pip","dov"]}],["diner",{"just_before":["ada","celeste"]}],["jazz",{"nobody_left":"billiards"}],["garage",{"left":["bruno","jazz"]}],["radios",{"nobody_left":"arcade"}],["billiards",{"left":["pip","garage"]}]]}
+{"theme":"van","answer":{"crossings":[{"walker":"celeste","from":"pharmacy","to":"barber"},{"walker":"bruno","from":"barber","to":"metro"},{"walker":"dov","from":"noodles","to":"barber"},{"walker":"ada","from":"bakery","to":"pharmacy"}],"van":{"column":11,"row":6}},"remarks":[["bakery",{"entered":["bruno","metro"]}],["laundry",{"just_before":["dov","ada"]}],["records",{"never_used":["ada","barber"]}],["dance",{"earlier":["bruno","dov"]}],["barber",{"nobody_entered":"bakery"}],["pharmacy",{"same_end":["dov","celeste"]}]]}
+{"theme":"quarrel","answer":{"crossings":[{"walker":"celeste","from":"pawnshop","to":"cafe"},{"walker":"felix","from":"books","to":"pawnshop"},{"walker":"dov","from":"books","to":"florist"},{"walker":"bruno","from":"baths","to":"toys"},{"walker":"otto","from":"florist","to":"baths"}]},"remarks":[["cafe",{"entered":["celeste","cafe"]}],["pawnshop",{"entered":["otto","baths"]}],["toys",{"just_before":["celeste","felix"]}],["hotel",{"nobody_entered":"books"}],["cinema",{"just_before":["felix","dov"]}],["baths",{"entered":["bruno","toys"]}]]}
 {"theme":"crowd","answer":{"crossings":[{"walker":"dov","from":"radios","to":"fish"},{"walker":"bruno","from":"billiards","to":"arcade"},{"walker":"celeste","from":"tailor","to":"garage"},{"walker":"ada","from":"garage","to":"jazz"}]},"remarks":[["jazz",{"nobody_entered":"radios"}],["tailor",{"entered":["bruno","arcade"]}],["diner",{"earlier":["celeste","ada"]}],["arcade",{"entered":["celeste","garage"]}],["billiards",{"nobody_left":"jazz"}]]}
-{"theme":"child","answer":{"crossings":[{"walker":"ada","from":"bakery","to":"pharmacy"},{"walker":"bruno","from":"dance","to":"bakery"},{"walker":"dov","from":"noodles","to":"bakery"},{"walker":"pip","from":"metro","to":"laundry"},{"walker":"celeste","from":"records","to":"noodles"}]},"remarks":[["metro",{"just_before":["bruno","dov"]}],["laundry",{"nobody_entered":"dance"}],["noodles",{"left":["dov","noodles"]}],["dance",{"nobody_entered":"records"}],["barber",{"entered":["ada","pharmacy"]}],["bakery",{"nobody_left":"laundry"}]]}
-{"theme":"van","answer":{"crossings":[{"walker":"dov","from":"pawnshop","to":"cafe"},{"walker":"ada","from":"pawnshop","to":"baths"},{"walker":"bruno","from":"pawnshop","to":"cinema"},{"walker":"celeste","from":"cinema","to":"toys"}],"van":{"column":18,"row":8}},"remarks":[["toys",{"earlier":["ada","bruno"]}],["cinema",{"was_first":"dov"}],["pawnshop",{"left":["celeste","cinema"]}],["hotel",{"entered":["bruno","cinema"]}],["florist",{"nobody_entered":"pawnshop"}]]}
-{"theme":"quarrel","answer":{"crossings":[{"walker":"celeste","from":"diner","to":"tailor"},{"walker":"felix","from":"radios","to":"jazz"},{"walker":"dov","from":"billiards","to":"fish"},{"walker":"otto","from":"billiards","to":"arcade"},{"walker":"bruno","from":"garage","to":"tailor"}]},"remarks":[["tailor",{"was_first":"celeste"}],["fish",{"entered":["bruno","tailor"]}],["garage",{"nobody_entered":"billiards"}],["billiards",{"nobody_left":"jazz"}],["arcade",{"nobody_left":"tailor"}]]}
+{"theme":"child","answer":{"crossings":[{"walker":"dov","from":"dance","to":"metro"},{"walker":"ada","from":"barber","to":"dance"},{"walker":"pip","from":"laundry","to":"pharmacy"},{"walker":"bruno","from":"noodles","to":"barber"},{"walker":"celeste","from":"dance","to":"bakery"}]},"remarks":[["noodles",{"earlier":["pip","bruno"]}],["records",{"entered":["celeste","bakery"]}],["pharmacy",{"entered":["bruno","barber"]}],["dance",{"left":["ada","barber"]}],["metro",{"entered":["dov","metro"]}],["barber",{"earlier":["bruno","celeste"]}],["laundry",{"entered":["pip","pharmacy"]}]]}
+{"theme":"van","answer":{"crossings":[{"walker":"dov","from":"baths","to":"books"},{"walker":"ada","from":"cinema","to":"books"},{"walker":"celeste","from":"cafe","to":"cinema"},{"walker":"bruno","from":"cafe","to":"hotel"}],"van":{"column":5,"row":10}},"remarks":[["baths",{"nobody_entered":"cafe"}],["florist",{"never_used":["bruno","books"]}],["books",{"just_before":["ada","celeste"]}],["hotel",{"nobody_left":"books"}],["pawnshop",{"entered":["celeste","cinema"]}]]}
+{"theme":"quarrel","answer":{"crossings":[{"walker":"bruno","from":"diner","to":"arcade"},{"walker":"celeste","from":"jazz","to":"diner"},{"walker":"dov","from":"tailor","to":"diner"},{"walker":"felix","from":"tailor","to":"garage"},{"walker":"otto","from":"jazz","to":"garage"}]},"remarks":[["garage",{"left":["dov","tailor"]}],["arcade",{"entered":["felix","garage"]}],["billiards",{"earlier":["dov","felix"]}],["jazz",{"entered":["bruno","arcade"]}],["radios",{"nobody_entered":"jazz"}]]}
 {"theme":"crowd","answer":{"crossings":[{"walker":"dov","from":"metro","to":"dance"},{"walker":"bruno","from":"laundry","to":"metro"},{"walker":"ada","from":"barber","to":"dance"},{"walker":"celeste","from":"pharmacy","to":"bakery"}]},"remarks":[["metro",{"nobody_left":"bakery"}],["laundry",{"left":["bruno","laundry"]}],["barber",{"same_end":["dov","ada"]}],["records",{"just_before":["bruno","ada"]}]]}
-{"theme":"child","answer":{"crossings":[{"walker":"dov","from":"pawnshop","to":"hotel"},{"walker":"bruno","from":"baths","to":"pawnshop"},{"walker":"ada","from":"baths","to":"toys"},{"walker":"pip","from":"cinema","to":"cafe"},{"walker":"celeste","from":"cinema","to":"books"}]},"remarks":[["toys",{"left":["celeste","cinema"]}],["cafe",{"left":["bruno","baths"]}],["pawnshop",{"left":["dov","pawnshop"]}],["florist",{"entered":["ada","toys"]}],["cinema",{"entered":["pip","cafe"]}]]}
-{"theme":"van","answer":{"crossings":[{"walker":"ada","from":"billiards","to":"jazz"},{"walker":"dov","from":"tailor","to":"fish"},{"walker":"celeste","from":"radios","to":"tailor"},{"walker":"bruno","from":"tailor","to":"garage"}],"van":{"column":18,"row":7}},"remarks":[["diner",{"just_before":["dov","celeste"]}],["garage",{"left":["ada","billiards"]}],["arcade",{"left":["celeste","radios"]}],["jazz",{"left":["dov","tailor"]}],["radios",{"entered":["bruno","garage"]}]]}
-{"theme":"quarrel","answer":{"crossings":[{"walker":"bruno","from":"laundry","to":"pharmacy"},{"walker":"felix","from":"metro","to":"laundry"},{"walker":"celeste","from":"noodles","to":"laundry"},{"walker":"otto","from":"pharmacy","to":"records"},{"walker":"ada","from":"barber","to":"pharmacy"}]},"remarks":[["noodles",{"earlier":["celeste","otto"]}],["laundry",{"same_end":["celeste","felix"]}],["records",{"entered":["bruno","pharmacy"]}],["metro",{"left":["otto","pharmacy"]}],["pharmacy",{"left":["ada","barber"]}]]}
+{"theme":"child","answer":{"crossings":[{"walker":"celeste","from":"cinema","to":"pawnshop"},{"walker":"ada","from":"hotel","to":"pawnshop"},{"walker":"pip","from":"toys","to":"hotel"},{"walker":"dov","from":"baths","to":"pawnshop"},{"walker":"bruno","from":"books","to":"hotel"}]},"remarks":[["baths",{"left":["ada","hotel"]}],["hotel",{"earlier":["pip","dov"]}],["cinema",{"nobody_entered":"books"}],["florist",{"same_end":["celeste","dov"]}],["pawnshop",{"left":["pip","toys"]}],["cafe",{"was_last":"bruno"}]]}
+{"theme":"van","answer":{"crossings":[{"walker":"celeste","from":"jazz","to":"billiards"},{"walker":"ada","from":"jazz","to":"radios"},{"walker":"bruno","from":"tailor","to":"radios"},{"walker":"dov","from":"tailor","to":"garage"}],"van":{"column":18,"row":5}},"remarks":[["radios",{"nobody_entered":"jazz"}],["garage",{"left":["dov","tailor"]}],["billiards",{"just_before":["bruno","dov"]}],["jazz",{"left":["bruno","tailor"]}],["tailor",{"just_before":["celeste","ada"]}]]}
+{"theme":"quarrel","answer":{"crossings":[{"walker":"ada","from":"metro","to":"dance"},{"walker":"celeste","from":"dance","to":"barber"},{"walker":"felix","from":"laundry","to":"noodles"},{"walker":"bruno","from":"barber","to":"pharmacy"},{"walker":"otto","from":"metro","to":"laundry"}]},"remarks":[["bakery",{"nobody_entered":"metro"}],["dance",{"just_before":["felix","bruno"]}],["metro",{"left":["celeste","dance"]}],["records",{"nobody_left":"pharmacy"}],["laundry",{"entered":["felix","noodles"]}]]}
 {"theme":"crowd","answer":{"crossings":[{"walker":"dov","from":"florist","to":"baths"},{"walker":"celeste","from":"cafe","to":"hotel"},{"walker":"ada","from":"books","to":"florist"},{"walker":"bruno","from":"pawnshop","to":"books"}]},"remarks":[["cinema",{"left":["ada","books"]}],["florist",{"was_last":"bruno"}],["pawnshop",{"nobody_left":"hotel"}],["books",{"left":["dov","florist"]}],["toys",{"just_before":["ada","bruno"]}],["cafe",{"nobody_entered":"pawnshop"}]]}
-{"theme":"child","answer":{"crossings":[{"walker":"celeste","from":"radios","to":"tailor"},{"walker":"dov","from":"garage","to":"tailor"},{"walker":"bruno","from":"arcade","to":"radios"},{"walker":"ada","from":"jazz","to":"radios"},{"walker":"pip","from":"billiards","to":"garage"}]},"remarks":[["arcade",{"left":["pip","billiards"]}],["tailor",{"nobody_left":"tailor"}],["radios",{"just_before":["dov","bruno"]}],["diner",{"same_end":["bruno","ada"]}],["billiards",{"just_before":["ada","pip"]}],["garage",{"left":["ada","jazz"]}]]}
-{"theme":"van","answer":{"crossings":[{"walker":"celeste","from":"bakery","to":"pharmacy"},{"walker":"bruno","from":"barber","to":"pharmacy"},{"walker":"ada","from":"barber","to":"noodles"},{"walker":"dov","from":"bakery","to":"dance"}],"van":{"column":7,"row":9}},"remarks":[["dance",{"nobody_entered":"barber"}],["noodles",{"left":["celeste","bakery"]}],["barber",{"left":["dov","bakery"]}],["laundry",{"earlier":["bruno","dov"]}],["bakery",{"just_before":["bruno","ada"]}]]}
-{"theme":"quarrel","answer":{"crossings":[{"walker":"ada","from":"pawnshop","to":"cafe"},{"walker":"felix","from":"florist","to":"books"},{"walker":"dov","from":"baths","to":"florist"},{"walker":"otto","from":"hotel","to":"books"},{"walker":"celeste","from":"cinema","to":"toys"}]},"remarks":[["baths",{"entered":["ada","cafe"]}],["toys",{"earlier":["dov","otto"]}],["florist",{"entered":["dov","florist"]}],["hotel",{"entered":["celeste","toys"]}],["cafe",{"left":["felix","florist"]}],["pawnshop",{"nobody_entered":"hotel"}]]}
+{"theme":"child","answer":{"crossings":[{"walker":"bruno","from":"arcade","to":"diner"},{"walker":"ada","from":"jazz","to":"diner"},{"walker":"celeste","from":"diner","to":"fish"},{"walker":"pip","from":"tailor","to":"arcade"},{"walker":"dov","from":"arcade","to":"radios"}]},"remarks":[["jazz",{"nobody_left":"radios"}],["arcade",{"entered":["celeste","fish"]}],["radios",{"left":["ada","jazz"]}],["garage",{"entered":["pip","arcade"]}],["fish",{"same_end":["bruno","ada"]}]]}
+{"theme":"van","answer":{"crossings":[{"walker":"celeste","from":"metro","to":"barber"},{"walker":"ada","from":"barber","to":"noodles"},{"walker":"dov","from":"noodles","to":"bakery"},{"walker":"bruno","from":"bakery","to":"dance"}],"van":{"column":5,"row":10}},"remarks":[["records",{"left":["celeste","metro"]}],["metro",{"entered":["ada","noodles"]}],["pharmacy",{"entered":["bruno","dance"]}],["barber",{"entered":["dov","bakery"]}]]}
+{"theme":"quarrel","answer":{"crossings":[{"walker":"dov","from":"books","to":"pawnshop"},{"walker":"celeste","from":"books","to":"florist"},{"walker":"ada","from":"pawnshop","to":"baths"},{"walker":"felix","from":"books","to":"cinema"},{"walker":"otto","from":"books","to":"baths"}]},"remarks":[["florist",{"entered":["ada","baths"]}],["pawnshop",{"entered":["celeste","florist"]}],["cinema",{"earlier":["celeste","ada"]}],["books",{"left":["felix","books"]}],["baths",{"entered":["dov","pawnshop"]}],["toys",{"left":["otto","books"]}]]}
 {"theme":"crowd","answer":{"crossings":[{"walker":"dov","from":"garage","to":"radios"},{"walker":"celeste","from":"tailor","to":"garage"},{"walker":"ada","from":"radios","to":"fish"},{"walker":"bruno","from":"arcade","to":"tailor"}]},"remarks":[["diner",{"left":["bruno","arcade"]}],["jazz",{"earlier":["dov","celeste"]}],["radios",{"entered":["celeste","garage"]}],["arcade",{"left":["dov","garage"]}],["billiards",{"nobody_left":"fish"}],["fish",{"just_before":["ada","bruno"]}]]}
-{"theme":"child","answer":{"crossings":[{"walker":"celeste","from":"bakery","to":"pharmacy"},{"walker":"bruno","from":"bakery","to":"laundry"},{"walker":"dov","from":"barber","to":"laundry"},{"walker":"ada","from":"dance","to":"bakery"},{"walker":"pip","from":"noodles","to":"records"}]},"remarks":[["records",{"left":["pip","noodles"]}],["bakery",{"earlier":["ada","pip"]}],["noodles",{"left":["bruno","bakery"]}],["pharmacy",{"earlier":["celeste","bruno"]}],["metro",{"left":["ada","dance"]}],["laundry",{"nobody_left":"laundry"}],["barber",{"earlier":["dov","ada"]}],["dance",{"nobody_left":"pharmacy"}]]}
-{"theme":"van","answer":{"crossings":[{"walker":"bruno","from":"cafe","to":"cinema"},{"walker":"ada","from":"cinema","to":"toys"},{"walker":"dov","from":"hotel","to":"cafe"},{"walker":"celeste","from":"cafe","to":"pawnshop"}],"van":{"column":4,"row":11}},"remarks":[["cinema",{"left":["dov","hotel"]}],["pawnshop",{"left":["bruno","cafe"]}],["florist",{"nobody_left":"pawnshop"}],["cafe",{"just_before":["bruno","ada"]}],["hotel",{"left":["ada","cinema"]}],["toys",{"was_last":"celeste"}]]}
+{"theme":"child","answer":{"crossings":[{"walker":"bruno","from":"metro","to":"dance"},{"walker":"celeste","from":"dance","to":"barber"},{"walker":"pip","from":"pharmacy","to":"laundry"},{"walker":"ada","from":"bakery","to":"dance"},{"walker":"dov","from":"records","to":"pharmacy"}]},"remarks":[["metro",{"entered":["celeste","barber"]}],["records",{"left":["bruno","metro"]}],["noodles",{"entered":["ada","dance"]}],["laundry",{"just_before":["ada","dov"]}],["bakery",{"left":["pip","pharmacy"]}],["pharmacy",{"left":["dov","records"]}]]}
+{"theme":"van","answer":{"crossings":[{"walker":"bruno","from":"cafe","to":"cinema"},{"walker":"dov","from":"cinema","to":"books"},{"walker":"celeste","from":"baths","to":"books"},{"walker":"ada","from":"baths","to":"florist"}],"van":{"column":4,"row":5}},"remarks":[["books",{"just_before":["dov","celeste"]}],["florist",{"nobody_left":"books"}],["hotel",{"entered":["ada","florist"]}],["toys",{"left":["dov","cinema"]}],["pawnshop",{"entered":["bruno","cinema"]}]]}

@@ -105,189 +105,159 @@ const table_for_two = Story {
 const untouched = Story {
   title: "Untouched",
   opening: "Pip is seven, and snow that somebody else has used is no good at all. Look for a bend that leads onto nothing.",
-  ending: "Pip went the long way so as to hop just one trail, and arrived with a library book and a line of prints that were entirely her own.",
+  ending: "Pip crossed where two trails ran together, so as to clear them both in one hop. She reached her grandfather's with a line of prints that were entirely her own.",
   square: fountain_court,
   answer: Evening {
     crossings: [
-      Crossing(:dov, :cinema, :books),
-      Crossing(:celeste, :toys, :baths),
-      Crossing(:pip, :hotel, :books),
+      Crossing(:dov, :florist, :baths),
+      Crossing(:celeste, :cafe, :hotel),
+      Crossing(:pip, :cinema, :pawnshop),
     ],
   },
   remarks: [
+    Remark(:hotel, :earlier(:dov, :celeste), "The postman preceded the fortune teller, I believe."),
     Remark(:baths, :nobody_left(:baths), "Out into that, with wet hair? I let nobody leave."),
     Remark(
       :pawnshop,
-      :earlier(:dov, :celeste),
-      "The postman was out there before the fortune teller. That's free.",
+      :nobody_left(:pawnshop),
+      "Nobody's left my shop. You can have that for free.",
     ),
     Remark(
-      :books,
-      :nobody_left(:books),
-      "People have come in, dripping. None of them has gone away.",
+      :cafe,
+      :nobody_entered(:cafe),
+      "Since the snow, not one person has come in. I am ruined.",
     ),
   ],
 }
 
 const last_waltz = Story {
   title: "The Last Waltz",
-  opening: "Five people, and every door in use. Pip won't walk in anyone's prints, but nothing stops the others from walking in hers.",
-  ending: "Bruno and Celeste made the last waltz with a minute to spare. Pip kept her trail spotless, and must never learn that Ada used six paces of it.",
+  opening: "Five people crossed. Pip won't walk in anyone's prints, but nothing stops the others from walking in hers.",
+  ending: "Bruno made the last waltz with a bar to spare. Pip left a spotless trail, and must never learn that Celeste used fourteen paces of it.",
   square: lantern_square,
   answer: Evening {
     crossings: [
-      Crossing(:dov, :bakery, :noodles),
-      Crossing(:bruno, :bakery, :dance),
-      Crossing(:celeste, :barber, :dance),
+      Crossing(:dov, :barber, :noodles),
+      Crossing(:ada, :pharmacy, :barber),
       Crossing(:pip, :laundry, :metro),
-      Crossing(:ada, :records, :pharmacy),
+      Crossing(:celeste, :records, :noodles),
+      Crossing(:bruno, :records, :dance),
     ],
   },
   remarks: [
-    Remark(:pharmacy, :nobody_left(:pharmacy), "Nobody has left. These things can't be hurried."),
-    Remark(
-      :dance,
-      :same_end(:bruno, :celeste),
-      "Where Celeste goes, darling, Bruno goes. Tonight as well.",
-    ),
+    Remark(:pharmacy, :nobody_entered(:pharmacy), "Nobody has come in. The colds start tomorrow."),
+    Remark(:dance, :same_end(:dov, :celeste), "Dov and Celeste, darling, in at the same door!"),
     Remark(:metro, :nobody_left(:metro), "No trains in, so no one's come up."),
-    Remark(
-      :laundry,
-      :earlier(:pip, :ada),
-      "The little one was safely over before Ada set foot outside.",
-    ),
-    Remark(
-      :bakery,
-      :nobody_entered(:bakery),
-      "I turned the sign to Closed when it snowed. Nobody came in.",
-    ),
+    Remark(:laundry, :earlier(:pip, :celeste), "The little one was over before Celeste set out."),
     Remark(
       :barber,
-      :never_used(:celeste, :bakery),
-      "Celeste, at the bakery? Never. The cards said no bread.",
+      :never_used(:bruno, :barber),
+      "Bruno? Not through my door. I did him last week.",
     ),
+    Remark(:records, :nobody_entered(:records), "No one's come in. Maybe it's the bagpipe album."),
   ],
 }
 
 const brothers = Story {
   title: "The Brothers",
   opening: "Otto hasn't spoken to Felix since the business with the toy tram, forty years ago. He'll take anyone's trail, until he finds his brother's prints in it.",
-  ending: "Otto was making good time in Bruno's trail when he saw whose boots came next. He stepped out into the deep snow, and went round.",
+  ending: "Otto was making good time in Bruno's trail when he saw whose boots came next. He stepped out into the deep snow, and went round. His chips were cold.",
   square: old_market,
   answer: Evening {
     crossings: [
-      Crossing(:dov, :billiards, :fish),
-      Crossing(:felix, :radios, :fish),
-      Crossing(:bruno, :diner, :jazz),
-      Crossing(:otto, :jazz, :billiards),
+      Crossing(:dov, :garage, :radios),
+      Crossing(:bruno, :fish, :radios),
+      Crossing(:felix, :fish, :billiards),
+      Crossing(:otto, :diner, :fish),
     ],
   },
   remarks: [
-    Remark(
-      :jazz,
-      :left(:otto, :jazz),
-      "Otto walked out when we played Brother, Can You Spare a Dime.",
-    ),
+    Remark(:fish, :never_used(:dov, :fish), "The postman's not been in or out of here, love."),
     Remark(
       :tailor,
-      :same_end(:dov, :felix),
-      "Dov and Felix went in at the same door, both in dreadful coats.",
+      :same_end(:dov, :bruno),
+      "Dov and Bruno went in at one door, in dreadful coats.",
     ),
     Remark(:diner, :nobody_entered(:diner), "Nobody's come in, hon. Want some pie?"),
+    Remark(:billiards, :nobody_left(:billiards), "Nobody walks out on a final. Shh."),
   ],
 }
 
 const the_van = Story {
   title: "What Wasn't There",
   opening: "A van stood in the market all evening, and the wind has since filled in its ruts. All that's left is the shape of people going round it.",
-  ending: "It was a piano van, outside the Jazz Club, where it's forbidden to park. Four people walked round it, and not one of them got the number.",
+  ending: "It was a piano van, for the Jazz Club, right where it's forbidden to park. Four people walked round it, and not one of them got the number.",
   square: old_market,
   answer: Evening {
     crossings: [
-      Crossing(:celeste, :tailor, :arcade),
-      Crossing(:bruno, :jazz, :diner),
-      Crossing(:dov, :radios, :jazz),
-      Crossing(:ada, :garage, :tailor),
+      Crossing(:bruno, :billiards, :arcade),
+      Crossing(:celeste, :tailor, :garage),
+      Crossing(:ada, :diner, :tailor),
+      Crossing(:dov, :arcade, :radios),
     ],
-    van: Van { column: 13, row: 4 },
+    van: Van { column: 12, row: 9 },
   },
   remarks: [
-    Remark(
-      :arcade,
-      :left(:celeste, :tailor),
-      "Celeste came out of the tailor's in a new cape. Cost me a life.",
-    ),
-    Remark(:fish, :was_last(:ada), "Ada was the last one over. She always is, poor love."),
-    Remark(:jazz, :left(:bruno, :jazz), "Bruno slipped out between sets. Van? What van?"),
+    Remark(:arcade, :left(:celeste, :tailor), "Celeste swept out of the tailor's. Cost me a life."),
+    Remark(:jazz, :just_before(:bruno, :celeste), "Bruno, and Celeste on the next beat. What van?"),
     Remark(:tailor, :entered(:ada, :tailor), "Ada came in to have a button seen to."),
-    Remark(:radios, :nobody_entered(:radios), "Incoming: nil. Over."),
+    Remark(:radios, :nobody_left(:radios), "Outgoing: nil. Over."),
+    Remark(:billiards, :nobody_entered(:billiards), "No one's come in. I've been playing myself."),
   ],
 }
 
 const late_show = Story {
   title: "The Late Show",
-  opening: "Pip and Otto are both out, and both swerving. Only one of them would ever follow a trail. Remember that the fountain bends people too.",
-  ending: "The film was about two brothers. Otto left before the end, went a long way round Felix's prints, and asked Mr Tock if they still made that tram.",
+  opening: "Pip and Otto are both out, and both swerving. Only one of them would ever follow a trail.",
+  ending: "The film was about two brothers. Otto left before the end, gave Felix's prints a wide berth, and asked Mr Tock if they still made that tram.",
   square: fountain_court,
   answer: Evening {
     crossings: [
-      Crossing(:celeste, :baths, :florist),
-      Crossing(:felix, :hotel, :cafe),
-      Crossing(:ada, :cafe, :cinema),
+      Crossing(:celeste, :books, :florist),
+      Crossing(:felix, :pawnshop, :cafe),
+      Crossing(:ada, :cinema, :pawnshop),
       Crossing(:otto, :cinema, :toys),
-      Crossing(:pip, :books, :cinema),
+      Crossing(:pip, :baths, :pawnshop),
     ],
   },
   remarks: [
-    Remark(:hotel, :nobody_entered(:hotel), "We have had no arrivals this evening."),
+    Remark(:hotel, :same_end(:ada, :pip), "Miss Ada and Miss Pip retired through the same door."),
     Remark(
       :florist,
       :nobody_left(:florist),
       "Nobody's gone out. The draught would kill the orchids.",
     ),
-    Remark(
-      :pawnshop,
-      :same_end(:ada, :pip),
-      "Ada's minding Pip tonight. They were to meet indoors, and they did.",
-    ),
+    Remark(:cafe, :nobody_left(:cafe), "Nobody has left. I have not brought the bill."),
     Remark(:toys, :nobody_left(:toys), "No one has left. Someone's taking a long time to choose."),
   ],
 }
 
 const the_thaw = Story {
   title: "The Thaw",
-  opening: "The last snow of the winter, with everyone in it: the child, the brothers, and that van again. By morning it will all be water.",
+  opening: "The last snow of the winter, with everything in it: the child, the brothers, and that van again. By morning it will all be water.",
   ending: "Otto went round his brother's prints one last time, and left a small parcel with Mrs Lin. The rain took every trail by dawn, so nobody can say which way Felix came to fetch it. They say he ran.",
   square: lantern_square,
   answer: Evening {
     crossings: [
-      Crossing(:bruno, :noodles, :records),
-      Crossing(:felix, :metro, :records),
+      Crossing(:bruno, :noodles, :barber),
+      Crossing(:felix, :metro, :barber),
+      Crossing(:pip, :metro, :records),
+      Crossing(:ada, :metro, :laundry),
       Crossing(:otto, :laundry, :noodles),
-      Crossing(:pip, :metro, :pharmacy),
-      Crossing(:ada, :bakery, :pharmacy),
-      Crossing(:celeste, :dance, :metro),
+      Crossing(:celeste, :bakery, :noodles),
     ],
-    van: Van { column: 8, row: 6 },
+    van: Van { column: 9, row: 11 },
   },
   remarks: [
+    Remark(:noodles, :left(:ada, :metro), "Ada came up from the Metro. I still have her scarf."),
+    Remark(:pharmacy, :earlier(:ada, :otto), "Ada went by some time before Otto did."),
+    Remark(:dance, :was_last(:celeste), "Celeste was the last across. She knew she would be."),
+    Remark(:metro, :nobody_entered(:metro), "Plenty came up off the last train. None went down."),
+    Remark(:bakery, :same_end(:otto, :celeste), "Otto and Celeste went in at the same door."),
     Remark(
-      :pharmacy,
-      :nobody_left(:pharmacy),
-      "Nobody has left. There's a grazed knee being seen to.",
-    ),
-    Remark(:dance, :nobody_entered(:dance), "Not one arrival. The band is playing to the chairs."),
-    Remark(:metro, :was_last(:celeste), "Celeste was the last across. Said she knew she would be."),
-    Remark(
-      :laundry,
-      :nobody_entered(:laundry),
-      "Nobody's come in. Who washes, with rain on the way?",
-    ),
-    Remark(:bakery, :same_end(:ada, :pip), "Ada went in at whichever door Pip did."),
-    Remark(
-      :barber,
+      :records,
       :same_end(:bruno, :felix),
-      "Bruno and Felix finished up in the same place, arguing about tubas.",
+      "Bruno and Felix wound up in one place, talking tubas.",
     ),
   ],
 }
