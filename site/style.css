@@ -4,7 +4,8 @@
 
 :root { --font-heading: "Iowan Old Style", Georgia, "Liberation Serif", serif; }
 
-body { background: radial-gradient(ellipse at 30% 0, #1c1b44, #080916 70%) fixed; }
+html { background: #080916; }
+body { background: radial-gradient(ellipse at 30% 0, #1c1b44, #080916 70%); }
 
 /* The picture is as large as it can be while the desk below it still fits in the window. */
 .game {
@@ -23,6 +24,7 @@ body { background: radial-gradient(ellipse at 30% 0, #1c1b44, #080916 70%) fixed
 .zoomable-frame { border-radius: 10px; }
 .zoomable-fit { width: 100%; }
 .zoomable-buttons { flex-direction: column; }
+.zoomable-buttons button { background: #1e2148; }
 
 .masthead {
   grid-column: 1 / -1;

@@ -17,3 +17,9 @@ select.lamp { width: auto; padding: 0 0.7rem; background: #12142e; text-align: c
 .lamp:hover { border-color: #bcc4ec; }
 .lamp.lit { border-color: #ffc44d; background: #ffc44d; box-shadow: 0 0 12px #ffc44d88; color: #26233a; }
 .lamp[aria-current] { border: 2px solid white; font-weight: bold; }
+
+@media (max-width: 36rem) {
+  nav { justify-content: space-between; gap: 2px; width: 100%; }
+  .lamp { min-width: 1.8rem; height: 1.8rem; }
+  select.lamp { padding: 0 0.4rem; field-sizing: content; }
+}

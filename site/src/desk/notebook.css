@@ -99,3 +99,11 @@ select {
 
 select.blank { color: var(--faded-ink); font-style: italic; }
 .habit { grid-column: 1 / -1; margin: 0.2rem 0 0; font: italic 0.88rem/1.2 var(--font-heading); }
+
+.steps { display: grid; gap: 0.35rem; margin: 0; padding-left: 1.3rem; font: 0.98rem/1.3 var(--font-heading); }
+
+@media (max-width: 28rem) {
+  .notebook { padding-inline: 0.6rem; border-left-width: 6px; }
+  .guess { grid-template-columns: 5.4rem 1fr auto 1fr; }
+  .who small { display: none; }
+}

@@ -33,7 +33,20 @@ pub view Notebook() {
       if casebook.tonight.evidence.has_van { <VanRow/> }
     </section>
     <Remarks/>
+    if casebook.number == 1 { <FirstSteps/> }
   </aside>
+}
+
+view FirstSteps() {
+  <section>
+    <h3>"How it's done"</h3>
+    <ol class="steps">
+      <li>"Study the bends. Nobody turns onto a trail that isn't there yet."</li>
+      <li>"Ask the shopkeepers what they saw."</li>
+      <li>"Give each person two doors, and drag them into order."</li>
+      <li>"Walk it out, and see if your footprints fit the tracks."</li>
+    </ol>
+  </section>
 }
 
 view Stamp() {

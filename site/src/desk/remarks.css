@@ -2,6 +2,7 @@
 p { margin: 0; }
 .fact { color: #1d3480; font-size: 0.92rem; }
 .quote { color: var(--faded-ink); font: italic 0.86rem/1.2 var(--font-heading); }
+cite { white-space: nowrap; }
 
 button {
   display: flex;

@@ -16,7 +16,7 @@ pub view Remarks() {
             </button>
           } else {
             <p class="fact">{remark.fact.sentence()}</p>
-            <p class="quote">"“{remark.words}” — {remark.shop.keeper}"</p>
+            <p class="quote">"“{remark.words}” " <cite>"— {remark.shop.keeper}"</cite></p>
           }
         </li>
       }

@@ -67,7 +67,7 @@ fn bend_wins(clue: Clue) -> Text {
 
 fn why_swerve(clue: Clue) -> Text {
   if clue.with_cause.shortcut >= ground.barred {
-    return "But it would mean treading in those prints."
+    return "But the dashed way treads in those prints."
   }
 
   "With it there, and 20 paces for each hop or near miss, {bend_wins(clue)}."

@@ -17,7 +17,7 @@ pub const written: List<Story> = [
 
 const first_snow = Story {
   title: "First Snow",
-  opening: "Two people crossed tonight. One had the whole white square to choose from, and walked straight. The other found a trail waiting.",
+  opening: "The snow has stopped, the rain is starting, and you have one picture of the square before its tracks melt. Two people crossed. Who went where, and who went first?",
   ending: "Bruno ploughed straight over to fetch his dress shirt. Ada, twelve hours on her feet, borrowed his trail for as long as it was going her way.",
   square: lantern_square,
   answer: Evening {

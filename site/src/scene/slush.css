@@ -11,3 +11,5 @@
 
 .tally circle { fill: #0b0d22; stroke: #c7d0f7; stroke-width: 8; }
 .tally text { fill: white; font: bold 84px var(--font-sans); text-anchor: middle; }
+
+@container (max-width: 32rem) { .tally > * { scale: 1.6; } }
