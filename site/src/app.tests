@@ -44,6 +44,24 @@ test "the theory can be turned round and reordered by the keys, and outlasts a r
   expect (tab.value("Ada from"), tab.value("Ada to")) == ("bakery", "metro")
 }
 
+test "two people can trade trails, which keep their doors and their order" {
+  tab = open_tab("/")
+  for door in ["Metro door", "Laundry door", "Bakery door"] { tab.click(door) }
+  tab.click("Not Ada?")
+  tab.click("Trade trails with Bruno")
+  expect tab.texts(css(".who b")) == ["Bruno", "Ada"]
+  expect tab.texts(css(".place")) == ["1", "2"]
+  expect (tab.value("Bruno from"), tab.value("Bruno to")) == ("metro", "laundry")
+  expect (tab.value("Ada from"), tab.value("Ada to")) == ("bakery", "")
+}
+
+test "a row can be dragged into order" {
+  tab = open_tab("/")
+  tab.drag("Move Bruno", "Move Ada")
+  wait(1s)
+  expect tab.texts(css(".who b")) == ["Bruno", "Ada"]
+}
+
 test "a remark goes into the notebook once its shopkeeper is asked, and only once" {
   tab = open_tab("/")
   expect tab.count(css(".fact")) == 0

@@ -56,54 +56,8 @@ h2 { margin: 0.15rem 0 0.3rem; font: bold 1.75rem/1.15 var(--font-heading); }
 .notebook :global(ul:has(.guess)) { gap: 0.3rem; }
 .notebook :global(li:has(.guess)) { gap: 0; padding: 0.25rem 0.5rem 0.3rem 0; border-color: #d5cab1; background: #f8f3e7; }
 
-.guess {
-  display: grid;
-  grid-template-columns: 7rem 1fr auto 1fr;
-  align-items: center;
-  gap: 0 2px;
-  width: 100%;
-}
-
-.who { display: flex; justify-content: start; align-items: center; gap: 0.45rem; padding: 0; line-height: 1.1; }
-.who small { display: block; color: var(--faded-ink); font-size: 0.7rem; white-space: nowrap; }
-
-.place {
-  display: grid;
-  flex: none;
-  place-items: center;
-  width: 1.55rem;
-  height: 1.55rem;
-  border: 1px solid var(--ink);
-  border-radius: 50%;
-  font-weight: bold;
-}
-
-.who[aria-pressed="true"] { background: none; }
-.who[aria-pressed="true"] .place { outline: 2px solid var(--ink); outline-offset: 1px; }
-.turn { display: grid; place-items: center; width: 1.5rem; height: 2rem; padding: 0; }
-
-select {
-  width: 100%;
-  min-width: 0;
-  min-height: 2rem;
-  padding: 0 0.2rem;
-  border-width: 0 0 1px;
-  border-radius: 0;
-  background: none;
-  box-shadow: none;
-  color: #1d3480;
-  font-size: 0.85rem;
-  text-align: center;
-  cursor: pointer;
-}
-
-select.blank { color: var(--faded-ink); font-style: italic; }
-.habit { grid-column: 1 / -1; margin: 0.2rem 0 0; font: italic 0.88rem/1.2 var(--font-heading); }
-
 .steps { display: grid; gap: 0.35rem; margin: 0; padding-left: 1.3rem; font: 0.98rem/1.3 var(--font-heading); }
 
 @media (max-width: 28rem) {
   .notebook { padding-inline: 0.6rem; border-left-width: 6px; }
-  .guess { grid-template-columns: 5.4rem 1fr auto 1fr; }
-  .who small { display: none; }
 }

@@ -77,6 +77,18 @@ pub fn Theory.move(edit self, walker: Person, place: Size) {
   @guesses.insert(min(place, @guesses.size), moved)
 }
 
+// The two people trade trails. The trails keep their doors and their order.
+pub fn Theory.trade(edit self, one: Person, other: Person) {
+  claim @guesses.size == old @guesses.size
+  claim every i, guess in old @guesses { @guesses[i] == Guess { ..guess, walker: traded(guess.walker, one, other) } }
+
+  @guesses = @guesses.map(it => Guess { ..it, walker: traded(it.walker, one, other) })
+}
+
+fn traded(who: Person, one: Person, other: Person) -> Person {
+  if who == one { other } else if who == other { one } else { who }
+}
+
 // Anyone who doesn't have both doors yet stays at home.
 pub fn Theory.evening(self) -> Evening {
   Evening { crossings: @guesses.filter_map(guess => guess.crossing()), van: @van }
