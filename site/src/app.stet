@@ -4,6 +4,7 @@ import ./desk/handbook { Handbook }
 import ./desk/night_picker { NightPicker }
 import ./desk/notebook { Notebook }
 import ./scene/stage { Stage }
+import ./state/casebook
 
 view Page() {
   <div class="game dark">
@@ -13,10 +14,10 @@ view Page() {
       <NightPicker/>
     </header>
     <main>
-      <Stage/>
+      <Stage key={casebook.number}/>
       <Desk/>
     </main>
-    <Notebook/>
+    <Notebook key={casebook.number}/>
     <tooltips.Tooltips/>
   </div>
 }

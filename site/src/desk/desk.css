@@ -19,7 +19,7 @@
 .tools button:not(.primary) { border-color: #3a3e73; background: #1e2148; }
 .tools button[aria-pressed="true"] { border-color: #ffe14d; color: #ffe14d; }
 .walk { grid-column: 1 / -1; }
-.walk:enabled { box-shadow: 0 0 18px #ff5cd066; }
+.primary:enabled { box-shadow: 0 0 18px #ff5cd066; }
 
 @media (max-height: 50rem), (max-width: 75rem) {
   .desk { padding-block: 0.35rem; }

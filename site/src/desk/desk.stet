@@ -1,6 +1,5 @@
 // The strip under the picture, which has the tools and says what's going on.
 import icons { Icon }
-import ../rules/calendar { NightNumber }
 import ../state/casebook
 import ../state/gossip
 import ../state/hint
@@ -45,13 +44,7 @@ pub view Desk() {
       }
     </div>
     <div class="tools">
-      if replay.outcome == :solved and NightNumber.of(casebook.number + 1) is some(next) {
-        <button class="primary walk" on.click={casebook.turn_to(next)}>
-          "Next night" <Icon name={icons.arrow_right}/>
-        </button>
-      } else {
-        <WalkButton/>
-      }
+      <WalkButton/>
       <button aria-pressed={tape.is_out} on.click={toggle_tape()}>
         <Icon name={icons.ruler}/>"Tape"
       </button>
@@ -62,7 +55,8 @@ pub view Desk() {
 
 view WalkButton() {
   <button
-    class="primary walk"
+    class="walk"
+    class.primary={replay.outcome != :solved}
     disabled={casebook.notes.theory.evening().crossings.is_empty()}
     on.click={if replay.is_walking { replay.skip_to_end() } else { walk_out() }}
   >

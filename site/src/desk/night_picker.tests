@@ -22,6 +22,9 @@ test "the last written night can be solved, and leads into the shoebox" {
   tab.click("Night 9")
   enter_answer(tab, 9)
   walk_out(tab)
+
+  // A stray click on the snow mustn't move the van and spoil the ending.
+  click_snow(tab, 30.0, 8.0)
   tab.click("Next night")
   expect tab.value("More nights") == "10"
   expect tab.texts(css("h2")) == ["A Busy Evening"]

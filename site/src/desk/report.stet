@@ -1,4 +1,5 @@
 // What a finished replay showed.
+import ../rules/calendar { NightNumber }
 import ../rules/night { Remark }
 import ../rules/verdict { Verdict }
 import ../state/casebook
@@ -27,7 +28,12 @@ pub view Report(outcome: Verdict) {
       if remarks.first() is some(remark) { <Objection remark={remark}/> }
     }
     :solved => {
-      <p class="lead solved">"That's just how it happened."</p>
+      <div class="closing">
+        <p class="lead solved">"That's just how it happened."</p>
+        if NightNumber.of(casebook.number + 1) is some(next) {
+          <button class="primary small" on.click={casebook.turn_to(next)}>"Next night"</button>
+        }
+      </div>
       <p>{casebook.tonight.story.ending}</p>
     }
   }

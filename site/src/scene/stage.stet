@@ -23,7 +23,7 @@ fn click_snow(event: PointerEvent) {
   point = frame.point_under(event.x / event.width, event.y / event.height) else return
   if tape.is_out {
     tape.peg(snap(casebook.tonight.evidence, point))
-  } else if casebook.tonight.evidence.has_van {
+  } else if casebook.tonight.evidence.has_van and replay.outcome != :solved {
     casebook.park(Van.nearest(point))
   }
 }
@@ -52,8 +52,8 @@ pub view Stage() {
         } else {
           <Sketch square={@square} guesses={casebook.notes.theory.guesses}/>
         }
-        <Tallies shown={casebook.tonight.evidence.tracks}/>
         <TapeLine/>
+        <Tallies shown={casebook.tonight.evidence.tracks}/>
       </svg>
       if tape.is_out { <TapeButtons/> } else { <Doorsteps/> }
       <Shopkeepers/>

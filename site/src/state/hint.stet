@@ -3,15 +3,13 @@ import ../rules/clues { Clue }
 import ../rules/hints { hints_for }
 import ./casebook
 
-var chosen: Clue? = none
-
-pub live showing = casebook.tonight.clues.first_where(clue => clue == @chosen)
+pub var showing: Clue? = none
 
 // Asking again moves on to the next bend that would help.
 pub fn ask() {
   useful = hints_for(casebook.tonight, casebook.notes.theory.evening())
   place = useful.find_where(clue => clue == @showing).map(it => (it + 1) % useful.size) else 0
-  @chosen = useful[place]
+  @showing = useful[place]
 
   number =
     casebook.tonight.clues.find(useful[place]) else panic("a hint is one of the night's clues")
@@ -20,4 +18,10 @@ pub fn ask() {
   })
 }
 
-pub fn dismiss() { @chosen = none }
+pub fn dismiss() { @showing = none }
+
+task leave_behind {
+  restart on casebook.number
+
+  dismiss()
+}
