@@ -15,8 +15,8 @@
   min-height: 0;
   padding: 0;
   place-items: center;
-  width: 1.55rem;
-  height: 1.55rem;
+  width: 1.7rem;
+  height: 1.7rem;
   border: 1px solid var(--ink);
   border-radius: 50%;
   font-weight: bold;

@@ -1,5 +1,6 @@
 // The tracks, with the neon shining in them. A track has one row of prints for each person who
 // walked it. This is given no trails, so it can't betray which tracks belong together.
+import ../rules/geometry { Point, distance }
 import ../rules/ground { square_height, square_width }
 import ../rules/town { Square }
 import ../rules/tracks { Track }
@@ -59,10 +60,22 @@ view Strokes(shown: List<Track>, extra: Int) {
   }
 }
 
+// A label at a crossing could belong to either track, so it goes as far from other tracks as it
+// can.
+fn clearest_spot(track: Track, shown: [Track]) -> Point {
+  others = shown.filter(other => other != track)
+  spots = [4, 3, 5, 2, 6].map(eighths => track.leg.point_at(eighths, 8))
+  spots.max_by(spot => room_at(spot, others)) else panic("there are five spots")
+}
+
+fn room_at(spot: Point, others: [Track]) -> Int {
+  others.map(other => distance(other.leg.nearest_to(spot), spot)).min() else 0
+}
+
 // The rows are slow to count by eye, so each shared track is labeled too.
 pub view Tallies(shown: List<Track>) {
   for track in shown if track.walkers > 1 {
-    at = track.leg.point_at(1, 2)
+    at = clearest_spot(track, shown)
     <g class="tally" transform="translate({at.x} {at.y})">
       <circle r="62"/>
       <text y="30">"{track.walkers}"</text>
