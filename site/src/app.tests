@@ -5,6 +5,18 @@ with test_tabs
 test "the first night shows five tracks, one of them walked twice" {
   tab = open_tab("/")
   expect tab.count(css(".water path")) == 5
+  for track in [
+    "M0 1200L1200 1336",
+    "M600 0L1200 1336",
+    "M1200 1336L2900 1529",
+    "M2900 1529L3500 2800",
+    "M2900 1529L4400 1700",
+  ] {
+    expect tab.count(css(".water path[d='{track}']")) == 1
+  }
+
+  // Each of the six rows of prints has a left foot and a right.
+  expect tab.count(css(".prints")) == 12
   expect tab.texts(css(".tally")) == ["2"]
 }
 

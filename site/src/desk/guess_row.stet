@@ -41,7 +41,9 @@ pub view GuessRow(guess: Guess) {
 view WhoMenu(walker: Person) {
   <menus.Menu class="plain who" aria-label="Not {walker.title}?">
     view label() {
-      <span><b>{walker.title}</b><Icon name={icons.chevron_down}/><small>{walker.about}</small></span>
+      <span>
+        <b>{walker.title}</b><Icon name={icons.chevron_down}/><small>{walker.about}</small>
+      </span>
     }
     for other in casebook.tonight.evidence.cast if other != walker {
       <menus.MenuItem on.click={casebook.jot(notes => notes.theory.trade(walker, other))}>

@@ -82,6 +82,8 @@ pub fn walk(square: Square, van: Van?, earlier: [Trail], crossing: Crossing) -> 
   claim result.crossing == crossing
   claim result.points.first() == square.doorstep(crossing.from)
   claim result.points.last() == square.doorstep(crossing.to)
+  claim result.points == ground_for(square, van, earlier, crossing)
+    .easiest(square.doorstep(crossing.from), square.doorstep(crossing.to))
 
   underfoot = ground_for(square, van, earlier, crossing)
   points = underfoot.easiest(square.doorstep(crossing.from), square.doorstep(crossing.to))

@@ -3,7 +3,7 @@ import ./evening { ground_for, play }
 import ./fairness { deduced_readings, is_legible, shows_habit_of }
 import ./geometry { legs_of }
 import ./night { Night }
-import ./solver { castings, readings }
+import ./solver { Evidence, castings, readings }
 
 fn answers_among(puzzle: Night, found: [Evening]) -> List<Evening> {
   found
@@ -27,6 +27,11 @@ pub fn expect_fair(story: Story) {
   // Of all the evenings that there could be, one leaves this picture and suits the shopkeepers.
   found = readings(puzzle.evidence)
   expect answers_among(puzzle, found) == [story.answer]
+
+  // A player who never parks the van can't get away with it.
+  if puzzle.evidence.has_van {
+    expect readings(Evidence { ..puzzle.evidence, has_van: false }).is_empty()
+  }
 
   // The bends and the remarks lead to it, with no replaying.
   expect answers_among(puzzle, deduced_readings(puzzle.clues, story.answer.van)) == [story.answer]

@@ -80,7 +80,9 @@ pub fn Theory.move(edit self, walker: Person, place: Size) {
 // The two people trade trails. The trails keep their doors and their order.
 pub fn Theory.trade(edit self, one: Person, other: Person) {
   claim @guesses.size == old @guesses.size
-  claim every i, guess in old @guesses { @guesses[i] == Guess { ..guess, walker: traded(guess.walker, one, other) } }
+  claim every i, guess in old @guesses {
+    @guesses[i] == Guess { ..guess, walker: traded(guess.walker, one, other) }
+  }
 
   @guesses = @guesses.map(it => Guess { ..it, walker: traded(it.walker, one, other) })
 }
