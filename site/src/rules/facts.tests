@@ -22,3 +22,16 @@ test "near misses don't" {
   ]
   expect facts.filter(fact => fact.holds(crossings)) == []
 }
+
+test "each fact is worded as what it tests" {
+  expect Fact.left(:ada, :metro).sentence() == "Ada set out from the Metro."
+  expect Fact.entered(:bruno, :metro).sentence() == "Bruno went into the Metro."
+  expect Fact.never_used(:dov, :metro).sentence() == "Dov didn't use the Metro door."
+  expect Fact.nobody_left(:dance).sentence() == "Nobody set out from the Dance Hall."
+  expect Fact.nobody_entered(:bakery).sentence() == "Nobody went into the Bakery."
+  expect Fact.was_first(:ada).sentence() == "Ada crossed first."
+  expect Fact.was_last(:dov).sentence() == "Dov crossed last."
+  expect Fact.earlier(:ada, :dov).sentence() == "Ada crossed some time before Dov."
+  expect Fact.just_before(:ada, :bruno).sentence() == "Bruno was the next to cross after Ada."
+  expect Fact.same_end(:ada, :dov).sentence() == "Ada and Dov went into the same door."
+}

@@ -43,3 +43,13 @@ test "no hint quotes the effort of a way that's barred" {
     }
   }
 }
+
+// Pip's legs are 15.7 and 25.0 paces, her doors are 38.6 apart, and each way has at least one hop.
+test "Pip's swerve is explained with its hops counted" {
+  puzzle = Night(written[3])
+  swerve = puzzle.clues[1]
+  expect conclusion(puzzle, swerve)
+    == "The Cinema–Pawnshop trail is Pip's, and came after the Florist–Baths trail."
+  expect reasoning(puzzle, swerve).contains("easier, 58.6 paces against 60.6.")
+  expect reasoning(puzzle, swerve).contains("the bend wins, 60.6 against 78.6.")
+}

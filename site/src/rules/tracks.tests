@@ -27,3 +27,8 @@ test "a replay that cuts across is stray, and leaves the bend unexplained" {
   expect counts(stretches.filter(it => it.is_unexplained()))
     == [(100, 300, 1, 0), (300, 700, 2, 1), (700, 900, 1, 0)]
 }
+
+test "one walker too many on a real track is stray" {
+  stretches = overlay(picture([straight]), [straight, straight])
+  expect counts(stretches.filter(it => it.is_stray())) == [(0, 1000, 1, 2)]
+}
