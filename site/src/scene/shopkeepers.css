@@ -10,14 +10,20 @@
   color: #aab6e6;
 }
 
-.ask.unheard { background: #fff6dc; color: #26233a; animation: beckon 2.2s ease-out infinite; }
+.ask.unheard { position: relative; background: #fff6dc; color: #26233a; }
 
-@keyframes beckon {
-  from { box-shadow: 0 0 0 0 #fff6dcaa; }
-  70%, to { box-shadow: 0 0 0 12px #fff6dc00; }
+.ask.unheard::after {
+  content: "";
+  position: absolute;
+  inset: 0;
+  border: 2px solid #fff6dc;
+  border-radius: 50%;
+  animation: beckon 2.2s ease-out infinite;
+  pointer-events: none;
 }
 
-@media (prefers-reduced-motion: reduce) { .ask.unheard { animation: none; } }
+@keyframes beckon { 70%, to { transform: scale(1.8); opacity: 0; } }
+@media (prefers-reduced-motion: reduce) { .ask.unheard::after { animation: none; } }
 
 .bubble {
   position: absolute;
