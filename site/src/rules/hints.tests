@@ -1,3 +1,4 @@
+import ./calendar { story_for }
 import ./stories { written }
 
 fn conclusions(number: Int, proposed: Evening) -> List<Text> {
@@ -52,4 +53,12 @@ test "Pip's swerve is explained with its hops counted" {
     == "The Cinema–Pawnshop trail is Pip's, and came after the Florist–Baths trail."
   expect reasoning(puzzle, swerve).contains("easier, 58.6 paces against 60.6.")
   expect reasoning(puzzle, swerve).contains("the bend wins, 60.6 against 78.6.")
+}
+
+test "a dashed way that's in Felix's prints for only part of a stretch isn't given a figure" {
+  puzzle = Night(story_for(each(9, 21, 25)))
+  swerves = puzzle.clues.filter(clue => clue.crossing.walker == :otto and clue.cause is :shunned(_))
+  [swerve] = swerves else panic("Otto should have one swerve")
+  expect reasoning(puzzle, swerve).contains("But the dashed way treads in those prints.")
+  expect not reasoning(puzzle, swerve).contains("the bend wins")
 }
