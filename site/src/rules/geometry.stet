@@ -64,6 +64,28 @@ pub fn Leg.holds(self, point: Point) -> Bool { @is_within(2 * rounding, point) }
 
 pub fn Leg.covers(self, other: Leg) -> Bool { @holds(other.from) and @holds(other.to) }
 
+// The part of this leg that runs along the other, no farther from it than `reach`. Legs that only
+// meet or cross share nothing.
+fn Leg.shared_with(self, other: Leg, reach: Int) -> Leg? {
+  (x, y) = (@to.x - @from.x, @to.y - @from.y)
+  (other_x, other_y) = (other.to.x - other.from.x, other.to.y - other.from.y)
+
+  // Most pairs are nowhere near parallel, and that's quick to see.
+  span = x.abs() + y.abs() + other_x.abs() + other_y.abs()
+  if (x * other_y - y * other_x).abs() > 3 * reach * span { return none }
+
+  alongside = if x * other_x + y * other_y < 0 { Leg(other.to, other.from) } else { other }
+  from = if other.is_within(reach, @from) { @from } else { alongside.from }
+  to = if other.is_within(reach, @to) { @to } else { alongside.to }
+  if not @is_within(reach, from) or not @is_within(reach, to) { return none }
+  part = Leg(from, to)
+  if part == self or part.length() > 2 * reach { part } else { none }
+}
+
+// Whether any part of this leg does. Two people who follow one trail can be rounded to opposite
+// sides of it, so this reaches over twice as far as `holds`.
+pub fn Leg.runs_along(self, other: Leg) -> Bool { @shared_with(other, 5 * rounding) is not none }
+
 fn Leg.separates(self, other: Leg) -> Bool {
   (a, b) = (@side_of(other.from), @side_of(other.to))
   (a < 0 and b > 0) or (a > 0 and b < 0)

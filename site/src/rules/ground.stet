@@ -42,7 +42,7 @@ pub fn distinct<T: Ordered + Equal + Copy + Owned>(items: [T]) -> List<T> {
 
 pub fn Ground.bars(self, step: Leg) -> Bool {
   @obstacles.any(obstacle => obstacle.blocks(step))
-    or @shunned.any(prints => prints.covers(step) or step.covers(prints))
+    or @shunned.any(prints => step.runs_along(prints))
 }
 
 pub fn Ground.is_trodden(self, step: Leg) -> Bool { @trodden.any(leg => leg.covers(step)) }
