@@ -28,6 +28,57 @@ test "the van is walked round" {
   expect way == [Point(0, 1200), Point(2650, 1350), Point(4400, 1700)]
 }
 
+// The last walker's way, and how many paces it feels like.
+fn last_walk(square: Square, crossings: List<Crossing>, van: Van? = none) -> Text {
+  var trails = play(square, Evening { crossings, van })
+  last = trails.pop() else panic("somebody has to cross")
+  effort = ground_for(square, van, trails, last.crossing).effort_of(last.points)
+  "{last.points.map(point => "{point.x},{point.y}").join(" ")} for {ground.in_paces(effort)}"
+}
+
+const along_the_wall = Crossing(:ada, :noodles, :pharmacy)
+
+test "a trail along a wall can be left at somebody else's door" {
+  expect last_walk(lantern_square, [along_the_wall, Crossing(:bruno, :noodles, :laundry)])
+    == "600,0 2200,0 4400,1700 for 35.8"
+  expect last_walk(fountain_court, [
+    Crossing(:ada, :cafe, :books), Crossing(:bruno, :cafe, :pawnshop),
+  ]) == "900,2800 2500,2800 4400,1100 for 33.5"
+}
+
+test "a trail along a wall can be left between doors" {
+  crossings = [Crossing(:celeste, :noodles, :dance), Crossing(:ada, :pharmacy, :metro)]
+  expect last_walk(lantern_square, crossings) == "2200,0 700,0 0,1200 for 21.4"
+}
+
+test "a trail counts half for someone who carries straight on past its end" {
+  crossings = [
+    Crossing(:bruno, :arcade, :billiards),
+    Crossing(:celeste, :radios, :diner),
+    Crossing(:ada, :garage, :billiards),
+    Crossing(:dov, :diner, :billiards),
+  ]
+  expect last_walk(old_market, crossings, van: Van { column: 17, row: 5 })
+    == "500,2800 3700,2800 for 23.5"
+}
+
+// He has 16 paces trodden, 16 fresh, and one near miss.
+test "a trail counts half for Otto right up to his brother's door" {
+  crossings = [
+    along_the_wall,
+    Crossing(:felix, :pharmacy, :barber),
+    Crossing(:otto, :noodles, :dance),
+  ]
+  expect last_walk(lantern_square, crossings) == "600,0 3800,0 for 44.0"
+}
+
+test "a trail along a wall is passed up if it doesn't pay, and always by Pip" {
+  expect last_walk(lantern_square, [along_the_wall, Crossing(:bruno, :metro, :laundry)])
+    == "0,1200 4400,1700 for 44.3"
+  crossings = [Crossing(:dov, :noodles, :pharmacy), Crossing(:pip, :noodles, :laundry)]
+  expect last_walk(lantern_square, crossings) == "600,0 4400,1700 for 41.6"
+}
+
 expect Van.nearest(Point(2290, 1310)) == Van { column: 11, row: 7 }
 expect Van.nearest(Point(-500, 9000)) == Van { column: 4, row: 11 }
 

@@ -64,3 +64,13 @@ test "changing the theory in the middle of a walk, even from another tab, stops 
   expect tab.count(css(".footprints")) == 0
   expect headline(tab) == "Put everyone in order in the notebook, then walk it out."
 }
+
+test "footprints follow a trail along a wall, and turn off at a door that they don't use" {
+  tab = open_tab("/")
+  give_doors(tab, "Ada", "Noodle Bar", "Pharmacy")
+  give_doors(tab, "Bruno", "Noodle Bar", "Laundry")
+  helpers.walk_out(tab)
+  expect tab.count(css(".stray")) == 2
+  expect tab.count(css(`.stray[d="M600 0L2200 0"]`)) == 1
+  expect tab.count(css(`.stray[d="M2200 0L4400 1700"]`)) == 1
+}
