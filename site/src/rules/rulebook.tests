@@ -1,12 +1,15 @@
 // Checks walks and hints against a plain model of the rules, as the player is told them. It works
 // from the earlier trails themselves, and has its own idea of what it is to walk along one.
+// It shares only the obstacles and the counting of hops with the code that it checks.
+import random
 import ./calendar { last_night, story_for }
-import ./evening { Trail, play }
-import ./geometry { Leg, Point, legs_of }
-import ./ground { Ground }
+import ./evening { Crossing, Evening, Trail, ground_for, parking_places, play }
+import ./geometry { Leg, Point, distance, legs_of, pace }
+import ./ground { Ground, fresh_pace, hop }
 import ./hints { reasoning }
 import ./night { Night }
 import ./people { Person }
+import ./town { Square }
 
 // How far along the step a point is, and how far to one side of it.
 fn bearings(step: Leg, point: Point) -> (F64, F64) {
@@ -62,4 +65,98 @@ test "a hint says that its dashed way treads in shunned prints just when it does
       if clue.cause is :shunned(_) { expect words.contains("treads in those prints") == treads }
     }
   }
+}
+
+data Snow { underfoot: Ground, trodden: List<Leg>, shunned: List<Leg> }
+
+// This is none if the rules don't allow the step.
+fn Snow.effort(self, step: Leg) -> Int? {
+  if @underfoot.obstacles.any(obstacle => obstacle.blocks(step)) { return none }
+  if @shunned.any(prints => span_in(step, prints) is not none) { return none }
+
+  spans = @trodden.filter_map(prints => span_in(step, prints))
+  var easy = 0.0, reached = 0.0
+  for (start, stop) in spans.sorted_by(span => whole(span.0)) {
+    easy += max(stop - max(start, reached), 0.0)
+    reached = max(reached, stop)
+  }
+
+  2 * step.length() - whole(easy) + @underfoot.hops(step) * hop
+}
+
+fn whole(length: F64) -> Int { length.round().to_int() else panic("a length is finite") }
+
+// Besides the places that walkers consider, these are every whole pace of the open square, and
+// every quarter of a pace of each trail.
+fn Snow.places(self) -> List<Point> {
+  var all = List<Point>()
+  for x in 1..44 {
+    for y in 1..28 { all.push(Point(x * pace, y * pace)) }
+  }
+
+  for leg in @trodden {
+    quarters = leg.length() * 4 / pace + 1
+    for i in 0..=quarters { all.push(leg.point_at(i, quarters)) }
+  }
+
+  all.retain(place => not @shunned.any(prints => prints.is_within(pace / 8, place)))
+  all + @underfoot.turning_places()
+}
+
+// Whether any way through those places takes less effort than the limit. No way takes less than
+// its length, which rules out most steps before they're priced.
+fn Snow.has_way_under(self, limit: Int, from: Point, to: Point) -> Bool {
+  var open: List<(Point, Int)> = [(from, 0), (to, limit)]
+  open.append(ground.distinct(@places()).map(place => (place, limit)))
+  loop {
+    (here, spent) = open.min_by(((place, effort)) => effort + distance(place, to)) else return false
+    if spent + distance(here, to) >= limit { return false }
+    if here == to { return true }
+
+    open.retain(((place, _)) => place != here)
+    for edit next in open {
+      least = spent + distance(here, next.0)
+      if least >= next.1 or least + distance(next.0, to) >= limit { continue }
+      effort = @effort(Leg(here, next.0)) else continue
+      next.1 = min(next.1, spent + effort)
+    }
+  }
+}
+
+fn expect_easiest(square: Square, proposed: Evening) {
+  trails = play(square, proposed)
+  for i, trail in trails {
+    snow = Snow {
+      underfoot: ground_for(square, proposed.van, trails[..i], trail.crossing),
+      trodden: trails[..i].flat_map(earlier => legs_of(earlier.points)),
+      shunned: shunned_by(trail.crossing.walker, trails[..i]),
+    }
+
+    efforts = legs_of(trail.points).map(step => snow.effort(step))
+    expect not efforts.has(none)
+    if not snow.shunned.is_empty() { continue }
+
+    limit = efforts.filter_map(effort => effort).sum() - fresh_pace / 4
+    expect not snow.has_way_under(limit, trail.points[0], trail.points[trail.points.size - 1])
+  }
+}
+
+// Anything that a player could enter for this night: any order, any doors and any parking place.
+fn any_theory(story: night.Story, seed: Int) -> Evening {
+  var rng = random.new(seed), crossings = List<Crossing>()
+  for real in story.answer.crossings {
+    doors = rng.sample(story.square.doors, 2)
+    crossings.push(Crossing(real.walker, doors[0].shop, doors[1].shop))
+  }
+
+  rng.shuffle(edit crossings)
+  van = rng.sample(parking_places(), 1)[0]
+  Evening { crossings, van: story.answer.van.map(_ => van) }
+}
+
+test "in any theory, everyone takes the easiest way that the rules allow" {
+  set_time_limit(15m)
+  seed = each(0..4 * last_night)
+  story = story_for(seed % last_night + 1)
+  expect_easiest(story.square, any_theory(story, seed))
 }
