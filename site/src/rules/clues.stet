@@ -74,7 +74,7 @@ pub fn clues_in(square: Square, van: Van?, earlier: [Trail], trail: Trail) -> Li
   clues.filter_map(found => found)
 }
 
-fn follows(other: Trail, leg: Leg) -> Bool { other.broken.any(broken => broken.covers(leg)) }
+fn follows(other: Trail, leg: Leg) -> Bool { other.broken.any(broken => leg.runs_along(broken)) }
 
 // A swerve is a turn in open snow, just clear of the other's prints.
 fn is_swerve(real: Ground, other: Trail, at: Point) -> Bool {

@@ -52,7 +52,7 @@ pub fn parking_places() -> List<Van> {
 // The crossings are in order, earliest first.
 pub data Evening { crossings: List<Crossing>, van: Van? = none }
 
-// `broken` has the legs on which this walker was the first.
+// `broken` has the stretches on which this walker was the first.
 pub data Trail { crossing: Crossing, points: List<Point>, broken: List<Leg> }
 
 pub fn Trail.length(self) -> Int { legs_of(@points).sum(leg => leg.length()) }
@@ -70,9 +70,7 @@ fn shunned_prints(walker: Person, earlier: [Trail]) -> List<Leg> {
   var prints = List<Leg>()
   for trail in earlier {
     if not shuns(walker, trail.crossing.walker) { continue }
-    for leg in legs_of(trail.points) {
-      if not prints.any(listed => listed.covers(leg)) { prints.push(leg.undirected()) }
-    }
+    for leg in legs_of(trail.points) { prints.append(leg.undirected().without(prints)) }
   }
 
   prints
@@ -87,7 +85,7 @@ pub fn walk(square: Square, van: Van?, earlier: [Trail], crossing: Crossing) -> 
 
   underfoot = ground_for(square, van, earlier, crossing)
   points = underfoot.easiest(square.doorstep(crossing.from), square.doorstep(crossing.to))
-  broken = legs_of(points).filter(leg => not underfoot.is_trodden(leg)).map(leg => leg.undirected())
+  broken = legs_of(points).flat_map(leg => leg.undirected().without(underfoot.trodden))
   Trail { crossing, points, broken }
 }
 

@@ -52,14 +52,26 @@ test "a trail along a wall can be left between doors" {
 }
 
 test "a trail counts half for someone who carries straight on past its end" {
+  crossings = [Crossing(:celeste, :radios, :diner), Crossing(:dov, :diner, :billiards)]
+  expect last_walk(old_market, crossings) == "500,2800 3700,2800 for 23.5"
+}
+
+// After 17 trodden paces, Dov could go straight on for 15 fresh ones. It's easier to take 11.9 to
+// Bruno's trail and 5.0 along it.
+test "the end of a trail along a wall can lead on to another trail" {
   crossings = [
     Crossing(:bruno, :arcade, :billiards),
     Crossing(:celeste, :radios, :diner),
     Crossing(:ada, :garage, :billiards),
     Crossing(:dov, :diner, :billiards),
   ]
-  expect last_walk(old_market, crossings, van: Van { column: 17, row: 5 })
-    == "500,2800 3700,2800 for 23.5"
+  van = Van { column: 17, row: 5 }
+  earlier = play(old_market, Evening { crossings: crossings[..3], van })
+  straight = Leg(Point(500, 2800), Point(3700, 2800))
+  expect ground.in_paces(ground_for(old_market, van, earlier, crossings[3]).effort(straight))
+    == "23.5"
+  expect last_walk(old_market, crossings, van: van)
+    == "500,2800 2200,2800 3337,2450 3700,2800 for 22.9"
 }
 
 // He has 16 paces trodden, 16 fresh, and one near miss.
@@ -70,6 +82,15 @@ test "a trail counts half for Otto right up to his brother's door" {
     Crossing(:otto, :noodles, :dance),
   ]
   expect last_walk(lantern_square, crossings) == "600,0 3800,0 for 44.0"
+}
+
+test "Felix's prints have no corner where he carried straight on" {
+  trails = play(lantern_square, Evening {
+    crossings: [along_the_wall, Crossing(:felix, :noodles, :dance)],
+  })
+
+  expect ground_for(lantern_square, none, trails, Crossing(:otto, :metro, :laundry)).corners
+    == [Point(600, 0), Point(3800, 0)]
 }
 
 test "a trail along a wall is passed up if it doesn't pay, and always by Pip" {

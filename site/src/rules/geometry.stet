@@ -86,6 +86,18 @@ fn Leg.shared_with(self, other: Leg, reach: Int) -> Leg? {
 // sides of it, so this reaches over twice as far as `holds`.
 pub fn Leg.runs_along(self, other: Leg) -> Bool { @shared_with(other, 5 * rounding) is not none }
 
+// The parts of this leg that run along none of the others.
+pub fn Leg.without(self, others: [Leg]) -> List<Leg> {
+  for i, other in others {
+    common = @shared_with(other, 2 * rounding) else continue
+    return [Leg(@from, common.from), Leg(common.to, @to)]
+      .filter(part => part.from != part.to)
+      .flat_map(part => part.without(others[i + 1..]))
+  }
+
+  [self]
+}
+
 fn Leg.separates(self, other: Leg) -> Bool {
   (a, b) = (@side_of(other.from), @side_of(other.to))
   (a < 0 and b > 0) or (a > 0 and b < 0)

@@ -12,6 +12,16 @@ test "a leg covers its own parts, and nothing past its ends" {
   expect not level.covers(Leg(Point(700, 0), Point(200, 30)))
 }
 
+test "a leg without others keeps just the parts that they don't run along" {
+  (start, middle) = (Leg(Point(-300, 0), Point(200, 0)), Leg(Point(700, 0), Point(400, 0)))
+  expect level.without([start, middle, Leg(Point(600, 0), Point(800, 0))])
+    == [Leg(Point(200, 0), Point(400, 0)), Leg(Point(800, 0), Point(1000, 0))]
+  expect middle.without([level]).is_empty()
+
+  (next, across) = (Leg(Point(1000, 0), Point(1500, 0)), Leg(Point(0, -30), Point(1000, 30)))
+  expect level.without([next, across]) == [level]
+}
+
 test "legs cross where they pass through each other, and not where one ends" {
   expect crossings([level, Leg(Point(200, -100), Point(600, 300))]) == [Point(300, 0)]
   expect crossings([level, Leg(Point(200, -100), Point(300, 1))]).is_empty()

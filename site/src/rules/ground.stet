@@ -45,7 +45,7 @@ pub fn Ground.bars(self, step: Leg) -> Bool {
     or @shunned.any(prints => step.runs_along(prints))
 }
 
-pub fn Ground.is_trodden(self, step: Leg) -> Bool { @trodden.any(leg => leg.covers(step)) }
+fn Ground.fresh_length(self, step: Leg) -> Int { step.without(@trodden).sum(part => part.length()) }
 
 // It's an octagon and not a circle, so that the easiest way round it turns only at known places.
 fn berth_of(corner: Point) -> Obstacle { octagon(corner, berth) }
@@ -57,20 +57,22 @@ pub fn Ground.hops(self, step: Leg) -> Int {
   )
 }
 
+// Each part of a step counts once, and the fresh parts count again.
 pub fn Ground.effort(self, step: Leg) -> Effort {
   claim if @bars(step) { result == barred }
   claim if not @bars(step) {
-    result == @hops(step) * hop + step.length() * if @is_trodden(step) { 1 } else { 2 }
+    result == @hops(step) * hop + step.length() + @fresh_length(step)
   }
 
   if @bars(step) { return barred }
-  walking = if @is_trodden(step) { step.length() } else { 2 * step.length() }
-  walking + @hops(step) * hop
+  step.length() + @fresh_length(step) + @hops(step) * hop
 }
 
 pub fn Ground.effort_of(self, way: [Point]) -> Int { legs_of(way).sum(step => @effort(step)) }
 
-fn is_in_square(point: Point) -> Bool { 0 < point.x < square_width and 0 < point.y < square_height }
+fn is_clear_of_walls(point: Point) -> Bool {
+  0 < point.x < square_width and 0 < point.y < square_height
+}
 
 fn paces_along(leg: Leg) -> List<Point> {
   count = max(leg.length() / pace, 1)
@@ -78,15 +80,16 @@ fn paces_along(leg: Leg) -> List<Point> {
 }
 
 // The places where turning could make a walk easier: at an obstacle's corner, at any pace of a
-// trail, where trails cross, and just clear of shunned prints. They're sorted, so that a tie
-// can't be settled by the order in which earlier people came.
+// trail, where trails cross, and just clear of shunned prints. Only those on a trail may be right
+// against a wall. They're sorted, so that a tie can't be settled by the order in which earlier
+// people came.
 pub fn Ground.turning_places(self) -> List<Point> {
-  places = @obstacles.flat_map(obstacle => obstacle.corners)
-    + @trodden.flat_map(leg => paces_along(leg.undirected()))
-    + crossings(@trodden)
+  on_trails = @trodden.flat_map(leg => paces_along(leg.undirected())) + crossings(@trodden)
+  off_trails = @obstacles.flat_map(obstacle => obstacle.corners)
     + @corners.flat_map(corner => @places_round(corner))
     + @shunned.flat_map(prints => places_beside(prints))
-  distinct(places.filter(place => is_in_square(place) and not @is_shunned(place)))
+  places = on_trails + off_trails.filter(is_clear_of_walls)
+  distinct(places.filter(place => not @is_shunned(place)))
 }
 
 fn Ground.is_shunned(self, place: Point) -> Bool { @shunned.any(prints => prints.holds(place)) }

@@ -48,7 +48,7 @@ pub fn expect_fair(story: Story) {
 
     // A hint tells Otto's swerve from Pip's by his following a trail somewhere.
     if trail.crossing.walker == :otto and puzzle.evidence.cast.has(:pip) {
-      expect legs_of(trail.points).any(leg => underfoot.is_trodden(leg))
+      expect legs_of(trail.points).any(leg => leg.without(underfoot.trodden).is_empty())
     }
   }
 
