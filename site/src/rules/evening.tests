@@ -100,6 +100,20 @@ test "a trail along a wall is passed up if it doesn't pay, and always by Pip" {
   expect last_walk(lantern_square, crossings) == "600,0 4400,1700 for 41.6"
 }
 
+test "Pip walks just beside a trail that passes both her doors" {
+  crossings = [Crossing(:dov, :cafe, :toys), Crossing(:pip, :books, :toys)]
+  expect last_walk(fountain_court, crossings) == "2500,2800 3191,2700 3800,2800 for 13.2"
+}
+
+// Bruno's trail joins Felix's at 18.3 across, 17.8 down.
+test "Otto follows a trail until it's about to join his brother's" {
+  crossings = [
+    Crossing(:felix, :bakery, :dance), Crossing(:bruno, :laundry, :metro),
+    Crossing(:otto, :metro, :records),
+  ]
+  expect last_walk(lantern_square, crossings) == "0,1200 1809,1768 3500,2800 for 49.3"
+}
+
 expect Van.nearest(Point(2290, 1310)) == Van { column: 11, row: 7 }
 expect Van.nearest(Point(-500, 9000)) == Van { column: 4, row: 11 }
 
