@@ -134,9 +134,9 @@ fn expect_easiest(square: Square, proposed: Evening) {
 
     efforts = legs_of(trail.points).map(step => snow.effort(step))
     expect not efforts.has(none)
-    if not snow.shunned.is_empty() { continue }
 
-    limit = efforts.filter_map(effort => effort).sum() - fresh_pace / 4
+    rounding = if snow.shunned.is_empty() { fresh_pace / 4 } else { fresh_pace / 3 }
+    limit = efforts.filter_map(effort => effort).sum() - rounding
     expect not snow.has_way_under(limit, trail.points[0], trail.points[trail.points.size - 1])
   }
 }
@@ -159,4 +159,16 @@ test "in any theory, everyone takes the easiest way that the rules allow" {
   seed = each(0..4 * last_night)
   story = story_for(seed % last_night + 1)
   expect_easiest(story.square, any_theory(story, seed))
+}
+
+// Drawn theories seldom put two people on one line, so this tries every way to do it along a wall.
+test "whoever comes second along a wall takes the easiest way that the rules allow" {
+  set_time_limit(5m)
+  square = calendar.square_for(each(0..3))
+  side = each(town.Side.north, town.Side.south)
+  shops = square.doors.filter(door => door.side == side).map(door => door.shop)
+  (a, b) = each((0, 1), (0, 2), (1, 2))
+  (c, d) = each((0, 1), (0, 2), (1, 2))
+  second = Crossing(each(Person.ada, Person.otto), shops[c], shops[d])
+  expect_easiest(square, Evening { crossings: [Crossing(:felix, shops[a], shops[b]), second] })
 }
