@@ -74,8 +74,8 @@ fn is_clear_of_walls(point: Point) -> Bool {
   0 < point.x < square_width and 0 < point.y < square_height
 }
 
-fn paces_along(leg: Leg) -> List<Point> {
-  count = max(leg.length() / pace, 1)
+fn places_along(leg: Leg, spacing: Int) -> List<Point> {
+  count = max(leg.length() / spacing, 1)
   List.filled_by(count + 1, i => leg.point_at(i, count))
 }
 
@@ -84,15 +84,21 @@ fn paces_along(leg: Leg) -> List<Point> {
 // against a wall. They're sorted, so that a tie can't be settled by the order in which earlier
 // people came.
 pub fn Ground.turning_places(self) -> List<Point> {
-  on_trails = @trodden.flat_map(leg => paces_along(leg.undirected())) + crossings(@trodden)
+  on_trails = @trodden.flat_map(leg => @places_on(leg.undirected())) + crossings(@trodden)
   off_trails = @obstacles.flat_map(obstacle => obstacle.corners)
     + @corners.flat_map(corner => @places_round(corner))
-    + @shunned.flat_map(prints => places_beside(prints))
   places = on_trails + off_trails.filter(is_clear_of_walls)
   distinct(places.filter(place => not @is_shunned(place)))
 }
 
 fn Ground.is_shunned(self, place: Point) -> Bool { @shunned.any(prints => prints.holds(place)) }
+
+// A trail can be worth following right up to shunned prints, so its places are closer there.
+fn Ground.places_on(self, trail: Leg) -> List<Point> {
+  near_prints = places_along(trail, pace / 4)
+    .filter(place => @shunned.any(prints => prints.is_within(pace, place)))
+  places_along(trail, pace) + near_prints
+}
 
 // If the place to turn happens to be in the shunned prints, the snow just next to it will do.
 fn Ground.places_round(self, corner: Point) -> List<Point> {
@@ -101,10 +107,14 @@ fn Ground.places_round(self, corner: Point) -> List<Point> {
   })
 }
 
-// These are for a walker whose own straight way is in the prints from end to end.
-fn places_beside(prints: Leg) -> List<Point> {
-  ring = octagon(prints.undirected().point_at(1, 2), 2 * pace)
-  ring.corners.filter(place => not prints.is_within(3 * pace / 2, place))
+// A walker whose own straight way is in shunned prints can turn a pace to one side of its middle.
+fn Ground.places_beside(self, straight: Leg) -> List<Point> {
+  if not @shunned.any(prints => straight.runs_along(prints)) { return [] }
+  octagon(straight.point_at(1, 2), pace).corners.filter(place => {
+    is_clear_of_walls(place)
+      and not @is_shunned(place)
+      and not straight.is_within(3 * pace / 4, place)
+  })
 }
 
 fn Ground.steps_between(self, stops: [Point]) -> List<List<Effort>> {
@@ -136,7 +146,7 @@ pub fn Ground.easiest(self, from: Point, to: Point) -> List<Point> {
 
   is_backward = to < from
   var stops: List<Point> = if is_backward { [to, from] } else { [from, to] }
-  stops.append(@turning_places())
+  stops.append(@turning_places() + @places_beside(Leg(from, to).undirected()))
   way = @easiest_order(stops).map(stop => stops[stop])
   if is_backward { way.reversed() } else { way }
 }
