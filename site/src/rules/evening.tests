@@ -105,6 +105,11 @@ test "Pip walks just beside a trail that passes both her doors" {
   expect last_walk(fountain_court, crossings) == "2500,2800 3191,2700 3800,2800 for 13.2"
 }
 
+test "Pip keeps clear of the door where a trail ends, even if it lay all along another" {
+  crossings = [Crossing(:dov, :noodles, :dance), along_the_wall, Crossing(:pip, :noodles, :dance)]
+  expect last_walk(lantern_square, crossings) == "600,0 2077,300 2323,300 3800,0 for 32.6"
+}
+
 // Bruno's trail joins Felix's at 18.3 across, 17.8 down.
 test "Otto follows a trail until it's about to join his brother's" {
   crossings = [
