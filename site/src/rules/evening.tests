@@ -160,6 +160,21 @@ test "nobody walks through anything, or in prints they shun" (
   }
 }
 
+test "every bend and end of a shunned trail is a corner, but for the walker's own doors" (
+  which: u8,
+  plans: [Plan; 9],
+) {
+  square = squares[which % 3]
+  trails = play(square, evening_of(square, plans.filter(plan => plan.walker != :pip), none))
+  (from, to) = (square.doors[3], square.doors[4])
+  corners = ground_for(square, none, trails, Crossing(:pip, from.shop, to.shop)).corners
+  for point in trails.flat_map(trail => trail.points) {
+    expect corners.any(corner => geometry.distance(corner, point) < pace / 4)
+      or point == from.point()
+      or point == to.point()
+  }
+}
+
 test "a trail doesn't show which way it was walked" (
   which: u8,
   plans: [Plan; 9],
