@@ -60,16 +60,21 @@ pub fn Trail.length(self) -> Int { legs_of(@points).sum(leg => leg.length()) }
 pub fn ground_for(square: Square, van: Van?, earlier: [Trail], crossing: Crossing) -> Ground {
   var obstacles = square.fixtures.map(fixture => fixture.obstacle())
   if van is some(parked) { obstacles.push(parked.obstacle()) }
-  shunned = shunned_prints(crossing.walker, earlier)
-  corners = corners_of(shunned, [square.doorstep(crossing.from), square.doorstep(crossing.to)])
+  avoided = earlier.filter(trail => shuns(crossing.walker, trail.crossing.walker))
+  shunned = prints_of(avoided)
+  ends = avoided.flat_map(trail => doorsteps(square, trail.crossing))
+  corners = corners_of(shunned, doorsteps(square, crossing), ends: ends)
   Ground { obstacles, trodden: earlier.flat_map(trail => trail.broken), shunned, corners }
 }
 
+fn doorsteps(square: Square, crossing: Crossing) -> List<Point> {
+  [square.doorstep(crossing.from), square.doorstep(crossing.to)]
+}
+
 // Where shunned trails run together they're listed once, since one hop clears them all.
-fn shunned_prints(walker: Person, earlier: [Trail]) -> List<Leg> {
+fn prints_of(trails: [Trail]) -> List<Leg> {
   var prints = List<Leg>()
-  for trail in earlier {
-    if not shuns(walker, trail.crossing.walker) { continue }
+  for trail in trails {
     for leg in legs_of(trail.points) { prints.append(leg.undirected().without(prints)) }
   }
 

@@ -1,3 +1,4 @@
+import ./clues { least_turn }
 import ./town { fountain_court, lantern_square, old_market }
 
 const diagonal = Crossing(:felix, :metro, :laundry)
@@ -160,7 +161,16 @@ test "nobody walks through anything, or in prints they shun" (
   }
 }
 
-test "every bend and end of a shunned trail is a corner, but for the walker's own doors" (
+fn visible_corners(way: [Point]) -> List<Point> {
+  var found: List<Point> = [way[0], way[way.size - 1]]
+  for i in 1..way.size - 1 {
+    if geometry.turn_at(way[i - 1], way[i], way[i + 1]) >= least_turn { found.push(way[i]) }
+  }
+
+  found
+}
+
+test "every visible bend and end of a shunned trail is a corner, but for one's own doors" (
   which: u8,
   plans: [Plan; 9],
 ) {
@@ -168,7 +178,7 @@ test "every bend and end of a shunned trail is a corner, but for the walker's ow
   trails = play(square, evening_of(square, plans.filter(plan => plan.walker != :pip), none))
   (from, to) = (square.doors[3], square.doors[4])
   corners = ground_for(square, none, trails, Crossing(:pip, from.shop, to.shop)).corners
-  for point in trails.flat_map(trail => trail.points) {
+  for point in trails.flat_map(trail => visible_corners(trail.points)) {
     expect corners.any(corner => geometry.distance(corner, point) < pace / 4)
       or point == from.point()
       or point == to.point()

@@ -25,9 +25,10 @@ pub data Ground {
   corners: List<Point> = [],
 }
 
-// A walker's own doors aren't among the corners, since everyone has to use them.
-pub fn corners_of(shunned: [Leg], own_doors: [Point]) -> List<Point> {
-  all = shunned.flat_map(leg => [leg.from, leg.to]) + crossings(shunned)
+// A walker's own doors aren't among the corners, since everyone has to use them. `ends` has the
+// shunned trails' doors, which along a wall can be in the middle of a leg.
+pub fn corners_of(shunned: [Leg], own_doors: [Point], ends: [Point] = []) -> List<Point> {
+  all = shunned.flat_map(leg => [leg.from, leg.to]) + crossings(shunned) + ends
   distinct(all.filter(point => not own_doors.has(point)))
 }
 
