@@ -75,10 +75,15 @@ fn doorsteps(square: Square, crossing: Crossing) -> List<Point> {
 fn prints_of(trails: [Trail]) -> List<Leg> {
   var prints = List<Leg>()
   for trail in trails {
-    for leg in legs_of(trail.points) { prints.append(leg.undirected().without(prints)) }
+    for leg in undirected_legs(trail.points) { prints.append(leg.without(prints)) }
   }
 
   prints
+}
+
+// These are the same whichever way the trail was walked, so its direction can't settle a tie.
+fn undirected_legs(points: [Point]) -> List<Leg> {
+  legs_of(points).map(leg => leg.undirected()).sorted()
 }
 
 pub fn walk(square: Square, van: Van?, earlier: [Trail], crossing: Crossing) -> Trail {
@@ -90,7 +95,7 @@ pub fn walk(square: Square, van: Van?, earlier: [Trail], crossing: Crossing) -> 
 
   underfoot = ground_for(square, van, earlier, crossing)
   points = underfoot.easiest(square.doorstep(crossing.from), square.doorstep(crossing.to))
-  broken = legs_of(points).flat_map(leg => leg.undirected().without(underfoot.trodden))
+  broken = undirected_legs(points).flat_map(leg => leg.without(underfoot.trodden))
   Trail { crossing, points, broken }
 }
 

@@ -203,3 +203,9 @@ test "a trail doesn't show which way it was walked" (
     expect others[i].points == trail.points or others[i].points == trail.points.reversed()
   }
 }
+
+test "a very slight bend is followed alike, whichever way it was walked" {
+  (felix, otto) = (Crossing(:felix, :dance, :noodles), Crossing(:otto, :dance, :noodles))
+  pip = Crossing(:pip, :noodles, :dance)
+  expect last_way([felix, pip, otto]) == last_way([felix, pip.reversed(), otto])
+}
