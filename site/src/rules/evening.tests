@@ -120,6 +120,14 @@ test "Otto follows a trail until it's about to join his brother's" {
   expect last_walk(lantern_square, crossings) == "0,1200 1809,1768 3500,2800 for 49.3"
 }
 
+test "Otto can't use his brother's prints by edging into them very slowly" {
+  crossings = [
+    Crossing(:bruno, :dance, :records), Crossing(:felix, :noodles, :dance),
+    Crossing(:otto, :dance, :pharmacy),
+  ]
+  expect last_way(crossings).any(point => point.y > pace / 2)
+}
+
 expect Van.nearest(Point(2290, 1310)) == Van { column: 11, row: 7 }
 expect Van.nearest(Point(-500, 9000)) == Van { column: 4, row: 11 }
 
