@@ -34,8 +34,16 @@ fn shunned_by(walker: Person, earlier: [Trail]) -> List<Leg> {
     .flat_map(trail => legs_of(trail.points))
 }
 
+// Whether the whole of the step's first or last pace is within reach of the prints.
+fn grazes(step: Leg, prints: Leg, reach: Int) -> Bool {
+  step.length() >= pace and [step, Leg(step.to, step.from)].any(leg => {
+    prints.is_within(reach, leg.from) and prints.is_within(reach, leg.point_at(pace, leg.length()))
+  })
+}
+
 fn treads_in(way: [Point], prints: [Leg]) -> Bool {
-  legs_of(way).any(step => prints.any(leg => span_in(step, leg) is not none))
+  legs_of(way)
+    .any(step => prints.any(leg => span_in(step, leg) is not none or grazes(step, leg, 2)))
 }
 
 type Across = Int where 0 <= it <= 4400
@@ -51,6 +59,19 @@ test "a step in line with shunned prints is barred just when they overlap" (
   underfoot = Ground { shunned: [Leg(line.point_at(a, 8), line.point_at(b, 8))] }
   expect underfoot.bars(Leg(line.point_at(c, 8), line.point_at(d, 8)))
     == (max(min(a, b), min(c, d)) < min(max(a, b), max(c, d)))
+}
+
+type Aside = Int where -300 <= it <= 300
+
+test "a step out of shunned prints is barred if it's still in them a pace later" (
+  door: Across,
+  aside: Aside,
+) {
+  underfoot = Ground { shunned: [Leg(Point(door, 0), Point(door, 2800))] }
+  (out, back) = (Point(door + aside, 2000), Point(door, 0))
+  step = each(Leg(out, back), Leg(back, out))
+  if aside.abs() <= 80 { expect underfoot.bars(step) }
+  if aside.abs() >= 120 { expect not underfoot.bars(step) }
 }
 
 test "a hint says that its dashed way treads in shunned prints just when it does" {
@@ -117,6 +138,9 @@ fn Snow.has_way_under(self, limit: Int, from: Point, to: Point) -> Bool {
     for edit next in open {
       least = spent + distance(here, next.0)
       if least >= next.1 or least + distance(next.0, to) >= limit { continue }
+
+      // A rival way has to be clear of shunned prints however it's rounded.
+      if @shunned.any(prints => grazes(Leg(here, next.0), prints, 7)) { continue }
       effort = @effort(Leg(here, next.0)) else continue
       next.1 = min(next.1, spent + effort)
     }
@@ -133,7 +157,7 @@ fn expect_easiest(square: Square, proposed: Evening) {
     }
 
     efforts = legs_of(trail.points).map(step => snow.effort(step))
-    expect not efforts.has(none)
+    expect not efforts.has(none) and not treads_in(trail.points, snow.shunned)
 
     rounding = if snow.shunned.is_empty() { fresh_pace / 4 } else { fresh_pace / 3 }
     limit = efforts.filter_map(effort => effort).sum() - rounding
