@@ -103,7 +103,7 @@ test "a trail along a wall is passed up if it doesn't pay, and always by Pip" {
 
 test "Pip walks just beside a trail that passes both her doors" {
   crossings = [Crossing(:dov, :cafe, :toys), Crossing(:pip, :books, :toys)]
-  expect last_walk(fountain_court, crossings) == "2500,2800 3191,2700 3800,2800 for 13.2"
+  expect last_walk(fountain_court, crossings) == "2500,2800 3183,2719 3800,2800 for 13.1"
 }
 
 test "Pip keeps clear of the door where a trail ends, even if it lay all along another" {
@@ -117,7 +117,7 @@ test "Otto follows a trail until it's about to join his brother's" {
     Crossing(:felix, :bakery, :dance), Crossing(:bruno, :laundry, :metro),
     Crossing(:otto, :metro, :records),
   ]
-  expect last_walk(lantern_square, crossings) == "0,1200 1809,1768 3500,2800 for 49.3"
+  expect last_walk(lantern_square, crossings) == "0,1200 1785,1760 3500,2800 for 49.4"
 }
 
 test "Otto can't use his brother's prints by edging into them very slowly" {

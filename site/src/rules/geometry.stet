@@ -82,9 +82,16 @@ fn Leg.shared_with(self, other: Leg, reach: Int) -> Leg? {
   if part == self or part.length() > 2 * reach { part } else { none }
 }
 
-// Whether any part of this leg does. Two people who follow one trail can be rounded to opposite
-// sides of it, so this reaches over twice as far as `holds`.
-pub fn Leg.runs_along(self, other: Leg) -> Bool { @shared_with(other, 5 * rounding) is not none }
+// Whether this leg starts on the other, and veers off so slowly that it's still on it a pace later.
+fn Leg.sets_off_along(self, other: Leg) -> Bool {
+  other.holds(@from) and @length() >= pace and other.holds(@point_at(pace, @length()))
+}
+
+// Whether any part of this leg runs along the other. Two people who follow one trail can be
+// rounded to opposite sides of it, so this reaches over twice as far as `holds`.
+pub fn Leg.runs_along(self, other: Leg) -> Bool {
+  @shared_with(other, 5 * rounding) is not none or @sets_off_along(other) or Leg(@to, @from).sets_off_along(other)
+}
 
 // The parts of this leg that run along none of the others.
 pub fn Leg.without(self, others: [Leg]) -> List<Leg> {

@@ -94,10 +94,11 @@ pub fn Ground.turning_places(self) -> List<Point> {
 
 fn Ground.is_shunned(self, place: Point) -> Bool { @shunned.any(prints => prints.holds(place)) }
 
-// A trail can be worth following right up to shunned prints, so its places are closer there.
+// A trail can be worth following up to the edge of shunned prints, so its places are closer there.
 fn Ground.places_on(self, trail: Leg) -> List<Point> {
   near_prints = places_along(trail, pace / 4)
-    .filter(place => @shunned.any(prints => prints.is_within(pace, place)))
+    .filter(place => @shunned.any(prints => prints.is_within(5 * pace / 4, place)))
+    .filter(place => not @shunned.any(prints => prints.is_within(3 * pace / 8, place)))
   places_along(trail, pace) + near_prints
 }
 
@@ -108,13 +109,14 @@ fn Ground.places_round(self, corner: Point) -> List<Point> {
   })
 }
 
-// A walker whose own straight way is in shunned prints can turn a pace to one side of its middle.
+// A walker whose own straight way is in shunned prints can turn a little to one side of its middle.
 fn Ground.places_beside(self, straight: Leg) -> List<Point> {
   if not @shunned.any(prints => straight.runs_along(prints)) { return [] }
-  octagon(straight.point_at(1, 2), pace).corners.filter(place => {
+  aside = min(straight.length() / 16, 2 * pace)
+  octagon(straight.point_at(1, 2), aside).corners.filter(place => {
     is_clear_of_walls(place)
       and not @is_shunned(place)
-      and not straight.is_within(3 * pace / 4, place)
+      and not straight.is_within(3 * aside / 4, place)
   })
 }
 
