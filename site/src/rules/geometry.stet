@@ -90,7 +90,9 @@ fn Leg.sets_off_along(self, other: Leg) -> Bool {
 // Whether any part of this leg runs along the other. Two people who follow one trail can be
 // rounded to opposite sides of it, so this reaches over twice as far as `holds`.
 pub fn Leg.runs_along(self, other: Leg) -> Bool {
-  @shared_with(other, 5 * rounding) is not none or @sets_off_along(other) or Leg(@to, @from).sets_off_along(other)
+  @shared_with(other, 5 * rounding) is not none
+    or @sets_off_along(other)
+    or Leg(@to, @from).sets_off_along(other)
 }
 
 // The parts of this leg that run along none of the others.
