@@ -1,50 +1,14 @@
-// Checks walks and hints against a plain model of the rules, as the player is told them. It works
-// from the earlier trails themselves, and has its own idea of what it is to walk along one.
-// It shares only the obstacles and the counting of hops with the code that it checks.
+// Checks walks and hints against the plain model of the rules that's in model.tests.
 import random
 import ./calendar { last_night, story_for }
-import ./evening { Crossing, Evening, Trail, ground_for, parking_places, play }
-import ./geometry { Leg, Point, distance, legs_of, pace }
-import ./ground { Ground, fresh_pace, hop }
+import ./evening { Crossing, Evening, ground_for, parking_places, play }
+import ./geometry { Leg, Point }
+import ./ground { Ground }
 import ./hints { reasoning }
+import ./model { Snow, blur, gap, is_slanting, point_along, steps_of }
 import ./night { Night }
 import ./people { Person }
 import ./town { Square }
-
-// How far along the step a point is, and how far to one side of it.
-fn bearings(step: Leg, point: Point) -> (F64, F64) {
-  (dx, dy) = (F64(step.to.x - step.from.x), F64(step.to.y - step.from.y))
-  (x, y) = (F64(point.x - step.from.x), F64(point.y - step.from.y))
-  length = (dx * dx + dy * dy).sqrt()
-  ((x * dx + y * dy) / length, (y * dx - x * dy) / length)
-}
-
-// Where the step enters these prints and leaves them, if it's in them for over a fifth of a pace.
-fn span_in(step: Leg, prints: Leg) -> (F64, F64)? {
-  ((a, a_aside), (b, b_aside)) = (bearings(step, prints.from), bearings(step, prints.to))
-  (start, stop) = (max(min(a, b), 0.0), min(max(a, b), bearings(step, step.to).0))
-  is_along = stop - start > 20.0
-    and [start, stop].all(at => (a_aside + (b_aside - a_aside) * (at - a) / (b - a)).abs() <= 6.0)
-  if is_along { (start, stop) } else { none }
-}
-
-fn shunned_by(walker: Person, earlier: [Trail]) -> List<Leg> {
-  earlier
-    .filter(trail => walker == :pip or (walker == :otto and trail.crossing.walker == :felix))
-    .flat_map(trail => legs_of(trail.points))
-}
-
-// Whether the whole of the step's first or last pace is within reach of the prints.
-fn grazes(step: Leg, prints: Leg, reach: Int) -> Bool {
-  step.length() >= pace and [step, Leg(step.to, step.from)].any(leg => {
-    prints.is_within(reach, leg.from) and prints.is_within(reach, leg.point_at(pace, leg.length()))
-  })
-}
-
-fn treads_in(way: [Point], prints: [Leg]) -> Bool {
-  legs_of(way)
-    .any(step => prints.any(leg => span_in(step, leg) is not none or grazes(step, leg, 2)))
-}
 
 type Across = Int where 0 <= it <= 4400
 type Eighth = Int where 0 <= it <= 8
@@ -78,71 +42,12 @@ test "a hint says that its dashed way treads in shunned prints just when it does
   puzzle = Night(story_for(each(1..=last_night)))
   trails = play(puzzle.story.square, puzzle.story.answer)
   for i, trail in trails {
-    shunned = shunned_by(trail.crossing.walker, trails[..i])
+    snow = Snow(puzzle.story.square, puzzle.story.answer.van, trails[..i], trail)
     for clue in puzzle.clues.filter(it => it.crossing == trail.crossing) {
       words = reasoning(puzzle, clue)
-      treads = treads_in(clue.shortcut, shunned)
+      treads = steps_of(clue.shortcut).any(step => snow.is_in_shunned_prints(step))
       expect not (treads and words.contains("the bend wins"))
       if clue.cause is :shunned(_) { expect words.contains("treads in those prints") == treads }
-    }
-  }
-}
-
-data Snow { underfoot: Ground, trodden: List<Leg>, shunned: List<Leg> }
-
-// This is none if the rules don't allow the step.
-fn Snow.effort(self, step: Leg) -> Int? {
-  if @underfoot.obstacles.any(obstacle => obstacle.blocks(step)) { return none }
-  if @shunned.any(prints => span_in(step, prints) is not none) { return none }
-
-  spans = @trodden.filter_map(prints => span_in(step, prints))
-  var easy = 0.0, reached = 0.0
-  for (start, stop) in spans.sorted_by(span => whole(span.0)) {
-    easy += max(stop - max(start, reached), 0.0)
-    reached = max(reached, stop)
-  }
-
-  2 * step.length() - whole(easy) + @underfoot.hops(step) * hop
-}
-
-fn whole(length: F64) -> Int { length.round().to_int() else panic("a length is finite") }
-
-// Besides the places that walkers consider, these are every whole pace of the open square, and
-// every quarter of a pace of each trail.
-fn Snow.places(self) -> List<Point> {
-  var all = List<Point>()
-  for x in 1..44 {
-    for y in 1..28 { all.push(Point(x * pace, y * pace)) }
-  }
-
-  for leg in @trodden {
-    quarters = leg.length() * 4 / pace + 1
-    for i in 0..=quarters { all.push(leg.point_at(i, quarters)) }
-  }
-
-  all.retain(place => not @shunned.any(prints => prints.is_within(pace / 8, place)))
-  all + @underfoot.turning_places()
-}
-
-// Whether any way through those places takes less effort than the limit. No way takes less than
-// its length, which rules out most steps before they're priced.
-fn Snow.has_way_under(self, limit: Int, from: Point, to: Point) -> Bool {
-  var open: List<(Point, Int)> = [(from, 0), (to, limit)]
-  open.append(ground.distinct(@places()).map(place => (place, limit)))
-  loop {
-    (here, spent) = open.min_by(((place, effort)) => effort + distance(place, to)) else return false
-    if spent + distance(here, to) >= limit { return false }
-    if here == to { return true }
-
-    open.retain(((place, _)) => place != here)
-    for edit next in open {
-      least = spent + distance(here, next.0)
-      if least >= next.1 or least + distance(next.0, to) >= limit { continue }
-
-      // A rival way has to be clear of shunned prints however it's rounded.
-      if @shunned.any(prints => grazes(Leg(here, next.0), prints, 7)) { continue }
-      effort = @effort(Leg(here, next.0)) else continue
-      next.1 = min(next.1, spent + effort)
     }
   }
 }
@@ -150,18 +55,13 @@ fn Snow.has_way_under(self, limit: Int, from: Point, to: Point) -> Bool {
 fn expect_easiest(square: Square, proposed: Evening) {
   trails = play(square, proposed)
   for i, trail in trails {
-    snow = Snow {
-      underfoot: ground_for(square, proposed.van, trails[..i], trail.crossing),
-      trodden: trails[..i].flat_map(earlier => legs_of(earlier.points)),
-      shunned: shunned_by(trail.crossing.walker, trails[..i]),
-    }
+    snow = Snow(square, proposed.van, trails[..i], trail)
+    effort = snow.effort_of(trail.points) else panic("the rules don't allow this way")
 
-    efforts = legs_of(trail.points).map(step => snow.effort(step))
-    expect not efforts.has(none) and not treads_in(trail.points, snow.shunned)
-
-    rounding = if snow.shunned.is_empty() { fresh_pace / 4 } else { fresh_pace / 3 }
-    limit = efforts.filter_map(effort => effort).sum() - rounding
-    expect not snow.has_way_under(limit, trail.points[0], trail.points[trail.points.size - 1])
+    // The game's own turning places are only more ways for the model to try.
+    suggested = ground_for(square, proposed.van, trails[..i], trail.crossing).turning_places()
+    rounding = if snow.shunned.is_empty() { 200 / 4 } else { 200 / 3 }
+    expect not snow.has_way_under(effort - rounding, trail.points, suggested: suggested)
   }
 }
 
@@ -176,6 +76,12 @@ fn any_theory(story: night.Story, seed: Int) -> Evening {
   rng.shuffle(edit crossings)
   van = rng.sample(parking_places(), 1)[0]
   Evening { crossings, van: story.answer.van.map(_ => van) }
+}
+
+test "on every real evening, everyone takes the easiest way that the rules allow" {
+  set_time_limit(5m)
+  story = story_for(each(1..=last_night))
+  expect_easiest(story.square, story.answer)
 }
 
 test "in any theory, everyone takes the easiest way that the rules allow" {
@@ -195,4 +101,70 @@ test "whoever comes second along a wall takes the easiest way that the rules all
   (c, d) = each((0, 1), (0, 2), (1, 2))
   second = Crossing(each(Person.ada, Person.otto), shops[c], shops[d])
   expect_easiest(square, Evening { crossings: [Crossing(:felix, shops[a], shops[b]), second] })
+}
+
+// Steps along each trail, on past its bends, exactly over them, and between places drawn at random.
+fn drawn_steps(snow: Snow, edit rng: random.Rng) -> List<Leg> {
+  var along = List<Leg>(), across = List<Leg>(), places = List<Point>()
+  for _ in 0..10 { places.push(Point(rng.below(4401), rng.below(2801))) }
+  for leg in snow.trodden {
+    on_trail = point_along(leg, rng.float() * gap(leg.from, leg.to))
+    places.push(on_trail)
+    along.push(Leg(leg.from, on_trail))
+    along.push(Leg(leg.from, point_along(leg, gap(leg.from, leg.to) + 200.0)))
+    (x, y) = (rng.below(400), rng.below(800) - 400)
+    across.push(Leg(Point(leg.to.x - x, leg.to.y - y), Point(leg.to.x + x, leg.to.y + y)))
+  }
+
+  for _ in 0..30 {
+    ends = rng.sample(places, 2)
+    across.push(Leg(ends[0], ends[1]))
+  }
+
+  across.retain(step => snow.has_room_at(step.from) and snow.has_room_at(step.to))
+
+  // A step of under half a pace can be wholly in prints that it's at an angle to.
+  (along + across).filter(step => gap(step.from, step.to) >= 50.0)
+}
+
+// Returns how many steps were drawn, and how many of them the rules settle.
+fn expect_same_efforts(square: Square, proposed: Evening, edit rng: random.Rng) -> (Int, Int) {
+  var drawn = 0, compared = 0
+  trails = play(square, proposed)
+  for i, trail in trails {
+    snow = Snow(square, proposed.van, trails[..i], trail)
+    underfoot = ground_for(square, proposed.van, trails[..i], trail.crossing)
+    (walked, others) = (steps_of(trail.points), drawn_steps(snow, edit rng))
+    drawn += walked.size + others.size
+
+    // Where shunned trails part too slowly to see, there's no saying where their corner is.
+    if snow.shunned.any(leg => is_slanting(leg, snow.shunned)) { continue }
+    expect underfoot.corners.size == snow.corners.size
+    expect snow.corners.all(corner => underfoot.corners.any(it => gap(it, corner) <= F64(blur)))
+
+    for step in walked + others.filter(it => not snow.is_skirting(it)) {
+      if is_slanting(step, snow.trodden) { continue }
+      compared += 1
+
+      // The model overlooks up to a fifth of a pace of prints, which is a tenth of a pace of
+      // effort.
+      expect (underfoot.effort(step) - (snow.effort(step) else ground.barred)).abs() <= 20
+    }
+  }
+
+  (drawn, compared)
+}
+
+test "the game and the model find the same corners, and give each step the same effort" {
+  set_time_limit(5m)
+  number = each(1..=last_night)
+  story = story_for(number)
+  var rng = random.new(number), drawn = 0, compared = 0
+  for proposed in [story.answer] + List.filled_by(25, i => any_theory(story, 1000 * number + i)) {
+    counts = expect_same_efforts(story.square, proposed, edit rng)
+    drawn += counts.0
+    compared += counts.1
+  }
+
+  expect compared * 100 >= drawn * 90
 }
