@@ -27,6 +27,7 @@ Nine written nights bring in a child, two brothers and the van. "More…" has 31
 2. **The replay obeys the same rules as the real evening.**
 3. **Each night has exactly one answer, which reasoning can reach.** The picture shows where people walked and how many they were, but not who or which way. Shopkeepers never lie.
 4. **A hint points to a bend, and explains what it proves.** If its dashed way treads in shunned prints, it says so, and doesn't price that.
+   - "Without the other trail" means that the snow which that walker broke is fresh again, even where others went on to follow it. Those others' prints are still shunned.
 
 ## What's proved
 

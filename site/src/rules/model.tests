@@ -19,6 +19,8 @@ pub fn steps_of(way: [Point]) -> List<Leg> {
   steps
 }
 
+fn legs_in(trails: [Trail]) -> List<Leg> { trails.flat_map(trail => steps_of(trail.points)) }
+
 pub fn gap(a: Point, b: Point) -> F64 {
   (x, y) = (F64(a.x - b.x), F64(a.y - b.y))
   (x * x + y * y).sqrt()
@@ -63,7 +65,7 @@ fn span_in(step: Leg, prints: Leg, reach: F64 = 6.0) -> (F64, F64)? {
 }
 
 // How much of the step is in at least one of these prints.
-pub fn length_in(step: Leg, prints: [Leg]) -> F64 {
+fn length_in(step: Leg, prints: [Leg]) -> F64 {
   spans = prints.filter_map(leg => span_in(step, leg))
   var length = 0.0, reached = 0.0
   for (start, stop) in spans.sorted_by(span => whole(span.0)) {
@@ -138,7 +140,7 @@ fn surroundings(corner: Point, extra: Int = 0) -> Patch {
 // Where these trails bend, meet or end.
 fn corners_of(trails: [Trail]) -> List<Point> {
   var found = trails.flat_map(trail => trail.points)
-  legs = trails.flat_map(trail => steps_of(trail.points))
+  legs = legs_in(trails)
   for i, leg in legs {
     for other in legs[..i] {
       if span_in(leg, other) is none and passage(leg, other) is some(at) { found.push(at) }
@@ -161,17 +163,34 @@ pub type Snow {
   pub readonly corners: List<Point>,
 }
 
-pub fn Snow.new(square: Square, van: Van?, earlier: [Trail], own: Trail) -> Snow {
+pub fn Snow.new(
+  square: Square,
+  van: Van?,
+  earlier: [Trail],
+  own: Trail,
+  without: Crossing? = none,
+) -> Snow {
   walker = own.crossing.walker
-  avoided =
-    earlier.filter(it => walker == :pip or (walker == :otto and it.crossing.walker == :felix))
+  avoided = earlier
+    .filter(it => it.crossing != without)
+    .filter(it => walker == :pip or (walker == :otto and it.crossing.walker == :felix))
   Snow {
     solids: solids_on(square, van),
-    trodden: earlier.flat_map(trail => steps_of(trail.points)),
-    shunned: avoided.flat_map(trail => steps_of(trail.points)),
+    trodden: legs_without(earlier, without),
+    shunned: legs_in(avoided),
     corners: corners_of(avoided).filter(it => it != own.points.first() and it != own.points.last()),
   }
 }
+
+// Without a trail, the snow that it broke is fresh again, since nobody could have followed it.
+fn legs_without(trails: [Trail], left_out: Crossing?) -> List<Leg> {
+  place = trails.find_where(it => it.crossing == left_out) else return legs_in(trails)
+  gone = steps_of(trails[place].points)
+  legs_in(trails[..place])
+    + legs_in(trails[place + 1..]).filter(leg => length_in(leg, gone) < gap(leg.from, leg.to) / 2.0)
+}
+
+pub fn Snow.trodden_length(self, step: Leg) -> F64 { length_in(step, @trodden) }
 
 pub fn Snow.is_blocked(self, step: Leg) -> Bool { @solids.any(it => it.is_entered_by(step)) }
 
@@ -202,7 +221,7 @@ fn Snow.near_misses(self, step: Leg, extra: Int = -blur) -> Int {
 // This is none if the rules don't allow the step.
 pub fn Snow.effort(self, step: Leg) -> Int? {
   if @is_blocked(step) or @is_in_shunned_prints(step) { return none }
-  walking = 2 * least(step.from, step.to) - whole(length_in(step, @trodden))
+  walking = 2 * least(step.from, step.to) - whole(@trodden_length(step))
   walking + (@hops(step) + @near_misses(step)) * penalty
 }
 

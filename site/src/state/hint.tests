@@ -1,5 +1,10 @@
 import test_tabs { css, open_tab }
 import ../helpers { give_doors, headline, solve_first_night }
+import ../rules/calendar { last_night, story_for }
+import ../rules/geometry { Point }
+import ../rules/hints { conclusion, reasoning }
+import ../rules/night { Night }
+import ../rules/stories { written }
 
 with test_tabs
 
@@ -45,3 +50,28 @@ test "the same hint is counted once" {
   solve_first_night(tab)
   expect tab.texts(css(".stamp small")) == ["1 walk, 1 hint"]
 }
+
+// rules/readback.tests checks the words and the ways themselves.
+test "every hint of every night reaches the page, with its ring and both of its ways" {
+  set_time_limit(3m)
+  number = each(1..=last_night)
+  puzzle = Night(story_for(number))
+  tab = open_tab("/")
+  if number <= written.size {
+    tab.click("Night {number}")
+  } else {
+    tab.type("More nights", "Night {number}")
+  }
+
+  for clue in puzzle.clues {
+    tab.click("Hint")
+    expect headline(tab) == conclusion(puzzle, clue)
+    expect tab.texts(css(".reasoning")) == [reasoning(puzzle, clue)]
+    expect tab.attribute(css(".ring"), "cx") == "{clue.bend().x}"
+    expect tab.attribute(css(".ring"), "cy") == "{clue.bend().y}"
+    expect tab.attribute(css(".hint .walked"), "d") == path_of(clue.way)
+    expect tab.attribute(css(".hint .shortcut"), "d") == path_of(clue.shortcut)
+  }
+}
+
+fn path_of(way: [Point]) -> Text { "M" + way.map(point => "{point.x} {point.y}").join("L") }
