@@ -196,7 +196,9 @@ pub fn Snow.is_blocked(self, step: Leg) -> Bool { @solids.any(it => it.is_entere
 
 // Nobody leaves the square, or stops to turn in prints that they shun.
 pub fn Snow.has_room_at(self, place: Point) -> Bool {
-  0 <= place.x <= 4400 and 0 <= place.y <= 2800 and @shunned.all(prints => gap_to(prints, place) > 12.0)
+  0 <= place.x <= 4400
+    and 0 <= place.y <= 2800
+    and @shunned.all(prints => gap_to(prints, place) > 12.0)
 }
 
 pub fn Snow.is_in_shunned_prints(self, step: Leg) -> Bool {

@@ -1,8 +1,8 @@
 // One night's puzzle.
 import ./clues { Clue, clues_of }
 import ./evening { Crossing, Evening, play }
-import ./facts { Fact }
-import ./people { Person }
+import ./facts { Fact, nobody_crosses_twice }
+import ./people { Person, are_all_different }
 import ./solver { Evidence }
 import ./town { Shop, Square }
 import ./tracks { picture }
@@ -26,10 +26,17 @@ pub type Night {
   pub readonly evidence: Evidence,
   pub readonly clues: List<Clue>,
 }
+  claim are_all_different(@evidence.cast)
 
 pub fn Night.new(story: Story) -> Night {
   // No picture is drawn by hand.
   claim result.evidence.tracks == picture(play(story.square, story.answer))
+  claim result.story == story
+
+  // The notebook lists everyone who crossed, and nobody else.
+  claim every who: Person {
+    result.evidence.cast.has(who) == any it in story.answer.crossings { it.walker == who }
+  }
 
   trails = play(story.square, story.answer)
 
@@ -44,5 +51,12 @@ pub fn Night.new(story: Story) -> Night {
 }
 
 pub fn Night.objections(self, crossings: [Crossing]) -> List<Remark> {
+  claim every remark in result { @story.remarks.has(remark) }
+
+  // A shopkeeper objects just when the sentence in the notebook would be false.
+  claim if nobody_crosses_twice(crossings) {
+    every remark in @story.remarks { result.has(remark) != remark.fact.meaning(crossings).is_true }
+  }
+
   @story.remarks.filter(remark => not remark.fact.holds(crossings))
 }

@@ -33,3 +33,9 @@ pub table habit(person: Person) -> Str? {
   :otto => "Shuns his brother's prints, but gladly uses anyone else's."
   else  => none
 }
+
+pub spec fn are_all_different(cast: [Person]) -> Bool {
+  every later in 0..cast.size {
+    every sooner in 0..later { cast[sooner] != cast[later] }
+  }
+}

@@ -1,7 +1,8 @@
 // The player's account of an evening, which may be half finished.
 import json { Json }
 import ./evening { Crossing, Evening, Van }
-import ./people { Person }
+import ./facts { nobody_crosses_twice }
+import ./people { Person, are_all_different }
 import ./solver { Evidence }
 import ./town { Shop }
 
@@ -93,6 +94,16 @@ fn traded(who: Person, one: Person, other: Person) -> Person {
 
 // Anyone who doesn't have both doors yet stays at home.
 pub fn Theory.evening(self) -> Evening {
+  claim result.van == @van
+  claim if are_all_different(@walkers()) { nobody_crosses_twice(result.crossings) }
+
+  // A finished theory is played just as it's written.
+  claim if every guess in @guesses { guess.from is not none and guess.to is not none } {
+    result.crossings.size == @guesses.size and every i, it in result.crossings {
+      @guesses[i] == Guess { walker: it.walker, from: it.from, to: it.to }
+    }
+  }
+
   Evening { crossings: @guesses.filter_map(guess => guess.crossing()), van: @van }
 }
 
@@ -100,6 +111,9 @@ pub fn Theory.unfinished(self) -> List<Guess> { @guesses.filter(guess => guess.c
 
 // A saved theory may have been edited by hand, or be about a night that has since been rewritten.
 pub fn Theory.suits(self, evidence: Evidence) -> Bool {
+  claim if result { is_permutation(@walkers(), evidence.cast) }
+  claim if result and are_all_different(evidence.cast) { are_all_different(@walkers()) }
+
   doors = @guesses.flat_map(guess => [guess.from, guess.to]).filter_map(door => door)
   @walkers().sorted_by(who => Int(who)) == evidence.cast
     and doors.all(shop => evidence.square.has(shop))

@@ -17,6 +17,27 @@ pub fn judge(puzzle: Night, guessed: Theory) -> Replay {
       and (every stretch in result.stretches { stretch.real == stretch.replayed })
       and (every remark in puzzle.story.remarks { remark.fact.holds(guessed.evening().crossings) }))
 
+  // For any theory that the notebook accepts, a remark counts for just what its sentence says.
+  claim if guessed.suits(puzzle.evidence) and result.verdict is :solved | :contradicted(_) {
+    (result.verdict is :solved) == every remark in puzzle.story.remarks {
+      remark.fact.meaning(guessed.evening().crossings).is_true
+    }
+  }
+
+  // "Every footprint fits, but a shopkeeper disagrees" is only said when both halves are true.
+  claim if result.verdict is :contradicted(remarks) {
+    (every stretch in result.stretches { stretch.real == stretch.replayed })
+      and remarks.size > 0
+      and remarks == puzzle.objections(guessed.evening().crossings)
+  }
+
+  claim if result.verdict is :wrong_tracks {
+    any stretch in result.stretches { stretch.real != stretch.replayed }
+  }
+
+  claim (result.verdict is :unfinished)
+    == any guess in guessed.guesses { guess.from is none or guess.to is none }
+
   proposed = guessed.evening()
   trails = play(puzzle.story.square, proposed)
   stretches = overlay(puzzle.evidence.tracks, trails)
