@@ -33,6 +33,9 @@ pub fn corners_of(shunned: [Leg], own_doors: [Point], ends: [Point] = []) -> Lis
 }
 
 pub fn distinct<T: Ordered + Equal + Copy + Owned>(items: [T]) -> List<T> {
+  claim every item in items { result.has(item) }
+  claim every item in result { items.has(item) }
+
   var kept = List<T>()
   for item in items.sorted() {
     if kept.last() != item { kept.push(item) }
@@ -69,7 +72,23 @@ pub fn Ground.effort(self, step: Leg) -> Effort {
   step.length() + @fresh_length(step) + @hops(step) * hop
 }
 
-pub fn Ground.effort_of(self, way: [Point]) -> Int { legs_of(way).sum(step => @effort(step)) }
+pub spec fn Ground.whole_effort(self, way: [Point]) -> Int {
+  if way.size < 2 { return 0 }
+  @whole_effort(way[..way.size - 1]) + @effort(Leg(way[way.size - 2], way[way.size - 1]))
+}
+
+pub fn Ground.effort_of(self, way: [Point]) -> Int {
+  claim result == @whole_effort(way)
+
+  var sum = 0
+  for i in 1..way.size {
+    invariant way.is_empty() or sum == @whole_effort(way[..i])
+
+    sum += @effort(Leg(way[i - 1], way[i]))
+  }
+
+  sum
+}
 
 fn is_clear_of_walls(point: Point) -> Bool {
   0 < point.x < square_width and 0 < point.y < square_height
@@ -123,7 +142,9 @@ fn Ground.places_beside(self, straight: Leg) -> List<Point> {
 fn Ground.steps_between(self, stops: [Point]) -> List<List<Effort>> {
   claim result.size == stops.size and easiest.is_square(result)
   claim every a, from in stops {
-    every b, to in stops { result[a][b] == @effort(Leg(from, to)) }
+    every b, to in stops {
+      @effort(Leg(from, to)) returns _ and result[a][b] == @effort(Leg(from, to))
+    }
   }
 
   stops.map(from => stops.map(to => @effort(Leg(from, to))))
@@ -142,16 +163,104 @@ fn Ground.easiest_order(self, stops: [Point]) -> List<Int> {
   easiest_way(@steps_between(stops), 0, 1)
 }
 
+spec fn goes_by(way: [Point], stops: [Point]) -> Bool {
+  stops.size >= 2
+    and way.size >= 2
+    and way[0] == stops[0]
+    and way[way.size - 1] == stops[1]
+    and every point in way { stops.has(point) }
+}
+
+// The easiest way from the first stop to the second.
+fn Ground.easiest_by(self, stops: [Point]) -> List<Point> {
+  proved require stops.size >= 2
+  claim result == @easiest_order(stops).map(stop => stops[stop])
+  claim goes_by(result, stops)
+  claim every other: List<Point> {
+    if goes_by(other, stops) { @whole_effort(result) <= @whole_effort(other) }
+  }
+
+  order = @easiest_order(stops)
+  way = order.map(stop => stops[stop])
+  spec steps = @steps_between(stops)
+  proof same_effort(self, stops, steps, order, way)
+  prove every other: List<Point> {
+    if goes_by(other, stops) { @whole_effort(way) <= @whole_effort(other) }
+  } by {
+    if goes_by(other, stops) {
+      spec numbers = numbered(other, stops)
+      same_effort(self, stops, steps, numbers, other)
+      prove total(steps, order) <= total(steps, numbers)
+    }
+  }
+
+  way
+}
+
+// A way as the search would write it. A door can be among the stops twice.
+spec fn numbered(way: [Point], stops: [Point]) -> List<Int> {
+  require goes_by(way, stops)
+  claim is_way(result, stops.size, 0, 1) and result.size == way.size
+  claim every i, stop in result { stops[stop] == way[i] }
+
+  range_list(0, way.size)
+    .map(i => if i == 0 { 0 } else if i == way.size - 1 { 1 } else { stops.find(way[i]) else 0 })
+}
+
+proof fn same_effort(
+  underfoot: Ground,
+  stops: [Point],
+  steps: [List<Effort>],
+  order: [Int],
+  way: [Point],
+) {
+  require steps.size == stops.size and easiest.is_square(steps)
+  require every a, from in stops {
+    every b, to in stops {
+      underfoot.effort(Leg(from, to)) returns _ and steps[a][b] == underfoot.effort(Leg(from, to))
+    }
+  }
+
+  require order.size == way.size
+  require every i, stop in order { 0 <= stop < stops.size and stops[stop] == way[i] }
+  claim total(steps, order) == underfoot.whole_effort(way)
+
+  if way.size >= 2 {
+    same_effort(underfoot, stops, steps, order[..way.size - 1], way[..way.size - 1])
+  }
+}
+
+// Both doors, and then everywhere that someone going between them may turn.
+fn Ground.stops_for(self, doors: Leg) -> List<Point> {
+  claim result == [doors.from, doors.to] + @turning_places() + @places_beside(doors)
+
+  var stops: List<Point> = [doors.from, doors.to]
+  stops.append(@turning_places() + @places_beside(doors))
+  stops
+}
+
 // The way is always planned from the same end, so that a trail doesn't show which way it was
 // walked, even where two ways tie.
 pub fn Ground.easiest(self, from: Point, to: Point) -> List<Point> {
   claim result.size >= 2 and result[0] == from and result[result.size - 1] == to
 
-  is_backward = to < from
-  var stops: List<Point> = if is_backward { [to, from] } else { [from, to] }
-  stops.append(@turning_places() + @places_beside(Leg(from, to).undirected()))
-  way = @easiest_order(stops).map(stop => stops[stop])
-  if is_backward { way.reversed() } else { way }
+  spec places = @stops_for(Leg(from, to).undirected())
+  spec planned = if to < from { result.reversed() } else { result }
+  claim goes_by(planned, places)
+  claim every other: List<Point> {
+    if goes_by(other, places) { @whole_effort(planned) <= @whole_effort(other) }
+  }
+
+  // Someone who stopped in shunned prints would get over them without paying for a hop.
+  claim every point in result { point == from or point == to or not @is_shunned(point) }
+
+  way = @easiest_by(@stops_for(Leg(from, to).undirected()))
+  if to < from { way.reversed() } else { way }
+}
+
+pub proof fn a_way_hides_its_direction(underfoot: Ground, from: Point, to: Point) {
+  require from != to
+  claim underfoot.easiest(from, to) == underfoot.easiest(to, from).reversed()
 }
 
 // An effort, as the number of fresh paces that it feels like.
