@@ -28,6 +28,9 @@ fn squared_distance(a: Point, b: Point) -> Int {
 
 // This rounds up, so that rounding never makes two legs shorter than the straight line.
 pub fn distance(a: Point, b: Point) -> Length {
+  claim if a == b { result == 0 }
+
+  if a == b { return 0 }
   F64(squared_distance(a, b)).sqrt().ceil().to_int_clamped(0, 1_000_000)
 }
 
@@ -38,8 +41,18 @@ pub fn Leg.undirected(self) -> Leg {
   if @to < @from { Leg(@to, @from) } else { self }
 }
 
+// Whether moving the point by up to `slack` across and `slack` down could put it on this leg's
+// line.
+spec fn Leg.is_in_line_with(self, point: Point, slack: Int) -> Bool {
+  (x, y) = (@to.x - @from.x, @to.y - @from.y)
+  (x * (point.y - @from.y) - y * (point.x - @from.x)).abs() <= slack * (x.abs() + y.abs())
+}
+
 // The point that's `part` out of `whole` of the way along.
 pub fn Leg.point_at(self, part: Int, whole: Int) -> Point {
+  claim if whole > 0 { @is_in_line_with(result, 1) }
+
+  proof rounding_stays_in_line(@to.x - @from.x, @to.y - @from.y, part, whole)
   Point(@from.x + (@to.x - @from.x) * part / whole, @from.y + (@to.y - @from.y) * part / whole)
 }
 
@@ -49,6 +62,8 @@ fn Leg.side_of(self, point: Point) -> Int {
 }
 
 pub fn Leg.nearest_to(self, point: Point) -> Point {
+  claim @is_in_line_with(result, 1)
+
   along = (@to.x - @from.x) * (point.x - @from.x) + (@to.y - @from.y) * (point.y - @from.y)
   whole = squared_distance(@from, @to)
   if along <= 0 { @from } else if along >= whole { @to } else { @point_at(along, whole) }
@@ -95,10 +110,58 @@ pub fn Leg.runs_along(self, other: Leg) -> Bool {
     or Leg(@to, @from).sets_off_along(other)
 }
 
+// Neither leg ends on the other, though they may cross.
+pub spec fn are_apart(a: Leg, b: Leg) -> Bool {
+  not (a.holds(b.from) or a.holds(b.to) or b.holds(a.from) or b.holds(a.to))
+}
+
+// The part of this leg that's in those prints.
+pub fn Leg.part_in(self, prints: Leg) -> Leg? {
+  claim if result is some(part) { @covers(part) and prints.covers(part) }
+  claim if prints.covers(self) returns true { result == self }
+  claim if are_apart(self, prints) { result is none }
+
+  proof held_point_is_near_the_line(prints, @from)
+  proof held_point_is_near_the_line(prints, @to)
+  @shared_with(prints, 2 * rounding)
+}
+
+// So the quick test for parallel legs never turns away one that's covered.
+proof fn held_point_is_near_the_line(leg: Leg, point: Point) {
+  claim if leg.holds(point) returns true { leg.is_in_line_with(point, 5) }
+
+  spec x = leg.to.x - leg.from.x
+  spec y = leg.to.y - leg.from.y
+  prove if leg.holds(point) returns true { leg.is_in_line_with(point, 5) } by {
+    spec near = leg.nearest_to(point)
+    prove (near.x - point.x).abs() <= 4 and (near.y - point.y).abs() <= 4
+    prove (x * (near.y - leg.from.y) - y * (near.x - leg.from.x)).abs() <= x.abs() + y.abs()
+    prove (x * (point.y - near.y)).abs() <= 4 * x.abs()
+    prove (y * (point.x - near.x)).abs() <= 4 * y.abs()
+  }
+}
+
+proof fn rounding_stays_in_line(x: Int, y: Int, part: Int, whole: Int) {
+  claim if whole > 0 {
+    (x * (y * part / whole) - y * (x * part / whole)).abs() <= x.abs() + y.abs()
+  }
+
+  if whole > 0 {
+    (across, down) = (x * part / whole, y * part / whole)
+    (lost_across, lost_down) = (x * part - across * whole, y * part - down * whole)
+    prove lost_across.abs() <= whole and lost_down.abs() <= whole
+    prove (x * down - y * across) * whole == y * lost_across - x * lost_down
+    prove (y * lost_across).abs() <= y.abs() * whole
+    prove (x * lost_down).abs() <= x.abs() * whole
+    prove (x * down - y * across) * whole <= (x.abs() + y.abs()) * whole
+    prove (y * across - x * down) * whole <= (x.abs() + y.abs()) * whole
+  }
+}
+
 // The parts of this leg that run along none of the others.
 pub fn Leg.without(self, others: [Leg]) -> List<Leg> {
   for i, other in others {
-    common = @shared_with(other, 2 * rounding) else continue
+    common = @part_in(other) else continue
     return [Leg(@from, common.from), Leg(common.to, @to)]
       .filter(part => part.from != part.to)
       .flat_map(part => part.without(others[i + 1..]))

@@ -43,3 +43,10 @@ test "a leg holds every point along it" (ends: [Coordinate; 4], part: u8) {
   leg = Leg(Point(ends[0], ends[1]), Point(ends[2], ends[3]))
   expect leg.holds(leg.point_at(part, 255))
 }
+
+test "a distance is the true one, rounded up" (ends: [Coordinate; 4]) {
+  (x, y) = (ends[0] - ends[2], ends[1] - ends[3])
+  length: Int = distance(Point(ends[0], ends[1]), Point(ends[2], ends[3]))
+  expect x * x + y * y <= length * length
+  expect length == 0 or (length - 1) * (length - 1) < x * x + y * y
+}

@@ -1,6 +1,7 @@
 // The square as one walker finds it, and the easiest way across it.
 import ./easiest { Effort, easiest_way, is_way, total }
-import ./geometry { Leg, Obstacle, Point, crossings, legs_of, octagon, pace }
+import ./geometry { Leg, Obstacle, Point, crossings, distance, legs_of, octagon, pace }
+import ./spans { Span, bare_length, uncovered }
 
 pub const square_width = 44 * pace
 pub const square_height = 28 * pace
@@ -49,7 +50,65 @@ pub fn Ground.bars(self, step: Leg) -> Bool {
     or @shunned.any(prints => step.runs_along(prints))
 }
 
-fn Ground.fresh_length(self, step: Leg) -> Int { step.without(@trodden).sum(part => part.length()) }
+spec fn is_clear_of(step: Leg, trodden: [Leg]) -> Bool {
+  every prints in trodden { geometry.are_apart(step, prints) }
+}
+
+// Each end of the part is measured from the same end of the step.
+fn span_of(part: Leg, step: Leg) -> Span {
+  claim if part == step { result == Span { start: 0, stop: step.length() } }
+
+  Span { start: distance(step.from, part.from), stop: step.length() - distance(part.to, step.to) }
+}
+
+fn Ground.trodden_spans(self, step: Leg) -> List<Span> {
+  claim every span in result {
+    any prints in @trodden {
+      step.part_in(prints) is some(part) and span == span_of(part, step)
+    }
+  }
+
+  claim every prints in @trodden {
+    if step.part_in(prints) is some(part) { result.has(span_of(part, step)) }
+  }
+
+  claim if is_clear_of(step, @trodden) { result.is_empty() }
+  claim every prints in @trodden {
+    if prints.covers(step) returns true { result.has(Span { start: 0, stop: step.length() }) }
+  }
+
+  var found = List<Span>()
+  for i, prints in @trodden {
+    invariant every span in found {
+      any it in @trodden {
+        step.part_in(it) is some(part) and span == span_of(part, step)
+      }
+    }
+
+    invariant every it in @trodden[..i] {
+      if step.part_in(it) is some(part) { found.has(span_of(part, step)) }
+    }
+
+    invariant if is_clear_of(step, @trodden) { found.is_empty() }
+    invariant every it in @trodden[..i] {
+      if it.covers(step) returns true { found.has(Span { start: 0, stop: step.length() }) }
+    }
+
+    if step.part_in(prints) is some(part) { found.push(span_of(part, step)) }
+  }
+
+  found
+}
+
+// It counts each hundredth of a pace of the step that's in nobody's prints.
+fn Ground.fresh_length(self, step: Leg) -> Int {
+  claim result == bare_length(@trodden_spans(step), 0, step.length())
+  claim 0 <= result <= step.length()
+  claim if @trodden_spans(step).is_empty() { result == step.length() }
+  claim if @trodden_spans(step).has(Span { start: 0, stop: step.length() }) { result == 0 }
+
+  uncovered(@trodden_spans(step), 0, step.length())
+}
 
 // It's an octagon and not a circle, so that the easiest way round it turns only at known places.
 fn berth_of(corner: Point) -> Obstacle { octagon(corner, berth) }
@@ -66,6 +125,15 @@ pub fn Ground.effort(self, step: Leg) -> Effort {
   claim if @bars(step) { result == barred }
   claim if not @bars(step) {
     result == @hops(step) * hop + step.length() + @fresh_length(step)
+  }
+
+  // Trails never make a step harder, and at best they halve it. One that it only crosses does
+  // nothing, and one that it follows all the way does halve it, whatever others there are.
+  spec walking = result - @hops(step) * hop
+  claim if not @bars(step) { step.length() <= walking <= 2 * step.length() }
+  claim if not @bars(step) and is_clear_of(step, @trodden) { walking == 2 * step.length() }
+  claim every prints in @trodden {
+    if prints.covers(step) returns true { @bars(step) or walking == step.length() }
   }
 
   if @bars(step) { return barred }
@@ -104,6 +172,8 @@ fn places_along(leg: Leg, spacing: Int) -> List<Point> {
 // against a wall. They're sorted, so that a tie can't be settled by the order in which earlier
 // people came.
 pub fn Ground.turning_places(self) -> List<Point> {
+  claim every place in result { not @is_shunned(place) }
+
   on_trails = @trodden.flat_map(leg => @places_on(leg.undirected())) + crossings(@trodden)
   off_trails = @obstacles.flat_map(obstacle => obstacle.corners)
     + @corners.flat_map(corner => @places_round(corner))
@@ -130,6 +200,8 @@ fn Ground.places_round(self, corner: Point) -> List<Point> {
 
 // A walker whose own straight way is in shunned prints can turn a little to one side of its middle.
 fn Ground.places_beside(self, straight: Leg) -> List<Point> {
+  claim every place in result { not @is_shunned(place) }
+
   if not @shunned.any(prints => straight.runs_along(prints)) { return [] }
   aside = min(straight.length() / 16, 2 * pace)
   octagon(straight.point_at(1, 2), aside).corners.filter(place => {

@@ -49,3 +49,13 @@ test "someone whose own way has been trodden by shunned feet walks beside it" {
   ground = shunning([west, east])
   expect ground.effort_of(ground.easiest(west, east)) < 46 * fresh_pace
 }
+
+// Of the road's 44 paces, those from 5 to 20 and from 40 to 44 are trodden.
+test "a pace counts half once, however many have trodden it and in whatever order" {
+  trails = [(500, 1500), (2000, 1000), (1200, 1400), (4000, 4400)].map(
+    ((from, to)) => Leg(Point(from, 1500), Point(to, 1500))
+  )
+  across = Leg(Point(3000, 0), Point(3000, 2800))
+  underfoot = Ground { trodden: each(trails, trails.reversed()) + [across] }
+  expect in_paces(underfoot.effort(each(road, Leg(road.to, road.from)))) == "34.5"
+}
