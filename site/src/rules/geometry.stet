@@ -19,6 +19,9 @@ Leg is Ordered
 pub fn Leg.new(from: Point, to: Point) -> Leg { Leg { from, to } }
 
 pub fn legs_of(points: [Point]) -> List<Leg> {
+  claim result.size == max(points.size - 1, 0)
+  claim every i, leg in result { leg.from == points[i] and leg.to == points[i + 1] }
+
   List.filled_by(max(points.size - 1, 0), i => Leg(points[i], points[i + 1]))
 }
 
@@ -28,16 +31,20 @@ fn squared_distance(a: Point, b: Point) -> Int {
 
 // This rounds up, so that rounding never makes two legs shorter than the straight line.
 pub fn distance(a: Point, b: Point) -> Length {
+  claim never panics
   claim if a == b { result == 0 }
 
   if a == b { return 0 }
-  F64(squared_distance(a, b)).sqrt().ceil().to_int_clamped(0, 1_000_000)
+  (x, y) = (F64(a.x) - F64(b.x), F64(a.y) - F64(b.y))
+  (x * x + y * y).sqrt().ceil().to_int_clamped(0, 1_000_000)
 }
 
 pub fn Leg.length(self) -> Length { distance(@from, @to) }
 
 // The same leg, written the same way whichever way it was walked.
 pub fn Leg.undirected(self) -> Leg {
+  claim result.from <= result.to and (result == self or result == Leg(@to, @from))
+
   if @to < @from { Leg(@to, @from) } else { self }
 }
 
@@ -70,6 +77,8 @@ pub fn Leg.nearest_to(self, point: Point) -> Point {
 }
 
 pub fn Leg.is_within(self, reach: Int, point: Point) -> Bool {
+  claim if reach >= 0 and (point == @from or point == @to) { result }
+
   if point.x + reach < min(@from.x, @to.x) or point.x - reach > max(@from.x, @to.x) { return false }
   if point.y + reach < min(@from.y, @to.y) or point.y - reach > max(@from.y, @to.y) { return false }
   squared_distance(@nearest_to(point), point) <= reach * reach
@@ -82,6 +91,13 @@ pub fn Leg.covers(self, other: Leg) -> Bool { @holds(other.from) and @holds(othe
 // The part of this leg that runs along the other, no farther from it than `reach`. Legs that only
 // meet or cross share nothing.
 fn Leg.shared_with(self, other: Leg, reach: Int) -> Leg? {
+  claim if result is some(part) {
+    @is_within(reach, part.from)
+      and @is_within(reach, part.to)
+      and (part.from == other.from or part.from == other.to or other.is_within(reach, part.from))
+      and (part.to == other.from or part.to == other.to or other.is_within(reach, part.to))
+  }
+
   (x, y) = (@to.x - @from.x, @to.y - @from.y)
   (other_x, other_y) = (other.to.x - other.from.x, other.to.y - other.from.y)
 
@@ -117,7 +133,10 @@ pub spec fn are_apart(a: Leg, b: Leg) -> Bool {
 
 // The part of this leg that's in those prints.
 pub fn Leg.part_in(self, prints: Leg) -> Leg? {
-  claim if result is some(part) { @covers(part) and prints.covers(part) }
+  claim if result is some(part) {
+    @covers(part) and if prints.covers(part) returns is_in_prints { is_in_prints }
+  }
+
   claim if prints.covers(self) returns true { result == self }
   claim if are_apart(self, prints) { result is none }
 

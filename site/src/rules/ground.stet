@@ -36,6 +36,7 @@ pub fn corners_of(shunned: [Leg], own_doors: [Point], ends: [Point] = []) -> Lis
 pub fn distinct<T: Ordered + Equal + Copy + Owned>(items: [T]) -> List<T> {
   claim every item in items { result.has(item) }
   claim every item in result { items.has(item) }
+  claim result.all_distinct(item => item)
 
   var kept = List<T>()
   for item in items.sorted() {

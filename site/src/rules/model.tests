@@ -19,7 +19,7 @@ pub fn steps_of(way: [Point]) -> List<Leg> {
   steps
 }
 
-fn legs_in(trails: [Trail]) -> List<Leg> { trails.flat_map(trail => steps_of(trail.points)) }
+pub fn legs_in(trails: [Trail]) -> List<Leg> { trails.flat_map(trail => steps_of(trail.points)) }
 
 pub fn gap(a: Point, b: Point) -> F64 {
   (x, y) = (F64(a.x - b.x), F64(a.y - b.y))
@@ -247,7 +247,7 @@ pub fn is_slanting(step: Leg, prints: [Leg]) -> Bool {
   })
 }
 
-fn are_in_line(a: Leg, b: Leg) -> Bool {
+pub fn are_in_line(a: Leg, b: Leg) -> Bool {
   (long, short) = if gap(a.from, a.to) > gap(b.from, b.to) { (a, b) } else { (b, a) }
   [short.from, short.to].all(end => bearings(long, end).1.abs() <= 2.0)
 }

@@ -66,7 +66,7 @@ fn expect_easiest(square: Square, proposed: Evening) {
 }
 
 // Anything that a player could enter for this night: any order, any doors and any parking place.
-fn any_theory(story: night.Story, seed: Int) -> Evening {
+pub fn any_theory(story: night.Story, seed: Int) -> Evening {
   var rng = random.new(seed), crossings = List<Crossing>()
   for real in story.answer.crossings {
     doors = rng.sample(story.square.doors, 2)

@@ -1,17 +1,32 @@
 // What the snow shows: tracks, and how many people walked each. It doesn't show who they were,
 // which way they went, or which tracks make up one person's trail.
 import ./evening { Trail }
-import ./geometry { Leg, Point, distance, legs_of }
-import ./ground { distinct }
-
-// Anything shorter than this is left over from rounding.
-const sliver = 10
+import ./cutting { ends_of, is_cut_into, is_on, is_piece_of, pieces }
+import ./geometry { Leg, legs_of }
 
 pub data Track { key leg: Leg, walkers: Int }
 
+// How many times these trails go along the whole of a piece.
+spec fn walks_along(trails: [Trail], piece: Leg) -> Int {
+  all_legs(trails).count(leg => leg.covers(piece))
+}
+
 pub fn picture(trails: [Trail]) -> List<Track> {
+  claim is_cut_into(all_legs(trails), result.map(track => track.leg))
+  claim every track in result { track.walkers == walks_along(trails, track.leg) }
+  claim every track in result { track.walkers >= 1 }
+
   legs = all_legs(trails)
-  pieces(legs).map(piece => Track { leg: piece, walkers: legs.count(leg => leg.covers(piece)) })
+  parts = pieces(legs)
+  prove every piece in parts {
+    any leg in legs { is_piece_of(leg, ends_of(legs), piece) }
+  }
+
+  prove every piece in parts {
+    any leg in legs { is_on(leg, piece.from) and is_on(leg, piece.to) }
+  }
+
+  parts.map(piece => Track { leg: piece, walkers: legs.count(leg => leg.covers(piece)) })
 }
 
 // How many people walked a stretch in the picture, and how many do in a replay.
@@ -22,27 +37,38 @@ pub fn Stretch.is_stray(self) -> Bool { @replayed > @real }
 pub fn Stretch.is_unexplained(self) -> Bool { @replayed < @real }
 
 pub fn overlay(shown: [Track], replay: [Trail]) -> List<Stretch> {
+  claim is_cut_into(shown.map(track => track.leg) + all_legs(replay), result.map(it => it.leg))
+  claim every stretch in result { stretch.replayed == walks_along(replay, stretch.leg) }
+  claim every stretch in result { stretch.real == walkers_shown(shown, stretch.leg) }
+
   replayed = all_legs(replay)
-  pieces(shown.map(track => track.leg) + replayed).map(piece => {
+  parts = pieces(shown.map(track => track.leg) + replayed)
+  stretches = parts.map(piece => {
     Stretch {
       leg: piece,
-      real: shown.first_where(track => track.leg.covers(piece))?.walkers else 0,
+      real: walkers_shown(shown, piece),
       replayed: replayed.count(leg => leg.covers(piece)),
     }
   })
+
+  prove stretches.map(it => it.leg) == parts
+  stretches
+}
+
+fn walkers_shown(shown: [Track], piece: Leg) -> Int {
+  claim (any track in shown { track.leg.covers(piece) and track.walkers == result })
+    or (result == 0 and every track in shown { not track.leg.covers(piece) })
+
+  shown.first_where(track => track.leg.covers(piece))?.walkers else 0
 }
 
 fn all_legs(trails: [Trail]) -> List<Leg> {
+  claim result.size == trails.sum(trail => max(trail.points.size - 1, 0))
+  claim every trail in trails {
+    every i in 1..trail.points.size {
+      result.has(Leg(trail.points[i - 1], trail.points[i]).undirected())
+    }
+  }
+
   trails.flat_map(trail => legs_of(trail.points).map(leg => leg.undirected()))
-}
-
-// Cuts each leg wherever another one ends on it.
-fn pieces(legs: [Leg]) -> List<Leg> {
-  cuts = distinct(legs.flat_map(leg => [leg.from, leg.to]))
-  distinct(legs.flat_map(leg => split(leg, cuts)))
-}
-
-fn split(leg: Leg, cuts: [Point]) -> List<Leg> {
-  points = cuts.filter(cut => leg.holds(cut)).sorted_by(cut => distance(leg.from, cut))
-  legs_of(points).filter(piece => piece.length() >= sliver).map(piece => piece.undirected())
 }
