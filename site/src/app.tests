@@ -89,6 +89,18 @@ test "a remark goes into the notebook once its shopkeeper is asked, and only onc
     == ["Ada set out from the Noodle Bar.", "Nobody set out from the Laundry."]
 }
 
+test "each shopkeeper's own words are printed under their own fact" {
+  tab = open_tab("/")
+  tab.click("Night 2")
+  for keeper in ["Nico", "Stan"] { tab.click("Talk to {keeper}") }
+  expect tab.texts(css(".remarks p")) == [
+    "Nobody went into the Metro.",
+    "“The points are frozen. I've let nobody down those stairs.” — Stan",
+    "Celeste crossed some time before Ada.",
+    "“I saw Celeste go by during side one. Ada was side two.” — Nico",
+  ]
+}
+
 test "the rules open and close" {
   tab = open_tab("/")
   tab.click("Rules")

@@ -42,7 +42,7 @@ pub fn story_for(number: NightNumber) -> Story {
   }
 }
 
-fn chatter(fact: Fact) -> Text {
+pub fn chatter(fact: Fact) -> Text {
   match fact {
     :left(who, shop) => "I saw {who.title} come out of the {shop.title}, collar up."
     :entered(who, shop) => "{who.title}? Into the {shop.title}, stamping off the snow."
