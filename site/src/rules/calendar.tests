@@ -13,6 +13,21 @@ test "no two nights have the same picture" {
   expect Set.of(pictures).size == 40
 }
 
+test "what a night's opening says of who was out is true" {
+  story = story_for(each(1..=last_night))
+  (opening, cast) = (story.opening, story.answer.crossings.map(it => it.walker))
+  for i, number in ["Two", "Three", "Four", "Five", "Six"] {
+    if opening.contains("{number} people") or opening.contains("{number} trails") {
+      expect cast.size == i + 2
+    }
+  }
+
+  expect cast.has(:pip) == (opening.contains("Pip") or opening.contains("the child"))
+  expect cast.has(:otto) == (opening.contains("Otto") or opening.contains("the brothers"))
+  expect cast.has(:felix) == cast.has(:otto)
+  expect (story.answer.van is not none) == opening.contains(" van ")
+}
+
 // Walkers consider only a short list of places to turn. This lets them turn at any whole pace of
 // the square as well, as a player with the tape could.
 fn least_effort(underfoot: Ground, from: Point, to: Point) -> Int {

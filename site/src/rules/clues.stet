@@ -29,6 +29,8 @@ pub type Clue {
   claim 0 < @corner < @way.size - 1
   claim turn_at(@way[@corner - 1], @way[@corner], @way[@corner + 1]) >= 15
   claim not @shortcut.has(@way[@corner])
+  // Both ways join the same two doors.
+  claim @shortcut.first() == @way.first() and @shortcut.last() == @way.last()
   // The bend would have been a mistake without its cause, and wasn't one with it.
   claim @without_cause.shortcut < @without_cause.walked
   claim @with_cause.walked < @with_cause.shortcut
@@ -94,6 +96,15 @@ fn corners_where(trail: Trail, matches: fn(Point, Point, Point) -> Bool) -> List
 
 // Makes a clue of the first of these corners that the cause is really needed for.
 fn clue(trail: Trail, corners: [Size], cause: Cause, real: Ground, without: Ground) -> Clue? {
+  claim if result is some(made) {
+    made.way == trail.points
+      and made.shortcut == without.easiest(made.way[0], made.way[made.way.size - 1])
+      and made.without_cause.walked == without.whole_effort(made.way)
+      and made.without_cause.shortcut == without.whole_effort(made.shortcut)
+      and made.with_cause.walked == real.whole_effort(made.way)
+      and made.with_cause.shortcut == real.whole_effort(made.shortcut)
+  }
+
   if corners.is_empty() { return none }
   way = trail.points
   shortcut = without.easiest(way[0], way[way.size - 1])

@@ -58,6 +58,14 @@ pub data Trail { crossing: Crossing, points: List<Point>, broken: List<Leg> }
 pub fn Trail.length(self) -> Int { legs_of(@points).sum(leg => leg.length()) }
 
 pub fn ground_for(square: Square, van: Van?, earlier: [Trail], crossing: Crossing) -> Ground {
+  claim every fixture in square.fixtures { result.obstacles.has(fixture.obstacle()) }
+  claim if van is some(parked) { result.obstacles.has(parked.obstacle()) }
+
+  // Only Pip has prints to shun, and Otto once his brother has crossed.
+  spec is_wary = crossing.walker == :pip
+    or (crossing.walker == :otto and any trail in earlier { trail.crossing.walker == :felix })
+  claim is_wary or (result.shunned.is_empty() and result.corners.is_empty())
+
   var obstacles = square.fixtures.map(fixture => fixture.obstacle())
   if van is some(parked) { obstacles.push(parked.obstacle()) }
   avoided = earlier.filter(trail => shuns(crossing.walker, trail.crossing.walker))
@@ -73,6 +81,8 @@ fn doorsteps(square: Square, crossing: Crossing) -> List<Point> {
 
 // Where shunned trails run together they're listed once, since one hop clears them all.
 fn prints_of(trails: [Trail]) -> List<Leg> {
+  claim if trails.is_empty() { result.is_empty() }
+
   var prints = List<Leg>()
   for trail in trails {
     for leg in undirected_legs(trail.points) { prints.append(leg.without(prints)) }

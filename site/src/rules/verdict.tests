@@ -1,3 +1,4 @@
+import ./calendar { last_night, story_for }
 import ./evening { Crossing, Evening }
 import ./stories { written }
 
@@ -13,7 +14,8 @@ pub fn theory_of(account: Evening) -> Theory {
 }
 
 test "the answer solves its night, and no single slip in it does" {
-  puzzle = Night(written[each(0..written.size)])
+  set_time_limit(2m)
+  puzzle = Night(story_for(each(1..=last_night)))
   right = theory_of(puzzle.story.answer)
   expect judge(puzzle, right).verdict == :solved
   for i, guess in right.guesses {
