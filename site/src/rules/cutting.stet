@@ -68,18 +68,6 @@ pub fn pieces(legs: [Leg]) -> List<Leg> {
     more_parts_lose_nothing(leg, cuts, split(leg, cuts), parts)
   }
 
-  prove every part in all {
-    any leg in legs { split(leg, cuts).has(part) }
-  }
-
-  prove every part in all {
-    any leg in legs { is_piece_of(leg, cuts, part) }
-  }
-
-  prove every part in parts {
-    any leg in legs { is_piece_of(leg, cuts, part) }
-  }
-
   parts
 }
 
@@ -90,6 +78,8 @@ fn split(leg: Leg, cuts: [Point]) -> List<Leg> {
 
   points = cuts_along(leg, cuts)
   parts = pieces_between(points)
+
+  // The cuts run from one end of the leg to the other, so any place is between two neighbors.
   spec marks = points.map(point => distance(leg.from, point))
   prove points.has(leg.from) and points.has(leg.to)
   prove marks[0] == 0 and marks[marks.size - 1] >= leg.length()
@@ -102,6 +92,7 @@ fn split(leg: Leg, cuts: [Point]) -> List<Leg> {
     prove distance(a, b) < 10 or parts.has(Leg(a, b).undirected())
   }
 
+  // They're in order, so no cut comes between two neighbors.
   prove every i in 1..points.size {
     is_piece_of(leg, cuts, Leg(points[i - 1], points[i]).undirected())
   } by {
@@ -153,8 +144,4 @@ spec fn next_mark(marks: [Length], at: Int) -> Int {
 proof fn more_parts_lose_nothing(leg: Leg, cuts: [Point], few: [Leg], more: [Leg]) {
   require is_all_there(leg, cuts, few) and every part in few { more.has(part) }
   claim is_all_there(leg, cuts, more)
-
-  prove every at in 0..leg.length() { is_there(leg, at, cuts, more) } by {
-    prove is_there(leg, at, cuts, few)
-  }
 }

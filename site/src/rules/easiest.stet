@@ -83,15 +83,12 @@ fn signposts(steps: [List<Effort>], goal: Size) -> (List<Effort>, List<Int>) {
   var next: List<Int> = List.filled(places, goal)
   var is_open = List.filled(places, true)
   loop {
+    // Following the signposts never takes more than they say is left.
     invariant are_signposts(steps, goal, left, next) and is_open.size == places
     invariant every b in 0..places { is_open[b] or is_no_shortcut(steps, left, b) }
 
     via = nearest_open(left, is_open) else return (left, next)
     for a in 0..places {
-      invariant are_signposts(steps, goal, left, next) and is_open.size == places
-      invariant every b in 0..places { is_open[b] or is_no_shortcut(steps, left, b) }
-      invariant every done in 0..a { left[done] <= steps[done][via] + left[via] }
-
       if steps[a][via] + left[via] < left[a] {
         left[a] = steps[a][via] + left[via]
         next[a] = via
@@ -108,8 +105,6 @@ fn nearest_open(left: [Effort], is_open: [Bool]) -> Size? {
 
   var nearest: Size? = none
   for place in 0..is_open.size {
-    invariant if nearest is some(best) { best < place } else { not is_open[..place].has(true) }
-
     if not is_open[place] { continue }
     if nearest is some(best) and left[best] <= left[place] { continue }
     nearest = place

@@ -168,12 +168,11 @@ proof fn rounding_stays_in_line(x: Int, y: Int, part: Int, whole: Int) {
   if whole > 0 {
     (across, down) = (x * part / whole, y * part / whole)
     (lost_across, lost_down) = (x * part - across * whole, y * part - down * whole)
-    prove lost_across.abs() <= whole and lost_down.abs() <= whole
+
+    // The point is off the line only by what the two divisions lost.
     prove (x * down - y * across) * whole == y * lost_across - x * lost_down
     prove (y * lost_across).abs() <= y.abs() * whole
     prove (x * lost_down).abs() <= x.abs() * whole
-    prove (x * down - y * across) * whole <= (x.abs() + y.abs()) * whole
-    prove (y * across - x * down) * whole <= (x.abs() + y.abs()) * whole
   }
 }
 

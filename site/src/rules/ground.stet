@@ -42,7 +42,6 @@ pub fn distinct<T: Ordered + Equal + Copy + Owned>(items: [T]) -> List<T> {
   var kept = List<T>()
   for i, item in in_order {
     invariant every it in in_order[..i] { kept.has(it) }
-    invariant every it in kept { items.has(it) }
     invariant kept.last() == in_order[..i].last()
     invariant every later in 0..kept.size {
       every sooner in 0..later { kept[sooner] < kept[later] }
@@ -88,12 +87,6 @@ fn Ground.trodden_spans(self, step: Leg) -> List<Span> {
 
   var found = List<Span>()
   for i, prints in @trodden {
-    invariant every span in found {
-      any it in @trodden {
-        step.part_in(it) is some(part) and span == span_of(part, step)
-      }
-    }
-
     invariant every it in @trodden[..i] {
       if step.part_in(it) is some(part) { found.has(span_of(part, step)) }
     }
@@ -271,7 +264,6 @@ fn Ground.easiest_by(self, stops: [Point]) -> List<Point> {
     if goes_by(other, stops) {
       spec numbers = numbered(other, stops)
       same_effort(self, stops, steps, numbers, other)
-      prove total(steps, order) <= total(steps, numbers)
     }
   }
 

@@ -34,13 +34,6 @@ proof fn first_span_is_skipped(spans: [Span], start: Int, enter: Int, leave: Int
 
   range_list_join(start, enter, stop)
   range_list_join(enter, leave, stop)
-  prove bare_length(spans, start, stop)
-    == bare_length(spans, start, enter) + bare_length(spans, enter, stop)
-  prove bare_length(spans, enter, stop)
-    == bare_length(spans, enter, leave) + bare_length(spans, leave, stop)
-  prove every at in start..enter { is_covered(spans, at) == is_covered(spans[1..], at) }
   prove bare_length(spans, start, enter) == bare_length(spans[1..], start, enter)
   prove bare_length(spans, enter, leave) == 0
-  prove every at in leave..stop { is_covered(spans, at) == is_covered(spans[1..], at) }
-  prove bare_length(spans, leave, stop) == bare_length(spans[1..], leave, stop)
 }

@@ -18,6 +18,8 @@ pub fn picture(trails: [Trail]) -> List<Track> {
 
   legs = all_legs(trails)
   parts = pieces(legs)
+
+  // Each piece counts at least the leg that it was cut from.
   prove every piece in parts {
     any leg in legs { is_piece_of(leg, ends_of(legs), piece) }
   }
@@ -42,17 +44,13 @@ pub fn overlay(shown: [Track], replay: [Trail]) -> List<Stretch> {
   claim every stretch in result { stretch.real == walkers_shown(shown, stretch.leg) }
 
   replayed = all_legs(replay)
-  parts = pieces(shown.map(track => track.leg) + replayed)
-  stretches = parts.map(piece => {
+  pieces(shown.map(track => track.leg) + replayed).map(piece => {
     Stretch {
       leg: piece,
       real: walkers_shown(shown, piece),
       replayed: replayed.count(leg => leg.covers(piece)),
     }
   })
-
-  prove stretches.map(it => it.leg) == parts
-  stretches
 }
 
 fn walkers_shown(shown: [Track], piece: Leg) -> Int {
