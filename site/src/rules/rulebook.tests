@@ -168,3 +168,17 @@ test "the game and the model find the same corners, and give each step the same 
 
   expect compared * 100 >= drawn * 90
 }
+
+test "they agree for Pip after any two walks along a wall, where one can end inside the other" {
+  square = calendar.square_for(each(0..3))
+  side = each(town.Side.north, town.Side.south)
+  shops = square.doors.filter(door => door.side == side).map(door => door.shop)
+  var crossings = List<Crossing>(), rng = random.new(1)
+  for walker in [Person.ada, :bruno, :pip] {
+    (from, to) = each((0, 1), (0, 2), (1, 2))
+    crossings.push(Crossing(walker, shops[from], shops[to]))
+  }
+
+  (drawn, compared) = expect_same_efforts(square, Evening { crossings }, edit rng)
+  expect compared * 100 >= drawn * 90
+}
