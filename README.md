@@ -31,22 +31,31 @@ Nine written nights bring in a child, two brothers and the van. "More…" has 31
 
 ## What's proved
 
-These hold for every input, on calls that return. It isn't proved that the code never panics, or that its loops end.
+These hold for every input, on calls that return. It isn't proved that the code never panics, or that its loops end. Measuring a length or an angle, and saying whether a point is on a leg, are only tested.
 
-- **Rule 1.** Among the ways through a given list of turning places, the search finds one that no other beats. A step's effort is its length, with the trodden parts halved, plus its hops. A trail starts and ends at its walker's doors. Listing the turning places, turning the search's answer into points, and the geometry that says how much of a step is trodden, and whether it's barred or a hop, are only tested.
-- **Rule 2.** The picture and the replay come from one function, in which each person crosses once, after just those who are ahead of them. A theory is judged solved exactly when everyone has two doors, each compared stretch has as many walkers as in the picture, and every remark holds. Cutting the trails into stretches, and what each kind of remark means, are only tested.
-- **Rule 4.** Whatever the theory, there's a hint if the night has any clues, and it's one of them. Each clue is at a corner where its trail turns by 15° or more, and where the dashed way has no corner. Its figures have the bend losing without its cause and winning with it. That those figures are right, and the wording, are only tested.
+- **Rule 1.** A trail goes from its walker's one door to the other, and no way through the listed turning places is easier. Over the same snow, it's the same from either end. It never turns in the prints that are listed as shunned, and only Pip, or Otto after Felix, has any.
+  - A step that isn't barred costs its length, its fresh length again, and its hops. Its fresh length counts each hundredth of a pace that's in none of the parts that it shares with trails, so it's between nothing and the whole step. A shared part has both ends on the step and on the trail. A step that's all on one leg of a trail counts half, and one that only crosses trails counts in full.
+  - Listing the turning places and the trodden and shunned prints, finding where a partly shared stretch ends, and saying whether a step is barred, a hop or a near miss, are only tested.
+- **Rule 2.** The picture and the replay come from one function, in which each person crosses once, after just those who are ahead of them. A finished theory is played as it's written. It's judged solved exactly when each stretch has as many walkers as in the picture, and every remark holds. Each other verdict is given only when it's true.
+  - Cutting trails into stretches loses nothing, except between two cuts that are under a tenth of a pace apart. No stretch is made up or listed twice, and none has a cut in its middle. A stretch's walkers are the legs of trail that cover it, and it's compared with a track that covers it, or with nobody if none does. That nobody covers a stretch twice is only tested.
+  - For any theory that the notebook accepts, a remark holds just when its sentence is true. `Fact.meaning` in facts.stet sets each sentence beside what it means, and only a reader can check that English.
+- **Rule 4.** Whatever the theory, there's a hint if the night has any clues, and it's one of them. Each clue is at a corner where its trail turns by 15° or more, and where the dashed way has no corner. The dashed way joins the same doors, and is what the search finds without the cause. The clue's figures are the efforts of those two ways, and have the bend losing without its cause and winning with it. Taking the cause out of the snow, and putting the figures into words, are only tested.
 - In the notebook, nobody has the same door at both ends, setting a door changes no other row, and reordering loses nobody and changes no doors.
 
 ## What's only tested
 
+"The model" is a plain version of the rules, in site/src/rules/model.tests. It has its own geometry, obstacles, corners, hops and near misses, and calls none of the game's code.
+
 - **Rule 3, on all 40 nights.** A solver that sees only what the player sees tries every order, pair of doors and parking place, and finds just one evening that suits the remarks. The hints' conclusions and the remarks reach that evening with no replaying. The solver is itself compared with brute force on two squares of four doors, one of which has three on a wall.
-- **Rule 4, on all 40 nights.** Each has clues, and each conclusion is true of every evening that would leave that picture. A plain model of the rules agrees on which dashed ways tread in shunned prints.
+  - **Shopkeepers' own words** are read by a small reader that isn't shown the fact, and have to come to just that fact. It goes by names, denials and a list of phrases, so a new remark still needs a person to read it.
+- **Rule 4, on all 40 nights.** Each has clues, and each conclusion is true of every evening that would leave that picture. All 171 hints are read back. The model works out each printed figure, and agrees on which dashed ways tread in shunned prints, that each is the easiest without its cause, and that each ring is on the kind of bend that its hint says.
+- **Rule 2, on all 40 nights.** The answer is judged solved, and isn't once any one person is turned round, moved by a place or left without a door. In 400 drawn replays, the walkers are counted again at each half pace that's clear of a fork or a crossing.
 - **Rule 1.** Walkers turn only at whole paces along a trail and at a few other places, so "easiest" is rounded. On random evenings, nobody walks through anything or along shunned prints, and a trail doesn't show its direction.
+  - **On the real evenings and 1,000 drawn theories,** the model finds the same corners, and the same effort to a tenth of a pace for the steps that were walked and for others drawn at random. Under a tenth of those steps are left out, because they or the shunned trails come within a hair of other prints, or they skirt a near miss.
   - **On all 40 real evenings,** letting them also turn at any whole pace of the open square saves nobody a quarter of a pace.
   - **In replays of wrong theories,** the model may turn there and at every quarter of a pace of a trail. That saves nobody a quarter of a pace, or a third if they have prints to shun. The tests try 160 drawn theories, and every pair of walks along a wall.
-  - **There are rare exceptions,** when Pip is hemmed in by several trails. One run of 10,000 drawn theories had five. Three were under a pace, and one was 3.7 paces. In the last, aiming exactly over a bend would have saved her a hop, which is 20.
-- **The page.** Tests read back the tracks, footprints, tape, hints and notebook, and try interrupted walks, two tabs, damaged saves, a phone's width and random clicking. Nothing checks that a shopkeeper's own words agree with the fact that's printed above them.
+  - **There are rare exceptions,** when Pip is hemmed in by several trails. One earlier run of 10,000 drawn theories had five. Three were under a pace, and one was 3.7 paces. In the last, aiming exactly over a bend would have saved her a hop, which is 20.
+- **The page.** Tests read back the tracks, footprints, tape, notebook and every hint, and try interrupted walks, two tabs, damaged saves, a phone's width and random clicking.
 
 ## The code
 
