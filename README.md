@@ -33,7 +33,7 @@ Nine written nights bring in a child, two brothers and the van. "More…" has 31
 
 These hold for every input, on calls that return. It isn't proved that the code never panics, or that its loops end. Measuring a length or an angle, and saying whether a point is on a leg, are only tested.
 
-- **Rule 1.** A trail goes from its walker's one door to the other, and no way through the listed turning places is easier. Over the same snow, it's the same from either end. It never turns in the prints that are listed as shunned, and only Pip, or Otto after Felix, has any.
+- **Rule 1.** A trail goes from its walker's one door to the other, and no way through the listed turning places is easier. Ways are always priced from the same end, so over the same snow a trail doesn't show its direction. It never turns in the prints that are listed as shunned, and only Pip, or Otto after Felix, has any.
   - A step that isn't barred costs its length, its fresh length again, and its hops. Its fresh length counts each hundredth of a pace that's in none of the parts that it shares with trails, so it's between nothing and the whole step. A shared part has both ends on the step and on the trail. A step that's all on one leg of a trail counts half, and one that only crosses trails counts in full.
   - Listing the turning places and the trodden and shunned prints, finding where a partly shared stretch ends, and saying whether a step is barred, a hop or a near miss, are only tested.
 - **Rule 2.** The picture and the replay come from one function, in which each person crosses once, after just those who are ahead of them. A finished theory is played as it's written. It's judged solved exactly when each stretch has as many walkers as in the picture, and every remark holds. Each other verdict is given only when it's true.
