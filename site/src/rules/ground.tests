@@ -45,6 +45,11 @@ test "shunned prints that go from wall to wall are hopped once" {
   expect ground.effort_of([west, east]) == 64 * fresh_pace
 }
 
+test "shunned prints are hopped even by someone who goes exactly over their bend" {
+  ground = shunning([Point(2000, 0), Point(2400, 1000), Point(2000, 2800)])
+  expect in_paces(ground.effort_of([west, east])) == "84.0"
+}
+
 test "someone whose own way has been trodden by shunned feet walks beside it" {
   ground = shunning([west, east])
   expect ground.effort_of(ground.easiest(west, east)) < 46 * fresh_pace

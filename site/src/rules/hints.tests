@@ -62,3 +62,12 @@ test "a dashed way that's in Felix's prints for only part of a stretch isn't giv
   expect reasoning(puzzle, swerve).contains("But the dashed way treads in those prints.")
   expect not reasoning(puzzle, swerve).contains("the bend wins")
 }
+
+// Bruno's trail goes from the Noodle Bar to the Laundry, and Ada's forks from it. Without his, hers
+// would still bend there, and Pip would swerve just the same.
+test "Pip's swerve round a fork doesn't prove that the straight trail was there" {
+  puzzle = Night(story_for(15))
+  swerves = puzzle.clues.filter(clue => clue.crossing.walker == :pip)
+  expect swerves.map(clue => conclusion(puzzle, clue))
+    == ["The Dance Hall–Metro trail is Pip's, and came after the Noodle Bar–Barber trail."]
+}
