@@ -84,10 +84,12 @@ fn grazes(step: Leg, prints: Leg, reach: F64) -> Bool {
 }
 
 // Where the step passes from one side of the prints to the other, if that's at an end of neither.
-fn passage(step: Leg, prints: Leg) -> Point? {
+// The step is first moved sideways by `shift`.
+fn passage(step: Leg, prints: Leg, shift: F64 = 0.0) -> Point? {
   (before, after) = (bearings(prints, step.from).1, bearings(prints, step.to).1)
   if before * after >= 0.0 { return none }
-  if bearings(step, prints.from).1 * bearings(step, prints.to).1 >= 0.0 { return none }
+  (from, to) = (bearings(step, prints.from).1 - shift, bearings(step, prints.to).1 - shift)
+  if from * to >= 0.0 { return none }
   point_along(step, gap(step.from, step.to) * before / (before - after))
 }
 
@@ -205,11 +207,14 @@ pub fn Snow.is_in_shunned_prints(self, step: Leg) -> Bool {
   @shunned.any(prints => span_in(step, prints) is not none or grazes(step, prints, 2.0))
 }
 
+// Going exactly over a corner is no easier than going a hair to one side of it.
+fn Snow.hops(self, step: Leg) -> Int { min(@hops_beside(step, -0.0001), @hops_beside(step, 0.0001)) }
+
 // Trails that run together take just one hop.
-fn Snow.hops(self, step: Leg) -> Int {
+fn Snow.hops_beside(self, step: Leg, shift: F64) -> Int {
   var hopped = List<Leg>()
   for prints in @shunned {
-    if passage(step, prints) is none { continue }
+    if passage(step, prints, shift: shift) is none { continue }
     if hopped.all(other => span_in(prints, other) is none) { hopped.push(prints) }
   }
 

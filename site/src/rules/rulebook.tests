@@ -38,6 +38,26 @@ test "a step out of shunned prints is barred if it's still in them a pace later"
   if aside.abs() >= 120 { expect not underfoot.bars(step) }
 }
 
+type Column = Int where 1 <= it <= 10
+type Row = Int where 0 <= it <= 4
+
+// The trail zigzags from the north wall to the south. It and the step are on one coarse grid, so
+// that steps often go exactly over its bends.
+test "nobody gets to the other side of shunned prints without hopping them" (
+  columns: [Column; 5],
+  rows: [Row; 2],
+) {
+  zigzag = List.filled_by(5, row => Point(400 * columns[row], 700 * row))
+  underfoot = Ground { shunned: steps_of(zigzag) }
+  (from, to) = (Point(400 * each(0..=11), 700 * rows[0]), Point(400 * each(0..=11), 700 * rows[1]))
+  if zigzag.has(from) or zigzag.has(to) or underfoot.bars(Leg(from, to)) { return }
+
+  // A step along a wall only passes the trail's end.
+  if from.y == to.y and rows[0] is 0 | 4 { return }
+  changes_side = (from.x < zigzag[rows[0]].x) != (to.x < zigzag[rows[1]].x)
+  expect (underfoot.hops(Leg(from, to)) % 2 == 1) == changes_side
+}
+
 test "a hint says that its dashed way treads in shunned prints just when it does" {
   puzzle = Night(story_for(each(1..=last_night)))
   trails = play(puzzle.story.square, puzzle.story.answer)
