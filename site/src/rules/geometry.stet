@@ -194,7 +194,21 @@ fn Leg.separates(self, other: Leg) -> Bool {
 }
 
 // Legs that only touch don't cross.
-pub fn Leg.crosses(self, other: Leg) -> Bool { @separates(other) and other.separates(self) }
+fn Leg.crosses(self, other: Leg) -> Bool { @separates(other) and other.separates(self) }
+
+// How many of the others this leg goes over. If it goes exactly over the ends of some, it's taken
+// to pass a hair to whichever side has fewer.
+pub fn Leg.times_over(self, others: [Leg]) -> Size {
+  var on_left: Size = 0, on_right: Size = 0
+  for other in others {
+    if not other.separates(self) { continue }
+    (a, b) = (@side_of(other.from), @side_of(other.to))
+    if (a < 0) != (b < 0) { on_left += 1 }
+    if (a > 0) != (b > 0) { on_right += 1 }
+  }
+
+  min(on_left, on_right)
+}
 
 // Where the legs cross, unless one of them merely ends on the other.
 fn Leg.crossing(self, other: Leg) -> Point? {

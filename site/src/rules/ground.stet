@@ -117,7 +117,7 @@ fn berth_of(corner: Point) -> Obstacle { octagon(corner, berth) }
 
 // Brushing past a corner of the shunned prints is as bad as hopping over them.
 pub fn Ground.hops(self, step: Leg) -> Int {
-  @shunned.count(prints => prints.crosses(step)) + @corners.count(
+  step.times_over(@shunned) + @corners.count(
     corner => step.is_within(berth * 5 / 4, corner) and berth_of(corner).blocks(step)
   )
 }

@@ -63,11 +63,19 @@ test "a dashed way that's in Felix's prints for only part of a stretch isn't giv
   expect not reasoning(puzzle, swerve).contains("the bend wins")
 }
 
-// Bruno's trail goes from the Noodle Bar to the Laundry, and Ada's forks from it. Without his, hers
-// would still bend there, and Pip would swerve just the same.
-test "Pip's swerve round a fork doesn't prove that the straight trail was there" {
-  puzzle = Night(story_for(15))
+// Ada's trail forks from Bruno's. Without his, hers would still bend there, and Pip would swerve
+// just the same.
+test "a swerve that Pip would make anyway doesn't prove that a trail was there" {
+  puzzle = Night(story_for(11))
   swerves = puzzle.clues.filter(clue => clue.crossing.walker == :pip)
   expect swerves.map(clue => conclusion(puzzle, clue))
-    == ["The Dance Hall–Metro trail is Pip's, and came after the Noodle Bar–Barber trail."]
+    == ["The Jazz Club–Garage trail is Pip's, and came after the Fish Bar–Tailor trail."]
+}
+
+// Here she'd pass the other side of Ada's bend, in 20.5 paces, 19.6 more, and one hop.
+test "Pip's dashed way goes round a bend, and not over it" {
+  puzzle = Night(story_for(15))
+  swerve = puzzle.clues.first_where(it => it.crossing.walker == :pip) else panic("Pip swerves")
+  expect swerve.shortcut.map(point => (point.x, point.y)) == [(3800, 0), (1927, 839), (0, 1200)]
+  expect reasoning(puzzle, swerve).contains("easier, 60.1 paces against 60.7.")
 }

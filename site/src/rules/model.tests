@@ -208,7 +208,9 @@ pub fn Snow.is_in_shunned_prints(self, step: Leg) -> Bool {
 }
 
 // Going exactly over a corner is no easier than going a hair to one side of it.
-fn Snow.hops(self, step: Leg) -> Int { min(@hops_beside(step, -0.0001), @hops_beside(step, 0.0001)) }
+fn Snow.hops(self, step: Leg) -> Int {
+  min(@hops_beside(step, -0.0001), @hops_beside(step, 0.0001))
+}
 
 // Trails that run together take just one hop.
 fn Snow.hops_beside(self, step: Leg, shift: F64) -> Int {

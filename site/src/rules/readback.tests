@@ -108,7 +108,7 @@ test "every hint prints the figures that the model works out, in the right place
     }
   }
 
-  expect count == 171
+  expect count == 170
 }
 
 test "every dashed way is the one that its walker would have taken, but for the cause" {
