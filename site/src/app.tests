@@ -109,6 +109,14 @@ test "the rules open and close" {
   expect not tab.is_visible("Some prints are shunned")
 }
 
+// Night 8's last hint counts a near miss twice, and on night 9 Pip sets out from Felix's door.
+test "the rules say when a near miss counts twice, and when it doesn't count" {
+  tab = open_tab("/")
+  tab.click("Rules")
+  expect tab.has_text(css(".handbook"), "counts twice for someone who turns during it")
+  expect tab.has_text(css(".handbook"), "never at their own doors")
+}
+
 test "the busiest night fits a phone" {
   tab = open_tab("/")
   tab.resize(360, 740)

@@ -79,3 +79,20 @@ test "Pip's dashed way goes round a bend, and not over it" {
   expect swerve.shortcut.map(point => (point.x, point.y)) == [(3800, 0), (1927, 839), (0, 1200)]
   expect reasoning(puzzle, swerve).contains("easier, 60.1 paces against 60.7.")
 }
+
+fn reasoning_for(number: Int, lead: Str) -> Text {
+  puzzle = Night(story_for(number))
+  clue = puzzle.clues.first_where(it => conclusion(puzzle, it).starts_with(lead))
+  reasoning(puzzle, clue else panic("no hint says that"))
+}
+
+// The tape makes these ways 31.9 and 39.4 paces, and the hints make them 51.9 and 59.4.
+test "a hint about a join or the van says so when its figures have a hop in them" {
+  expect reasoning_for(8, "The Cinema–Toyshop trail came after").contains("20 paces")
+  expect reasoning_for(9, "The Metro–Record Shop trail went round").contains("20 paces")
+}
+
+// Celeste followed Dov for part of Ada's way. If her prints are left in, the bend still wins.
+test "a hint says so when the snow has to be fresh where someone else walked too" {
+  expect reasoning_for(37, "The Baths–Pawnshop trail").contains("even where others followed it")
+}
