@@ -192,6 +192,12 @@ fn legs_without(trails: [Trail], left_out: Crossing?) -> List<Leg> {
     + legs_in(trails[place + 1..]).filter(leg => length_in(leg, gone) < gap(leg.from, leg.to) / 2.0)
 }
 
+// The same snow, but trodden wherever any of these trails goes.
+pub fn Snow.trodden_by(self, trails: [Trail]) -> Snow { Snow { ..self, trodden: legs_in(trails) } }
+
+// The same snow, for someone who has never heard that hops and near misses cost anything.
+pub fn Snow.without_penalties(self) -> Snow { Snow { ..self, shunned: [], corners: [] } }
+
 pub fn Snow.trodden_length(self, step: Leg) -> F64 { length_in(step, @trodden) }
 
 pub fn Snow.is_blocked(self, step: Leg) -> Bool { @solids.any(it => it.is_entered_by(step)) }

@@ -8,6 +8,7 @@ import ./night { Night }
 import ./town { Shop }
 
 // A hint, with the snow as its walker found it, and as it would have been but for the cause.
+// `with_followers` lacks the cause too, but keeps the prints of anyone who followed it.
 data Hint {
   clue: Clue,
   lead: Text,
@@ -16,6 +17,7 @@ data Hint {
   other: Trail?,
   real: Snow,
   without: Snow,
+  with_followers: Snow,
 }
 
 fn hints_of(puzzle: Night) -> List<Hint> {
@@ -25,6 +27,7 @@ fn hints_of(puzzle: Night) -> List<Hint> {
     place = trails.find_where(it => it.crossing == clue.crossing) else panic("nobody walked that")
     (earlier, trail) = (trails[..place], trails[place])
     van_left = if clue.cause is :van { none } else { van }
+    without = Snow(square, van_left, earlier, trail, without: clue.earlier())
     Hint {
       clue,
       lead: conclusion(puzzle, clue),
@@ -32,7 +35,8 @@ fn hints_of(puzzle: Night) -> List<Hint> {
       trail,
       other: earlier.first_where(it => it.crossing == clue.earlier()),
       real: Snow(square, van, earlier, trail),
-      without: Snow(square, van_left, earlier, trail, without: clue.earlier()),
+      without,
+      with_followers: without.trodden_by(earlier.filter(it => it.crossing != clue.earlier())),
     }
   })
 }
@@ -85,6 +89,15 @@ fn Hint.expected(self, is_pip_out: Bool) -> (Text, List<Int?>) {
   ("{swerves} {wins} {who}", four)
 }
 
+fn expect_figures(figures: [F64], efforts: [Int?]) {
+  for i, figure in figures {
+    effort = efforts[i] else panic("the hint prices a way that isn't allowed")
+
+    // A figure is rounded to a tenth, and the model rounds each step's trodden part.
+    expect (figure - F64(effort) / 200.0).abs() <= 0.05 + 0.02
+  }
+}
+
 test "every hint prints the figures that the model works out, in the right places" {
   set_time_limit(2m)
   var count = 0
@@ -96,12 +109,7 @@ test "every hint prints the figures that the model works out, in the right place
       (expected, efforts) =
         hint.expected(puzzle.story.answer.crossings.any(it => it.walker == :pip))
       expect wording == expected
-      for i, figure in figures {
-        effort = efforts[i] else panic("the hint prices a way that isn't allowed")
-
-        // A figure is rounded to a tenth, and the model rounds each step's trodden part.
-        expect (figure - F64(effort) / 200.0).abs() <= 0.05 + 0.02
-      }
+      expect_figures(figures, efforts)
 
       // Even as they're rounded, the figures make the hint's point.
       expect figures.chunks(2).all(pair => pair[0] < pair[1])
@@ -109,6 +117,31 @@ test "every hint prints the figures that the model works out, in the right place
   }
 
   expect count == 170
+}
+
+test "a player who assumes only what a hint tells them gets its figures" {
+  for hint in hints_of(Night(story_for(each(1..=last_night)))) {
+    var before = if hint.words.contains("others followed") {
+      hint.without
+    } else {
+      hint.with_followers
+    }
+
+    var after = copy hint.real
+    if not hint.words.contains("20 paces") {
+      before = before.without_penalties()
+      after = after.without_penalties()
+    }
+
+    (walked, dashed) = (hint.trail.points, hint.clue.shortcut)
+    efforts = [
+      before.effort_of(dashed),
+      before.effort_of(walked),
+      after.effort_of(walked),
+      after.effort_of(dashed),
+    ]
+    expect_figures(read_back(hint.words).1, efforts)
+  }
 }
 
 test "every dashed way is the one that its walker would have taken, but for the cause" {
