@@ -20,14 +20,14 @@ Nine written nights bring in a child, two brothers and the van. "More…" has 31
 
 ## The rules that it keeps
 
-1. **Walkers follow their habits.** Each crosses once, by the easiest way. A trodden pace counts half. Pip shuns everyone's prints, and Otto shuns Felix's: they never walk along them, and count 20 paces for each hop over them and each pass within about three paces of a place where they bend, meet or end. Nobody walks through the fountain, the kiosk or the van.
+1. **Walkers follow their habits.** Each crosses once, by the easiest way. A trodden pace counts half. Pip shuns everyone's prints, and Otto shuns Felix's: they never walk along them, and count 20 paces for each hop over them and each pass within about three paces of a place where they bend, meet or end, but for their own doors. Nobody walks through the fountain, the kiosk or the van.
    - A trail along a wall is like any other. It can be joined or left anywhere, even at somebody else's door, and passing a door isn't using it. Off a trail, nobody turns right against a wall.
    - A straight stretch that's partly on a trail counts half for that part. One that's partly along shunned prints isn't allowed, and nor is one that's still in them a pace after leaving a door.
    - A near miss counts twice for someone who turns during it. Going exactly over a bend in shunned prints is a hop too, but passing their very end, as on a doorstep, is only a near miss.
 2. **The replay obeys the same rules as the real evening.**
 3. **Each night has exactly one answer, which reasoning can reach.** The picture shows where people walked and how many they were, but not who or which way. Shopkeepers never lie.
 4. **A hint points to a bend, and explains what it proves.** If its dashed way treads in shunned prints, it says so, and doesn't price that.
-   - "Without the other trail" means that the snow which that walker broke is fresh again, even where others went on to follow it. Those others' prints are still shunned.
+   - "Without the other trail" means that the snow which that walker broke is fresh again, even where others went on to follow it. Those others' prints are still shunned. A hint says so where it matters, and says when its figures count hops or near misses.
 
 ## What's proved
 
@@ -48,7 +48,7 @@ These hold for every input, on calls that return. It isn't proved that the code 
 
 - **Rule 3, on all 40 nights.** A solver that sees only what the player sees tries every order, pair of doors and parking place, and finds just one evening that suits the remarks. The hints' conclusions and the remarks reach that evening with no replaying. The solver is itself compared with brute force on two squares of four doors, one of which has three on a wall.
   - **Shopkeepers' own words** are read by a small reader that isn't shown the fact, and have to come to just that fact. It goes by names, denials and a list of phrases, so a new remark still needs a person to read it.
-- **Rule 4, on all 40 nights.** Each has clues, and each conclusion is true of every evening that would leave that picture. All 170 hints are read back. The model works out each printed figure, and agrees on which dashed ways tread in shunned prints, that each is the easiest without its cause, and that each ring is on the kind of bend that its hint says.
+- **Rule 4, on all 40 nights.** Each has clues, and each conclusion is true of every evening that would leave that picture. All 170 hints are read back. The model works out each printed figure, assuming only what the hint says, and agrees on which dashed ways tread in shunned prints, that each is the easiest without its cause, and that each ring is on the kind of bend that its hint says.
 - **Rule 2, on all 40 nights.** The answer is judged solved, and isn't once any one person is turned round, moved by a place or left without a door. In 400 drawn replays, the walkers are counted again at each half pace that's clear of a fork or a crossing.
 - **Rule 1.** Walkers turn only at whole paces along a trail and at a few other places, so "easiest" is rounded. On random evenings, nobody walks through anything or along shunned prints, and a trail doesn't show its direction.
   - **On the real evenings and 1,000 drawn theories,** the model finds the same corners, and the same effort to a tenth of a pace for the steps that were walked and for others drawn at random. Under a tenth of those steps are left out, because they or the shunned trails come within a hair of other prints, or they skirt a near miss.

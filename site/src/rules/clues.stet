@@ -15,7 +15,9 @@ pub type Cause = joined(Crossing) | shunned(Crossing) | van
 // The efforts of the way that was walked and of the shortcut, over the same snow.
 pub data Efforts { walked: Int, shortcut: Int }
 
-// `shortcut` is the way that the walker would have gone, but for the cause.
+// `shortcut` is the way that the walker would have gone, but for the cause. The efforts
+// can't be checked without knowing two more things about the two ways: whether they have a hop or a
+// near miss even without the cause, and whether they use snow where others followed the cause.
 pub type Clue {
   pub readonly crossing: Crossing,
   pub readonly way: List<Point>,
@@ -24,6 +26,8 @@ pub type Clue {
   pub readonly shortcut: List<Point>,
   pub readonly without_cause: Efforts,
   pub readonly with_cause: Efforts,
+  pub readonly has_hops: Bool,
+  pub readonly has_followers: Bool,
 }
   // It's about a place where the trail visibly turns, and where the shortcut doesn't.
   claim 0 < @corner < @way.size - 1
@@ -61,15 +65,17 @@ pub fn clues_in(square: Square, van: Van?, earlier: [Trail], trail: Trail) -> Li
 
   for i, other in earlier {
     without = ground_for(square, van, earlier[..i] + earlier[i + 1..], trail.crossing)
+    followed =
+      earlier[i + 1..].flat_map(it => legs_of(it.points)).filter(leg => follows(other, leg))
     if shuns(trail.crossing.walker, other.crossing.walker) {
       corners = corners_where(trail, (_, at, _) => is_swerve(real, other, at))
-      clues.push(clue(trail, corners, :shunned(other.crossing), real, without))
+      clues.push(clue(trail, corners, :shunned(other.crossing), real, without, followed: followed))
     } else {
       corners = corners_where(trail, (before, at, after) => {
         follows(other, Leg(before, at)) != follows(other, Leg(at, after))
       })
 
-      clues.push(clue(trail, corners, :joined(other.crossing), real, without))
+      clues.push(clue(trail, corners, :joined(other.crossing), real, without, followed: followed))
     }
   }
 
@@ -94,8 +100,16 @@ fn corners_where(trail: Trail, matches: fn(Point, Point, Point) -> Bool) -> List
   corners
 }
 
-// Makes a clue of the first of these corners that the cause is really needed for.
-fn clue(trail: Trail, corners: [Size], cause: Cause, real: Ground, without: Ground) -> Clue? {
+// Makes a clue of the first of these corners that the cause is really needed for. `followed` has
+// the legs on which others followed the cause.
+fn clue(
+  trail: Trail,
+  corners: [Size],
+  cause: Cause,
+  real: Ground,
+  without: Ground,
+  followed: [Leg] = [],
+) -> Clue? {
   claim if result is some(made) {
     made.way == trail.points
       and made.shortcut == without.easiest(made.way[0], made.way[made.way.size - 1])
@@ -114,6 +128,7 @@ fn clue(trail: Trail, corners: [Size], cause: Cause, real: Ground, without: Grou
   if without_cause.walked - without_cause.shortcut < least_detour { return none }
   if with_cause.shortcut - with_cause.walked < least_detour { return none }
 
+  steps = legs_of(way) + legs_of(shortcut)
   for corner in corners {
     if not (0 < corner < way.size - 1) or shortcut.has(way[corner]) { continue }
     if turn_at(way[corner - 1], way[corner], way[corner + 1]) < least_turn { continue }
@@ -125,6 +140,8 @@ fn clue(trail: Trail, corners: [Size], cause: Cause, real: Ground, without: Grou
       shortcut,
       without_cause,
       with_cause,
+      has_hops: steps.any(step => without.hops(step) > 0),
+      has_followers: steps.any(step => followed.any(leg => step.runs_along(leg))),
     }
   }
 

@@ -52,13 +52,20 @@ pub fn conclusion(puzzle: Night, clue: Clue) -> Text {
 pub fn reasoning(puzzle: Night, clue: Clue) -> Text {
   (shortcut, walked) = (in_paces(clue.without_cause.shortcut), in_paces(clue.without_cause.walked))
   bend_loses = "the dashed way would be easier, {shortcut} paces against {walked}"
+  followed = if clue.has_followers { ", even where others followed it" } else { "" }
+  without = "Without the other trail{followed}, {bend_loses}."
   match clue.cause {
-    :joined(_) => "See it bend at the ring. Without the other trail, {bend_loses}. "
-      + "With that trail there to follow, {bend_wins(clue)}."
-    :shunned(_) => "At the ring it swerves in open snow. Without the other trail, {bend_loses}. "
-      + "{why_swerve(clue)} {who_would(puzzle, clue)}"
-    :van => "See it bend at the ring, although {bend_loses}. Something was standing in the way."
+    :joined(_) => "See it bend at the ring. {without} "
+      + "With that trail there to follow, {bend_wins(clue)}.{note_on_hops(clue)}"
+    :shunned(_) =>
+      "At the ring it swerves in open snow. {without} {why_swerve(clue)} {who_would(puzzle, clue)}"
+    :van => "See it bend at the ring, although {bend_loses}. "
+      + "Something was standing in the way.{note_on_hops(clue)}"
   }
+}
+
+fn note_on_hops(clue: Clue) -> Str {
+  if clue.has_hops { " This walker counts 20 paces for each hop or near miss." } else { "" }
 }
 
 fn bend_wins(clue: Clue) -> Text {
@@ -67,7 +74,7 @@ fn bend_wins(clue: Clue) -> Text {
 
 fn why_swerve(clue: Clue) -> Text {
   if clue.with_cause.shortcut >= ground.barred {
-    return "But the dashed way treads in those prints."
+    return "But the dashed way treads in those prints.{note_on_hops(clue)}"
   }
 
   "With it there, and 20 paces for each hop or near miss, {bend_wins(clue)}."

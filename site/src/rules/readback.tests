@@ -57,22 +57,40 @@ fn read_back(words: Str) -> (Text, List<F64>) {
   (wording.join(" "), figures)
 }
 
+// Whether the two ways would be over a tenth of a pace easier or harder in some other snow.
+fn Hint.differs_in(self, other: Snow) -> Bool {
+  [@trail.points, @clue.shortcut].any(way => {
+    (one, two) = (@without.effort_of(way), other.effort_of(way))
+    one is some(a) and two is some(b) and (a - b).abs() > 20
+  })
+}
+
 // What the hint should say, and the efforts that belong in its gaps.
 fn Hint.expected(self, is_pip_out: Bool) -> (Text, List<Int?>) {
   (walked, dashed) = (@trail.points, @clue.shortcut)
   loses = "the dashed way would be easier, # paces against #"
+  followed = if @differs_in(@with_followers) { ", even where others followed it" } else { "" }
+  hops = if @differs_in(@without.without_penalties()) {
+    " This walker counts 20 paces for each hop or near miss."
+  } else {
+    ""
+  }
+
   two: List<Int?> = [@without.effort_of(dashed), @without.effort_of(walked)]
   four = two + [@real.effort_of(walked), @real.effort_of(dashed)]
   if @clue.cause is :van {
-    return ("See it bend at the ring, although {loses}. Something was standing in the way.", two)
+    return (
+      "See it bend at the ring, although {loses}. Something was standing in the way.{hops}",
+      two,
+    )
   }
 
   if @clue.cause is :joined(_) {
-    opening = "See it bend at the ring. Without the other trail, {loses}."
-    return ("{opening} With that trail there to follow, the bend wins, # against #.", four)
+    opening = "See it bend at the ring. Without the other trail{followed}, {loses}."
+    return ("{opening} With that trail there to follow, the bend wins, # against #.{hops}", four)
   }
 
-  swerves = "At the ring it swerves in open snow. Without the other trail, {loses}."
+  swerves = "At the ring it swerves in open snow. Without the other trail{followed}, {loses}."
   who = if @trail.crossing.walker == :pip {
     "And like Pip, this walker never joins a trail."
   } else if is_pip_out {
@@ -82,7 +100,7 @@ fn Hint.expected(self, is_pip_out: Bool) -> (Text, List<Int?>) {
   }
 
   if steps_of(dashed).any(step => @real.is_in_shunned_prints(step)) {
-    return ("{swerves} But the dashed way treads in those prints. {who}", two)
+    return ("{swerves} But the dashed way treads in those prints.{hops} {who}", two)
   }
 
   wins = "With it there, and 20 paces for each hop or near miss, the bend wins, # against #."
