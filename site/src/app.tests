@@ -1,4 +1,5 @@
 import test_tabs { css, open_tab, wait }
+import ./helpers { give_doors, headline }
 
 with test_tabs
 
@@ -37,11 +38,19 @@ test "clicking a door twice takes it back" {
 
 test "picking someone who has both doors starts their walk over" {
   tab = open_tab("/")
-  for target in ["Metro door", "Bakery door", "Pick doors for Ada", "Barber door"] {
-    tab.click(target)
-  }
-
+  for target in ["Metro door", "Bakery door", "Pick doors for Ada"] { tab.click(target) }
+  expect headline(tab) == "Click the door that Ada came out of, to start that walk over."
+  tab.click("Barber door")
   expect (tab.value("Ada from"), tab.value("Ada to"), tab.value("Bruno from")) == ("barber", "", "")
+}
+
+test "someone who's picked, and then given their doors in the notebook, keeps them" {
+  tab = open_tab("/")
+  tab.click("Pick doors for Bruno")
+  give_doors(tab, "Bruno", "Metro", "Laundry")
+  tab.click("Noodle Bar door")
+  expect (tab.value("Bruno from"), tab.value("Bruno to")) == ("metro", "laundry")
+  expect tab.value("Ada from") == "noodles"
 }
 
 test "the theory can be turned round and reordered by the keys, and outlasts a reload" {
