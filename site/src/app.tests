@@ -53,6 +53,18 @@ test "someone who's picked, and then given their doors in the notebook, keeps th
   expect tab.value("Ada from") == "noodles"
 }
 
+test "a click on a door answers what the desk asked, and erases nothing unless it said so" {
+  tab = open_tab("/")
+  if each(false, true) { tab.type("Ada from", "Metro") }
+  if each(false, true) { tab.type("Ada to", "Bakery") }
+  tab.click("Pick doors for Ada")
+  asked = headline(tab)
+  (end, other) = if asked.contains("came out of") { ("from", "to") } else { ("to", "from") }
+  kept = if asked.contains("start that walk over") { "" } else { tab.value("Ada {other}") }
+  tab.click("Barber door")
+  expect (tab.value("Ada {end}"), tab.value("Ada {other}")) == ("barber", kept)
+}
+
 test "the theory can be turned round and reordered by the keys, and outlasts a reload" {
   tab = open_tab("/")
   tab.type("Ada from", "Metro")
