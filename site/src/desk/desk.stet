@@ -70,7 +70,8 @@ view Prompt() {
     if pencil.subject is some(guess) {
       "Click the door that "
       <b style.color={guess.walker.color}>{guess.walker.title}</b>
-      if guess.from is none { " came out of." } else { " went into." }
+      if guess.next_end() == :from { " came out of" } else { " went into" }
+      if guess.crossing() is none { "." } else { ", to start that walk over." }
     } else {
       "Put everyone in order in the notebook, then walk it out."
     }

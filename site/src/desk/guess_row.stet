@@ -58,9 +58,7 @@ view DoorField(guess: Guess, end: End) {
     aria-label="{guess.walker.title} {end.name}"
     class.blank={guess.door(end) is none}
     value={guess.door(end)?.name else ""}
-    on.change={casebook.jot(
-      notes => notes.theory.set_door(guess.walker, end, Shop.from_name(value))
-    )}
+    on.change={pencil.set_door(guess.walker, end, Shop.from_name(value))}
   >
     <option value="">"{end.name}…"</option>
     for door in casebook.tonight.story.square.doors {

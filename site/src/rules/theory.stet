@@ -25,6 +25,30 @@ fn Guess.with_door(self, end: End, shop: Shop?) -> Guess {
   if end == :from { Guess { ..self, from: shop } } else { Guess { ..self, to: shop } }
 }
 
+// The end that the player is asked to point at. A finished walk starts over.
+pub fn Guess.next_end(self) -> End {
+  if @from is not none and @to is none { :to } else { :from }
+}
+
+fn Guess.pointed_at(self, shop: Shop) -> Guess {
+  // The door goes where it was asked for, unless it's being taken back.
+  claim result.door(@next_end()) == shop or (@from == shop and @to is none)
+
+  // Only starting over loses any other door.
+  claim every end: End {
+    if @crossing() is none and @door(end) is some(other) and other != shop {
+      result.door(end) == other
+    }
+  }
+
+  match (@from, @to) {
+    (some(from), none) if from == shop => Guess { ..self, from: none }
+    (some(_), none) => Guess { ..self, to: shop }
+    (none, some(to)) if to != shop => Guess { ..self, from: shop }
+    else => Guess { walker: @walker, from: shop }
+  }
+}
+
 // The guesses are in order, earliest first.
 pub type Theory { pub readonly guesses: List<Guess>, pub van: Van? = none }
   // Nobody goes in at the door that they came out of.
@@ -48,19 +72,13 @@ pub fn Theory.set_door(edit self, walker: Person, end: End, shop: Shop?) {
   @guesses = @guesses.map(it => if it.walker == walker { it.with_door(end, shop) } else { it })
 }
 
-// Pointing at a door fills whichever end is blank, or starts the walk over if neither is. Pointing
-// at someone's only door takes it back.
 pub fn Theory.point_at_door(edit self, walker: Person, shop: Shop) {
-  guess = @guesses.first_where(it => it.walker == walker) else return
-  match (guess.from, guess.to) {
-    (none, _) => @set_door(walker, :from, shop)
-    (some(from), none) if from == shop => @set_door(walker, :from, none)
-    (some(_), none) => @set_door(walker, :to, shop)
-    (some(_), some(_)) => {
-      @set_door(walker, :to, none)
-      @set_door(walker, :from, shop)
-    }
+  claim @walkers() == old @walkers()
+  claim every i, guess in old @guesses {
+    @guesses[i] == if guess.walker == walker { guess.pointed_at(shop) } else { guess }
   }
+
+  @guesses = @guesses.map(it => if it.walker == walker { it.pointed_at(shop) } else { it })
 }
 
 pub fn Theory.turn_round(edit self, walker: Person) {

@@ -1,5 +1,6 @@
 // Whose doors a click on the picture sets.
 import ../rules/people { Person }
+import ../rules/theory { End }
 import ../rules/town { Shop }
 import ./casebook
 import ./tape
@@ -18,7 +19,18 @@ pub fn pick(walker: Person) {
 pub fn point_at_door(shop: Shop) {
   walker = @subject?.walker else return
   casebook.jot(notes => notes.theory.point_at_door(walker, shop))
-  if not casebook.notes.theory.unfinished().any(guess => guess.walker == walker) { @picked = none }
+  move_on_from(walker)
+}
+
+pub fn set_door(walker: Person, end: End, shop: Shop?) {
+  casebook.jot(notes => notes.theory.set_door(walker, end, shop))
+  move_on_from(walker)
+}
+
+// If they stayed picked once they had both doors, the next click would start their walk over.
+fn move_on_from(walker: Person) {
+  is_finished = not casebook.notes.theory.unfinished().any(guess => guess.walker == walker)
+  if is_finished and @picked == walker { @picked = none }
 }
 
 task put_down {
