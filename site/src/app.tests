@@ -77,6 +77,23 @@ test "the theory can be turned round and reordered by the keys, and outlasts a r
   expect (tab.value("Ada from"), tab.value("Ada to")) == ("bakery", "metro")
 }
 
+// The keys choose each door in the list as they pass it.
+test "choosing one door by the arrow keys leaves the other alone" {
+  tab = open_tab("/")
+  give_doors(tab, "Ada", "Metro", "Noodle Bar")
+  tab.focus("Ada to")
+  for _ in 0..8 { tab.press("down") }
+  expect (tab.value("Ada from"), tab.value("Ada to")) == ("metro", "records")
+}
+
+test "choosing one door by typing its name leaves the other alone" {
+  tab = open_tab("/")
+  give_doors(tab, "Ada", "Bakery", "Metro")
+  tab.focus("Ada to")
+  for letter in ["b", "a", "r"] { tab.press(letter) }
+  expect (tab.value("Ada from"), tab.value("Ada to")) == ("bakery", "barber")
+}
+
 test "two people can trade trails, which keep their doors and their order" {
   tab = open_tab("/")
   for door in ["Metro door", "Laundry door", "Bakery door"] { tab.click(door) }
