@@ -8,6 +8,10 @@ import ./town { Shop }
 
 pub type End = from | to
 
+pub fn End.opposite(self) -> End {
+  if self == :from { :to } else { :from }
+}
+
 pub data Guess { key walker: Person, from: Shop? = none, to: Shop? = none }
 Guess is Json
 
@@ -68,6 +72,9 @@ pub fn Theory.set_door(edit self, walker: Person, end: End, shop: Shop?) {
   claim @walkers() == old @walkers()
   claim every i, guess in old @guesses { guess.walker == walker or @guesses[i] == guess }
   claim every guess in @guesses { guess.walker != walker or guess.door(end) == shop }
+  claim every i, guess in old @guesses {
+    @guesses[i].door(end.opposite()) == guess.door(end.opposite())
+  }
 
   @guesses = @guesses.map(it => if it.walker == walker { it.with_door(end, shop) } else { it })
 }
