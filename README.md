@@ -40,7 +40,7 @@ These hold for every input, on calls that return. It isn't proved that the code 
   - Cutting trails into stretches loses nothing, except between two cuts that are under a tenth of a pace apart. No stretch is made up or listed twice, and none has a cut in its middle. A stretch's walkers are the legs of trail that cover it, and it's compared with a track that covers it, or with nobody if none does. That nobody covers a stretch twice is only tested.
   - For any theory that the notebook accepts, a remark holds just when its sentence is true. `Fact.meaning` in facts.stet sets each sentence beside what it means, and only a reader can check that English.
 - **Rule 4.** Whatever the theory, there's a hint if the night has any clues, and it's one of them. Each clue is at a corner where its trail turns by 15° or more, and where the dashed way has no corner. The dashed way joins the same doors, and is what the search finds without the cause. The clue's figures are the efforts of those two ways, and have the bend losing without its cause and winning with it. Taking the cause out of the snow, and putting the figures into words, are only tested.
-- In the notebook, nobody has the same door at both ends, setting a door changes no other row, and reordering loses nobody and changes no doors.
+- In the notebook, nobody has the same door at both ends, choosing a door from a list changes no other door, clicking one loses no other unless it starts that walk over, and reordering loses nobody and changes no doors.
 
 ## What's only tested
 

@@ -53,6 +53,7 @@ view WhoMenu(walker: Person) {
   </menus.Menu>
 }
 
+// The keys choose each door that they pass, so they have to skip the one at the other end.
 view DoorField(guess: Guess, end: End) {
   <select
     aria-label="{guess.walker.title} {end.name}"
@@ -62,7 +63,9 @@ view DoorField(guess: Guess, end: End) {
   >
     <option value="">"{end.name}…"</option>
     for door in casebook.tonight.story.square.doors {
-      <option value={door.shop.name}>{door.shop.title}</option>
+      <option value={door.shop.name} disabled={guess.door(end.opposite()) == door.shop}>
+        {door.shop.title}
+      </option>
     }
   </select>
 }

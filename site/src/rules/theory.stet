@@ -23,9 +23,9 @@ pub fn Guess.crossing(self) -> Crossing? { Crossing(@walker, try @from, try @to)
 
 fn Guess.turned_round(self) -> Guess { Guess { walker: @walker, from: @to, to: @from } }
 
-// Choosing the door that's already at the other end turns the walk round.
+// The door that's already at the other end can't be chosen.
 fn Guess.with_door(self, end: End, shop: Shop?) -> Guess {
-  if shop is not none and @turned_round().door(end) == shop { return @turned_round() }
+  if shop is not none and @door(end.opposite()) == shop { return self }
   if end == :from { Guess { ..self, from: shop } } else { Guess { ..self, to: shop } }
 }
 
@@ -71,7 +71,12 @@ fn Theory.walkers(self) -> List<Person> { @guesses.map(guess => guess.walker) }
 pub fn Theory.set_door(edit self, walker: Person, end: End, shop: Shop?) {
   claim @walkers() == old @walkers()
   claim every i, guess in old @guesses { guess.walker == walker or @guesses[i] == guess }
-  claim every guess in @guesses { guess.walker != walker or guess.door(end) == shop }
+  claim every guess in @guesses {
+    guess.walker != walker
+      or guess.door(end) == shop
+      or (shop is not none and guess.door(end.opposite()) == shop)
+  }
+
   claim every i, guess in old @guesses {
     @guesses[i].door(end.opposite()) == guess.door(end.opposite())
   }

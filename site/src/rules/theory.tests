@@ -1,9 +1,9 @@
-test "choosing someone's other door turns them round" {
+test "someone's other door can't be chosen again" {
   var theory = Theory([:ada, :bruno])
   theory.set_door(:ada, :from, :metro)
   theory.set_door(:ada, :to, :dance)
   theory.set_door(:ada, :from, :dance)
-  expect theory.evening().crossings == [Crossing(:ada, :dance, :metro)]
+  expect theory.evening().crossings == [Crossing(:ada, :metro, :dance)]
   expect theory.unfinished() == [Guess { walker: :bruno }]
 }
 
