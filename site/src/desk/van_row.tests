@@ -1,4 +1,4 @@
-import test_tabs { css, open_tab }
+import test_tabs { css, open_tab, wait }
 import ../helpers { click_snow }
 
 with test_tabs
@@ -21,4 +21,16 @@ test "the van can be nudged as far as the edge, and no further" {
   tab.click("Move the van right")
   for _ in 0..6 { tab.click("Move the van up") }
   expect tab.is_visible("24 across, 6 down")
+}
+
+test "zooming in by a double click leaves the van where it was parked" {
+  tab = open_tab("/")
+  tab.click("Night 7")
+  click_snow(tab, 24.0, 18.0)
+  wait(1s)
+  tab.point_at(css(".marks"), 900.0, 600.0)
+  tab.double_click(css(".marks"))
+  wait(1s)
+  expect tab.is_enabled("Zoom out")
+  expect tab.texts(css(".van-row span")) == ["24 across, 18 down"]
 }
