@@ -1,0 +1,66 @@
+import test_tabs { BrowserTab, css, open_blank_tab, wait }
+import ../helpers { give_doors, walk_out }
+
+with test_tabs
+
+type Gesture = double_click | double_tap | drag | pinch
+
+// The points are in open snow, and a hand never lands in quite the same place twice.
+fn look_closer(tab: BrowserTab, gesture: Gesture) {
+  snow = css(".marks")
+  match gesture {
+    :double_click => for x in [3300.0, 3320.0] {
+      tab.point_at(snow, x, 900.0)
+      tab.pointer_down()
+      tab.pointer_up()
+      wait(150ms)
+    }
+    :double_tap => for x in [3300.0, 3320.0] {
+      tab.finger_down(snow, x, 900.0)
+      tab.finger_up()
+      wait(150ms)
+    }
+    :drag => {
+      tab.click("Zoom in")
+      wait(1s)
+      tab.point_at(snow, 2600.0, 900.0)
+      tab.pointer_down()
+      tab.point_at(snow, 3000.0, 1100.0)
+      tab.pointer_up()
+    }
+    :pinch => {
+      tab.finger_down(snow, 3000.0, 900.0)
+      tab.finger_down(snow, 3400.0, 900.0, finger: 2)
+      tab.finger_move(snow, 3800.0, 900.0, finger: 2)
+      tab.finger_up(finger: 2)
+      tab.finger_up()
+    }
+  }
+
+  wait(1s)
+}
+
+fn players_work(tab: BrowserTab) -> (Text?, Int, Text?) {
+  (tab.stored(:local, "casebook"), tab.count(css(".footprints")), tab.attribute(css(".tape"), "d"))
+}
+
+test "no way of looking closer changes the notes, the replay or the tape" {
+  set_time_limit(2m)
+  tab = open_blank_tab()
+  tab.add_touch_screen()
+  tab.visit("/")
+  tab.click("Night 7")
+  tab.click("Park it")
+  give_doors(tab, "Ada", "Diner", "Tailor")
+  if each(false, true) {
+    walk_out(tab)
+  } else {
+    tab.click("Tape")
+    tab.click("Peg 8 across, 0 down")
+  }
+
+  before = players_work(tab)
+  look_closer(tab, each(Gesture.all))
+  expect tab.is_enabled("Zoom out")
+  expect players_work(tab) == before
+}
