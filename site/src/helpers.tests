@@ -38,4 +38,5 @@ pub fn click_snow(tab: BrowserTab, across: F64, down: F64) {
   tab.point_at(css(".marks"), across * 100.0, down * 100.0)
   tab.pointer_down()
   tab.pointer_up()
+  wait(500ms)
 }

@@ -1,7 +1,8 @@
 // The picture, with everything that's drawn on it or can be pressed in it.
 import icons { Icon }
-import extra/zoomable { Zoomable }
+import extra/zoomable { Zoom, Zoomable }
 import ../rules/evening { Van }
+import ../rules/geometry { Point }
 import ../rules/measuring { snap }
 import ../state/casebook
 import ../state/hint
@@ -19,8 +20,10 @@ import ./sketch { Sketch }
 import ./slush { Tallies }
 import ./tape_marks { TapeButtons, TapeLine }
 
-fn click_snow(event: PointerEvent) {
-  point = frame.point_under(event.x / event.width, event.y / event.height) else return
+// This is a little longer than the two halves of a double click can be apart.
+const double_click_time = 400ms
+
+fn mark_snow(point: Point) {
   if tape.is_out {
     tape.peg(snap(casebook.tonight.evidence, point))
   } else if casebook.tonight.evidence.has_van and replay.outcome != :solved {
@@ -30,8 +33,20 @@ fn click_snow(event: PointerEvent) {
 
 pub view Stage() {
   live square = casebook.tonight.story.square
+  var zoom = Zoom()
+  var zoom_at_press = Zoom()
 
-  <Zoomable label={@square.name} most={3.0}>
+  // A double click zooms, but it starts as a plain click. So a click counts only once the picture
+  // has stayed still, and only on the night and for the tool that it was meant for.
+  action click_snow(point: Point) {
+    overlap if running
+
+    before = (@zoom_at_press, casebook.number, tape.is_out)
+    await sleep(double_click_time)
+    if (@zoom, casebook.number, tape.is_out) == before { mark_snow(point) }
+  }
+
+  <Zoomable label={@square.name} most={3.0} zoom={edit @zoom}>
     <div class="stage">
       <Photo square={@square} shown={casebook.tonight.evidence.tracks}/>
       <div class="dusk" class.fallen={replay.showing is not none or hint.showing is not none}></div>
@@ -41,7 +56,10 @@ pub view Stage() {
         viewBox={frame.view_box}
         role="presentation"
         aria-hidden="true"
-        on.click={click_snow(event)}
+        on.pointerdown={@zoom_at_press = @zoom}
+        on.click={click_snow(
+          frame.point_under(event.x / event.width, event.y / event.height) else return
+        )}
       >
         if casebook.notes.theory.van is some(van) { <GhostVan van={van}/> }
         if replay.showing is some(walked) {

@@ -1,4 +1,4 @@
-import test_tabs { BrowserTab, css, open_blank_tab, wait }
+import test_tabs { BrowserTab, css, open_blank_tab, open_tab, wait }
 import ../helpers { give_doors, walk_out }
 
 with test_tabs
@@ -63,4 +63,30 @@ test "no way of looking closer changes the notes, the replay or the tape" {
   look_closer(tab, each(Gesture.all))
   expect tab.is_enabled("Zoom out")
   expect players_work(tab) == before
+}
+
+fn click_quickly(tab: BrowserTab, x: F64, y: F64) {
+  tab.point_at(css(".marks"), x, y)
+  tab.pointer_down()
+  tab.pointer_up()
+  wait(100ms)
+}
+
+test "quick clicks in different places are all pegged, in order" {
+  tab = open_tab("/")
+  tab.click("Tape")
+  for (x, y) in [(2000.0, 500.0), (3000.0, 500.0), (3000.0, 1000.0)] { click_quickly(tab, x, y) }
+  wait(1s)
+  expect tab.texts(css(".reading b")) == ["10.0", "5.0"]
+}
+
+test "a click that's still waiting doesn't park the van on another night, or in place of a peg" {
+  tab = open_tab("/")
+  tab.click("Night 7")
+  next = each("Night 9", "Tape")
+  if next == "Tape" { tab.click("Tape") }
+  click_quickly(tab, 3300.0, 900.0)
+  tab.click(next)
+  wait(1s)
+  expect tab.count(css(".van")) == 0
 }
