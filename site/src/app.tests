@@ -152,7 +152,7 @@ test "the rules say when a near miss counts twice, and when it doesn't count" {
   tab = open_tab("/")
   tab.click("Rules")
   expect tab.has_text(css(".handbook"), "counts twice for someone who turns during it")
-  expect tab.has_text(css(".handbook"), "never at their own doors")
+  expect tab.has_text(css(".handbook"), "other than the walker's own doors")
 }
 
 test "the busiest night fits a phone" {
