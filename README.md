@@ -8,10 +8,19 @@ It's written in Stet, whose pages are experimental, and has only been tried in C
     stet test
     stet prove
 
+## Open questions
+
+The spec doesn't settle these.
+
+- **Should the tape reach open snow by keyboard?** The keys can peg doors, bends, forks and crossings, which measures any real detour. Any other place, such as a corner of a hint's dashed way, needs a pointer. The peg could have arrow buttons, as the van does.
+- **Should the tape know about hops and solid things?** It measures only snow, so it goes through the fountain, and the player adds Pip's and Otto's 20 paces.
+- **Should a bend that's too slight to see count for a near miss?** Any bend does. In 28 of 40,000 drawn wrong theories, one of a degree or so sent Pip or Otto a longer way, by up to 19 paces. The alternative is a least angle.
+- **Should a near miss count twice for someone who turns during it?** It does, and the Rules dialog says so. That's in no real trail, and in one hint's figure, on night 8.
+
 ## Playing
 
 - **Ask** the shopkeepers who have speech bubbles. Their remarks go in the notebook.
-- **Give each person two doors,** in the picture or the notebook, and drag the rows into order. A row's arrow turns the walk round, and its name trades trails with someone else. If there was a van, click the snow where it stood.
+- **Give each person two doors,** in the picture or the notebook, and drag the rows into order. A row's arrow turns the walk round, and its name trades trails with someone else. If there was a van, click the snow where it stood. A double click zooms, so a click on the snow takes a moment to count.
 - **Tape** measures a detour. Click a leg's label to suppose that it was already trodden.
 - **Walk it out** replays your theory, or half of one, in glowing footprints, and marks where it differs from the tracks.
 - **Hint** rings a bend, draws the way that wasn't taken, and says what that proves.
@@ -39,7 +48,7 @@ These hold for every input, on calls that return. It isn't proved that the code 
 - **Rule 2.** The picture and the replay come from one function, in which each person crosses once, after just those who are ahead of them. A finished theory is played as it's written. It's judged solved exactly when each stretch has as many walkers as in the picture, and every remark holds. Each other verdict is given only when it's true.
   - Cutting trails into stretches loses nothing, except between two cuts that are under a tenth of a pace apart. No stretch is made up or listed twice, and none has a cut in its middle. A stretch's walkers are the legs of trail that cover it, and it's compared with a track that covers it, or with nobody if none does. That nobody covers a stretch twice is only tested.
   - For any theory that the notebook accepts, a remark holds just when its sentence is true. `Fact.meaning` in facts.stet sets each sentence beside what it means, and only a reader can check that English.
-- **Rule 4.** Whatever the theory, there's a hint if the night has any clues, and it's one of them. Each clue is at a corner where its trail turns by 15° or more, and where the dashed way has no corner. The dashed way joins the same doors, and is what the search finds without the cause. The clue's figures are the efforts of those two ways, and have the bend losing without its cause and winning with it. Taking the cause out of the snow, and putting the figures into words, are only tested.
+- **Rule 4.** Whatever the theory, there's a hint if the night has any clues, and it's one of them. Each clue is at a corner where its trail turns by 15° or more, and where the dashed way has no corner. The dashed way joins the same doors, and is what the search finds without the cause. The clue's figures are the efforts of those two ways, and have the bend losing without its cause and winning with it. Taking the cause out of the snow, choosing a clue that the theory has yet to explain, putting it into words, and that its conclusion follows, are only tested.
 - In the notebook, nobody has the same door at both ends, choosing a door from a list changes no other door, clicking one loses no other unless it starts that walk over, and reordering loses nobody and changes no doors.
 
 ## What's only tested
@@ -54,8 +63,8 @@ These hold for every input, on calls that return. It isn't proved that the code 
   - **On the real evenings and 1,000 drawn theories,** the model finds the same corners, and the same effort to a tenth of a pace for the steps that were walked and for others drawn at random. Under a tenth of those steps are left out, because they or the shunned trails come within a hair of other prints, or they skirt a near miss.
   - **On all 40 real evenings,** letting them also turn at any whole pace of the open square saves nobody a quarter of a pace.
   - **In replays of wrong theories,** the model may turn there and at every quarter of a pace of a trail. That saves nobody a quarter of a pace, or a third if they have prints to shun. The tests try 160 drawn theories, and every pair of walks along a wall.
-  - **There are rare exceptions,** when Pip is hemmed in by several trails. One earlier run of 10,000 drawn theories had five. Three were under a pace, and one was 3.7 paces. In the last, aiming exactly over a bend would have saved her a hop, which is 20.
-- **The page.** Tests read back the tracks, footprints, tape, notebook and every hint, and try interrupted walks, two tabs, damaged saves, a phone's width and random clicking.
+  - **There are rare exceptions,** when Pip is hemmed in by several trails. One run of 10,000 drawn theories had three. Two were under a pace. In the third the model saved 13 paces, by a last step so close to shunned prints that the game bars it.
+- **The page.** Tests read back the tracks, footprints, tape, notebook and every hint, and try interrupted walks, two tabs, damaged saves, choosing doors by keyboard, each way of zooming, a phone's width and random clicking.
 
 ## The code
 
