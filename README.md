@@ -12,16 +12,15 @@ It's written in Stet, whose pages are experimental, and has only been tried in C
 
 The spec doesn't settle these.
 
-- **Should the tape reach open snow by keyboard?** The keys can peg doors, bends, forks and crossings, which measures any real detour. Any other place, such as a corner of a hint's dashed way, needs a pointer. The peg could have arrow buttons, as the van does.
-- **Should the tape know about hops and solid things?** It measures only snow, so it goes through the fountain, and the player adds Pip's and Otto's 20 paces.
 - **Should a bend that's too slight to see count for a near miss?** Any bend does. In 28 of 40,000 drawn wrong theories, one of a degree or so sent Pip or Otto a longer way, by up to 19 paces. The alternative is a least angle.
 - **Should a near miss count twice for someone who turns during it?** It does, and the Rules dialog says so. That's in no real trail, and in one hint's figure, on night 8.
+- **Should the tape refuse a turn right against a wall?** No walker makes one off a trail, but it isn't among the ways that the tape was asked to refuse, so it's priced like any other.
 
 ## Playing
 
 - **Ask** the shopkeepers who have speech bubbles. Their remarks go in the notebook.
 - **Give each person two doors,** in the picture or the notebook, and drag the rows into order. A row's arrow turns the walk round, and its name trades trails with someone else. If there was a van, click the snow where it stood. A double click zooms, so a click on the snow takes a moment to count.
-- **Tape** measures a detour. Click a leg's label to suppose that it was already trodden.
+- **Tape** measures a way as any of tonight's people, over the snow that your theory gives them, and compares it with the straight way or one that you've kept. As Nobody, click a leg's label to suppose that it was already trodden.
 - **Walk it out** replays your theory, or half of one, in glowing footprints, and marks where it differs from the tracks.
 - **Hint** rings a bend, draws the way that wasn't taken, and says what that proves.
 
@@ -37,6 +36,14 @@ Nine written nights bring in a child, two brothers and the van. "More…" has 31
 3. **Each night has exactly one answer, which reasoning can reach.** The picture shows where people walked and how many they were, but not who or which way. Shopkeepers never lie.
 4. **A hint points to a bend, and explains what it proves.** If its dashed way treads in shunned prints, it says so, and doesn't price that.
    - "Without the other trail" means that the snow which that walker broke is fresh again, even where others went on to follow it. Those others' prints are still shunned. A hint says so where it matters, and says when its figures count hops or near misses.
+5. **The tape prices a way just as that person does in the replay.** With the answer in the notebook, it can give every figure of every hint.
+   - A person finds the trails of the rows above theirs that have both doors, as the replay would lay them. Unticking one takes it out as a hint does, and unticking the van removes only the obstacle. A tick goes with the person's name, whoever is measuring.
+   - The doors at a way's two ends count as the walker's own. Each of two ways has its own, and they're compared even if their ends differ.
+   - A leg through something solid or along shunned prints has a reason and no figure, and so do both legs at a turn in shunned prints. Such a way has no total. Two ways tie if their figures match, to the tenth that's shown.
+   - An extra peg on a straight stretch changes no total. A peg counts as on it within a twenty-fifth of a pace, unless that slight bend is what gets the way clear of something, as it can be for a walker.
+   - A click within half a pace of a corner of a solid thing, an outline or a drawn trail pegs the nearest such corner, unless it's on a peg's ring whose middle is nearer. The arrows move the newest peg half a pace, or as far as the wall.
+6. **The tape gives nothing away, and changes nothing.** What it shows comes only from the picture, the notebook and a hint that's showing, and a kept dashed way doesn't tell which way the trail was walked. Measuring never changes the theory, and is neither a walk nor a hint. Putting the tape away, or changing night, forgets the pegs, the kept way, the ticks and who was measuring.
+7. **Each night has its own title, which gives nothing away,** and an ending about who went where.
 
 ## What's proved
 
