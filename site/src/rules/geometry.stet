@@ -196,26 +196,49 @@ fn Leg.separates(self, other: Leg) -> Bool {
 // Legs that only touch don't cross.
 fn Leg.crosses(self, other: Leg) -> Bool { @separates(other) and other.separates(self) }
 
+// Whether this leg would go over the other if it were a hair to its own left, and to its right.
+fn Leg.passes_over(self, other: Leg) -> (Bool, Bool) {
+  if not other.separates(self) { return (false, false) }
+  (a, b) = (@side_of(other.from), @side_of(other.to))
+  ((a < 0) != (b < 0), (a > 0) != (b > 0))
+}
+
 // How many of the others this leg goes over. If it goes exactly over the ends of some, it's taken
 // to pass a hair to whichever side has fewer.
 pub fn Leg.times_over(self, others: [Leg]) -> Size {
+  claim result
+    == min(others.count(it => @passes_over(it).0), others.count(it => @passes_over(it).1))
+
   var on_left: Size = 0, on_right: Size = 0
   for other in others {
-    if not other.separates(self) { continue }
-    (a, b) = (@side_of(other.from), @side_of(other.to))
-    if (a < 0) != (b < 0) { on_left += 1 }
-    if (a > 0) != (b > 0) { on_right += 1 }
+    (left, right) = @passes_over(other)
+    if left { on_left += 1 }
+    if right { on_right += 1 }
   }
 
   min(on_left, on_right)
+}
+
+pub fn Leg.places_over(self, others: [Leg]) -> List<Point> {
+  claim result.size == @times_over(others)
+
+  on_left = others.filter(other => @passes_over(other).0)
+  on_right = others.filter(other => @passes_over(other).1)
+  fewer = if on_left.size <= on_right.size { on_left } else { on_right }
+  fewer.map(other => @meeting_with(other))
+}
+
+// The other's line has to go between this leg's ends.
+fn Leg.meeting_with(self, other: Leg) -> Point {
+  (before, after) = (other.side_of(@from).abs(), other.side_of(@to).abs())
+  @point_at(before, before + after)
 }
 
 // Where the legs cross, unless one of them merely ends on the other.
 fn Leg.crossing(self, other: Leg) -> Point? {
   if not @crosses(other) or @holds(other.from) or @holds(other.to) { return none }
   if other.holds(@from) or other.holds(@to) { return none }
-  (before, after) = (other.side_of(@from).abs(), other.side_of(@to).abs())
-  @point_at(before, before + after)
+  @meeting_with(other)
 }
 
 pub fn crossings(legs: [Leg]) -> List<Point> {

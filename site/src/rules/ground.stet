@@ -113,13 +113,28 @@ fn Ground.fresh_length(self, step: Leg) -> Int {
 }
 
 // It's an octagon and not a circle, so that the easiest way round it turns only at known places.
-fn berth_of(corner: Point) -> Obstacle { octagon(corner, berth) }
+pub fn berth_of(corner: Point) -> Obstacle { octagon(corner, berth) }
+
+fn brushes(step: Leg, corner: Point) -> Bool {
+  step.is_within(berth * 5 / 4, corner) and berth_of(corner).blocks(step)
+}
 
 // Brushing past a corner of the shunned prints is as bad as hopping over them.
 pub fn Ground.hops(self, step: Leg) -> Int {
-  step.times_over(@shunned) + @corners.count(
-    corner => step.is_within(berth * 5 / 4, corner) and berth_of(corner).blocks(step)
-  )
+  step.times_over(@shunned) + @corners.count(corner => brushes(step, corner))
+}
+
+// A hop is at the place where the step goes over the prints, and a near miss is at the place where
+// it comes nearest to the corner.
+pub type Upset = hop | near_miss
+pub data Mark { upset: Upset, at: Point }
+
+pub fn Ground.marks(self, step: Leg) -> List<Mark> {
+  claim result.size == @hops(step)
+
+  missed = @corners.filter(corner => brushes(step, corner))
+  step.places_over(@shunned).map(at => Mark { upset: :hop, at })
+    + missed.map(corner => Mark { upset: :near_miss, at: step.nearest_to(corner) })
 }
 
 // Each part of a step counts once, and the fresh parts count again.

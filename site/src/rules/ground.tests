@@ -64,3 +64,20 @@ test "a pace counts half once, however many have trodden it and in whatever orde
   underfoot = Ground { trodden: each(trails, trails.reversed()) + [across] }
   expect in_paces(underfoot.effort(each(road, Leg(road.to, road.from)))) == "34.5"
 }
+
+test "a hop is marked where the prints are crossed, and a near miss beside its corner" {
+  ground = shunning([Point(1000, 0), Point(1600, 1200), Point(1600, 2800)])
+  expect ground.marks(Leg(west, east)) == [
+    Mark { upset: :hop, at: Point(1500, 1000) },
+    Mark { upset: :near_miss, at: Point(1600, 1000) },
+  ]
+}
+
+test "going exactly over a bend is marked as one hop, and only touching it as none" {
+  (over, touched) = (Point(2000, 2800), Point(2800, 0))
+  for (end, hops) in [(over, 1), (touched, 0)] {
+    marks = shunning([Point(2000, 0), Point(2400, 1000), end]).marks(Leg(west, east))
+    expect marks.size == hops + 1 and marks.count(mark => mark.upset == :hop) == hops
+    expect marks.all(mark => mark.at == Point(2400, 1000))
+  }
+}
