@@ -66,13 +66,32 @@ pub fn ground_for(square: Square, van: Van?, earlier: [Trail], crossing: Crossin
     or (crossing.walker == :otto and any trail in earlier { trail.crossing.walker == :felix })
   claim is_wary or (result.shunned.is_empty() and result.corners.is_empty())
 
-  var obstacles = square.fixtures.map(fixture => fixture.obstacle())
-  if van is some(parked) { obstacles.push(parked.obstacle()) }
-  avoided = earlier.filter(trail => shuns(crossing.walker, trail.crossing.walker))
+  ground_between(square, van, earlier, crossing.walker, doorsteps(square, crossing))
+}
+
+// The tape uses this too, for a way that needn't start or end at a door.
+pub fn ground_between(
+  square: Square,
+  van: Van?,
+  earlier: [Trail],
+  walker: Person,
+  own_doors: [Point],
+) -> Ground {
+  avoided = earlier.filter(trail => shuns(walker, trail.crossing.walker))
   shunned = prints_of(avoided)
   ends = avoided.flat_map(trail => doorsteps(square, trail.crossing))
-  corners = corners_of(shunned, doorsteps(square, crossing), ends: ends)
-  Ground { obstacles, trodden: earlier.flat_map(trail => trail.broken), shunned, corners }
+  Ground {
+    obstacles: obstacles_on(square, van),
+    trodden: earlier.flat_map(trail => trail.broken),
+    shunned,
+    corners: corners_of(shunned, own_doors, ends: ends),
+  }
+}
+
+pub fn obstacles_on(square: Square, van: Van?) -> List<Obstacle> {
+  var obstacles = square.fixtures.map(fixture => fixture.obstacle())
+  if van is some(parked) { obstacles.push(parked.obstacle()) }
+  obstacles
 }
 
 fn doorsteps(square: Square, crossing: Crossing) -> List<Point> {

@@ -137,6 +137,15 @@ pub fn Theory.evening(self) -> Evening {
   Evening { crossings: @guesses.filter_map(guess => guess.crossing()), van: @van }
 }
 
+// The evening up to this person's turn. They needn't have doors themselves.
+pub fn Theory.evening_before(self, walker: Person) -> Evening {
+  claim result.van == @van
+  claim every it in result.crossings { it.walker != walker }
+
+  place = @guesses.find_where(guess => guess.walker == walker) else 0
+  Evening { crossings: @guesses[..place].filter_map(guess => guess.crossing()), van: @van }
+}
+
 pub fn Theory.unfinished(self) -> List<Guess> { @guesses.filter(guess => guess.crossing() is none) }
 
 // A saved theory may have been edited by hand, or be about a night that has since been rewritten.
