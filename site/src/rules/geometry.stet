@@ -68,6 +68,9 @@ fn Leg.side_of(self, point: Point) -> Int {
   (@to.x - @from.x) * (point.y - @from.y) - (@to.y - @from.y) * (point.x - @from.x)
 }
 
+// How far the point is from this leg's line, in hundredths of a unit, to tell slight bends apart.
+pub fn Leg.offset_of(self, point: Point) -> Int { @side_of(point).abs() * 100 / max(@length(), 1) }
+
 pub fn Leg.nearest_to(self, point: Point) -> Point {
   claim @is_in_line_with(result, 1)
 

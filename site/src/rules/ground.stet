@@ -198,7 +198,7 @@ pub fn Ground.turning_places(self) -> List<Point> {
   distinct(places.filter(place => not @is_shunned(place)))
 }
 
-fn Ground.is_shunned(self, place: Point) -> Bool { @shunned.any(prints => prints.holds(place)) }
+pub fn Ground.is_shunned(self, place: Point) -> Bool { @shunned.any(prints => prints.holds(place)) }
 
 // A trail can be worth following up to the edge of shunned prints, so its places are closer there.
 fn Ground.places_on(self, trail: Leg) -> List<Point> {

@@ -1,10 +1,8 @@
 // The tape measure.
 import ./geometry { Leg, Point, crossings, distance, legs_of, pace }
 import ./ground { Ground, distinct }
+import ./pegs { Peg }
 import ./solver { Evidence }
-
-// `is_trodden` is about the leg that leads to this peg. It's the player's supposition.
-pub data Peg { at: Point, is_trodden: Bool = false }
 
 // The effort of each leg, counted just as a walker counts it.
 pub fn efforts(pegs: [Peg]) -> List<Int> {

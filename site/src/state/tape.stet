@@ -1,6 +1,6 @@
 // The tape measure's pegs. They stay in the snow until the tape is put away.
 import ../rules/geometry { Point }
-import ../rules/measuring { Peg }
+import ../rules/pegs { Peg }
 import ./casebook
 
 pub var is_out = false

@@ -1,0 +1,47 @@
+// The tape's pegs, and which of them a walker would have to turn at.
+import ./geometry { Leg, Point, distance, legs_of }
+import ./ground { Ground }
+
+// `is_trodden` is about the leg that leads to this peg. It's the player's supposition.
+pub data Peg { at: Point, is_trodden: Bool = false }
+
+pub fn pegs_at(points: [Point]) -> List<Peg> { points.map(at => Peg { at }) }
+
+pub fn way_of(pegs: [Peg]) -> List<Point> { pegs.map(peg => peg.at) }
+
+// The positions of the first peg, of each that isn't on a straight stretch, and of the last. A
+// walker pays by the step, so the others would make a near miss count twice, or lose a hop.
+pub fn turns_among(pegs: [Peg], underfoot: Ground) -> List<Int> {
+  var turns = List.filled_by(pegs.size, i => Int(i))
+  loop {
+    // The straightest goes first, so that a peg just past a bend isn't taken for the bend.
+    spare = List
+      .filled_by(max(turns.size - 2, 0), i => i + 1)
+      .filter(i => is_spare(pegs[turns[i]].at, pegs[turns[i - 1]..turns[i + 1] + 1], underfoot))
+      .min_by(i => Leg(pegs[turns[i - 1]].at, pegs[turns[i + 1]].at).offset_of(pegs[turns[i]].at))
+    _ = turns.remove(spare else return turns)
+  }
+}
+
+fn is_spare(middle: Point, stretch: [Peg], underfoot: Ground) -> Bool {
+  (from, to) = (stretch[0].at, stretch[stretch.size - 1].at)
+  if not is_straight(stretch) { return false }
+  if underfoot.is_shunned(middle) { return true }
+
+  // Walkers do make bends that are too slight to see, to clear something by a hair.
+  trouble(underfoot, Leg(from, to))
+    <= trouble(underfoot, Leg(from, middle)) + trouble(underfoot, Leg(middle, to))
+}
+
+// Whether the pegs keep to one line without doubling back, and its legs are all supposed alike.
+fn is_straight(stretch: [Peg]) -> Bool {
+  step = Leg(stretch[0].at, stretch[stretch.size - 1].at)
+  stretch.all(peg => step.holds(peg.at))
+    and legs_of(way_of(stretch))
+      .all(leg => distance(step.from, leg.from) <= distance(step.from, leg.to))
+    and stretch[1..].all(peg => peg.is_trodden == stretch[1].is_trodden)
+}
+
+fn trouble(underfoot: Ground, step: Leg) -> Int {
+  if underfoot.bars(step) { ground.barred } else { underfoot.hops(step) }
+}

@@ -1,0 +1,46 @@
+import ./geometry { rectangle }
+
+fn turns(way: [(Int, Int)], underfoot: Ground = Ground {}) -> List<Int> {
+  turns_among(pegs_at(way.map(((x, y)) => Point(x, y))), underfoot)
+}
+
+expect turns([]).is_empty()
+expect turns([(0, 0)]) == [0]
+expect turns([(0, 0), (0, 0)]) == [0, 1]
+
+test "a peg that's off the line only by rounding isn't a turn" {
+  expect turns([(0, 0), (300, 1), (700, -2), (700, -2), (1000, 0), (1000, 500)]) == [0, 4, 5]
+  expect turns([(0, 0), (500, 5), (1000, 0)]) == [0, 1, 2]
+}
+
+test "doubling back along the same line is a turn" {
+  expect turns([(0, 0), (700, 0), (300, 0), (1000, 0)]) == [0, 1, 2, 3]
+  expect turns([(0, 0), (700, 0), (0, 0)]) == [0, 1, 2]
+}
+
+test "a peg just past a bend doesn't take the bend's place" {
+  expect turns([(0, 0), (1000, 0), (1010, 3), (2000, 300)]) == [0, 1, 3]
+}
+
+test "a gentle curve isn't straightened a peg at a time" {
+  curve = List.filled_by(9, i => (500 * i, (i - 4) * (i - 4)))
+  expect turns(curve).size > 2
+}
+
+test "the slightest bend is a turn if it clears something" {
+  way = [(0, 3), (500, 0), (1000, -1)]
+  expect turns(way) == [0, 2]
+  corner = Ground { obstacles: [rectangle(Point(600, 100), 100, 100)] }
+  expect turns(way, underfoot: corner) == [0, 1, 2]
+}
+
+test "stopping on shunned prints doesn't clear them" {
+  prints = Ground { shunned: [Leg(Point(500, -500), Point(500, 500))] }
+  expect turns([(0, 0), (500, 0), (1000, 0)], underfoot: prints) == [0, 2]
+}
+
+test "a stretch ends where the supposing does" {
+  var pegs = pegs_at([Point(0, 0), Point(300, 0), Point(600, 0), Point(900, 0)])
+  pegs[1].is_trodden = true
+  expect turns_among(pegs, Ground {}) == [0, 1, 3]
+}
