@@ -1,6 +1,6 @@
 // The square as one walker finds it, and the easiest way across it.
 import ./easiest { Effort, easiest_way, is_way, total }
-import ./geometry { Leg, Obstacle, Point, crossings, distance, legs_of, octagon, pace }
+import ./geometry { Leg, Length, Obstacle, Point, crossings, distance, legs_of, octagon, pace }
 import ./spans { Span, bare_length, uncovered }
 
 pub const square_width = 44 * pace
@@ -110,6 +110,13 @@ fn Ground.fresh_length(self, step: Leg) -> Int {
   claim if @trodden_spans(step).has(Span { start: 0, stop: step.length() }) { result == 0 }
 
   uncovered(@trodden_spans(step), 0, step.length())
+}
+
+// The same, for just the start of the step.
+pub fn Ground.fresh_until(self, step: Leg, reach: Length) -> Int {
+  claim 0 <= result <= reach
+
+  uncovered(@trodden_spans(step), 0, reach)
 }
 
 // It's an octagon and not a circle, so that the easiest way round it turns only at known places.

@@ -1,0 +1,173 @@
+import random
+import ./calendar { last_night, story_for }
+import ./evening { Evening, ground_for, play }
+import ./geometry { Point, crossings }
+import ./measuring { landmarks }
+import ./night { Night }
+import ./people { Person }
+import ./rulebook { any_theory }
+import ./supposing { Omission, written_down }
+import ./clues
+
+fn as_answered(number: calendar.NightNumber, walker: Person?) -> Setting {
+  story = story_for(number)
+  Setting(story.square, written_down(story.answer), walker)
+}
+
+fn along(setting: Setting, way: [(Int, Int)]) -> Measure {
+  measure(setting, pegs_at(way.map(((x, y)) => Point(x, y))))
+}
+
+fn effort_in(price: Price) -> Int {
+  if price is :paid(effort, _) { effort } else { ground.barred }
+}
+
+fn shown(measured: Measure) -> List<Text> {
+  measured.readings.map(it => it.price.bar()?.name else in_paces(effort_in(it.price)))
+}
+
+test "only the legs that are to blame lose their figures" {
+  through = along(as_answered(3, none), [(0, 1400), (1000, 1400), (3000, 1400), (3000, 0)])
+  expect shown(through) == ["10.0", "fountain", "14.0"] and through.total == :barred(:fountain)
+  market = along(as_answered(7, none), [(500, 2100), (1700, 2100), (3200, 1500)])
+  expect shown(market) == ["kiosk", "van"] and market.total == :barred(:kiosk)
+}
+
+test "both legs at a turn in shunned prints lose their figures" {
+  turned = along(as_answered(4, :pip), [(700, 0), (700, 400), (1714, 838), (2100, 0)])
+  expect shown(turned) == ["4.0", "turn_in_prints", "turn_in_prints"]
+  expect turned.total == :barred(:turn_in_prints)
+}
+
+test "a leg that's supposed trodden counts half for Nobody, and nothing changes for a person" {
+  pegs = [
+    Peg { at: Point(0, 0) },
+    Peg { at: Point(900, 0), is_trodden: true },
+    Peg { at: Point(100, 0) },
+  ]
+  expect shown(measure(as_answered(1, none), pegs)) == ["4.5", "8.0"]
+  expect shown(measure(as_answered(1, :bruno), pegs)) == ["9.0", "8.0"]
+}
+
+// Dov's trail goes straight from the Baths to the Toyshop, at 38 across and 28 down.
+test "the legs of one straight stretch each say what they're on" {
+  setting = as_answered(3, :ada)
+  expect along(setting, [(0, 1600), (1900, 2200), (3800, 2800)]).readings.map(it => it.footing)
+    == [:trodden, :trodden]
+  ada = as_answered(3, :celeste).trails[1].points
+  (last, door) = (ada[ada.size - 2], ada[ada.size - 1])
+  way = [-2, -1, 1, 4].map(quarters => Leg(last, door).point_at(quarters, 4))
+  expect measure(as_answered(3, :celeste), pegs_at(way)).readings.map(it => it.footing)
+    == [:fresh, :mixed, :trodden]
+}
+
+test "ways tie just when their figures match" {
+  expect compare(:paid(3991, []), :paid(4009, [])) == :tie
+  expect compare(:paid(4009, []), :paid(4011, [])) == :first
+  expect compare(:paid(4011, []), :paid(4009, [])) == :second
+  expect compare(:paid(9000, []), :barred(:van)) == :only_first
+  expect compare(:barred(:van), :paid(9000, [])) == :only_second
+  expect compare(:barred(:van), :barred(:van)) == :neither
+}
+
+test "the tape prices everyone's trail just as they did in the replay" {
+  set_time_limit(5m)
+  number = each(1..=last_night)
+  story = story_for(number)
+  for proposed in [story.answer] + List.filled_by(10, i => any_theory(story, 1000 * number + i)) {
+    trails = play(story.square, proposed)
+    for i, trail in trails {
+      setting = Setting {
+        square: story.square,
+        walker: trail.crossing.walker,
+        trails: trails[..i],
+        van: proposed.van,
+      }
+
+      underfoot = ground_for(story.square, proposed.van, trails[..i], trail.crossing)
+      expect effort_in(measure(setting, pegs_at(trail.points)).total)
+        == underfoot.effort_of(trail.points)
+    }
+  }
+}
+
+fn cause_of(clue: clues.Clue) -> Omission {
+  if clue.earlier() is some(it) { :trail(it.walker) } else { :van }
+}
+
+test "with the answer in the notebook, the tape gives every figure of every hint" {
+  set_time_limit(2m)
+  number = each(1..=last_night)
+  puzzle = Night(story_for(number))
+  for clue in puzzle.clues {
+    with_cause = as_answered(number, clue.crossing.walker)
+    without_cause = with_cause.without([cause_of(clue)])
+
+    // The player can peg each bend exactly, and doesn't know which way the trail was walked.
+    expect clue.way.all(point => landmarks(puzzle.evidence).has(point))
+    for (setting, way, effort) in [
+      (with_cause, clue.way, clue.with_cause.walked),
+      (with_cause, clue.shortcut, clue.with_cause.shortcut),
+      (without_cause, clue.way, clue.without_cause.walked),
+      (without_cause, clue.shortcut, clue.without_cause.shortcut),
+    ] {
+      for pegged in [way, way.reversed()] {
+        expect effort_in(measure(setting, pegs_at(pegged)).total) == min(effort, ground.barred)
+      }
+    }
+  }
+}
+
+// A peg within a tenth of a pace of a bend is as much the bend as the other is, so it isn't extra.
+fn with_extra_pegs(way: [Point], extras_on: fn(Leg) -> List<Point>) -> List<Point> {
+  var pegged: List<Point> = [way[0]]
+  for step in legs_of(way) {
+    extras = extras_on(step).filter(it => min(distance(step.from, it), distance(it, step.to)) > 10)
+    pegged.append(extras.sorted_by(extra => distance(step.from, extra)))
+    pegged.push(step.to)
+  }
+
+  pegged
+}
+
+fn expect_same_total(setting: Setting, way: [Point], pegged: [Point]) {
+  (plain, extra) = (measure(setting, pegs_at(way)).total, measure(setting, pegs_at(pegged)).total)
+  expect effort_in(extra) == effort_in(plain)
+  expect extra.marks().sorted_by(mark => mark.at) == plain.marks().sorted_by(mark => mark.at)
+}
+
+test "pegging every fork and crossing on the way changes no hint's figures" {
+  set_time_limit(2m)
+  number = each(1..=last_night)
+  puzzle = Night(story_for(number))
+  places = landmarks(puzzle.evidence)
+  for clue in puzzle.clues {
+    setting = as_answered(number, clue.crossing.walker)
+    for way in [clue.way, clue.shortcut] {
+      pegged = with_extra_pegs(way, step => places.filter(place => step.holds(place)))
+      expect_same_total(setting, way, pegged)
+      expect_same_total(setting.without([cause_of(clue)]), way, pegged)
+    }
+  }
+}
+
+test "extra pegs where a way crosses trails, or anywhere else along it, change no total" {
+  set_time_limit(5m)
+  number = each(1..=last_night)
+  story = story_for(number)
+  var rng = random.new(number)
+  places = landmarks(Night(story).evidence)
+  for trail in play(story.square, story.answer) {
+    setting = as_answered(number, trail.crossing.walker)
+    legs = setting.trails.flat_map(it => legs_of(it.points))
+    for way in [trail.points] + List.filled_by(20, i => rng.sample(places, 2 + i % 3)) {
+      shares = List.filled_by(2, _ => rng.below(1001))
+      pegged = with_extra_pegs(way, step => {
+        legs.flat_map(leg => crossings([step, leg]))
+          + shares.map(share => step.point_at(share, 1000))
+      })
+
+      expect_same_total(setting, way, pegged)
+    }
+  }
+}
