@@ -12,6 +12,17 @@ pub fn move_up(tab: BrowserTab, walker: Str, places: Int = 1) {
   tab.press("space")
 }
 
+// Fills in the notebook's first rows, in this order. Each is like "Bruno: Metro to Laundry".
+pub fn write_rows(tab: BrowserTab, rows: [Str]) {
+  for place, row in rows {
+    (name, some(doors)) = row.cut_text(": ") else panic("a row starts with a name")
+    (from, some(to)) = doors.cut_text(" to ") else panic("a row has two doors")
+    give_doors(tab, name, from, to)
+    now = tab.texts(css(".who b")).find(name) else panic("{name} isn't in the notebook")
+    if now > place { move_up(tab, name, places: now - place) }
+  }
+}
+
 pub fn walk_out(tab: BrowserTab) {
   tab.click("Walk it out")
   tab.click("Skip ahead")

@@ -9,6 +9,7 @@ import ../state/tape
 import ./hint_text { HintText }
 import ./report { Report }
 import ./tape_text { TapeText }
+import ./tape_tools { TapeTools }
 
 fn walk_out() {
   hint.dismiss()
@@ -50,6 +51,7 @@ pub view Desk() {
       </button>
       <button on.click={ask_for_hint()}><Icon name={icons.lightbulb}/>"Hint"</button>
     </div>
+    if tape.is_out { <TapeTools/> }
   </section>
 }
 

@@ -1,3 +1,4 @@
+import ./geometry { Leg }
 import ./town { lantern_square }
 import ./tracks { Track }
 

@@ -9,6 +9,11 @@ pub fn pegs_at(points: [Point]) -> List<Peg> { points.map(at => Peg { at }) }
 
 pub fn way_of(pegs: [Peg]) -> List<Point> { pegs.map(peg => peg.at) }
 
+// The straight way between the same ends, with nothing supposed.
+pub fn straight_between(pegs: [Peg]) -> List<Peg> {
+  if pegs.size < 2 { [] } else { pegs_at([pegs[0].at, pegs[pegs.size - 1].at]) }
+}
+
 // The positions of the first peg, of each that isn't on a straight stretch, and of the last. A
 // walker pays by the step, so the others would make a near miss count twice, or lose a hop.
 pub fn turns_among(pegs: [Peg], underfoot: Ground) -> List<Int> {

@@ -67,7 +67,7 @@ pub view Stage() {
           <Footprints trails={walked.trails} reached={replay.reached}/>
         } else if hint.showing is some(clue) {
           <HintMarks clue={clue}/>
-        } else {
+        } else if tape.walker is none {
           <Sketch square={@square} guesses={casebook.notes.theory.guesses}/>
         }
         <TapeLine/>

@@ -31,5 +31,11 @@ circle { fill: #ffe14d; }
   text-align: center;
 }
 
-.reading span { font-size: 0.8em; }
-.reading[aria-pressed="true"] { background: #12142e; color: #ffe14d; }
+.reading span, .reading em { font-size: 0.8em; }
+.reading em { color: #b3123a; font-style: normal; font-weight: bold; }
+.reading.trodden { background: #12142e; color: #ffe14d; }
+.reading.trodden em { color: #ff9db0; }
+.reading.barred { max-width: 6.5em; border-color: white; background: #b3123a; color: white; }
+
+/* A label that doesn't toggle mustn't stop the snow under it from being pegged. */
+.fixed { pointer-events: none; }

@@ -1,26 +1,25 @@
 // The tape as it lies on the picture, and the places where it can be pegged.
-import ../rules/geometry { legs_of, pace }
+import ../rules/geometry { pace }
 import ../rules/ground { in_paces }
-import ../rules/measuring { efforts, landmarks }
+import ../rules/measuring { landmarks }
+import ../rules/pegs { straight_between, way_of }
+import ../rules/pricing { Reading }
+import ../rules/tape_words { reason, tallies }
 import ../state/casebook
 import ../state/tape
 import ./frame { line_through }
 import ./pin { Pin }
 
 pub view TapeLine() {
-  live points = tape.pegs.map(peg => peg.at)
+  live points = way_of(tape.pegs)
 
-  if @points.size > 2 {
-    <path class="chord" d={line_through([@points[0], @points[@points.size - 1]])}/>
-  }
+  if @points.size > 2 { <path class="chord" d={line_through(way_of(straight_between(tape.pegs)))}/> }
   <path class="tape" d={line_through(@points)}/>
   <path class="ticks" d={line_through(@points)}/>
   for i, point in @points key i { <circle cx={point.x} cy={point.y} r="48"/> }
 }
 
 pub view TapeButtons() {
-  live leg_efforts = efforts(tape.pegs)
-
   for point in landmarks(casebook.tonight.evidence) key point {
     <Pin at={point}>
       <button
@@ -30,15 +29,37 @@ pub view TapeButtons() {
       ></button>
     </Pin>
   }
-  for i, leg in legs_of(tape.pegs.map(peg => peg.at)) key i {
-    is_trodden = tape.pegs.get(i + 1)?.is_trodden == true
-    <Pin at={frame.shifted(leg, 190).point_at(1, 2)}>
-      <button class="plain reading" aria-pressed={is_trodden} on.click={tape.toggle_trodden(i)}>
-        <b>{in_paces(@leg_efforts[i])}</b>
-        <span>
-          if is_trodden { "trodden" } else { "fresh" }
-        </span>
-      </button>
+  for i, reading in tape.measured.readings key i {
+    <Pin at={frame.shifted(reading.leg, 190).point_at(1, 2)}>
+      if tape.walker is none and reading.price is :paid(_, _) {
+        <button
+          class="plain reading"
+          class.trodden={reading.footing == :trodden}
+          aria-pressed={reading.footing == :trodden}
+          on.click={tape.toggle_trodden(i)}
+        >
+          <Label reading={reading}/>
+        </button>
+      } else {
+        <div
+          class="reading fixed"
+          class.trodden={reading.footing == :trodden}
+          class.barred={reading.price is :barred(_)}
+        >
+          <Label reading={reading}/>
+        </div>
+      }
     </Pin>
+  }
+}
+
+view Label(reading: Reading) {
+  match reading.price {
+    :barred(bar) => <span>{reason(bar)}</span>
+    :paid(effort, marks) => {
+      <b>{in_paces(effort)}</b>
+      <span>{reading.footing.words}</span>
+      for count in tallies(marks) { <em>{count}</em> }
+    }
   }
 }

@@ -1,19 +1,36 @@
-// The tape measure's pegs. They stay in the snow until the tape is put away.
+// The tape measure: its pegs, and who it measures as. It's all forgotten when it's put away.
 import ../rules/geometry { Point }
-import ../rules/pegs { Peg }
+import ../rules/pegs { Peg, straight_between }
+import ../rules/people { Person }
+import ../rules/pricing { measure }
+import ../rules/supposing { Setting }
 import ./casebook
 
 pub var is_out = false
 pub var pegs: List<Peg> = []
+pub var walker: Person? = none
+
+// Laying trails is slow, so it's done again only when one of these changes, and not for each peg.
+live square = casebook.tonight.evidence.square
+live theory = casebook.notes.theory
+pub live setting = Setting(@square, @theory, @walker)
+
+pub live measured = measure(@setting, @pegs)
+
+// The way that the tape's is compared with.
+pub live rival = measure(@setting, straight_between(@pegs))
 
 pub fn take_out() { @is_out = true }
 
 pub fn put_away() {
   @is_out = false
+  @walker = none
   wind_in()
 }
 
 pub fn wind_in() { @pegs.clear() }
+
+pub fn measure_as(who: Person?) { @walker = who }
 
 // Pressing the newest peg again pulls it out.
 pub fn peg(at: Point) {

@@ -1,16 +1,24 @@
-import test_tabs { css, open_tab }
-import ../helpers { click_snow, headline }
+import test_tabs { BrowserTab, css, open_tab, wait }
+import ../helpers { click_snow, give_doors, headline, write_rows }
 
 with test_tabs
+
+fn peg_all(tab: BrowserTab, places: [(Int, Int)]) {
+  for (x, y) in places { tab.click("Peg {x} across, {y} down") }
+}
+
+fn desk(tab: BrowserTab) -> List<Text> { [headline(tab)] + tab.texts(css(".way")) }
+
+fn labels(tab: BrowserTab) -> Text { tab.texts(css(".reading > *")).join(", ") }
 
 test "the tape shows that Ada's detour pays only if its middle was trodden" {
   tab = open_tab("/")
   tab.click("Tape")
-  for (x, y) in [(6, 0), (12, 13), (29, 15), (35, 28)] { tab.click("Peg {x} across, {y} down") }
-  expect headline(tab) == "This way feels like 45.8 paces. Straight over fresh snow is 40.3."
+  peg_all(tab, [(6, 0), (12, 13), (29, 15), (35, 28)])
+  expect desk(tab) == ["The straight way is easier.", "Tape: 45.8 paces.", "Straight: 40.3 paces."]
   tab.click(css(".reading b", text: "17.1"))
   expect tab.texts(css(".reading b")) == ["14.7", "8.6", "14.1"]
-  expect headline(tab) == "This way feels like 37.3 paces. Straight over fresh snow is 40.3."
+  expect desk(tab) == ["The tape's way is easier.", "Tape: 37.3 paces.", "Straight: 40.3 paces."]
   expect tab.value("Ada from") == ""
 
   tab.click("Peg 35 across, 28 down")
@@ -41,4 +49,77 @@ test "dragging the picture doesn't peg the tape" {
   tab.point_at(css(".zoomable-frame"), 380.0, 190.0)
   tab.pointer_up()
   expect tab.count(css(".reading")) == 0
+}
+
+test "a person finds the snow that the notebook gives them, and not the picture's" {
+  tab = open_tab("/")
+  write_rows(tab, ["Bruno: Metro to Laundry"])
+  tab.click("Tape")
+  expect tab.texts(css(".walker option")) == ["Nobody", "Ada", "Bruno"]
+  expect tab.value("Measure as") == ""
+  tab.type("Measure as", "Ada")
+  peg_all(tab, [(6, 0), (12, 13), (29, 15), (35, 28)])
+  following: List<Text> = [
+    "The tape's way is easier.",
+    "Tape: 37.3 paces.",
+    "Straight: 40.3 paces.",
+  ]
+  expect desk(tab) == following
+  expect labels(tab) == "14.7, fresh, 8.6, trodden, 14.1, fresh"
+  expect tab.count(css("button.reading")) == 0
+
+  tab.drag("Move Ada", "Move Bruno")
+  wait(1s)
+  alone: List<Text> = ["The straight way is easier.", "Tape: 45.8 paces.", "Straight: 40.3 paces."]
+  expect desk(tab) == alone
+  tab.drag("Move Bruno", "Move Ada")
+  wait(1s)
+  expect desk(tab) == following
+  give_doors(tab, "Bruno", "Metro", "Dance Hall")
+  expect desk(tab) == alone
+}
+
+fn measure_as_pip() -> BrowserTab {
+  tab = open_tab("/")
+  tab.click("Night 4")
+  write_rows(tab, ["Dov: Florist to Baths", "Celeste: Café to Hotel"])
+  tab.click("Tape")
+  tab.type("Measure as", "Pip")
+  tab
+}
+
+test "Pip counts her hops and near misses, and Nobody has none" {
+  tab = measure_as_pip()
+  peg_all(tab, [(7, 0), (19, 9), (44, 11)])
+  expect labels(tab) == "35.7, fresh, 1 hop, 25.0, fresh"
+  expect desk(tab) == [
+    "The tape's way is easier.",
+    "Tape: 60.6 paces, with 1 hop.",
+    "Straight: 98.6 paces, with 2 hops and 1 near miss.",
+  ]
+
+  tab.type("Measure as", "Nobody")
+  expect desk(tab) == ["The straight way is easier.", "Tape: 40.6 paces.", "Straight: 38.6 paces."]
+}
+
+test "Pip may peg a crossing on her way, but can't turn there" {
+  tab = measure_as_pip()
+  peg_all(tab, [(7, 0), (17, 8), (19, 9), (44, 11)])
+  expect desk(tab)[1] == "Tape: 60.6 paces, with 1 hop."
+  expect tab.texts(css(".reading em")) == ["1 hop"]
+  tab.click("Start again")
+  peg_all(tab, [(7, 0), (17, 8), (21, 0)])
+  expect desk(tab)[..2]
+    == ["The tape's way can't be walked.", "Tape: no total, since it turns in shunned prints."]
+  expect labels(tab) == "it turns in shunned prints, it turns in shunned prints"
+}
+
+test "even Nobody can't measure through the fountain" {
+  tab = open_tab("/")
+  tab.click("Night 3")
+  tab.click("Tape")
+  peg_all(tab, [(0, 16), (44, 11)])
+  expect labels(tab) == "the fountain is in the way"
+  expect desk(tab)[..2]
+    == ["Neither way can be walked.", "Tape: no total, since the fountain is in the way."]
 }

@@ -1,0 +1,5 @@
+.tape-tools, .group { display: flex; flex-wrap: wrap; align-items: center; gap: 0.3rem 0.4rem; }
+.tape-tools { grid-column: 1 / -1; justify-content: space-between; color: #bcc4ec; font-size: 0.82rem; }
+label { display: flex; align-items: center; gap: 0.35rem; margin: 0; font: inherit; white-space: nowrap; }
+select { width: auto; min-height: 1.75rem; padding-block: 0; font-size: inherit; }
+select, button { border-color: #3a3e73; background-color: #1e2148; }
