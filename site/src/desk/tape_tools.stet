@@ -1,5 +1,6 @@
 // The tape's own controls, which are on the desk while it's out.
 import ../rules/people { Person }
+import ../rules/supposing { Omission }
 import ../state/casebook
 import ../state/tape
 
@@ -13,9 +14,28 @@ pub view TapeTools() {
           for who in casebook.tonight.evidence.cast { <option value={who.name}>{who.title}</option> }
         </select>
       </label>
+      for trail in tape.on_offer.trails key trail.crossing.walker {
+        who = trail.crossing.walker
+        <Tick thing={:trail(who)} label="{who.title}'s trail">
+          <span style.color={who.color}>{who.title}</span>
+        </Tick>
+      }
+      if tape.on_offer.van is not none { <Tick thing={:van} label="The van">"Van"</Tick> }
     </div>
     <div class="group">
       <button class="small" on.click={tape.wind_in()}>"Start again"</button>
     </div>
   </div>
+}
+
+view Tick(thing: Omission, label: Str, children: view()) {
+  <label class="tick">
+    <input
+      type="checkbox"
+      aria-label={label}
+      checked={not tape.unticked.has(thing)}
+      on.change={tape.tick(thing, checked)}
+    />
+    children()
+  </label>
 }

@@ -30,7 +30,7 @@ fn prints_of(trail: Trail, earlier: [Trail]) -> List<Print> {
 }
 
 // Later walkers are drawn to either side of the first, so that every color shows.
-fn lane(leg: Leg, earlier: [Trail]) -> Int {
+pub fn lane(leg: Leg, earlier: [Trail]) -> Int {
   middle = leg.point_at(1, 2)
   sharing = earlier.count(it => legs_of(it.points).any(other => other.holds(middle)))
   is_to_the_right = (sharing % 2 == 1) == (leg == leg.undirected())

@@ -7,6 +7,7 @@
   filter: drop-shadow(0 0 30px #58d6ff);
 }
 
+.unticked { opacity: 0.3; }
 circle { fill: #e6fbff; }
 .elbow-room { stroke-dasharray: 1 36; }
 .body { fill: #15265a88; }

@@ -2,8 +2,8 @@ import ../rules/evening { Van }
 import ./frame { line_through }
 
 // The dotted outline is what people walk round, so its corners are the ones to match to bends.
-pub view GhostVan(van: Van) {
-  <g class="van">
+pub view GhostVan(van: Van, is_solid: Bool) {
+  <g class="van" class.unticked={not is_solid}>
     <path class="elbow-room" d={line_through(van.obstacle().corners) + "Z"}/>
     for corner in van.obstacle().corners key corner { <circle cx={corner.x} cy={corner.y} r="26"/> }
     <g transform="translate({van.center().x} {van.center().y})">

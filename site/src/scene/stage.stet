@@ -18,7 +18,8 @@ import ./pin { Pin }
 import ./shopkeepers { Shopkeepers }
 import ./sketch { Sketch }
 import ./slush { Tallies }
-import ./tape_marks { TapeButtons, TapeLine }
+import ./tape_marks { TapeButtons, TapeLine, Upsets }
+import ./their_snow { TheirSnow }
 
 // This is a little longer than the two halves of a double click can be apart.
 const double_click_time = 400ms
@@ -33,6 +34,7 @@ fn mark_snow(point: Point) {
 
 pub view Stage() {
   live square = casebook.tonight.story.square
+  live is_glowing = replay.showing is not none or hint.showing is not none or tape.walker is not none
   var zoom = Zoom()
   var zoom_at_press = Zoom()
 
@@ -49,7 +51,7 @@ pub view Stage() {
   <Zoomable label={@square.name} most={3.0} zoom={edit @zoom}>
     <div class="stage">
       <Photo square={@square} shown={casebook.tonight.evidence.tracks}/>
-      <div class="dusk" class.fallen={replay.showing is not none or hint.showing is not none}></div>
+      <div class="dusk" class.fallen={@is_glowing}></div>
       <div class="rain"></div>
       <svg
         class="marks"
@@ -61,7 +63,10 @@ pub view Stage() {
           frame.point_under(event.x / event.width, event.y / event.height) else return
         )}
       >
-        if casebook.notes.theory.van is some(van) { <GhostVan van={van}/> }
+        if casebook.notes.theory.van is some(van) {
+          <GhostVan van={van} is_solid={not tape.unticked.has(:van)}/>
+        }
+        if tape.walker is not none { <TheirSnow trails={tape.setting.trails} underfoot={tape.underfoot}/> }
         if replay.showing is some(walked) {
           if replay.outcome is not none { <Mismatches stretches={walked.stretches}/> }
           <Footprints trails={walked.trails} reached={replay.reached}/>
@@ -72,6 +77,7 @@ pub view Stage() {
         }
         <TapeLine/>
         <Tallies shown={casebook.tonight.evidence.tracks}/>
+        <Upsets/>
       </svg>
       if tape.is_out { <TapeButtons/> } else { <Doorsteps/> }
       <Shopkeepers/>

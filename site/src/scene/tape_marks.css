@@ -1,8 +1,16 @@
 path { fill: none; stroke-linejoin: round; }
 circle { fill: #ffe14d; }
+.casing { stroke: #0b0d22; stroke-width: 56; }
 .tape { stroke: #ffe14d; stroke-width: 36; }
 .ticks { stroke: #26233a; stroke-width: 36; stroke-dasharray: 8 92; }
 .chord { stroke: #ffe14d; stroke-width: 12; stroke-dasharray: 30 30; }
+.impassable { stroke: #ff2d4f; stroke-width: 36; stroke-dasharray: 50 50; }
+
+.plate { fill: #d81545; stroke: white; stroke-width: 12; }
+.sign { stroke: white; stroke-width: 20; stroke-linecap: round; }
+.rival .plate { fill: #0b0d22; }
+
+@container (max-width: 32rem) { .upset > * { scale: 1.5; } }
 
 .landmark {
   width: max(2.6cqw, 18px);

@@ -1,6 +1,6 @@
 // The tape as it lies on the picture, and the places where it can be pegged.
 import ../rules/geometry { pace }
-import ../rules/ground { in_paces }
+import ../rules/ground { Mark, in_paces }
 import ../rules/measuring { landmarks }
 import ../rules/pegs { straight_between, way_of }
 import ../rules/pricing { Reading }
@@ -14,9 +14,38 @@ pub view TapeLine() {
   live points = way_of(tape.pegs)
 
   if @points.size > 2 { <path class="chord" d={line_through(way_of(straight_between(tape.pegs)))}/> }
+  <path class="casing" d={line_through(@points)}/>
   <path class="tape" d={line_through(@points)}/>
   <path class="ticks" d={line_through(@points)}/>
+  for i, reading in tape.measured.readings if reading.price is :barred(_) key i {
+    <path class="impassable" d={line_through([reading.leg.from, reading.leg.to])}/>
+  }
   for i, point in @points key i { <circle cx={point.x} cy={point.y} r="48"/> }
+}
+
+// A hop is marked by a round badge with an arch, and a near miss by a warning triangle.
+pub view Upsets() {
+  for i, mark in tape.rival.marks() key i { <Badge mark={mark} is_rival={true}/> }
+  for i, mark in tape.measured.marks() key i { <Badge mark={mark} is_rival={false}/> }
+}
+
+view Badge(mark: Mark, is_rival: Bool) {
+  <g
+    class="upset {mark.upset.name}"
+    class.rival={is_rival}
+    transform="translate({mark.at.x} {mark.at.y})"
+  >
+    match mark.upset {
+      :hop => {
+        <circle class="plate" r="72"/>
+        <path class="sign" d="M-40 26Q0 -84 40 26"/>
+      }
+      :near_miss => {
+        <path class="plate" d="M0 -92L88 62H-88Z"/>
+        <path class="sign" d="M0 -32V6M0 36v1"/>
+      }
+    }
+  </g>
 }
 
 pub view TapeButtons() {

@@ -1,19 +1,23 @@
 // The tape measure: its pegs, and who it measures as. It's all forgotten when it's put away.
 import ../rules/geometry { Point }
-import ../rules/pegs { Peg, straight_between }
+import ../rules/pegs { Peg, straight_between, way_of }
 import ../rules/people { Person }
 import ../rules/pricing { measure }
-import ../rules/supposing { Setting }
+import ../rules/supposing { Omission, Setting }
 import ./casebook
 
 pub var is_out = false
 pub var pegs: List<Peg> = []
 pub var walker: Person? = none
+pub var unticked: List<Omission> = []
 
 // Laying trails is slow, so it's done again only when one of these changes, and not for each peg.
 live square = casebook.tonight.evidence.square
 live theory = casebook.notes.theory
-pub live setting = Setting(@square, @theory, @walker)
+pub live on_offer = Setting(@square, @theory, @walker)
+
+pub live setting = @on_offer.without(@unticked)
+pub live underfoot = @setting.ground_for(way_of(@pegs))
 
 pub live measured = measure(@setting, @pegs)
 
@@ -25,12 +29,18 @@ pub fn take_out() { @is_out = true }
 pub fn put_away() {
   @is_out = false
   @walker = none
+  @unticked.clear()
   wind_in()
 }
 
 pub fn wind_in() { @pegs.clear() }
 
 pub fn measure_as(who: Person?) { @walker = who }
+
+pub fn tick(thing: Omission, is_ticked: Bool) {
+  @unticked.retain(other => other != thing)
+  if not is_ticked { @unticked.push(thing) }
+}
 
 // Pressing the newest peg again pulls it out.
 pub fn peg(at: Point) {

@@ -1,5 +1,6 @@
 import test_tabs { BrowserTab, css, open_tab, wait }
 import ../helpers { click_snow, give_doors, headline, write_rows }
+import ../rules/people { Person }
 
 with test_tabs
 
@@ -8,6 +9,21 @@ fn peg_all(tab: BrowserTab, places: [(Int, Int)]) {
 }
 
 fn desk(tab: BrowserTab) -> List<Text> { [headline(tab)] + tab.texts(css(".way")) }
+
+fn totals(tab: BrowserTab) -> List<Text> {
+  tab.texts(css(".way")).map(line => line.words().list()[1])
+}
+
+// How many hops and near misses are marked.
+fn badges(tab: BrowserTab, which: Str) -> (Int, Int) {
+  (tab.count(css(".hop{which}")), tab.count(css(".near_miss{which}")))
+}
+
+fn drawn(tab: BrowserTab) -> List<Text> {
+  Person.all
+    .map(who => copy who.name)
+    .filter(name => tab.count(css(".laid[data-walker={name}]")) > 0)
+}
 
 fn labels(tab: BrowserTab) -> Text { tab.texts(css(".reading > *")).join(", ") }
 
@@ -98,7 +114,17 @@ test "Pip counts her hops and near misses, and Nobody has none" {
     "Straight: 98.6 paces, with 2 hops and 1 near miss.",
   ]
 
+  expect (badges(tab, ":not(.rival)"), badges(tab, ".rival")) == ((1, 0), (2, 1))
+  expect tab.attribute(css(".hop:not(.rival)"), "transform") == "translate(1713 838)"
+
+  tab.click("Celeste's trail")
+  expect totals(tab) == ["60.6", "58.6"] and drawn(tab) == ["dov"]
+  tab.click("Celeste's trail")
+  tab.click("Dov's trail")
+  expect totals(tab) == ["60.6", "78.6"] and drawn(tab) == ["celeste"]
+
   tab.type("Measure as", "Nobody")
+  expect tab.count(css(".laid, .outline, .upset, .tick")) == 0
   expect desk(tab) == ["The straight way is easier.", "Tape: 40.6 paces.", "Straight: 38.6 paces."]
 }
 
@@ -122,4 +148,42 @@ test "even Nobody can't measure through the fountain" {
   expect labels(tab) == "the fountain is in the way"
   expect desk(tab)[..2]
     == ["Neither way can be walked.", "Tape: no total, since the fountain is in the way."]
+}
+
+// Dov and Celeste have four doors, and she bends twice, to join his trail and to leave it.
+test "each place that would be a near miss is outlined, but for the doors at the tape's ends" {
+  tab = measure_as_pip()
+  expect drawn(tab) == ["celeste", "dov"]
+  expect tab.attribute(css(".laid[data-walker=dov] .trail"), "d") == "M3600 0L0 1600"
+  expect tab.attribute(css(".laid[data-walker=dov]"), "color") == Person.dov.color
+  hotel = css(".outline[d^='M1977 -300L2223 -300L2400 -123']")
+  expect (tab.count(css(".outline")), tab.count(hotel)) == (6, 1)
+  peg_all(tab, [(7, 0), (21, 0)])
+  expect (tab.count(css(".outline")), tab.count(hotel)) == (5, 0)
+  expect totals(tab)[0] == "14.0"
+  peg_all(tab, [(36, 0)])
+  expect (tab.count(css(".outline")), tab.count(hotel)) == (5, 1)
+  expect desk(tab)[1] == "Tape: 49.0 paces, with 1 near miss."
+}
+
+test "unticking the van removes only the obstacle, until the tape is put away" {
+  tab = open_tab("/")
+  tab.click("Night 7")
+  tab.click("Tape")
+  expect tab.count(css(".tick")) == 0
+  tab.click("Park it")
+  for nudge in ["right", "down", "down"] { tab.click("Move the van {nudge}") }
+  peg_all(tab, [(37, 28), (28, 15), (8, 0)])
+  expect desk(tab) == [
+    "The straight way can't be walked.",
+    "Tape: 40.8 paces.",
+    "Straight: no total, since the van is in the way.",
+  ]
+
+  tab.click("The van")
+  expect totals(tab) == ["40.8", "40.3"] and tab.is_visible("24 across, 18 down")
+  tab.click("Tape")
+  tab.click("Tape")
+  expect tab.count(css(".reading")) == 0 and tab.attribute(css(".tape"), "d") == ""
+  expect tab.is_checked("The van")
 }
