@@ -3,11 +3,19 @@ import ../rules/tape_words { account_of, ruling }
 import ../state/tape
 
 pub view TapeText() {
-  if tape.pegs.size < 2 {
+  live rival = if tape.kept is none { "straight" } else { "kept" }
+
+  if tape.pegs.size >= 2 {
+    <p class="lead">{ruling(compare(tape.measured.total, tape.rival.total), @rival)}</p>
+    <p class="way own">"Tape: {account_of(tape.measured.total)}"</p>
+  } else if tape.kept is none {
     <p class="lead">"Peg the tape along a detour: a door, each bend, the other door."</p>
   } else {
-    <p class="lead">{ruling(compare(tape.measured.total, tape.rival.total), "straight")}</p>
-    <p class="way own">"Tape: {account_of(tape.measured.total)}"</p>
+    <p class="lead">"Peg another way, to compare with the kept one."</p>
+  }
+  if tape.kept is not none {
+    <p class="way set-aside">"Kept: {account_of(tape.rival.total)}"</p>
+  } else if tape.pegs.size >= 2 {
     <p class="way straight">"Straight: {account_of(tape.rival.total)}"</p>
   }
   <p class="advice"><Advice/></p>

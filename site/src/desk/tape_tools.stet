@@ -2,7 +2,14 @@
 import ../rules/people { Person }
 import ../rules/supposing { Omission }
 import ../state/casebook
+import ../state/hint
 import ../state/tape
+
+// Keeping a way disables its button, so the keyboard goes back to the pegs.
+fn keep_this_way() {
+  tape.keep_this_way()
+  Window.focus("landmarks")
+}
 
 pub view TapeTools() {
   <div class="tape-tools">
@@ -23,6 +30,14 @@ pub view TapeTools() {
       if tape.on_offer.van is not none { <Tick thing={:van} label="The van">"Van"</Tick> }
     </div>
     <div class="group">
+      <button class="small" disabled={tape.pegs.size < 2} on.click={keep_this_way()}>
+        "Keep this way"
+      </button>
+      if hint.showing is some(clue) {
+        <button class="small" on.click={tape.keep_dashed_way(clue.shortcut)}>
+          "Keep the dashed way"
+        </button>
+      }
       <button class="small" on.click={tape.wind_in()}>"Start again"</button>
     </div>
   </div>

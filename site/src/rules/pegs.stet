@@ -14,6 +14,18 @@ pub fn straight_between(pegs: [Peg]) -> List<Peg> {
   if pegs.size < 2 { [] } else { pegs_at([pegs[0].at, pegs[pegs.size - 1].at]) }
 }
 
+// A dashed way is listed as its trail was walked, which is for the player to find out.
+pub fn without_direction(way: [Point]) -> List<Point> {
+  claim result == way or result == way.reversed()
+
+  if way.size >= 2 and way[way.size - 1] < way[0] { way.reversed() } else { way }
+}
+
+pub proof fn a_kept_way_hides_its_direction(way: [Point]) {
+  require way.size >= 2 and way[0] != way[way.size - 1]
+  claim without_direction(way) == without_direction(way.reversed())
+}
+
 // The positions of the first peg, of each that isn't on a straight stretch, and of the last. A
 // walker pays by the step, so the others would make a near miss count twice, or lose a hop.
 pub fn turns_among(pegs: [Peg], underfoot: Ground) -> List<Int> {

@@ -66,7 +66,7 @@ pub view Stage() {
         if casebook.notes.theory.van is some(van) {
           <GhostVan van={van} is_solid={not tape.unticked.has(:van)}/>
         }
-        if tape.walker is not none { <TheirSnow trails={tape.setting.trails} underfoot={tape.underfoot}/> }
+        if tape.walker is not none { <TheirSnow trails={tape.on_offer.trails} ticked={tape.setting.trails} underfoot={tape.underfoot}/> }
         if replay.showing is some(walked) {
           if replay.outcome is not none { <Mismatches stretches={walked.stretches}/> }
           <Footprints trails={walked.trails} reached={replay.reached}/>

@@ -4,6 +4,8 @@ circle { fill: #ffe14d; }
 .tape { stroke: #ffe14d; stroke-width: 36; }
 .ticks { stroke: #26233a; stroke-width: 36; stroke-dasharray: 8 92; }
 .chord { stroke: #ffe14d; stroke-width: 12; stroke-dasharray: 30 30; }
+.kept { stroke: white; stroke-width: 36; }
+.spare circle { fill: white; }
 .impassable { stroke: #ff2d4f; stroke-width: 36; stroke-dasharray: 50 50; }
 
 .plate { fill: #d81545; stroke: white; stroke-width: 12; }
@@ -12,7 +14,10 @@ circle { fill: #ffe14d; }
 
 @container (max-width: 32rem) { .upset > * { scale: 1.5; } }
 
+.landmarks { position: absolute; inset: 0; outline: none; pointer-events: none; }
+
 .landmark {
+  pointer-events: auto;
   width: max(2.6cqw, 18px);
   height: max(2.6cqw, 18px);
   min-height: 0;

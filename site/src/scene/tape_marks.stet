@@ -2,8 +2,8 @@
 import ../rules/geometry { pace }
 import ../rules/ground { Mark, in_paces }
 import ../rules/measuring { landmarks }
-import ../rules/pegs { straight_between, way_of }
-import ../rules/pricing { Reading }
+import ../rules/pegs { Peg, way_of }
+import ../rules/pricing { Measure, Reading }
 import ../rules/tape_words { reason, tallies }
 import ../state/casebook
 import ../state/tape
@@ -11,16 +11,26 @@ import ./frame { line_through }
 import ./pin { Pin }
 
 pub view TapeLine() {
-  live points = way_of(tape.pegs)
-
-  if @points.size > 2 { <path class="chord" d={line_through(way_of(straight_between(tape.pegs)))}/> }
-  <path class="casing" d={line_through(@points)}/>
-  <path class="tape" d={line_through(@points)}/>
-  <path class="ticks" d={line_through(@points)}/>
-  for i, reading in tape.measured.readings if reading.price is :barred(_) key i {
-    <path class="impassable" d={line_through([reading.leg.from, reading.leg.to])}/>
+  if tape.kept is some(kept) {
+    <Way pegs={kept} measured={tape.rival} is_kept={true}/>
+  } else if tape.pegs.size > 2 {
+    <path class="chord" d={line_through(way_of(tape.rival_pegs))}/>
   }
-  for i, point in @points key i { <circle cx={point.x} cy={point.y} r="48"/> }
+  <Way pegs={tape.pegs} measured={tape.measured} is_kept={false}/>
+}
+
+view Way(pegs: List<Peg>, measured: Measure, is_kept: Bool) {
+  live line = line_through(way_of(pegs))
+
+  <g class.spare={is_kept}>
+    <path class="casing" d={@line}/>
+    <path class={if is_kept { "kept" } else { "tape" }} d={@line}/>
+    <path class="ticks" d={@line}/>
+    for i, reading in measured.readings if reading.price is :barred(_) key i {
+      <path class="impassable" d={line_through([reading.leg.from, reading.leg.to])}/>
+    }
+    for i, peg in pegs key i { <circle cx={peg.at.x} cy={peg.at.y} r="48"/> }
+  </g>
 }
 
 // A hop is marked by a round badge with an arch, and a near miss by a warning triangle.
@@ -49,15 +59,17 @@ view Badge(mark: Mark, is_rival: Bool) {
 }
 
 pub view TapeButtons() {
-  for point in landmarks(casebook.tonight.evidence) key point {
-    <Pin at={point}>
-      <button
-        class="plain landmark"
-        aria-label="Peg {point.x / pace} across, {point.y / pace} down"
-        on.click={tape.peg(point)}
-      ></button>
-    </Pin>
-  }
+  <div id="landmarks" class="landmarks" tabindex="-1">
+    for point in landmarks(casebook.tonight.evidence) key point {
+      <Pin at={point}>
+        <button
+          class="plain landmark"
+          aria-label="Peg {point.x / pace} across, {point.y / pace} down"
+          on.click={tape.peg(point)}
+        ></button>
+      </Pin>
+    }
+  </div>
   for i, reading in tape.measured.readings key i {
     <Pin at={frame.shifted(reading.leg, 190).point_at(1, 2)}>
       if tape.walker is none and reading.price is :paid(_, _) {

@@ -5,7 +5,8 @@ import ../rules/ground { Ground, berth_of, square_height, square_width }
 import ./footprints { lane }
 import ./frame { line_through, shifted }
 
-pub view TheirSnow(trails: List<Trail>, underfoot: Ground) {
+// An unticked trail keeps its lane, so that the others aren't seen to move.
+pub view TheirSnow(trails: List<Trail>, ticked: List<Trail>, underfoot: Ground) {
   <clipPath id="open-square"><rect width={square_width} height={square_height}/></clipPath>
   <g clip-path="url(#open-square)">
     for corner in underfoot.corners key corner {
@@ -13,7 +14,7 @@ pub view TheirSnow(trails: List<Trail>, underfoot: Ground) {
     }
   </g>
   <path class="shunned" d={lines(underfoot.shunned)}/>
-  for i, trail in trails key trail.crossing.walker {
+  for i, trail in trails if ticked.has(trail) key trail.crossing.walker {
     legs = legs_of(trail.points)
 
     // Where it followed a trail that has been unticked, the snow is fresh again.

@@ -1,6 +1,6 @@
 // The tape measure: its pegs, and who it measures as. It's all forgotten when it's put away.
 import ../rules/geometry { Point }
-import ../rules/pegs { Peg, straight_between, way_of }
+import ../rules/pegs { Peg, pegs_at, straight_between, way_of, without_direction }
 import ../rules/people { Person }
 import ../rules/pricing { measure }
 import ../rules/supposing { Omission, Setting }
@@ -8,6 +8,7 @@ import ./casebook
 
 pub var is_out = false
 pub var pegs: List<Peg> = []
+pub var kept: List<Peg>? = none
 pub var walker: Person? = none
 pub var unticked: List<Omission> = []
 
@@ -17,12 +18,15 @@ live theory = casebook.notes.theory
 pub live on_offer = Setting(@square, @theory, @walker)
 
 pub live setting = @on_offer.without(@unticked)
-pub live underfoot = @setting.ground_for(way_of(@pegs))
+
+// Until another way is begun, the outlines are those of the one that's kept.
+pub live underfoot = @setting.ground_for(way_of(if @pegs.is_empty() { @rival_pegs } else { @pegs }))
 
 pub live measured = measure(@setting, @pegs)
 
 // The way that the tape's is compared with.
-pub live rival = measure(@setting, straight_between(@pegs))
+pub live rival_pegs = @kept else straight_between(@pegs)
+pub live rival = measure(@setting, @rival_pegs)
 
 pub fn take_out() { @is_out = true }
 
@@ -33,7 +37,14 @@ pub fn put_away() {
   wind_in()
 }
 
-pub fn wind_in() { @pegs.clear() }
+pub fn wind_in() {
+  @pegs.clear()
+  @kept = none
+}
+
+pub fn keep_this_way() { @kept = replace(edit @pegs, []) }
+
+pub fn keep_dashed_way(way: [Point]) { @kept = pegs_at(without_direction(way)) }
 
 pub fn measure_as(who: Person?) { @walker = who }
 

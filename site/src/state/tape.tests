@@ -1,5 +1,8 @@
 import test_tabs { BrowserTab, css, open_tab, wait }
 import ../helpers { click_snow, give_doors, headline, write_rows }
+import ../rules/calendar { story_for }
+import ../rules/evening { play }
+import ../rules/geometry { legs_of }
 import ../rules/people { Person }
 
 with test_tabs
@@ -186,4 +189,95 @@ test "unticking the van removes only the obstacle, until the tape is put away" {
   tab.click("Tape")
   expect tab.count(css(".reading")) == 0 and tab.attribute(css(".tape"), "d") == ""
   expect tab.is_checked("The van")
+}
+
+test "a kept way stays drawn, and is compared in place of the straight one" {
+  tab = open_tab("/")
+  tab.click("Tape")
+  expect tab.is_disabled("Keep this way") and not tab.is_visible("Keep the dashed way")
+  peg_all(tab, [(6, 0), (12, 13), (29, 15), (35, 28)])
+  tab.click(css(".reading b", text: "17.1"))
+  tab.click("Keep this way")
+  expect tab.attribute(css(".kept"), "d") == "M600 0L1200 1336L2900 1529L3500 2800"
+  expect desk(tab) == ["Peg another way, to compare with the kept one.", "Kept: 37.3 paces."]
+  peg_all(tab, [(6, 0), (12, 13), (35, 28)])
+  expect desk(tab) == ["The kept way is easier.", "Tape: 41.9 paces.", "Kept: 37.3 paces."]
+
+  // What was supposed by hand is only for Nobody.
+  tab.type("Measure as", "Ada")
+  expect totals(tab) == ["41.9", "45.8"]
+  tab.click("Keep this way")
+  expect tab.attribute(css(".kept"), "d") == "M600 0L1200 1336L3500 2800"
+  peg_all(tab, [(6, 0), (35, 28)])
+  tab.click("Start again")
+  expect tab.count(css(".kept, .reading, .way")) == 0 and tab.value("Measure as") == "ada"
+}
+
+fn ask_until(tab: BrowserTab, words: Str) {
+  for _ in 0..10 {
+    tab.click("Hint")
+    if headline(tab).contains(words) { return }
+  }
+
+  panic("no hint says that")
+}
+
+test "the tape gives a hint's figures, with the other trail and without it" {
+  tab = open_tab("/")
+  tab.click("Night 3")
+  write_rows(tab, ["Dov: Baths to Toyshop", "Ada: Bookshop to Cinema", "Celeste: Hotel to Café"])
+  ask_until(tab, "The Pawnshop–Café trail came after the Baths–Toyshop trail")
+  tab.click("Tape")
+  tab.click("Keep the dashed way")
+  tab.type("Measure as", "Bruno")
+  peg_all(tab, [(44, 11), (28, 24), (11, 19), (9, 28)])
+  expect desk(tab) == ["The tape's way is easier.", "Tape: 34.1 paces.", "Kept: 37.9 paces."]
+
+  (trail, lifted) = (css("[data-walker=ada] .trail"), css("[data-walker=ada] .lifted"))
+  before = tab.attribute(trail, "d")
+  expect tab.attribute(lifted, "d") == ""
+  tab.click("Dov's trail")
+  expect desk(tab) == ["The kept way is easier.", "Tape: 42.8 paces.", "Kept: 37.9 paces."]
+  expect tab.attribute(trail, "d") == before and tab.attribute(lifted, "d") != ""
+}
+
+test "Otto shuns only Felix's prints, which the dashed way treads in" {
+  tab = open_tab("/")
+  tab.click("Night 6")
+  write_rows(tab, [
+    "Dov: Garage to Radio Shop",
+    "Bruno: Fish Bar to Radio Shop",
+    "Felix: Fish Bar to Billiards",
+  ])
+  ask_until(tab, "Otto's")
+  tab.click("Tape")
+  tab.click("Keep the dashed way")
+  tab.type("Measure as", "Otto")
+  story = story_for(6)
+  trails = play(story.square, story.answer)
+  felix = legs_of(trails[2].points).map(leg => leg.undirected()).sorted()
+  expect tab.attribute(css(".shunned"), "d")
+    == felix.map(leg => "M{leg.from.x} {leg.from.y}L{leg.to.x} {leg.to.y}").join("")
+
+  peg_all(tab, trails[3].points.map(point => (point.x / 100, point.y / 100)))
+  expect desk(tab) == [
+    "The kept way can't be walked.",
+    "Tape: 33.5 paces.",
+    "Kept: no total, since it treads in shunned prints.",
+  ]
+
+  tab.click("Felix's trail")
+  expect totals(tab) == ["33.5", "25.5"] and tab.attribute(css(".shunned"), "d") == ""
+}
+
+// On night 3, Bruno went from the Pawnshop, which is in the east, to the Café.
+test "a kept dashed way starts from its western end, whichever way the trail was walked" {
+  tab = open_tab("/")
+  tab.click("Night 3")
+  ask_until(tab, "The Pawnshop–Café trail came after the Baths–Toyshop trail")
+  tab.click("Tape")
+  tab.click("Keep the dashed way")
+  dashed = (tab.attribute(css(".shortcut"), "d") else "")[1..].split('L').list()
+  expect dashed.first() == "4400 1100"
+  expect tab.attribute(css(".kept"), "d") == "M" + dashed.reversed().join("L")
 }
