@@ -4,3 +4,4 @@ label { display: flex; align-items: center; gap: 0.35rem; margin: 0; font: inher
 select { width: auto; min-height: 1.75rem; padding-block: 0; font-size: inherit; }
 select, button { border-color: #3a3e73; background-color: #1e2148; }
 .tick { min-height: 1.75rem; padding-inline: 0.15rem; }
+output { min-width: 4.6em; font-variant-numeric: tabular-nums; }

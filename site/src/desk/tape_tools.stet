@@ -1,9 +1,12 @@
 // The tape's own controls, which are on the desk while it's out.
+import icons { Icon }
+import ../rules/geometry { pace }
 import ../rules/people { Person }
 import ../rules/supposing { Omission }
 import ../state/casebook
 import ../state/hint
 import ../state/tape
+import ./nudge { Nudge }
 
 // Keeping a way disables its button, so the keyboard goes back to the pegs.
 fn keep_this_way() {
@@ -30,6 +33,7 @@ pub view TapeTools() {
       if tape.on_offer.van is not none { <Tick thing={:van} label="The van">"Van"</Tick> }
     </div>
     <div class="group">
+      <Arrows/>
       <button class="small" disabled={tape.pegs.size < 2} on.click={keep_this_way()}>
         "Keep this way"
       </button>
@@ -42,6 +46,25 @@ pub view TapeTools() {
     </div>
   </div>
 }
+
+view Arrows() {
+  for nudge in Nudge.all {
+    <button
+      class="icon small"
+      aria-label="Move the newest peg {nudge.name}"
+      data-tip="Move the newest peg half a pace"
+      disabled={tape.pegs.is_empty()}
+      on.click={tape.nudge(nudge.dx, nudge.dy)}
+    >
+      <Icon name={nudge.arrow}/>
+    </button>
+  }
+  <output aria-label="Newest peg">
+    if tape.pegs.last() is some(newest) { "{place(newest.at.x)}, {place(newest.at.y)}" }
+  </output>
+}
+
+fn place(length: Int) -> Text { (F64(length) / F64(pace)).to_fixed(1) }
 
 view Tick(thing: Omission, label: Str, children: view()) {
   <label class="tick">

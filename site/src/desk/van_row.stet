@@ -3,13 +3,7 @@ import icons { Icon }
 import ../rules/evening { Van, parking_grid }
 import ../rules/geometry { Point, pace }
 import ../state/casebook
-
-table Nudge | dx: Int | dy: Int | arrow: icons.Drawing {
-  left      | -1      | 0       | icons.arrow_left
-  up        | 0       | -1      | icons.arrow_up
-  down      | 0       | 1       | icons.arrow_down
-  right     | 1       | 0       | icons.arrow_right
-}
+import ./nudge { Nudge }
 
 fn nudged(van: Van, nudge: Nudge) -> Van {
   Point { x, y } = van.center()

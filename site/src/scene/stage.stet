@@ -26,7 +26,7 @@ const double_click_time = 400ms
 
 fn mark_snow(point: Point) {
   if tape.is_out {
-    tape.peg(snap(casebook.tonight.evidence, point))
+    tape.peg(snap(casebook.tonight.evidence, tape.corners, point))
   } else if casebook.tonight.evidence.has_van and replay.outcome != :solved {
     casebook.park(Van.nearest(point))
   }

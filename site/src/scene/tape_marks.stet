@@ -1,7 +1,7 @@
 // The tape as it lies on the picture, and the places where it can be pegged.
-import ../rules/geometry { pace }
+import ../rules/geometry { Point, pace }
 import ../rules/ground { Mark, in_paces }
-import ../rules/measuring { landmarks }
+import ../rules/measuring { landmarks, snap_in_ring }
 import ../rules/pegs { Peg, way_of }
 import ../rules/pricing { Measure, Reading }
 import ../rules/tape_words { reason, tallies }
@@ -59,17 +59,7 @@ view Badge(mark: Mark, is_rival: Bool) {
 }
 
 pub view TapeButtons() {
-  <div id="landmarks" class="landmarks" tabindex="-1">
-    for point in landmarks(casebook.tonight.evidence) key point {
-      <Pin at={point}>
-        <button
-          class="plain landmark"
-          aria-label="Peg {point.x / pace} across, {point.y / pace} down"
-          on.click={tape.peg(point)}
-        ></button>
-      </Pin>
-    }
-  </div>
+  <Landmarks/>
   for i, reading in tape.measured.readings key i {
     <Pin at={frame.shifted(reading.leg, 190).point_at(1, 2)}>
       if tape.walker is none and reading.price is :paid(_, _) {
@@ -92,6 +82,32 @@ pub view TapeButtons() {
       }
     </Pin>
   }
+}
+
+// A ring knows that it was pressed, but only the whole layer knows where in the picture that was.
+view Landmarks() {
+  var pressed: Point? = none
+
+  <div
+    id="landmarks"
+    class="landmarks"
+    tabindex="-1"
+    on.click={
+      landmark = @pressed.take() else return
+      clicked = if event.click_count > 0 { frame.point_under(event.x / event.width, event.y / event.height) } else { none }
+      tape.peg(snap_in_ring(landmark, tape.corners, clicked else landmark))
+    }
+  >
+    for point in landmarks(casebook.tonight.evidence) key point {
+      <Pin at={point}>
+        <button
+          class="plain landmark"
+          aria-label="Peg {point.x / pace} across, {point.y / pace} down"
+          on.click={@pressed = point}
+        ></button>
+      </Pin>
+    }
+  </div>
 }
 
 view Label(reading: Reading) {

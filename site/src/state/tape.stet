@@ -1,5 +1,7 @@
 // The tape measure: its pegs, and who it measures as. It's all forgotten when it's put away.
+import ../rules/evening { obstacles_on }
 import ../rules/geometry { Point }
+import ../rules/measuring { corners_on, nudged }
 import ../rules/pegs { Peg, pegs_at, straight_between, way_of, without_direction }
 import ../rules/people { Person }
 import ../rules/pricing { measure }
@@ -21,6 +23,10 @@ pub live setting = @on_offer.without(@unticked)
 
 // Until another way is begun, the outlines are those of the one that's kept.
 pub live underfoot = @setting.ground_for(way_of(if @pegs.is_empty() { @rival_pegs } else { @pegs }))
+
+// An unticked van is still drawn, so its corners can still be pegged.
+pub live corners =
+  corners_on(obstacles_on(@square, @on_offer.van), @underfoot.corners, @setting.trails)
 
 pub live measured = measure(@setting, @pegs)
 
@@ -56,6 +62,11 @@ pub fn tick(thing: Omission, is_ticked: Bool) {
 // Pressing the newest peg again pulls it out.
 pub fn peg(at: Point) {
   if @pegs.last()?.at == at { _ = @pegs.pop() } else { @pegs.push(Peg { at }) }
+}
+
+pub fn nudge(across: Int, down: Int) {
+  edit newest = @pegs[@pegs.size - 1]
+  newest.at = nudged(newest.at, across, down)
 }
 
 pub fn toggle_trodden(leg: Size) { @pegs[leg + 1].is_trodden = not @pegs[leg + 1].is_trodden }

@@ -281,3 +281,78 @@ test "a kept dashed way starts from its western end, whichever way the trail was
   expect dashed.first() == "4400 1100"
   expect tab.attribute(css(".kept"), "d") == "M" + dashed.reversed().join("L")
 }
+
+test "a click just off a corner of the fountain pegs that corner" {
+  tab = open_tab("/")
+  tab.click("Night 3")
+  tab.click("Tape")
+  peg_all(tab, [(0, 16)])
+  click_snow(tab, 20.61, 10.3)
+  click_snow(tab, 23.39, 10.3)
+  peg_all(tab, [(44, 11)])
+  expect tab.attribute(css(".tape"), "d") == "M0 1600L2061 1060L2339 1060L4400 1100"
+  expect desk(tab)[..2] == ["The straight way can't be walked.", "Tape: 44.7 paces."]
+}
+
+test "a click just off a corner of an outline, or of the van, pegs that corner" {
+  tab = open_tab("/")
+  tab.click("Night 9")
+  write_rows(tab, ["Felix: Pharmacy to Dance Hall"])
+  tab.click("Park it")
+  tab.click("Tape")
+  tab.type("Measure as", "Otto")
+  click_snow(tab, 23.5, 3.2)
+  click_snow(tab, 26.8, 11.3)
+  expect tab.attribute(css(".tape"), "d") == "M2323 300L2650 1150"
+}
+
+test "a click just off a bend in a drawn trail pegs that bend, unless the trail is unticked" {
+  tab = open_tab("/")
+  tab.click("Night 2")
+  write_rows(tab, ["Bruno: Metro to Laundry", "Ada: Noodle Bar to Record Shop"])
+  tab.click("Tape")
+  tab.type("Measure as", "Celeste")
+  is_ticked = each(true, false)
+  if not is_ticked { tab.click("Ada's trail") }
+  click_snow(tab, 29.2, 15.0)
+  expect (tab.attribute(css(".tape"), "d") == "M2900 1529") == is_ticked
+  expect tab.count(css(".tape ~ circle")) == 1
+}
+
+test "a corner can be pegged even where a landmark's ring covers it" {
+  tab = open_tab("/")
+  tab.resize(320, 800)
+  tab.click("Night 4")
+  tab.click("Tape")
+
+  // Pip's bend is at 19.07, 9.98, and a corner of the fountain is at 20.61, 10.6. The ring is 18
+  // pixels wide, and a pace is under 6.
+  for (x, y) in [(9.0, 9.0), (16.0, 12.0)] {
+    tab.point_at("Peg 19 across, 9 down", x, y)
+    tab.pointer_down()
+    tab.pointer_up()
+  }
+
+  expect tab.attribute(css(".tape"), "d") == "M1907 998L2061 1060"
+}
+
+test "the keyboard alone can peg open snow" {
+  tab = open_tab("/")
+  tab.press_in("Tape", "enter")
+  expect tab.is_disabled("Move the newest peg down")
+  for door in ["Peg 6 across, 0 down", "Peg 22 across, 0 down"] { tab.press_in(door, "enter") }
+  tab.press_in("Move the newest peg up", "enter")
+  expect tab.attribute(css(".tape"), "d") == "M600 0L2200 0"
+  tab.focus("Move the newest peg down")
+  for _ in 0..24 { tab.press("enter") }
+  expect tab.texts(css("output")) == ["22.0, 12.0"]
+  expect desk(tab)
+    == ["The tape's way ties with the straight way.", "Tape: 20.0 paces.", "Straight: 20.0 paces."]
+
+  for side in ["left", "left", "right"] { tab.press_in("Move the newest peg {side}", "space") }
+  tab.press_in("Keep this way", "enter")
+  tab.press("tab")
+  tab.press("enter")
+  expect tab.attribute(css(".kept"), "d") == "M600 0L2150 1200"
+  expect tab.attribute(css(".tape"), "d") == "M0 1200"
+}
