@@ -27,6 +27,14 @@
   .message :global(.lead) { font-size: 1.02rem; line-height: 1.15; }
 }
 
+/* The tape's controls take up to two more rows, in the same height. */
+@media (min-width: 62.01rem) {
+  .measuring { row-gap: 0.25rem; padding-block: 0.25rem; }
+  .measuring .message { font-size: 0.82rem; line-height: 1.2; }
+  .measuring .message :global(.lead) { margin-bottom: 0.1rem; font-size: 1.02rem; line-height: 1.15; }
+  .measuring .tools { row-gap: 0.2rem; }
+}
+
 @media (max-width: 36rem) {
   .desk { grid-template-columns: minmax(0, 1fr); padding: 0.6rem; }
   .message { min-height: 6.5rem; }

@@ -30,7 +30,7 @@ fn toggle_tape() {
 }
 
 pub view Desk() {
-  <section class="desk" aria-label="Desk">
+  <section class="desk" class.measuring={tape.is_out} aria-label="Desk">
     <div class="message" role="status">
       if replay.is_walking {
         <p>"Your theory steps out into the snow…"</p>

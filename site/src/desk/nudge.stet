@@ -2,8 +2,8 @@
 import icons
 
 pub table Nudge | dx: Int | dy: Int | arrow: icons.Drawing {
-  left      | -1      | 0       | icons.arrow_left
-  up        | 0       | -1      | icons.arrow_up
-  down      | 0       | 1       | icons.arrow_down
-  right     | 1       | 0       | icons.arrow_right
+  left          | -1      | 0       | icons.arrow_left
+  up            | 0       | -1      | icons.arrow_up
+  down          | 0       | 1       | icons.arrow_down
+  right         | 1       | 0       | icons.arrow_right
 }

@@ -25,8 +25,10 @@ view Advice() {
   match tape.walker {
     none if tape.pegs.size < 2 => "You can peg it in open snow too, to try a way that nobody took."
     none => "Click a leg's label to suppose that it was already trodden."
-    some(who) if tape.on_offer.trails.is_empty() => "No row above {who.title}'s has both doors, so the snow is fresh."
-    some(who) if tape.underfoot.shunned.is_empty() => "{who.title} finds the colored trails, from the rows above."
+    some(who)
+      if tape.on_offer.trails.is_empty() => "No row above {who.title}'s has both doors, so the snow is fresh."
+    some(who)
+      if tape.underfoot.shunned.is_empty() => "{who.title} finds the colored trails, from the rows above."
     some(who) => "{who.title} shuns the prints with red stripes. Each outline is a near miss."
   }
 }

@@ -19,9 +19,14 @@ pub view TapeTools() {
     <div class="group">
       <label class="walker">
         "Measure as"
-        <select value={tape.walker?.name else ""} on.change={tape.measure_as(Person.from_name(value))}>
+        <select
+          value={tape.walker?.name else ""}
+          on.change={tape.measure_as(Person.from_name(value))}
+        >
           <option value="">"Nobody"</option>
-          for who in casebook.tonight.evidence.cast { <option value={who.name}>{who.title}</option> }
+          for who in casebook.tonight.evidence.cast {
+            <option value={who.name}>{who.title}</option>
+          }
         </select>
       </label>
       for trail in tape.on_offer.trails key trail.crossing.walker {

@@ -27,9 +27,6 @@ pub data Reading { leg: Leg, footing: Footing, price: Price }
 
 pub data Measure { readings: List<Reading>, total: Price }
 
-// A way that has no total still has the marks of its other legs.
-pub fn Measure.marks(self) -> List<Mark> { @readings.flat_map(reading => reading.price.marks()) }
-
 pub fn measure(setting: Setting, supposed: [Peg]) -> Measure {
   // Only Nobody has legs that are trodden by hand.
   pegs = if setting.walker is none { supposed.list() } else { pegs_at(way_of(supposed)) }

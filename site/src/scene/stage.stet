@@ -34,7 +34,8 @@ fn mark_snow(point: Point) {
 
 pub view Stage() {
   live square = casebook.tonight.story.square
-  live is_glowing = replay.showing is not none or hint.showing is not none or tape.walker is not none
+  live is_glowing =
+    replay.showing is not none or hint.showing is not none or tape.walker is not none
   var zoom = Zoom()
   var zoom_at_press = Zoom()
 
@@ -66,7 +67,13 @@ pub view Stage() {
         if casebook.notes.theory.van is some(van) {
           <GhostVan van={van} is_solid={not tape.unticked.has(:van)}/>
         }
-        if tape.walker is not none { <TheirSnow trails={tape.on_offer.trails} ticked={tape.setting.trails} underfoot={tape.underfoot}/> }
+        if tape.walker is not none {
+          <TheirSnow
+            trails={tape.on_offer.trails}
+            ticked={tape.setting.trails}
+            underfoot={tape.underfoot}
+          />
+        }
         if replay.showing is some(walked) {
           if replay.outcome is not none { <Mismatches stretches={walked.stretches}/> }
           <Footprints trails={walked.trails} reached={replay.reached}/>

@@ -4,6 +4,7 @@ circle { fill: #ffe14d; }
 .tape { stroke: #ffe14d; stroke-width: 36; }
 .ticks { stroke: #26233a; stroke-width: 36; stroke-dasharray: 8 92; }
 .chord { stroke: #ffe14d; stroke-width: 12; stroke-dasharray: 30 30; }
+.leader { stroke: #fffbe6; stroke-width: 9; }
 .kept { stroke: white; stroke-width: 36; }
 .spare circle { fill: white; }
 .impassable { stroke: #ff2d4f; stroke-width: 36; stroke-dasharray: 50 50; }
@@ -11,8 +12,6 @@ circle { fill: #ffe14d; }
 .plate { fill: #d81545; stroke: white; stroke-width: 12; }
 .sign { stroke: white; stroke-width: 20; stroke-linecap: round; }
 .rival .plate { fill: #0b0d22; }
-
-@container (max-width: 32rem) { .upset > * { scale: 1.5; } }
 
 .landmarks { position: absolute; inset: 0; outline: none; pointer-events: none; }
 
@@ -52,3 +51,10 @@ circle { fill: #ffe14d; }
 
 /* A label that doesn't toggle mustn't stop the snow under it from being pegged. */
 .fixed { pointer-events: none; }
+
+/* labeling.stet leaves room for these sizes. */
+@media (max-width: 42rem) {
+  .reading { font-size: min(3.1cqw, 0.8rem); }
+  .upset > * { scale: 1.5; }
+  .leader { stroke-width: 16; }
+}

@@ -8,13 +8,39 @@ import ../rules/tape_words { reason, tallies }
 import ../state/casebook
 import ../state/tape
 import ./frame { line_through }
+import ./labeling { Scale, label_spots, spread_marks }
 import ./pin { Pin }
+
+var scale = Scale.wide
+
+task follow_window {
+  run while tape.is_out
+
+  loop {
+    @scale = if Window.matches_media("(max-width: 42rem)") { :narrow } else { :wide }
+    await Window.wait_for(["resize"])
+  }
+}
+
+live rings = landmarks(casebook.tonight.evidence)
+live own_marks = spread_marks(tape.measured.readings, @scale)
+live rival_marks = spread_marks(tape.rival.readings, @scale)
+
+live spots = label_spots(
+  tape.measured.readings,
+  @rings + tape.corners + way_of(tape.pegs) + (@own_marks + @rival_marks).map(mark => mark.at),
+  (tape.measured.readings + tape.rival.readings).map(reading => reading.leg),
+  @scale,
+)
 
 pub view TapeLine() {
   if tape.kept is some(kept) {
     <Way pegs={kept} measured={tape.rival} is_kept={true}/>
   } else if tape.pegs.size > 2 {
     <path class="chord" d={line_through(way_of(tape.rival_pegs))}/>
+  }
+  for i, reading in tape.measured.readings key i {
+    <path class="leader" d={line_through([reading.leg.point_at(1, 2), @spots[i]])}/>
   }
   <Way pegs={tape.pegs} measured={tape.measured} is_kept={false}/>
 }
@@ -35,8 +61,8 @@ view Way(pegs: List<Peg>, measured: Measure, is_kept: Bool) {
 
 // A hop is marked by a round badge with an arch, and a near miss by a warning triangle.
 pub view Upsets() {
-  for i, mark in tape.rival.marks() key i { <Badge mark={mark} is_rival={true}/> }
-  for i, mark in tape.measured.marks() key i { <Badge mark={mark} is_rival={false}/> }
+  for i, mark in @rival_marks key i { <Badge mark={mark} is_rival={true}/> }
+  for i, mark in @own_marks key i { <Badge mark={mark} is_rival={false}/> }
 }
 
 view Badge(mark: Mark, is_rival: Bool) {
@@ -61,7 +87,7 @@ view Badge(mark: Mark, is_rival: Bool) {
 pub view TapeButtons() {
   <Landmarks/>
   for i, reading in tape.measured.readings key i {
-    <Pin at={frame.shifted(reading.leg, 190).point_at(1, 2)}>
+    <Pin at={@spots[i]}>
       if tape.walker is none and reading.price is :paid(_, _) {
         <button
           class="plain reading"
@@ -91,14 +117,19 @@ view Landmarks() {
   <div
     id="landmarks"
     class="landmarks"
+    role="presentation"
     tabindex="-1"
     on.click={
       landmark = @pressed.take() else return
-      clicked = if event.click_count > 0 { frame.point_under(event.x / event.width, event.y / event.height) } else { none }
+      clicked = if event.click_count > 0 {
+        frame.point_under(event.x / event.width, event.y / event.height)
+      } else {
+        none
+      }
       tape.peg(snap_in_ring(landmark, tape.corners, clicked else landmark))
     }
   >
-    for point in landmarks(casebook.tonight.evidence) key point {
+    for point in @rings key point {
       <Pin at={point}>
         <button
           class="plain landmark"
