@@ -155,6 +155,14 @@ test "the rules say when a near miss counts twice, and when it doesn't count" {
   expect tab.has_text(css(".handbook"), "other than the walker's own doors")
 }
 
+test "the rules explain the tape" {
+  tab = open_tab("/")
+  tab.click("Rules")
+  expect tab.texts(css(".handbook li b"))
+    == ["Measure as", "Untick", "Shunned prints", "Two ways", "Pegs"]
+  expect tab.has_text(css(".handbook"), "Measuring is neither a walk nor a hint")
+}
+
 test "the busiest night fits a phone" {
   tab = open_tab("/")
   tab.resize(360, 740)

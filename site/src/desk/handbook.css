@@ -4,6 +4,10 @@ h2 { margin: 0; font: 1.6rem var(--font-heading); }
 h3 { margin: 0 0 0.2rem; font-size: 1rem; }
 p { margin: 0; color: #bcc4ec; line-height: 1.4; }
 
+.topic { margin-top: 0.9rem; }
+ul { display: grid; gap: 0.3rem; margin: 0 0 0.5rem; padding-left: 1.1rem; color: #bcc4ec; line-height: 1.4; }
+b { color: white; }
+
 .lesson { display: flow-root; margin-bottom: 0.9rem; }
 
 .lesson svg {

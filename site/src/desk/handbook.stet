@@ -36,8 +36,38 @@ pub view Handbook() {
       <p>
         "The rain has blurred heel and toe, so the tracks show only where people went and how many they were. For who it was, and which way, ask the shopkeepers. Every night has exactly one answer."
       </p>
+      <TapeLesson/>
     </dialog.Dialog>
   }
+}
+
+view TapeLesson() {
+  <h3 class="topic">"The tape measures as anyone"</h3>
+  <ul>
+    <li>
+      <b>"Measure as "</b>
+      "a person, and they find the snow that your theory gives them: the trails of the rows above theirs that have both doors. As Nobody, the snow is fresh until you click a leg's label."
+    </li>
+    <li>
+      <b>"Untick "</b>
+      "a trail, and the snow that it broke is fresh again, even where others followed it. Their trails stay where they were. Unticking the van removes only the obstacle."
+    </li>
+    <li>
+      <b>"Shunned prints "</b>
+      "have red stripes, and each outline is a near miss. The doors at a way's two ends count as the walker's own. An arch marks a hop, and a triangle a near miss. A way has no total if it goes through something solid, goes along shunned prints or turns in them."
+    </li>
+    <li>
+      <b>"Two ways "</b>
+      "are compared: the tape's, and the straight one between its ends. To compare it with another, keep that one first, or keep a hint's dashed way."
+    </li>
+    <li>
+      <b>"Pegs "</b>
+      "go on any corner that's within half a pace of your click, and the arrow buttons move the newest by half a pace. An extra peg on a straight stretch changes nothing."
+    </li>
+  </ul>
+  <p>
+    "The tape knows only the picture and your notebook, so it gives nothing away. Measuring is neither a walk nor a hint, and putting the tape away forgets it all."
+  </p>
 }
 
 // `earlier` and `later` are the paths of a small diagram.
