@@ -214,7 +214,7 @@ pub fn Snow.is_in_shunned_prints(self, step: Leg) -> Bool {
 }
 
 // Going exactly over a corner is no easier than going a hair to one side of it.
-fn Snow.hops(self, step: Leg) -> Int {
+pub fn Snow.hops(self, step: Leg) -> Int {
   min(@hops_beside(step, -0.0001), @hops_beside(step, 0.0001))
 }
 
@@ -229,7 +229,7 @@ fn Snow.hops_beside(self, step: Leg, shift: F64) -> Int {
   hopped.size
 }
 
-fn Snow.near_misses(self, step: Leg, extra: Int = -blur) -> Int {
+pub fn Snow.near_misses(self, step: Leg, extra: Int = -blur) -> Int {
   @corners.count(corner => surroundings(corner, extra: extra).is_entered_by(step))
 }
 

@@ -3,6 +3,7 @@ import ./calendar { last_night, story_for }
 import ./evening { Evening, ground_for, play }
 import ./geometry { Point, crossings }
 import ./measuring { landmarks }
+import ./model { Snow, is_slanting, steps_of }
 import ./night { Night }
 import ./people { Person }
 import ./rulebook { any_theory }
@@ -91,6 +92,52 @@ test "the tape prices everyone's trail just as they did in the replay" {
   }
 }
 
+// Returns false if the rules don't settle this way to a hundredth of a pace.
+fn agrees_with_model(setting: Setting, snow: Snow, way: [Point]) -> Bool {
+  steps = steps_of(way)
+  if snow.shunned.any(leg => is_slanting(leg, snow.shunned)) { return false }
+  if steps.any(step => snow.is_skirting(step) or is_slanting(step, snow.trodden)) { return false }
+  if not way[1..way.size - 1].all(place => snow.has_room_at(place)) { return false }
+
+  measured = measure(setting, pegs_at(way))
+  for i, step in steps {
+    price = measured.readings[i].price
+    expect (effort_in(price) - (snow.effort(step) else ground.barred)).abs() <= 20
+    if price is :paid(_, marks) {
+      expect marks.count(mark => mark.upset == :hop) == snow.hops(step)
+      expect marks.count(mark => mark.upset == :near_miss) == snow.near_misses(step)
+      expect marks.all(mark => model.gap_to(step, mark.at) <= 2.0)
+    }
+  }
+
+  expect (measured.total is :barred(_)) == (snow.effort_of(way) is none)
+  true
+}
+
+test "between any two doors, the model gives each leg the same figure, hops and near misses" {
+  set_time_limit(5m)
+  number = each(1..=last_night)
+  story = story_for(number)
+  var rng = random.new(number), drawn = 0, compared = 0
+  for proposed in [story.answer, any_theory(story, number), any_theory(story, 100 + number)] {
+    for crossing in proposed.crossings {
+      setting = Setting(story.square, written_down(proposed), crossing.walker)
+      for _ in 0..10 {
+        doors = rng.sample(story.square.doors, 2).map(door => door.point())
+        bends = List.filled_by(rng.below(3), _ => Point(rng.below(4401), rng.below(2801)))
+        way = [doors[0]] + bends + [doors[1]]
+        own = evening.Trail { crossing, points: way, broken: [] }
+        drawn += 1
+        if agrees_with_model(setting, Snow(story.square, proposed.van, setting.trails, own), way) {
+          compared += 1
+        }
+      }
+    }
+  }
+
+  expect compared * 100 >= drawn * 80
+}
+
 fn cause_of(clue: clues.Clue) -> Omission {
   if clue.earlier() is some(it) { :trail(it.walker) } else { :van }
 }
@@ -131,7 +178,12 @@ fn with_extra_pegs(way: [Point], extras_on: fn(Leg) -> List<Point>) -> List<Poin
 }
 
 fn expect_same_total(setting: Setting, way: [Point], pegged: [Point]) {
-  (plain, extra) = (measure(setting, pegs_at(way)).total, measure(setting, pegs_at(pegged)).total)
+  measured = measure(setting, pegs_at(pegged))
+  (plain, extra) = (measure(setting, pegs_at(way)).total, measured.total)
+
+  // Every leg has a label, and the labels add up to the total.
+  expect measured.readings.map(it => it.leg) == legs_of(pegged)
+  expect min(measured.readings.sum(it => effort_in(it.price)), ground.barred) == effort_in(extra)
   expect effort_in(extra) == effort_in(plain)
   expect extra.marks().sorted_by(mark => mark.at) == plain.marks().sorted_by(mark => mark.at)
 }

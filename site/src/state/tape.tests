@@ -356,3 +356,76 @@ test "the keyboard alone can peg open snow" {
   expect tab.attribute(css(".kept"), "d") == "M600 0L2150 1200"
   expect tab.attribute(css(".tape"), "d") == "M0 1200"
 }
+
+fn use_everything(tab: BrowserTab) {
+  tab.click("Tape")
+  tab.type("Measure as", "Pip")
+  peg_all(tab, [(6, 0), (44, 17)])
+  tab.click("Keep this way")
+  peg_all(tab, [(22, 0), (7, 28)])
+  for target in ["Move the newest peg up", "Ada's trail", "The van"] { tab.click(target) }
+  click_snow(tab, 36.0, 8.0)
+  expect tab.count(css(".reading")) == 2 and tab.count(css(".kept")) == 1
+}
+
+fn open_last_story() -> BrowserTab {
+  tab = open_tab("/")
+  tab.click("Night 9")
+  write_rows(tab, ["Ada: Metro to Laundry"])
+  tab.click("Park it")
+  tab
+}
+
+// The saved notes have the theory, and the count of walks and of hints.
+test "measuring changes nothing in the notes" {
+  set_time_limit(2m)
+  tab = open_last_story()
+  tab.click("Hint")
+  before = tab.stored(:local, "casebook")
+  use_everything(tab)
+  for target in ["Keep the dashed way", "Start again", "Tape"] { tab.click(target) }
+  expect before is not none and tab.stored(:local, "casebook") == before
+}
+
+test "putting the tape away, or changing night, forgets everything about it" {
+  set_time_limit(3m)
+  tab = open_last_story()
+  use_everything(tab)
+  tab.click(each("Tape", "Night 7", "Hint"))
+  tab.click("Night 9")
+  expect tab.count(css(".laid, .outline, .upset, .kept, .reading, .unticked, .tape-tools")) == 0
+  tab.click("Tape")
+  expect tab.value("Measure as") == "" and tab.count(css(".kept, .reading")) == 0
+  tab.type("Measure as", "Pip")
+  expect tab.is_checked("Ada's trail") and tab.is_checked("The van")
+}
+
+// Nights 5 and 27 have the same square and the same people, but different answers.
+test "with the same notebook, the tape shows the same whatever really happened" {
+  set_time_limit(2m)
+  tab = open_tab("/")
+  var seen = List<List<Text>>()
+  for is_first in [true, false] {
+    if is_first { tab.click("Night 5") } else { tab.type("More nights", "Night 27") }
+    write_rows(tab, ["Ada: Metro to Laundry", "Bruno: Noodle Bar to Record Shop"])
+    tab.click("Tape")
+    tab.type("Measure as", "Pip")
+    peg_all(tab, [(22, 0), (38, 0), (7, 28)])
+    paths =
+      [".shunned", "[data-walker=bruno] .trail"].map(it => tab.attribute(css(it), "d") else "")
+    seen.push(
+      desk(tab) + tab.texts(css(".reading, .tape-tools")) + paths + ["{tab.count(css(".outline"))}"]
+    )
+  }
+
+  expect seen[0] == seen[1] and seen[0][1].contains("hop")
+}
+
+test "the real van is no obstacle until the player parks one" {
+  tab = open_tab("/")
+  tab.click("Night 7")
+  tab.click("Tape")
+  tab.type("Measure as", each("Nobody", "Dov"))
+  peg_all(tab, [(37, 28), (8, 0)])
+  expect totals(tab) == ["40.3", "40.3"]
+}
