@@ -26,6 +26,9 @@ body { background: radial-gradient(ellipse at 30% 0, #1c1b44, #080916 70%); }
 .zoomable-buttons { flex-direction: column; }
 .zoomable-buttons button { background: #1e2148; }
 
+/* If these faded, the picture would show through them. */
+.zoomable-buttons button:is(:disabled, [aria-disabled="true"]) { color: #6c729f; opacity: 1; }
+
 .masthead {
   grid-column: 1 / -1;
   display: flex;

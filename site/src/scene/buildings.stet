@@ -113,7 +113,9 @@ view SouthShop(door: Door, start: Int, end: Int) {
     ry="260"
     opacity="0.4"
   />
-  <path class="ledge" d="M{start} {@wall}H{end}"/>
+
+  // The wall stops at the square's corners, since the zoom buttons are beyond one of them.
+  <path class="ledge" d="M{max(start, -pavement)} {@wall}H{min(end, square_width + pavement)}"/>
   <rect class="doorway" x={@x - 110} y={@wall - 24} width="220" height="60" rx="12"/>
   <Sign shop={door.shop} x={@x} y={@wall + 230}/>
 }

@@ -19,17 +19,37 @@ pub view Slush(square: Square, shown: List<Track>) {
   >
     <g stroke="white"><Strokes shown={shown} extra={0}/></g>
   </mask>
+
+  // The signs that we face are reflected right down the square, so no track is too far from neon.
+  <linearGradient id="reflections" gradientUnits="userSpaceOnUse" x1="0" x2={square_width}>
+    for door in square.doors if door.side == :north {
+      for side in [-1, 1] {
+        <stop
+          offset={F64(door.point().x + side * 550) / F64(square_width)}
+          stop-color={door.shop.neon}
+        />
+      }
+    }
+  </linearGradient>
   <g filter="url(#ragged)">
     <g class="rim"><Strokes shown={shown} extra={34}/></g>
     <g class="water"><Strokes shown={shown} extra={0}/></g>
     <g mask="url(#wet)">
       <g filter="url(#ripples)" opacity="0.9">
+        <rect
+          fill="url(#reflections)"
+          opacity="0.8"
+          x="-200"
+          y="-200"
+          width={square_width + 400}
+          height={square_height + 400}
+        />
         for door in square.doors {
           <circle
             fill="url(#glow-{Int(door.shop)})"
             cx={door.point().x}
             cy={door.point().y}
-            r="1900"
+            r="1100"
           />
         }
       </g>

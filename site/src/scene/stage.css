@@ -12,6 +12,9 @@
 
 .dusk.fallen { opacity: 1; }
 
+/* Here the neon could pass for a walker's color, or for the red of shunned prints. */
+.dusk.muted-neon { background: #0e165888; backdrop-filter: saturate(0.4); }
+
 .rain {
   position: absolute;
   inset: -360px 0 0;

@@ -52,7 +52,7 @@ pub view Stage() {
   <Zoomable label={@square.name} most={3.0} zoom={edit @zoom}>
     <div class="stage">
       <Photo square={@square} shown={casebook.tonight.evidence.tracks}/>
-      <div class="dusk" class.fallen={@is_glowing}></div>
+      <div class="dusk" class.fallen={@is_glowing} class.muted-neon={tape.walker is not none}></div>
       <div class="rain"></div>
       <svg
         class="marks"
