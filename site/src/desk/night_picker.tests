@@ -27,7 +27,7 @@ test "the last written night can be solved, and leads into the shoebox" {
   click_snow(tab, 30.0, 8.0)
   tab.click("Next night")
   expect tab.value("More nights") == "10"
-  expect tab.texts(css("h2")) == ["A Busy Evening"]
+  expect tab.texts(css("h2")) == ["Lamplighting"]
 }
 
 test "the last night of all is ticked when it's solved, and has no next" {
@@ -37,6 +37,11 @@ test "the last night of all is ticked when it's solved, and has no next" {
   enter_answer(tab, 40)
   walk_out(tab)
   expect headline(tab) == "That's just how it happened."
+  expect tab.is_visible(
+    "Bruno broke the snow, from the Café to the Cinema, for the second feature. "
+      + "Next came Dov from the Cinema to the Bookshop, then Celeste from the Baths to the Bookshop. "
+      + "Ada was last, from the Baths to the Florist, for a pot of hyacinths."
+  )
   expect not tab.is_visible("Next night")
   tab.click("Night 1")
   tab.type("More nights", "Night 40 ✓")

@@ -1,6 +1,7 @@
 // The story for each night's number. The written nights come first, and then those in the shoebox,
 // which src/fill_shoebox.stet invented.
 import json { Json }
+import ./captions { ending_for, titles }
 import ./evening { Evening }
 import ./facts { Fact }
 import ./night { Remark, Story }
@@ -10,11 +11,11 @@ import ./town { Shop, Square, fountain_court, lantern_square, old_market }
 pub const last_night = 40
 pub type NightNumber = Int where 1 <= it <= last_night
 
-pub table Theme | title: Str         | opening: Str {
-  crowd         | "A Busy Evening"   | "Four people, with no quirks among them. Peel their trails apart."
-  child         | "Past Her Bedtime" | "Pip is out again, in search of snow that nobody has used."
-  van           | "No Parking"       | "That van has been back. Find the gap that it left."
-  quarrel       | "Not Speaking"     | "This picture is from the days when Otto still went round Felix."
+pub table Theme | opening: Str {
+  crowd         | "Four people, with no quirks among them. Peel their trails apart."
+  child         | "Pip is out again, in search of snow that nobody has used."
+  van           | "That van has been back. Find the gap that it left."
+  quarrel       | "This picture is from the days when Otto still went round Felix."
 }
 
 // The shoebox has one of these on each line.
@@ -33,9 +34,9 @@ pub fn story_for(number: NightNumber) -> Story {
   line = shoebox.lines()[number - written.size - 1]
   snapshot = json.try_decode<Snapshot>(line) else panic("the shoebox is damaged")
   Story {
-    title: snapshot.theme.title,
+    title: titles[number - written.size - 1],
     opening: "Another picture from the winter's shoebox. {snapshot.theme.opening}",
-    ending: "You write the names on the back of the picture, and put it with the others.",
+    ending: ending_for(snapshot.answer),
     square: square_for(number),
     answer: snapshot.answer,
     remarks: snapshot.remarks.map(((shop, fact)) => Remark(shop, fact, chatter(fact))),
