@@ -140,6 +140,7 @@ pub fn Ground.marks(self, step: Leg) -> List<Mark> {
   claim result.size == @hops(step)
 
   missed = @corners.filter(corner => brushes(step, corner))
+  prove missed.size == @corners.count(corner => brushes(step, corner))
   step.places_over(@shunned).map(at => Mark { upset: :hop, at })
     + missed.map(corner => Mark { upset: :near_miss, at: step.nearest_to(corner) })
 }

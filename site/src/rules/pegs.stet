@@ -1,4 +1,5 @@
 // The tape's pegs, and which of them a walker would have to turn at.
+import ./cutting { is_on }
 import ./geometry { Leg, Point, distance, legs_of }
 import ./ground { Ground }
 
@@ -26,11 +27,27 @@ pub proof fn a_kept_way_hides_its_direction(way: [Point]) {
   claim without_direction(way) == without_direction(way.reversed())
 }
 
+// The turns go in order from the first peg to the last, and any peg between two is on their line.
+spec fn skips_only_straight_pegs(turns: [Int], pegs: [Peg]) -> Bool {
+  turns.is_empty() == pegs.is_empty()
+    and (turns.is_empty() or (turns[0] == 0 and turns[turns.size - 1] == pegs.size - 1))
+    and (every turn in turns { 0 <= turn < pegs.size })
+    and every i in 1..turns.size {
+      turns[i - 1] < turns[i] and every between in turns[i - 1] + 1..turns[i] {
+        is_on(Leg(pegs[turns[i - 1]].at, pegs[turns[i]].at), pegs[between].at)
+      }
+    }
+}
+
 // The positions of the first peg, of each that isn't on a straight stretch, and of the last. A
 // walker pays by the step, so the others would make a near miss count twice, or lose a hop.
 pub fn turns_among(pegs: [Peg], underfoot: Ground) -> List<Int> {
+  claim skips_only_straight_pegs(result, pegs)
+
   var turns = List.filled_by(pegs.size, i => Int(i))
   loop {
+    invariant skips_only_straight_pegs(turns, pegs)
+
     // The straightest goes first, so that a peg just past a bend isn't taken for the bend.
     spare = List
       .filled_by(max(turns.size - 2, 0), i => i + 1)

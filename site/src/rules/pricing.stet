@@ -1,5 +1,5 @@
 // What the tape reads, for a whole way and for each of its legs.
-import ./geometry { Leg, distance, legs_of, pace }
+import ./geometry { Leg, Point, distance, legs_of, pace }
 import ./ground { Ground, Mark, hop, in_paces }
 import ./pegs { Peg, pegs_at, turns_among, way_of }
 import ./supposing { Setting }
@@ -8,10 +8,6 @@ import ./supposing { Setting }
 pub type Bar = fountain | kiosk | van | along_prints | turn_in_prints
 
 pub type Price = barred(Bar) | paid(effort: Int, marks: List<Mark>)
-
-pub fn Price.bar(self) -> Bar? {
-  if self is :barred(bar) { bar } else { none }
-}
 
 pub fn Price.marks(self) -> List<Mark> {
   if self is :paid(_, marks) { marks } else { [] }
@@ -27,37 +23,72 @@ pub data Reading { leg: Leg, footing: Footing, price: Price }
 
 pub data Measure { readings: List<Reading>, total: Price }
 
+// Nobody stops in shunned prints, since that would get them over without paying for a hop.
+spec fn is_walkable(way: [Point], underfoot: Ground) -> Bool {
+  (every step in legs_of(way) { not underfoot.bars(step) })
+    and every i in 1..way.size - 1 { not underfoot.is_shunned(way[i]) }
+}
+
 pub fn measure(setting: Setting, supposed: [Peg]) -> Measure {
+  // For a person, it's the sum that the replay's search goes by, over the pegs where the way turns.
+  spec plain = pegs_at(way_of(supposed))
+  spec found = setting.ground_for(way_of(supposed))
+  spec way = way_of(turns_among(plain, found).map(turn => plain[turn]))
+  claim setting.walker is none or (result.total is :paid(_, _)) == is_walkable(way, found)
+  claim if setting.walker is not none and result.total is :paid(effort, _) {
+    effort == found.whole_effort(way)
+  }
+
   // Only Nobody has legs that are trodden by hand.
   pegs = if setting.walker is none { supposed.list() } else { pegs_at(way_of(supposed)) }
-  underfoot = setting.ground_for(way_of(pegs))
+  underfoot = setting.ground_for(way_of(supposed))
   turns = turns_among(pegs, underfoot)
+  Measure {
+    readings: read_legs(setting, underfoot, pegs, turns),
+    total: total_of(setting, underfoot, turns.map(turn => pegs[turn])),
+  }
+}
 
+fn total_of(setting: Setting, underfoot: Ground, turns: [Peg]) -> Price {
+  claim (result is :paid(_, _)) == is_walkable(way_of(turns), underfoot)
+  claim if result is :paid(effort, _) and every peg in turns { not peg.is_trodden } {
+    effort == underfoot.whole_effort(way_of(turns))
+  }
+
+  way = way_of(turns)
+  steps = legs_of(way)
+  if steps.first_where(step => underfoot.bars(step)) is some(step) {
+    return :barred(bar_to(step, setting))
+  }
+
+  // Turning in prints is often just how a way comes to go along them, so this reason comes second.
+  if way.size > 2 and way[1..way.size - 1].any(place => underfoot.is_shunned(place)) {
+    return :barred(:turn_in_prints)
+  }
+
+  saved = List.filled_by(steps.size, i => if turns[i + 1].is_trodden {
+    Int(steps[i].length())
+  } else {
+    0
+  })
+
+  :paid(underfoot.effort_of(way) - saved.sum(), steps.flat_map(step => underfoot.marks(step)))
+}
+
+fn read_legs(setting: Setting, underfoot: Ground, pegs: [Peg], turns: [Int]) -> List<Reading> {
   var readings = List<Reading>()
   for i in 1..turns.size {
     readings.append(read_stretch(setting, underfoot, pegs[turns[i - 1]..turns[i] + 1]))
   }
 
-  // Someone who stopped in shunned prints would get over them without paying for a hop.
   for i in 1..turns.size - 1 {
     if not underfoot.is_shunned(pegs[turns[i]].at) { continue }
     for edit reading in readings[turns[i] - 1..turns[i] + 1] {
-      if reading.price.bar() is none { reading.price = :barred(:turn_in_prints) }
+      if reading.price is :paid(_, _) { reading.price = :barred(:turn_in_prints) }
     }
   }
 
-  Measure { readings, total: total_of(readings.map(reading => reading.price)) }
-}
-
-// Turning in prints is often just how a way comes to go along them, so it's the last reason given.
-fn total_of(prices: [Price]) -> Price {
-  bars = prices.filter_map(price => price.bar())
-  if (bars.first_where(bar => bar != :turn_in_prints) else bars.first()) is some(bar) {
-    return :barred(bar)
-  }
-
-  effort = prices.sum(price => if price is :paid(effort, _) { effort } else { 0 })
-  :paid(effort, prices.flat_map(price => price.marks()))
+  readings
 }
 
 // A straight stretch is one step to a walker. So it's priced as one, and shared among its legs.
@@ -99,19 +130,13 @@ fn footing_of(fresh: Int, length: Int) -> Footing {
 
 // If the step is barred, the legs that are to blame give the reason, or else they all do.
 fn bars_along(setting: Setting, underfoot: Ground, step: Leg, legs: [Leg]) -> List<Bar?> {
-  whole = bar_to(step, setting, underfoot)
-  singly = legs.map(leg => bar_to(leg, setting, underfoot))
-  if whole is not none and singly.any(bar => bar is not none) {
-    singly
-  } else {
-    legs.map(_ => whole)
-  }
+  if not underfoot.bars(step) { return legs.map(_ => none) }
+  if not legs.any(leg => underfoot.bars(leg)) { return legs.map(_ => some(bar_to(step, setting))) }
+  legs.map(leg => if underfoot.bars(leg) { some(bar_to(leg, setting)) } else { none })
 }
 
-fn bar_to(step: Leg, setting: Setting, underfoot: Ground) -> Bar? {
-  claim (result is not none) == underfoot.bars(step)
-
-  if not underfoot.bars(step) { return none }
+// The step has to be one that's barred.
+fn bar_to(step: Leg, setting: Setting) -> Bar {
   match setting.square.fixtures.first_where(fixture => fixture.obstacle().blocks(step)) {
     some(:fountain(_)) => :fountain
     some(:kiosk(_)) => :kiosk

@@ -24,7 +24,11 @@ fn effort_in(price: Price) -> Int {
 }
 
 fn shown(measured: Measure) -> List<Text> {
-  measured.readings.map(it => it.price.bar()?.name else in_paces(effort_in(it.price)))
+  measured.readings.map(it => if it.price is :barred(bar) {
+    copy bar.name
+  } else {
+    in_paces(effort_in(it.price))
+  })
 }
 
 test "only the legs that are to blame lose their figures" {

@@ -41,10 +41,26 @@ pub fn Setting.without(self, omitted: [Omission]) -> Setting {
   }
 }
 
-// Doors at the way's two ends count as the walker's own.
 pub fn Setting.ground_for(self, way: [Point]) -> Ground {
+  // The replay's ground comes from the same function, given the walker's two doorsteps.
+  claim if @walker is some(who) {
+    result == ground_between(@square, @van, @trails, who, doors_at_ends(@square, way))
+  }
+
   walker = @walker else return Ground { obstacles: obstacles_on(@square, @van) }
+  ground_between(@square, @van, @trails, walker, doors_at_ends(@square, way))
+}
+
+// These count as the walker's own.
+fn doors_at_ends(square: Square, way: [Point]) -> List<Point> {
+  claim every door in square.doors {
+    result.has(door.point()) == (way.first() == door.point() or way.last() == door.point())
+  }
+
+  claim every end in result {
+    any door in square.doors { door.point() == end }
+  }
+
   ends: List<Point> = if way.is_empty() { [] } else { [way[0], way[way.size - 1]] }
-  own_doors = ends.filter(end => @square.doors.any(door => door.point() == end))
-  ground_between(@square, @van, @trails, walker, own_doors)
+  ends.filter(end => square.doors.any(door => door.point() == end))
 }

@@ -140,8 +140,13 @@ pub fn Theory.evening(self) -> Evening {
 // The evening up to this person's turn. They needn't have doors themselves.
 pub fn Theory.evening_before(self, walker: Person) -> Evening {
   claim result.van == @van
-  claim every it in result.crossings { it.walker != walker }
+  claim every place, guess in @guesses {
+    if guess.walker == walker and are_all_different(@walkers()) {
+      result.crossings == @guesses[..place].filter_map(above => above.crossing())
+    }
+  }
 
+  // While the night is changing, the tape can still be set to someone who isn't out.
   place = @guesses.find_where(guess => guess.walker == walker) else 0
   Evening { crossings: @guesses[..place].filter_map(guess => guess.crossing()), van: @van }
 }
