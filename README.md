@@ -38,9 +38,9 @@ Nine written nights bring in a child, two brothers and the van. "More…" has 31
    - "Without the other trail" means that the snow which that walker broke is fresh again, even where others went on to follow it. Those others' prints are still shunned. A hint says so where it matters, and says when its figures count hops or near misses.
 5. **The tape prices a way just as that person does in the replay.** With the answer in the notebook, it can give every figure of every hint.
    - A person finds the trails of the rows above theirs that have both doors, as the replay would lay them. Unticking one takes it out as a hint does, and unticking the van removes only the obstacle. A tick goes with the person's name, whoever is measuring.
-   - The doors at a way's two ends count as the walker's own. Each of two ways has its own, and they're compared even if their ends differ.
+   - The doors at a way's two ends count as the walker's own. Each of two ways has its own, and they're compared even if their ends differ. A kept way is measured afresh too. It has no labels, and for Nobody it keeps the legs that were supposed trodden.
    - A leg through something solid or along shunned prints has a reason and no figure, and so do both legs at a turn in shunned prints. Such a way has no total. Two ways tie if their figures match, to the tenth that's shown.
-   - An extra peg on a straight stretch changes no total. A peg counts as on it within a twenty-fifth of a pace, unless that slight bend is what gets the way clear of something, as it can be for a walker.
+   - An extra peg on a straight stretch changes no total. A peg counts as on it within a twenty-fifth of a pace, unless that slight bend is what gets the way clear of something, as it can be for a walker. If two pegs could each be the same bend, the one that's farther off the line is taken for it, which at a very slight bend can move the total a little.
    - A click within half a pace of a corner of a solid thing, an outline or a drawn trail pegs the nearest such corner, unless it's on a peg's ring whose middle is nearer. The arrows move the newest peg half a pace, or as far as the wall.
 6. **The tape gives nothing away, and changes nothing.** What it shows comes only from the picture, the notebook and a hint that's showing, and a kept dashed way doesn't tell which way the trail was walked. Measuring never changes the theory, and is neither a walk nor a hint. Putting the tape away, or changing night, forgets the pegs, the kept way, the ticks and who was measuring.
 7. **Each night has its own title, which gives nothing away,** and an ending about who went where.
@@ -56,6 +56,10 @@ These hold for every input, on calls that return. It isn't proved that the code 
   - Cutting trails into stretches loses nothing, except between two cuts that are under a tenth of a pace apart. No stretch is made up or listed twice, and none has a cut in its middle. A stretch's walkers are the legs of trail that cover it, and it's compared with a track that covers it, or with nobody if none does. That nobody covers a stretch twice is only tested.
   - For any theory that the notebook accepts, a remark holds just when its sentence is true. `Fact.meaning` in facts.stet sets each sentence beside what it means, and only a reader can check that English.
 - **Rule 4.** Whatever the theory, there's a hint if the night has any clues, and it's one of them. Each clue is at a corner where its trail turns by 15° or more, and where the dashed way has no corner. The dashed way joins the same doors, and is what the search finds without the cause. The clue's figures are the efforts of those two ways, and have the bend losing without its cause and winning with it. Taking the cause out of the snow, choosing a clue that the theory has yet to explain, putting it into words, and that its conclusion follows, are only tested.
+- **Rule 5.** A person's trails are the replay of the rows above theirs that have both doors, and unticking removes just what's unticked. Their ground comes from the function that the replay uses, with the doors at the way's ends as their own. The total is the replay's own sum over the pegs where the way turns, and there's a total exactly when no such step is barred and no such turn is in shunned prints. Any peg that's passed over lies on its step, and a step has as many marks as it has hops and near misses.
+  - A click on the snow within half a pace of a listed corner pegs the nearest. The arrows move a peg exactly half a pace where there's room, and never out of the square.
+  - That every peg on a straight stretch is passed over, the legs' labels, Nobody's figures, which reason is given, which way is called easier, where marks go, listing the corners, and clicks on a ring, are only tested.
+- **Rule 6.** A dashed way is kept the same whichever way it was walked. The rest is only tested.
 - In the notebook, nobody has the same door at both ends, choosing a door from a list changes no other door, clicking one loses no other unless it starts that walk over, and reordering loses nobody and changes no doors.
 
 ## What's only tested
@@ -71,16 +75,18 @@ These hold for every input, on calls that return. It isn't proved that the code 
   - **On all 40 real evenings,** letting them also turn at any whole pace of the open square saves nobody a quarter of a pace.
   - **In replays of wrong theories,** the model may turn there and at every quarter of a pace of a trail. That saves nobody a quarter of a pace, or a third if they have prints to shun. The tests try 160 drawn theories, and every pair of walks along a wall.
   - **There are rare exceptions,** when Pip is hemmed in by several trails. One run of 10,000 drawn theories had three. Two were under a pace. In the third the model saved 13 paces, by a last step so close to shunned prints that the game bars it.
-- **The page.** Tests read back the tracks, footprints, tape, notebook and every hint, and try interrupted walks, two tabs, damaged saves, choosing doors by keyboard, each way of zooming, a phone's width and random clicking.
+- **Rule 5, on all 40 nights.** The tape gives every figure of all 170 hints exactly, pegged from either end, and prices each trail of the real evenings and 400 drawn theories as its walker did. On drawn ways between doors, the model gives each leg the same figure, hops and near misses, leaving out under a fifth that come within a hair of something. Extra pegs at crossings, forks and drawn places change no total, if they're over a tenth of a pace from a bend, and the labels add up to it.
+- **Rules 6 and 7.** Two nights with different answers show the same tape for the same notebook, and using each of the tape's controls leaves the saved notes as they were. No two nights share a title or an ending. An invented night's title names no person or shop, and its ending has everyone in order, with their doors.
+- **The page.** Tests read back the tracks, footprints, tape, notebook and every hint, and try interrupted walks, two tabs, damaged saves, choosing doors by keyboard, each way of zooming, a phone's width, the tape's labels on night 9, and random clicking.
 
 ## The code
 
 | | |
 |-|-|
-| site/src/rules | The rules, with no vars or views. Start at ground.stet, evening.stet and clues.stet |
+| site/src/rules | The rules, with no vars or views. Start at ground.stet, evening.stet and clues.stet, and for the tape at pricing.stet |
 | site/src/state | What the page remembers |
 | site/src/scene | The picture, and the marks on it |
 | site/src/desk | The notebook and the tools |
 | src/fill_shoebox.stet | Invents nights 10 to 40. Running it again may replace them, so do that only if a change makes them unfair |
 
-It uses Stet's look, icons, sortable, zoomable, dialog, menus and tooltips. It leaves out data_table, since the theory is a list to drag and not a table to sort; toasts, since a verdict has to stay beside the picture that it's about; tabs, since the theory and the remarks are read together; and shortcuts, since there are only three commands.
+It uses Stet's look, icons, sortable, zoomable, dialog, menus and tooltips. It leaves out data_table, since the theory is a list to drag and not a table to sort; toasts, since a verdict has to stay beside the picture that it's about; tabs, since the theory and the remarks are read together; combobox, since the tape's few people and ticks fit a plain list and boxes; and shortcuts, since there are only three commands.
