@@ -60,6 +60,9 @@ fn box_for(reading: Reading, scale: Scale) -> Box {
   }
 }
 
+// More labels than this can't be kept apart, and trying is slow. So older ones sit on their legs.
+const most_arranged = 24
+
 // Each label goes as near the middle of its leg as it can. Worst is to cover another label, then
 // one of the `precious` places, and then one of the `lines`.
 pub fn label_spots(
@@ -70,8 +73,13 @@ pub fn label_spots(
 ) -> List<Point> {
   spared = precious.map(middle => Box { middle, across: scale.badge / 2, down: scale.badge / 2 })
   var placed = List<Box>()
-  for reading in readings {
+  for i, reading in readings {
     start = box_for(reading, scale)
+    if readings.size - i > most_arranged {
+      placed.push(start)
+      continue
+    }
+
     best = [2, 3, 4, 6, 8, 10]
       .flat_map(letters => ring_round(start.middle, letters * scale.letter))
       .map(middle => Box { ..start, middle })

@@ -41,6 +41,16 @@ test "there's room for the largest label, even in a corner of the square" {
   expect label_spots([reading], [], [], each(Scale.all)).size == 1
 }
 
+test "a very long tape still has a label for each leg" {
+  way = List.filled_by(301, i => Point(14 * i, 2800 * (i % 2)))
+  readings = measure(
+    Setting(story_for(1).square, written_down(story_for(1).answer), :ada),
+    pegs_at(way),
+  ).readings
+  spots = label_spots(readings, way, readings.map(it => it.leg), :narrow)
+  expect spots.size == 300 and spots[0] == Point(7, 1400)
+}
+
 test "a near miss beside a hop slides along the tape, and the hop stays on its prints" {
   marks = [Mark { upset: :hop, at: Point(500, 0) }, Mark { upset: :near_miss, at: Point(520, 0) }]
   reading = Reading {
