@@ -14,7 +14,6 @@ The spec doesn't settle these.
 
 - **Should a bend that's too slight to see count for a near miss?** Any bend does. In 28 of 40,000 drawn wrong theories, one of a degree or so sent Pip or Otto a longer way, by up to 19 paces. The alternative is a least angle.
 - **Should a near miss count twice for someone who turns during it?** It does, and the Rules dialog says so. That's in no real trail, and in one hint's figure, on night 8.
-- **Should the tape refuse a turn right against a wall?** No walker makes one off a trail, but it isn't among the ways that the tape was asked to refuse, so it's priced like any other.
 
 ## Playing
 
@@ -22,7 +21,7 @@ The spec doesn't settle these.
 - **Give each person two doors,** in the picture or the notebook, and drag the rows into order. A row's arrow turns the walk round, and its name trades trails with someone else. If there was a van, click the snow where it stood. A double click zooms, so a click on the snow takes a moment to count.
 - **Tape** measures a way as any of tonight's people, over the snow that your theory gives them, and compares it with the straight way or one that you've kept. As Nobody, click a leg's label to suppose that it was already trodden.
 - **Walk it out** replays your theory, or half of one, in glowing footprints, and marks where it differs from the tracks.
-- **Hint** rings a bend, draws the way that wasn't taken, and says what that proves.
+- **Hint** rings a bend, draws the way that wasn't taken, and says what that proves. **Measure it** lays the tape along that trail, ready to check the hint's figures.
 
 Nine written nights bring in a child, two brothers and the van. "More…" has 31 that a program invented. They can be played in any order, and your notes are kept in the browser.
 
@@ -39,10 +38,13 @@ Nine written nights bring in a child, two brothers and the van. "More…" has 31
 5. **The tape prices a way just as that person does in the replay.** With the answer in the notebook, it can give every figure of every hint.
    - A person finds the trails of the rows above theirs that have both doors, as the replay would lay them. Unticking one takes it out as a hint does, and unticking the van removes only the obstacle. A tick goes with the person's name, whoever is measuring.
    - The doors at a way's two ends count as the walker's own. Each of two ways has its own, and they're compared even if their ends differ. A kept way is measured afresh too. It has no labels, and for Nobody it keeps the legs that were supposed trodden.
-   - A leg through something solid or along shunned prints has a reason and no figure, and so do both legs at a turn in shunned prints. Such a way has no total. Two ways tie if their figures match, to the tenth that's shown.
+   - A leg through something solid or along shunned prints has a reason and no figure, and so do both legs at a turn in shunned prints. For a person, so do both legs at a turn right against a wall, unless the snow is trodden there. If it's in shunned prints too, that's the reason given. Such a way has no total. Two ways tie if their figures match, to the tenth that's shown.
    - An extra peg on a straight stretch changes no total. A peg counts as on it within a twenty-fifth of a pace, unless that slight bend is what gets the way clear of something, as it can be for a walker. If two pegs could each be the same bend, the one that's farther off the line is taken for it, which at a very slight bend can move the total a little.
    - A click within half a pace of a corner of a solid thing, an outline or a drawn trail pegs the nearest such corner, unless it's on a peg's ring whose middle is nearer. The arrows move the newest peg half a pace, or as far as the wall.
-6. **The tape gives nothing away, and changes nothing.** What it shows comes only from the picture, the notebook and a hint that's showing, and a kept dashed way doesn't tell which way the trail was walked. Measuring never changes the theory, and is neither a walk nor a hint. Putting the tape away, or changing night, forgets the pegs, the kept way, the ticks and who was measuring.
+   - "Measure it" takes out the tape with everything ticked, keeps the dashed way, and pegs the ringed trail at its doors and bends. With the answer in the notebook, that press and one untick give all of the hint's figures.
+   - It measures as the person whom the hint names, who is Pip or Otto. If it names nobody, that's whoever has the trail's two doors in the notebook, either way round, and the earliest if there are several. Failing that, it's Nobody.
+   - "Untick to check" goes beside the van's box, or beside the first box whose trail has the other trail's two doors, and is Felix's if the hint says so. It follows the notebook, and stays until "Start again" or until the tape is put away.
+6. **The tape gives nothing away, and changes nothing.** What it shows comes only from the picture, the notebook and a hint that's showing, and neither a kept dashed way nor the pegs of "Measure it" tell which way the trail was walked. Measuring never changes the theory, and is neither a walk nor a hint. Putting the tape away, or changing night, forgets the pegs, the kept way, the ticks and who was measuring.
 7. **Each night has its own title, which gives nothing away,** and an ending about who went where.
 
 ## What's proved
