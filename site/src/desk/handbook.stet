@@ -54,7 +54,7 @@ view TapeLesson() {
     </li>
     <li>
       <b>"Shunned prints "</b>
-      "have red stripes, and each outline is a near miss. The doors at a way's two ends count as the walker's own. An arch marks a hop, and a triangle a near miss. A way has no total if it goes through something solid, goes along shunned prints or turns in them."
+      "have red stripes, and each outline is a near miss. The doors at a way's two ends count as the walker's own. An arch marks a hop, and a triangle a near miss. A way has no total if it goes through something solid, goes along shunned prints or turns in them. Nor does a person's way if it turns against a wall, off a trail."
     </li>
     <li>
       <b>"Two ways "</b>

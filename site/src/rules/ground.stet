@@ -18,12 +18,13 @@ pub const barred = 1_000_000_000
 pub const berth = 3 * pace
 
 // `shunned` has the prints that this walker won't tread in, and `corners` has the places where
-// those turn, meet or end.
+// those turn, meet or end. Only the tape's Nobody doesn't mind turning against a wall.
 pub data Ground {
   obstacles: List<Obstacle> = [],
   trodden: List<Leg> = [],
   shunned: List<Leg> = [],
   corners: List<Point> = [],
+  minds_walls: Bool = true,
 }
 
 // A walker's own doors aren't among the corners, since everyone has to use them. `ends` has the
@@ -207,6 +208,13 @@ pub fn Ground.turning_places(self) -> List<Point> {
 }
 
 pub fn Ground.is_shunned(self, place: Point) -> Bool { @shunned.any(prints => prints.holds(place)) }
+
+// Stopping in shunned prints would get a walker over them without paying for a hop. And they turn
+// right against a wall only where a trail runs.
+pub fn Ground.allows_turn_at(self, place: Point) -> Bool {
+  not @is_shunned(place)
+    and (not @minds_walls or is_clear_of_walls(place) or @trodden.any(trail => trail.holds(place)))
+}
 
 // A trail can be worth following up to the edge of shunned prints, so its places are closer there.
 fn Ground.places_on(self, trail: Leg) -> List<Point> {

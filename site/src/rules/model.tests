@@ -188,8 +188,25 @@ pub fn Snow.new(
 fn legs_without(trails: [Trail], left_out: Crossing?) -> List<Leg> {
   place = trails.find_where(it => it.crossing == left_out) else return legs_in(trails)
   gone = steps_of(trails[place].points)
-  legs_in(trails[..place])
-    + legs_in(trails[place + 1..]).filter(leg => length_in(leg, gone) < gap(leg.from, leg.to) / 2.0)
+  legs_in(trails[..place]) + legs_in(trails[place + 1..]).flat_map(leg => parts_outside(leg, gone))
+}
+
+// Along a wall, one leg can follow a trail and then go on past its end.
+fn parts_outside(leg: Leg, prints: [Leg]) -> List<Leg> {
+  spans = prints.filter_map(other => span_in(leg, other)).sorted_by(span => whole(span.0))
+  if spans.is_empty() { return [leg] }
+
+  length = gap(leg.from, leg.to)
+  var parts = List<Leg>(), reached = 0.0
+  for (start, stop) in spans + [(length, length)] {
+    if start - reached > 20.0 {
+      parts.push(Leg { from: point_along(leg, reached), to: point_along(leg, start) })
+    }
+
+    reached = max(reached, stop)
+  }
+
+  parts
 }
 
 // The same snow, but trodden wherever any of these trails goes.
@@ -207,6 +224,12 @@ pub fn Snow.has_room_at(self, place: Point) -> Bool {
   0 <= place.x <= 4400
     and 0 <= place.y <= 2800
     and @shunned.all(prints => gap_to(prints, place) > 12.0)
+}
+
+// Off a trail, nobody turns right against a wall.
+pub fn Snow.is_walled_in_at(self, place: Point, reach: F64 = 2.0) -> Bool {
+  ([0, 4400].has(place.x) or [0, 2800].has(place.y))
+    and @trodden.all(trail => gap_to(trail, place) > reach)
 }
 
 pub fn Snow.is_in_shunned_prints(self, step: Leg) -> Bool {

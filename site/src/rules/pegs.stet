@@ -60,7 +60,7 @@ pub fn turns_among(pegs: [Peg], underfoot: Ground) -> List<Int> {
 fn is_spare(middle: Point, stretch: [Peg], underfoot: Ground) -> Bool {
   (from, to) = (stretch[0].at, stretch[stretch.size - 1].at)
   if not is_straight(stretch) { return false }
-  if underfoot.is_shunned(middle) { return true }
+  if not underfoot.allows_turn_at(middle) { return true }
 
   // Walkers do make bends that are too slight to see, to clear something by a hair.
   trouble(underfoot, Leg(from, to))

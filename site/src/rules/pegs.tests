@@ -28,10 +28,19 @@ test "a gentle curve isn't straightened a peg at a time" {
 }
 
 test "the slightest bend is a turn if it clears something" {
-  way = [(0, 3), (500, 0), (1000, -1)]
+  way = [(0, 1003), (500, 1000), (1000, 999)]
   expect turns(way) == [0, 2]
-  corner = Ground { obstacles: [rectangle(Point(600, 100), 100, 100)] }
+  corner = Ground { obstacles: [rectangle(Point(600, 1100), 100, 100)] }
   expect turns(way, underfoot: corner) == [0, 1, 2]
+}
+
+test "against a wall, such a bend clears nothing for a person, unless it's on a trail" {
+  way = [(0, 3), (500, 0), (1000, -1)]
+  corner = Ground { obstacles: [rectangle(Point(600, 100), 100, 100)] }
+  expect turns(way, underfoot: corner) == [0, 2]
+  expect turns(way, underfoot: Ground { ..corner, minds_walls: false }) == [0, 1, 2]
+  trail = Leg(Point(500, 0), Point(0, 900))
+  expect turns(way, underfoot: Ground { ..corner, trodden: [trail] }) == [0, 1, 2]
 }
 
 test "stopping on shunned prints doesn't clear them" {

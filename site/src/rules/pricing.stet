@@ -5,7 +5,7 @@ import ./pegs { Peg, pegs_at, turns_among, way_of }
 import ./supposing { Setting }
 
 // Why a way can't be walked.
-pub type Bar = fountain | kiosk | van | along_prints | turn_in_prints
+pub type Bar = fountain | kiosk | van | along_prints | turn_in_prints | turn_at_wall
 
 pub type Price = barred(Bar) | paid(effort: Int, marks: List<Mark>)
 
@@ -23,10 +23,16 @@ pub data Reading { leg: Leg, footing: Footing, price: Price }
 
 pub data Measure { readings: List<Reading>, total: Price }
 
-// Nobody stops in shunned prints, since that would get them over without paying for a hop.
-spec fn is_walkable(way: [Point], underfoot: Ground) -> Bool {
-  (every step in legs_of(way) { not underfoot.bars(step) })
-    and every i in 1..way.size - 1 { not underfoot.is_shunned(way[i]) }
+spec fn is_against_a_wall_off_trails(place: Point, underfoot: Ground) -> Bool {
+  (place.x <= 0 or place.x >= 4400 or place.y <= 0 or place.y >= 2800)
+    and every trail in underfoot.trodden { not trail.holds(place) }
+}
+
+spec fn is_walkable(way: [Point], underfoot: Ground, is_person: Bool) -> Bool {
+  (every step in legs_of(way) { not underfoot.bars(step) }) and every i in 1..way.size - 1 {
+    not underfoot.is_shunned(way[i])
+      and not (is_person and is_against_a_wall_off_trails(way[i], underfoot))
+  }
 }
 
 pub fn measure(setting: Setting, supposed: [Peg]) -> Measure {
@@ -34,7 +40,7 @@ pub fn measure(setting: Setting, supposed: [Peg]) -> Measure {
   spec plain = pegs_at(way_of(supposed))
   spec found = setting.ground_for(way_of(supposed))
   spec way = way_of(turns_among(plain, found).map(turn => plain[turn]))
-  claim setting.walker is none or (result.total is :paid(_, _)) == is_walkable(way, found)
+  claim setting.walker is none or (result.total is :paid(_, _)) == is_walkable(way, found, true)
   claim if setting.walker is not none and result.total is :paid(effort, _) {
     effort == found.whole_effort(way)
   }
@@ -50,7 +56,7 @@ pub fn measure(setting: Setting, supposed: [Peg]) -> Measure {
 }
 
 fn total_of(setting: Setting, underfoot: Ground, turns: [Peg]) -> Price {
-  claim (result is :paid(_, _)) == is_walkable(way_of(turns), underfoot)
+  claim (result is :paid(_, _)) == is_walkable(way_of(turns), underfoot, underfoot.minds_walls)
   claim if result is :paid(effort, _) and every peg in turns { not peg.is_trodden } {
     effort == underfoot.whole_effort(way_of(turns))
   }
@@ -62,8 +68,10 @@ fn total_of(setting: Setting, underfoot: Ground, turns: [Peg]) -> Price {
   }
 
   // Turning in prints is often just how a way comes to go along them, so this reason comes second.
-  if way.size > 2 and way[1..way.size - 1].any(place => underfoot.is_shunned(place)) {
-    return :barred(:turn_in_prints)
+  if way.size > 2 {
+    bends = way[1..way.size - 1]
+    if bends.any(place => underfoot.is_shunned(place)) { return :barred(:turn_in_prints) }
+    if bends.any(place => not underfoot.allows_turn_at(place)) { return :barred(:turn_at_wall) }
   }
 
   saved = List.filled_by(steps.size, i => if turns[i + 1].is_trodden {
@@ -82,9 +90,11 @@ fn read_legs(setting: Setting, underfoot: Ground, pegs: [Peg], turns: [Int]) -> 
   }
 
   for i in 1..turns.size - 1 {
-    if not underfoot.is_shunned(pegs[turns[i]].at) { continue }
+    place = pegs[turns[i]].at
+    if underfoot.allows_turn_at(place) { continue }
+    bar: Bar = if underfoot.is_shunned(place) { :turn_in_prints } else { :turn_at_wall }
     for edit reading in readings[turns[i] - 1..turns[i] + 1] {
-      if reading.price is :paid(_, _) { reading.price = :barred(:turn_in_prints) }
+      if reading.price is :paid(_, _) { reading.price = :barred(bar) }
     }
   }
 

@@ -44,11 +44,40 @@ test "both legs at a turn in shunned prints lose their figures" {
   expect turned.total == :barred(:turn_in_prints)
 }
 
+test "both legs at a turn against any wall lose their figures, but not for Nobody" {
+  (wall, inside) = each(
+    ((2000, 0), (2000, 1)),
+    ((2000, 2800), (2000, 2799)),
+    ((0, 500), (1, 500)),
+    ((4400, 500), (4399, 500)),
+  )
+
+  way = [(1000, 300), (1000, 700), wall, (3000, 700)]
+  turned = along(as_answered(1, :bruno), way)
+  expect shown(turned) == ["4.0", "turn_at_wall", "turn_at_wall"]
+  expect turned.total == :barred(:turn_at_wall)
+  expect along(as_answered(1, none), way).total is :paid(_, _)
+  expect along(as_answered(1, :bruno), [way[0], way[1], inside, way[3]]).total is :paid(_, _)
+}
+
+test "a way may start on a wall, keep along it and end on it" {
+  expect shown(along(as_answered(1, :bruno), [(100, 0), (600, 0), (1900, 0)])) == ["5.0", "13.0"]
+}
+
+// Felix's trail ends at the Billiards, and Dov's at the Garage.
+test "Otto may turn at a door on Dov's trail, but not on Felix's, and not on none" {
+  otto = as_answered(6, :otto)
+  expect along(otto, [(300, 300), (0, 1000), (300, 1900)]).total is :paid(_, _)
+  way = [(4300, 2500), (3700, 2800), (4300, 2700)]
+  expect along(otto, way).total == :barred(:turn_in_prints)
+  expect along(otto.without([:trail(:felix)]), way).total == :barred(:turn_at_wall)
+}
+
 test "a leg that's supposed trodden counts half for Nobody, and nothing changes for a person" {
   pegs = [
-    Peg { at: Point(0, 0) },
-    Peg { at: Point(900, 0), is_trodden: true },
-    Peg { at: Point(100, 0) },
+    Peg { at: Point(0, 100) },
+    Peg { at: Point(900, 100), is_trodden: true },
+    Peg { at: Point(100, 100) },
   ]
   expect shown(measure(as_answered(1, none), pegs)) == ["4.5", "8.0"]
   expect shown(measure(as_answered(1, :bruno), pegs)) == ["9.0", "8.0"]
@@ -101,9 +130,15 @@ fn agrees_with_model(setting: Setting, snow: Snow, way: [Point]) -> Bool {
   steps = steps_of(way)
   if snow.shunned.any(leg => is_slanting(leg, snow.shunned)) { return false }
   if steps.any(step => snow.is_skirting(step) or is_slanting(step, snow.trodden)) { return false }
-  if not way[1..way.size - 1].all(place => snow.has_room_at(place)) { return false }
+  bends = way[1..way.size - 1]
+  if not bends.all(place => snow.has_room_at(place)) { return false }
 
   measured = measure(setting, pegs_at(way))
+  if bends.any(place => snow.is_walled_in_at(place)) {
+    expect measured.total is :barred(_)
+    return true
+  }
+
   for i, step in steps {
     price = measured.readings[i].price
     expect (effort_in(price) - (snow.effort(step) else ground.barred)).abs() <= 20
@@ -140,6 +175,49 @@ test "between any two doors, the model gives each leg the same figure, hops and 
   }
 
   expect compared * 100 >= drawn * 80
+}
+
+fn places_on_walls() -> List<Point> {
+  List.filled_by(89, i => [Point(50 * i, 0), Point(50 * i, 2800)]).flat_map(it => it)
+    + List.filled_by(57, i => [Point(0, 50 * i), Point(4400, 50 * i)]).flat_map(it => it)
+}
+
+test "on no real evening does the tape find anyone an easier way by turning at a wall" {
+  set_time_limit(2m)
+  number = each(1..=last_night)
+  story = story_for(number)
+  for trail in play(story.square, story.answer) {
+    (setting, real) = (as_answered(number, trail.crossing.walker), trail.points)
+    walked = effort_in(measure(setting, pegs_at(real)).total)
+    for place in places_on_walls() {
+      way = [real[0], place, real[real.size - 1]]
+      expect effort_in(measure(setting, pegs_at(way)).total) > walked - 200 / 4
+    }
+  }
+}
+
+test "at each half pace of the walls, the tape refuses just the turns that the model does" {
+  set_time_limit(5m)
+  number = each(1..=last_night)
+  story = story_for(number)
+  for proposed in [story.answer, any_theory(story, number)] {
+    for trail in play(story.square, proposed) {
+      setting = Setting(story.square, written_down(proposed), trail.crossing.walker)
+      for left_out in [none] + setting.trails.map(it => some(it.crossing)) {
+        snow = Snow(story.square, proposed.van, setting.trails, trail, without: left_out)
+        ticked = if left_out is some(it) { setting.without([:trail(it.walker)]) } else { setting }
+        for place in places_on_walls() {
+          // The rules don't settle a place that's within a hair of a trail's edge.
+          if snow.is_walled_in_at(place) != snow.is_walled_in_at(place, reach: 12.0) { continue }
+
+          // The way goes a step to the wall, and straight back.
+          inside = Point(place.x.clamp(10, 4390), place.y.clamp(10, 2790))
+          is_refused = measure(ticked, pegs_at([inside, place, inside])).total is :barred(_)
+          expect is_refused == (snow.is_walled_in_at(place) or not snow.has_room_at(place))
+        }
+      }
+    }
+  }
 }
 
 fn cause_of(clue: clues.Clue) -> Omission {

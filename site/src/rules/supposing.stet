@@ -47,7 +47,7 @@ pub fn Setting.ground_for(self, way: [Point]) -> Ground {
     result == ground_between(@square, @van, @trails, who, doors_at_ends(@square, way))
   }
 
-  walker = @walker else return Ground { obstacles: obstacles_on(@square, @van) }
+  walker = @walker else return Ground { obstacles: obstacles_on(@square, @van), minds_walls: false }
   ground_between(@square, @van, @trails, walker, doors_at_ends(@square, way))
 }
 

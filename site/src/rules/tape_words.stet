@@ -8,6 +8,7 @@ pub table reason(bar: Bar) -> Str {
   :van            => "the van is in the way"
   :along_prints   => "it treads in shunned prints"
   :turn_in_prints => "it turns in shunned prints"
+  :turn_at_wall   => "it turns against a wall"
 }
 
 // Such as "2 hops" and "1 near miss".

@@ -143,6 +143,42 @@ test "Pip may peg a crossing on her way, but can't turn there" {
   expect labels(tab) == "it turns in shunned prints, it turns in shunned prints"
 }
 
+test "Pip can't turn against a wall, so she had no easier way on night 11" {
+  tab = open_tab("/")
+  tab.type("More nights", "Night 11")
+  write_rows(tab, [
+    "Bruno: Arcade to Tailor",
+    "Celeste: Fish Bar to Tailor",
+    "Ada: Arcade to Radio Shop",
+    "Pip: Garage to Jazz Club",
+  ])
+  tab.click("Tape")
+  tab.type("Measure as", "Pip")
+  peg_all(tab, [(0, 10), (23, 0)])
+  for _ in 0..8 { tab.click("Move the newest peg left") }
+  peg_all(tab, [(37, 0)])
+  expect tab.attribute(css(".tape"), "d") == "M0 1000L1900 0L3700 0"
+  expect desk(tab)[1] == "Tape: no total, since it turns against a wall."
+  expect labels(tab) == "it turns against a wall, it turns against a wall"
+  tab.click("Start again")
+  peg_all(tab, [(0, 10), (25, 9), (37, 0)])
+  expect totals(tab)[0] == "80.3"
+}
+
+test "Ada can turn against a wall only on a trail, and Nobody can anywhere" {
+  tab = open_tab("/")
+  write_rows(tab, ["Bruno: Metro to Laundry", "Ada: Noodle Bar to Record Shop"])
+  tab.click("Tape")
+  tab.type("Measure as", "Ada")
+  peg_all(tab, [(22, 0), (0, 12), (44, 17)])
+  expect desk(tab)[1] == "Tape: 47.2 paces."
+  tab.click("Bruno's trail")
+  expect desk(tab)[..2]
+    == ["The tape's way can't be walked.", "Tape: no total, since it turns against a wall."]
+  tab.type("Measure as", "Nobody")
+  expect desk(tab)[1] == "Tape: 69.3 paces."
+}
+
 test "even Nobody can't measure through the fountain" {
   tab = open_tab("/")
   tab.click("Night 3")
@@ -410,7 +446,9 @@ test "with the same notebook, the tape shows the same whatever really happened" 
     write_rows(tab, ["Ada: Metro to Laundry", "Bruno: Noodle Bar to Record Shop"])
     tab.click("Tape")
     tab.type("Measure as", "Pip")
-    peg_all(tab, [(22, 0), (38, 0), (7, 28)])
+    peg_all(tab, [(22, 0), (38, 0)])
+    tab.click("Move the newest peg down")
+    peg_all(tab, [(7, 28)])
     paths =
       [".shunned", "[data-walker=bruno] .trail"].map(it => tab.attribute(css(it), "d") else "")
     seen.push(
