@@ -159,7 +159,7 @@ test "the rules explain the tape" {
   tab = open_tab("/")
   tab.click("Rules")
   expect tab.texts(css(".handbook li b"))
-    == ["Measure as", "Untick", "Shunned prints", "Two ways", "Pegs"]
+    == ["Measure as", "Untick", "Shunned prints", "Two ways", "Pegs", "Measure it"]
   expect tab.has_text(css(".handbook"), "Measuring is neither a walk nor a hint")
 }
 

@@ -31,6 +31,21 @@ pub fn walk_out(tab: BrowserTab) {
 
 pub fn headline(tab: BrowserTab) -> Text { tab.texts(css(".message .lead")).join("|") }
 
+pub fn desk(tab: BrowserTab) -> List<Text> { [headline(tab)] + tab.texts(css(".way")) }
+
+pub fn totals(tab: BrowserTab) -> List<Text> {
+  tab.texts(css(".way")).map(line => line.words().list()[1])
+}
+
+pub fn ask_until(tab: BrowserTab, words: Str) {
+  for _ in 0..10 {
+    tab.click("Hint")
+    if headline(tab).contains(words) { return }
+  }
+
+  panic("no hint says that")
+}
+
 // The doors are right for the first night, but Ada is still ahead of Bruno.
 pub fn give_first_doors(tab: BrowserTab) {
   give_doors(tab, "Ada", "Noodle Bar", "Record Shop")

@@ -64,6 +64,10 @@ view TapeLesson() {
       <b>"Pegs "</b>
       "go on any corner that's within half a pace of your click, and the arrow buttons move the newest by half a pace. An extra peg on a straight stretch changes nothing."
     </li>
+    <li>
+      <b>"Measure it "</b>
+      "is beside each hint. It pegs the ringed trail and keeps the dashed way, and measures as the person whom the hint names, or whoever has those doors in your notebook, or else as Nobody. If your theory is right, the box marked “untick to check” gives the hint's other figures."
+    </li>
   </ul>
   <p>
     "The tape knows only the picture and your notebook, so it gives nothing away. Measuring is neither a walk nor a hint, and putting the tape away forgets it all."

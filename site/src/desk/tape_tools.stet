@@ -15,7 +15,7 @@ fn keep_this_way() {
 }
 
 pub view TapeTools() {
-  <div class="tape-tools">
+  <div id="tape-tools" class="tape-tools" tabindex="-1">
     <div class="group">
       <label class="walker">
         "Measure as"
@@ -72,13 +72,18 @@ view Arrows() {
 fn place(length: Int) -> Text { (F64(length) / F64(pace)).to_fixed(1) }
 
 view Tick(thing: Omission, label: Str, children: view()) {
-  <label class="tick">
+  live is_cause = tape.to_untick == thing
+
+  <label class="tick" class.cause={@is_cause}>
     <input
+      id={if @is_cause { "box-to-untick" } else { none }}
       type="checkbox"
       aria-label={label}
+      aria-describedby={if @is_cause { "why-untick" } else { none }}
       checked={not tape.unticked.has(thing)}
       on.change={tape.tick(thing, checked)}
     />
     children()
+    if @is_cause { <em id="why-untick">"untick to check"</em> }
   </label>
 }

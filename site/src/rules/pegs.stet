@@ -15,7 +15,7 @@ pub fn straight_between(pegs: [Peg]) -> List<Peg> {
   if pegs.size < 2 { [] } else { pegs_at([pegs[0].at, pegs[pegs.size - 1].at]) }
 }
 
-// A dashed way is listed as its trail was walked, which is for the player to find out.
+// A hint's two ways are listed as its trail was walked, which is for the player to find out.
 pub fn without_direction(way: [Point]) -> List<Point> {
   claim result == way or result == way.reversed()
 

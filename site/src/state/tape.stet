@@ -1,4 +1,6 @@
 // The tape measure: its pegs, and who it measures as. It's all forgotten when it's put away.
+import ../rules/checking { box_for, walker_for }
+import ../rules/clues { Clue }
 import ../rules/evening { obstacles_on }
 import ../rules/geometry { Point }
 import ../rules/measuring { corners_on, nudged }
@@ -14,12 +16,16 @@ pub var kept: List<Peg>? = none
 pub var walker: Person? = none
 pub var unticked: List<Omission> = []
 
+// The hint that the tape was laid out to check.
+var checking: Clue? = none
+
 // Laying trails is slow, so it's done again only when one of these changes, and not for each peg.
 live square = casebook.tonight.evidence.square
 live theory = casebook.notes.theory
 pub live on_offer = Setting(@square, @theory, @walker)
 
 pub live setting = @on_offer.without(@unticked)
+pub live to_untick = if @checking is some(clue) { box_for(clue, @on_offer) } else { none }
 
 // Until another way is begun, the outlines are those of the one that's kept.
 pub live underfoot = @setting.ground_for(way_of(if @pegs.is_empty() { @rival_pegs } else { @pegs }))
@@ -46,6 +52,16 @@ pub fn put_away() {
 pub fn wind_in() {
   @pegs.clear()
   @kept = none
+  @checking = none
+}
+
+// The tape is away while a hint's words are showing, so everything starts ticked.
+pub fn lay_along(clue: Clue) {
+  take_out()
+  keep_dashed_way(clue.shortcut)
+  @pegs = pegs_at(without_direction(clue.way))
+  @walker = walker_for(clue, @theory.evening())
+  @checking = clue
 }
 
 pub fn keep_this_way() { @kept = replace(edit @pegs, []) }

@@ -1,5 +1,5 @@
 import test_tabs { BrowserTab, css, open_tab, wait }
-import ../helpers { click_snow, give_doors, headline, write_rows }
+import ../helpers { ask_until, click_snow, desk, give_doors, totals, write_rows }
 import ../rules/calendar { story_for }
 import ../rules/evening { play }
 import ../rules/geometry { legs_of }
@@ -9,12 +9,6 @@ with test_tabs
 
 fn peg_all(tab: BrowserTab, places: [(Int, Int)]) {
   for (x, y) in places { tab.click("Peg {x} across, {y} down") }
-}
-
-fn desk(tab: BrowserTab) -> List<Text> { [headline(tab)] + tab.texts(css(".way")) }
-
-fn totals(tab: BrowserTab) -> List<Text> {
-  tab.texts(css(".way")).map(line => line.words().list()[1])
 }
 
 // How many hops and near misses are marked.
@@ -247,15 +241,6 @@ test "a kept way stays drawn, and is compared in place of the straight one" {
   peg_all(tab, [(6, 0), (35, 28)])
   tab.click("Start again")
   expect tab.count(css(".kept, .reading, .way")) == 0 and tab.value("Measure as") == "ada"
-}
-
-fn ask_until(tab: BrowserTab, words: Str) {
-  for _ in 0..10 {
-    tab.click("Hint")
-    if headline(tab).contains(words) { return }
-  }
-
-  panic("no hint says that")
 }
 
 test "the tape gives a hint's figures, with the other trail and without it" {

@@ -1,0 +1,1 @@
+.actions { display: inline-flex; gap: 0.9rem; }
