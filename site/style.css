@@ -10,7 +10,7 @@ body { background: radial-gradient(ellipse at 30% 0, #1c1b44, #080916 70%); }
 /* The picture is as large as it can be while the desk below it still fits in the window. */
 .game {
   display: grid;
-  grid-template: auto minmax(0, 1fr) / minmax(0, max(42rem, (100dvh - 13rem) * 56 / 41)) 27rem;
+  grid-template: auto minmax(0, 1fr) / minmax(0, max(42rem, (100dvh - 15rem) * 56 / 41)) 27rem;
   justify-content: center;
   gap: 0 1rem;
   height: 100dvh;

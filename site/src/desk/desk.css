@@ -27,9 +27,9 @@
   .message :global(.lead) { font-size: 1.02rem; line-height: 1.15; }
 }
 
-/* The tape's controls take up to two more rows, in the same height. */
+/* The tape's controls take up to two more rows, in the same height. What's spare goes round them. */
 @media (min-width: 62.01rem) {
-  .measuring { row-gap: 0.25rem; padding-block: 0.25rem; }
+  .measuring { align-content: space-evenly; row-gap: 0.25rem; padding-block: 0.2rem; }
   .measuring .message { font-size: 0.82rem; line-height: 1.2; }
   .measuring .message :global(.lead) { margin-bottom: 0.1rem; font-size: 1.02rem; line-height: 1.15; }
   .measuring .tools { row-gap: 0.2rem; }

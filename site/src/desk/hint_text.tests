@@ -162,3 +162,29 @@ test "the words follow the notebook, and go when the tape is wound in or put awa
 
   expect marked(tab).is_empty() and tab.is_checked("Bruno's trail")
 }
+
+// Celeste crossed last, so she has a box for five trails and the van.
+test "the busiest night's controls have room on the desk, and the picture stays put" {
+  set_time_limit(3m)
+  tab = open_with_answer(9)
+  tab.resize(1366, 768)
+  ask_until(tab, "The Noodle Bar–Bakery trail")
+  picture = tab.bounding_box(css(".stage"))
+  tab.click("Measure it")
+  expect tab.count(css(".tick")) == 6 and marked(tab).size == 1
+  expect tab.bounding_box(css(".stage")) == picture
+
+  edges = tab.bounding_box(css(".desk"))
+  expect edges.y + edges.height <= 768.0 - 10.0
+  for box in tab.bounding_boxes(css(".desk :is(p, button, label)")) {
+    expect box.x - edges.x >= 10.0 and edges.x + edges.width - box.x - box.width >= 10.0
+    expect box.y - edges.y >= 10.0 and edges.y + edges.height - box.y - box.height >= 10.0
+  }
+
+  for (width, height) in [(360, 740), (1280, 720)] {
+    tab.resize(width, height)
+    expect not tab.overflows_horizontally(css("html"))
+    (top, last) = (tab.bounding_box(css(".masthead")), tab.bounding_box("Start again"))
+    expect last.y + last.height - top.y <= F64(height)
+  }
+}

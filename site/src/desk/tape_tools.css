@@ -1,4 +1,4 @@
-.tape-tools, .group { display: flex; flex-wrap: wrap; align-items: center; gap: 0.2rem 0.4rem; }
+.tape-tools, .group { display: flex; flex-wrap: wrap; align-items: center; gap: 0.35rem 0.4rem; }
 .tape-tools { grid-column: 1 / -1; justify-content: space-between; color: #bcc4ec; font-size: 0.82rem; outline: none; }
 label { display: flex; align-items: center; gap: 0.35rem; margin: 0; font: inherit; white-space: nowrap; }
 select { width: auto; min-height: 1.6rem; padding-block: 0; font-size: inherit; }
