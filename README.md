@@ -14,6 +14,7 @@ The spec doesn't settle these.
 
 - **Should a bend that's too slight to see count for a near miss?** Any bend does. In 28 of 40,000 drawn wrong theories, one of a degree or so sent Pip or Otto a longer way, by up to 19 paces. The alternative is a least angle.
 - **Should a near miss count twice for someone who turns during it?** It does, and the Rules dialog says so. That's in no real trail, and in one hint's figure, on night 8.
+- **Should "Measure it" know who really walked the trail?** It doesn't, since rule 6 says that the tape gives nothing away. So on a blank notebook it measures as Nobody, unless the hint names Pip or Otto.
 
 ## Playing
 
@@ -58,10 +59,11 @@ These hold for every input, on calls that return. It isn't proved that the code 
   - Cutting trails into stretches loses nothing, except between two cuts that are under a tenth of a pace apart. No stretch is made up or listed twice, and none has a cut in its middle. A stretch's walkers are the legs of trail that cover it, and it's compared with a track that covers it, or with nobody if none does. That nobody covers a stretch twice is only tested.
   - For any theory that the notebook accepts, a remark holds just when its sentence is true. `Fact.meaning` in facts.stet sets each sentence beside what it means, and only a reader can check that English.
 - **Rule 4.** Whatever the theory, there's a hint if the night has any clues, and it's one of them. Each clue is at a corner where its trail turns by 15° or more, and where the dashed way has no corner. The dashed way joins the same doors, and is what the search finds without the cause. The clue's figures are the efforts of those two ways, and have the bend losing without its cause and winning with it. Taking the cause out of the snow, choosing a clue that the theory has yet to explain, putting it into words, and that its conclusion follows, are only tested.
-- **Rule 5.** A person's trails are the replay of the rows above theirs that have both doors, and unticking removes just what's unticked. Their ground comes from the function that the replay uses, with the doors at the way's ends as their own. The total is the replay's own sum over the pegs where the way turns, and there's a total exactly when no such step is barred and no such turn is in shunned prints. Any peg that's passed over lies on its step, and a step has as many marks as it has hops and near misses.
+- **Rule 5.** A person's trails are the replay of the rows above theirs that have both doors, and unticking removes just what's unticked. Their ground comes from the function that the replay uses, with the doors at the way's ends as their own. The total is the replay's own sum over the pegs where the way turns, and there's a total exactly when no such step is barred and no such turn is in shunned prints, or against a wall where it's on no trodden leg. Any peg that's passed over lies on its step, and a step has as many marks as it has hops and near misses.
   - A click on the snow within half a pace of a listed corner pegs the nearest. The arrows move a peg exactly half a pace where there's room, and never out of the square.
+  - "Measure it" picks the walker that a hint about a swerve names. For any other hint it picks someone whose row has the trail's two doors, and Nobody just when no row has. The van's box is marked just when the hint is about the van and one is parked, and a person's box only if their trail has the other trail's doors. That a person's box is found when there is one, which of several rows is taken, and laying out the tape, are only tested.
   - That every peg on a straight stretch is passed over, the legs' labels, Nobody's figures, which reason is given, which way is called easier, where marks go, listing the corners, and clicks on a ring, are only tested.
-- **Rule 6.** A dashed way is kept the same whichever way it was walked. The rest is only tested.
+- **Rule 6.** A dashed way is kept the same whichever way it was walked, and the pegs of "Measure it" come from the same function. Two hints of the same kind about the same doors get the same walker and the same box, whoever really walked them and whichever way, so long as a swerve is the same person's. That only a hint about a swerve names its walker, and the rest, are only tested.
 - In the notebook, nobody has the same door at both ends, choosing a door from a list changes no other door, clicking one loses no other unless it starts that walk over, and reordering loses nobody and changes no doors.
 
 ## What's only tested
@@ -78,8 +80,10 @@ These hold for every input, on calls that return. It isn't proved that the code 
   - **In replays of wrong theories,** the model may turn there and at every quarter of a pace of a trail. That saves nobody a quarter of a pace, or a third if they have prints to shun. The tests try 160 drawn theories, and every pair of walks along a wall.
   - **There are rare exceptions,** when Pip is hemmed in by several trails. One run of 10,000 drawn theories had three. Two were under a pace. In the third the model saved 13 paces, by a last step so close to shunned prints that the game bars it.
 - **Rule 5, on all 40 nights.** The tape gives every figure of all 170 hints exactly, pegged from either end, and prices each trail of the real evenings and 400 drawn theories as its walker did. On drawn ways between doors, the model gives each leg the same figure, hops and near misses, leaving out under a fifth that come within a hair of something. Extra pegs at crossings, forks and drawn places change no total, if they're over a tenth of a pace from a bend, and the labels add up to it.
+  - **"Measure it"** is pressed on the page for all 170 hints, and with one untick the desk shows each figure in the hint's words.
+  - **At each half pace of the walls,** the tape refuses just the turns that the model does, on the real evenings and 40 drawn theories, with any one trail unticked. That leaves out places within a hair of a trail's edge. On the real evenings, a way with one turn, at any half pace of a wall, saves nobody a quarter of a pace.
 - **Rules 6 and 7.** Two nights with different answers show the same tape for the same notebook, and using each of the tape's controls leaves the saved notes as they were. No two nights share a title or an ending. An invented night's title names no person or shop, and its ending has everyone in order, with their doors.
-- **The page.** Tests read back the tracks, footprints, tape, notebook and every hint, and try interrupted walks, two tabs, damaged saves, choosing doors by keyboard, each way of zooming, a phone's width, the tape's labels on night 9, and random clicking.
+- **The page.** Tests read back the tracks, footprints, tape, notebook and every hint, and try interrupted walks, two tabs, damaged saves, choosing doors by keyboard, each way of zooming, a phone's width, the tape's labels and the room for its controls on night 9, and random clicking.
 
 ## The code
 

@@ -66,11 +66,11 @@ view TapeLesson() {
     </li>
     <li>
       <b>"Measure it "</b>
-      "is beside each hint. It pegs the ringed trail and keeps the dashed way, and measures as the person whom the hint names, or whoever has those doors in your notebook, or else as Nobody. If your theory is right, the box marked “untick to check” gives the hint's other figures."
+      "is beside each hint. It pegs the ringed trail and keeps the dashed way, and measures as the person whom the hint names, or whoever has those doors in your notebook, or else as Nobody. If your theory is right, that and the box marked “untick to check” give all of the hint's figures."
     </li>
   </ul>
   <p>
-    "The tape knows only the picture and your notebook, so it gives nothing away. Measuring is neither a walk nor a hint, and putting the tape away forgets it all."
+    "The tape knows only the picture, your notebook and the hint that's showing, so it gives nothing away. Measuring is neither a walk nor a hint, and putting the tape away forgets it all."
   </p>
 }
 
