@@ -42,6 +42,9 @@ test "the tape shows that Ada's detour pays only if its middle was trodden" {
 
 test "the tape can be pegged in open snow, even zoomed in, but not on a roof" {
   tab = open_tab("/")
+
+  // A click lands on a whole pixel. In this window, a pace is exactly 20 of them.
+  tab.resize(1600, 1200)
   tab.click("Tape")
   click_snow(tab, -4.0, 25.0)
   click_snow(tab, 20.0, 11.0)
