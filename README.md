@@ -50,21 +50,28 @@ Nine written nights bring in a child, two brothers and the van. "More…" has 31
 
 ## What's proved
 
-These hold for every input, on calls that return. It isn't proved that the code never panics, or that its loops end. Measuring a length or an angle, and saying whether a point is on a leg, are only tested.
+These hold for every input, on calls that return. It isn't proved that the code never panics, or that its loops end. The proofs are about the rules, so how the page takes clicks and shows the answers is only tested. So is the geometry beneath them: lengths, angles, and whether a point is on a line. Rules 3 and 7 aren't proved at all.
 
-- **Rule 1.** A trail goes from its walker's one door to the other, and no way through the listed turning places is easier. Ways are always priced from the same end, so over the same snow a trail doesn't show its direction. It never turns in the prints that are listed as shunned, and only Pip, or Otto after Felix, has any.
-  - A step that isn't barred costs its length, its fresh length again, and its hops. Its fresh length counts each hundredth of a pace that's in none of the parts that it shares with trails, so it's between nothing and the whole step. A shared part has both ends on the step and on the trail. A step that's all on one leg of a trail counts half, and one that only crosses trails counts in full.
-  - Listing the turning places and the trodden and shunned prints, finding where a partly shared stretch ends, and saying whether a step is barred, a hop or a near miss, are only tested.
-- **Rule 2.** The picture and the replay come from one function, in which each person crosses once, after just those who are ahead of them. A finished theory is played as it's written. It's judged solved exactly when each stretch has as many walkers as in the picture, and every remark holds. Each other verdict is given only when it's true.
-  - Cutting trails into stretches loses nothing, except between two cuts that are under a tenth of a pace apart. No stretch is made up or listed twice, and none has a cut in its middle. A stretch's walkers are the legs of trail that cover it, and it's compared with a track that covers it, or with nobody if none does. That nobody covers a stretch twice is only tested.
+- **Rule 1.** A trail joins its walker's two doors, and is the easiest way that turns only at a listed set of places. **It isn't proved to be the easiest of all ways,** and in the replay of a wrong theory Pip or Otto can miss a much easier one (see REVIEWS.md).
+  - Over the same snow, a trail is the same whichever way it's walked. It never turns in prints that are listed as shunned, and only Pip, or Otto after Felix, has any.
+  - A straight step that's allowed counts half for the parts that are found to be trodden, in full for the rest, and 20 paces for each hop or near miss. A step that lies wholly on one listed stretch of trodden snow counts half, and one that only crosses trails counts in full.
+  - Only tested: listing the turning places and the trodden and shunned prints; finding the trodden parts of any other step; spotting a hop or a near miss; and that nobody walks through something solid or along shunned prints.
+- **Rule 2.** The picture and the replay come from one function, in which each person crosses once, after just those who are ahead of them. A finished theory is played as it's written.
+  - A theory is solved exactly when everyone has both doors, each stretch has as many walkers as in the picture, and every remark holds. It's said to be unfinished, to leave different tracks, or to go against a shopkeeper, only when that's so.
+  - To compare them, trails are cut into stretches wherever one of them turns or ends. No stretch is made up or listed twice, and none is lost unless it's under a tenth of a pace. Its walkers are counted from the trails that cover it, and compared with a track that covers it, or with nobody if none does.
   - For any theory that the notebook accepts, a remark holds just when its sentence is true. `Fact.meaning` in facts.stet sets each sentence beside what it means, and only a reader can check that English.
-- **Rule 4.** Whatever the theory, there's a hint if the night has any clues, and it's one of them. Each clue is at a corner where its trail turns by 15° or more, and where the dashed way has no corner. The dashed way joins the same doors, and is what the search finds without the cause. The clue's figures are the efforts of those two ways, and have the bend losing without its cause and winning with it. Taking the cause out of the snow, choosing a clue that the theory has yet to explain, putting it into words, and that its conclusion follows, are only tested.
-- **Rule 5.** A person's trails are the replay of the rows above theirs that have both doors, and unticking removes just what's unticked. Their ground comes from the function that the replay uses, with the doors at the way's ends as their own. The total is the replay's own sum over the pegs where the way turns, and there's a total exactly when no such step is barred and no such turn is in shunned prints, or against a wall where it's on no trodden leg. Any peg that's passed over lies on its step, and a step has as many marks as it has hops and near misses.
+  - Only tested: whether half a theory is said to fit so far, which stretches are marked red or dashed, and that nobody is counted twice on a stretch.
+- **Rule 4.** If the night has any hints, you get one of them, whatever your theory. Its ring is where the trail turns by 15° or more, and where the dashed way doesn't turn.
+  - The dashed way joins the same doors, and is the way that the walker would choose without the bend's cause. The figures are the efforts of those two ways. The bend loses without its cause, and wins with it.
+  - Only tested: taking the cause out of the snow, choosing a hint that your theory has yet to explain, its words, and that its conclusion follows.
+- **Rule 5.** A person finds the replay's trails for the rows above theirs that have both doors, less just those that are unticked. Their snow comes from the function that the replay uses, with the doors at the way's ends as their own.
+  - For a person, the tape passes over some pegs that are within a twenty-fifth of a pace of a straight line, and gives the replay's own sum for the way through the rest. There's a total exactly when each step of that way is allowed, and it doesn't turn in shunned prints, or against a wall off a trail. A step has as many marks as it has hops and near misses.
+  - **It isn't proved that the tape gives a replayed trail the figure that its walker paid.** Passing over a very slight bend can change the total, and with a wrong theory it can double it (see REVIEWS.md).
   - A click on the snow within half a pace of a listed corner pegs the nearest. The arrows move a peg exactly half a pace where there's room, and never out of the square.
-  - "Measure it" picks the walker that a hint about a swerve names. For any other hint it picks someone whose row has the trail's two doors, and Nobody just when no row has. The van's box is marked just when the hint is about the van and one is parked, and a person's box only if their trail has the other trail's doors. That a person's box is found when there is one, which of several rows is taken, and laying out the tape, are only tested.
-  - That every peg on a straight stretch is passed over, the legs' labels, Nobody's figures, which reason is given, which way is called easier, where marks go, listing the corners, and clicks on a ring, are only tested.
-- **Rule 6.** A dashed way is kept the same whichever way it was walked, and the pegs of "Measure it" come from the same function. Two hints of the same kind about the same doors get the same walker and the same box, whoever really walked them and whichever way, so long as a swerve is the same person's. That only a hint about a swerve names its walker, and the rest, are only tested.
-- In the notebook, nobody has the same door at both ends, choosing a door from a list changes no other door, clicking one loses no other unless it starts that walk over, and reordering loses nobody and changes no doors.
+  - For a hint about a swerve, "Measure it" picks the walker who swerved. For any other, it picks someone whose row has the trail's two doors, and Nobody just when no row has. It marks the van's box just when the hint is about the van and one is parked, and a person's box only if their trail has the other trail's doors.
+  - Only tested: which pegs are passed over, the legs' labels, Nobody's figures, which reason is given, which way is called easier, where marks go, listing the corners, and clicks on a ring. For "Measure it": laying out the tape, choosing among several rows, and that a person's box is marked when there is one.
+- **Rule 6.** A kept dashed way and the pegs of "Measure it" are put in the same order whichever way the trail was walked. Two hints of the same kind about the same doors get the same walker and the same box, whoever really walked and whichever way, unless they're about different people's swerves. The rest of the rule is only tested.
+- **The notebook.** Nobody has the same door at both ends. Choosing a door from a list changes no other door, and clicking one loses no other unless it starts that walk over. Reordering loses nobody and changes no doors.
 
 ## What's only tested
 
