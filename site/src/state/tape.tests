@@ -343,6 +343,37 @@ test "a click just off a bend in a drawn trail pegs that bend, unless the trail 
   expect tab.count(css(".tape ~ circle")) == 1
 }
 
+// Bruno's trail isn't a track in the picture. Ada joins it at 20.5, 5.5, and leaves at 11.7, 8.3.
+fn peg_adas_way(joining: F64, leaving: F64) -> BrowserTab {
+  tab = open_tab("/")
+  tab.resize(1600, 1200)
+  write_rows(tab, ["Bruno: Metro to Dance Hall", "Ada: Pharmacy to Bakery"])
+  tab.click("Tape")
+  tab.type("Measure as", "Ada")
+  peg_all(tab, [(22, 0)])
+  click_snow(tab, 20.5, joining)
+  click_snow(tab, 11.7, leaving)
+  peg_all(tab, [(7, 28)])
+  tab
+}
+
+test "a tape that's clicked onto a colored trail is trodden" {
+  tab = peg_adas_way(5.5, 8.3)
+  expect labels(tab) == "5.7, fresh, 4.6, trodden, 20.3, fresh"
+  expect desk(tab) == ["The tape's way is easier.", "Tape: 30.6 paces.", "Straight: 31.8 paces."]
+}
+
+test "clicks to either side of a colored trail peg its middle, and stay when it's unticked" {
+  tab = peg_adas_way(5.3, 8.6)
+  pegged = tab.attribute(css(".tape"), "d")
+  expect totals(tab)[0] == "30.6"
+  tab.click("Bruno's trail")
+  expect totals(tab)[0] == "35.3" and tab.attribute(css(".tape"), "d") == pegged
+  tab.click("Bruno's trail")
+  click_snow(tab, 28.0, 4.5)
+  expect tab.texts(css("output")) == ["28.0, 4.5"]
+}
+
 test "a corner can be pegged even where a landmark's ring covers it" {
   tab = open_tab("/")
   tab.resize(320, 800)
