@@ -1,8 +1,10 @@
 // Where the tape can be pegged.
 import ./evening { Trail }
-import ./geometry { Obstacle, Point, crossings, distance, pace }
+import ./geometry { Leg, Obstacle, Point, crossings, distance, legs_of, pace }
 import ./ground { berth_of, distinct, square_height, square_width }
+import ./people { shuns }
 import ./solver { Evidence }
+import ./supposing { Setting }
 
 // The doors, and the places where tracks bend, fork or cross.
 pub fn landmarks(evidence: Evidence) -> List<Point> {
@@ -29,11 +31,40 @@ fn corner_near(corners: [Point], point: Point) -> Point? {
   corners.filter(it => distance(it, point) <= pace / 2).min_by(it => distance(it, point))
 }
 
+// The legs of the ticked trails that the person on the tape doesn't shun.
+pub fn legs_to_follow(setting: Setting) -> List<Leg> {
+  claim every leg in result {
+    setting.walker is some(who) and any trail in setting.trails {
+      not shuns(who, trail.crossing.walker) and legs_of(trail.points).has(leg)
+    }
+  }
+
+  claim every trail in setting.trails {
+    if setting.walker is some(who) and not shuns(who, trail.crossing.walker) {
+      every leg in legs_of(trail.points) { result.has(leg) }
+    }
+  }
+
+  walker = setting.walker else return []
+  setting.trails
+    .filter(trail => not shuns(walker, trail.crossing.walker))
+    .flat_map(trail => legs_of(trail.points))
+}
+
 // A peg that's put near a corner goes right on it, and one near a track goes in its middle.
-pub fn snap(evidence: Evidence, corners: [Point], point: Point) -> Point {
+pub fn snap(evidence: Evidence, corners: [Point], trails: [Leg], point: Point) -> Point {
   claim every corner in corners {
     if distance(corner, point) <= 50 {
       corners.has(result) and distance(result, point) <= distance(corner, point)
+    }
+  }
+
+  // Away from the corners, a click on a trail never leaves the peg in the fresh snow beside it.
+  spec is_by_a_corner = any corner in corners { distance(corner, point) <= 50 }
+  claim every leg in trails {
+    if not is_by_a_corner and distance(leg.nearest_to(point), point) <= 50 {
+      (any nearest in trails { result == nearest.nearest_to(point) })
+        and distance(result, point) <= distance(leg.nearest_to(point), point)
     }
   }
 

@@ -1,21 +1,63 @@
-import ./geometry { Leg }
+import random
+import ./calendar { last_night, story_for }
+import ./model { gap, gap_to, point_along }
+import ./night { Night }
+import ./pegs { pegs_at }
+import ./pricing { measure }
+import ./rulebook { any_theory }
+import ./supposing { written_down }
 import ./town { lantern_square }
 import ./tracks { Track }
 
 test "a peg within a pace of a track goes in its middle, and any other stays put" {
   track = Track { leg: Leg(Point(0, 1000), Point(4400, 1000)), walkers: 1 }
   evidence = Evidence { square: lantern_square, cast: [:ada], has_van: false, tracks: [track] }
-  expect snap(evidence, [], Point(700, 1080)) == Point(700, 1000)
-  expect snap(evidence, [], Point(700, 1120)) == Point(700, 1120)
+  expect snap(evidence, [], [], Point(700, 1080)) == Point(700, 1000)
+  expect snap(evidence, [], [], Point(700, 1120)) == Point(700, 1120)
 }
 
 test "a peg within half a pace of a corner goes on the nearest, even beside a track" {
   track = Track { leg: Leg(Point(0, 1000), Point(4400, 1000)), walkers: 1 }
   evidence = Evidence { square: lantern_square, cast: [:ada], has_van: false, tracks: [track] }
   corners = [Point(700, 1060), Point(760, 1060)]
-  expect snap(evidence, corners, Point(670, 1020)) == Point(700, 1060)
-  expect snap(evidence, corners, Point(669, 1020)) == Point(669, 1000)
-  expect snap(evidence, corners, Point(735, 1060)) == Point(760, 1060)
+  expect snap(evidence, corners, [], Point(670, 1020)) == Point(700, 1060)
+  expect snap(evidence, corners, [], Point(669, 1020)) == Point(669, 1000)
+  expect snap(evidence, corners, [], Point(735, 1060)) == Point(760, 1060)
+}
+
+// A click that's up to a third of a pace across and down from somewhere along the leg.
+fn click_on(leg: Leg, edit rng: random.Rng) -> Point {
+  Point { x, y } = point_along(leg, rng.float() * gap(leg.from, leg.to))
+  Point(x + rng.below(67) - 33, y + rng.below(67) - 33)
+}
+
+test "in any theory, the tape between two clicks on a trail that a person may use is trodden" {
+  set_time_limit(2m)
+  number = each(1..=last_night)
+  (story, evidence) = (story_for(number), Night(story_for(number)).evidence)
+  var rng = random.new(number), compared = 0
+  for proposed in List.filled_by(5, i => any_theory(story, 1000 * number + i)) {
+    for crossing in proposed.crossings.filter(it => it.walker.is_ordinary()) {
+      setting = Setting(story.square, written_down(proposed), crossing.walker)
+      legs = model.legs_in(setting.trails)
+      for leg in legs {
+        clicks = List.filled_by(2, _ => click_on(leg, edit rng))
+
+        // Such a click is meant for another trail as much as for this one.
+        others = legs.filter(other => not model.are_in_line(leg, other))
+        if clicks.any(click => others.any(it => gap_to(it, click) < gap_to(leg, click) + 4.0)) {
+          continue
+        }
+
+        pegs = pegs_at(clicks.map(click => snap(evidence, [], legs_to_follow(setting), click)))
+        if gap(pegs[0].at, pegs[1].at) < 50.0 { continue }
+        compared += 1
+        expect measure(setting, pegs).readings[0].footing == :trodden
+      }
+    }
+  }
+
+  expect compared > 0
 }
 
 test "a click in a landmark's ring pegs a corner only if that's close, and nearer" {

@@ -3,7 +3,7 @@ import icons { Icon }
 import extra/zoomable { Zoom, Zoomable }
 import ../rules/evening { Van }
 import ../rules/geometry { Point }
-import ../rules/measuring { snap }
+import ../rules/measuring { legs_to_follow, snap }
 import ../state/casebook
 import ../state/hint
 import ../state/pencil
@@ -26,7 +26,7 @@ const double_click_time = 400ms
 
 fn mark_snow(point: Point) {
   if tape.is_out {
-    tape.peg(snap(casebook.tonight.evidence, tape.corners, point))
+    tape.peg(snap(casebook.tonight.evidence, tape.corners, legs_to_follow(tape.setting), point))
   } else if casebook.tonight.evidence.has_van and replay.outcome != :solved {
     casebook.park(Van.nearest(point))
   }
