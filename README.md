@@ -42,6 +42,7 @@ Nine written nights bring in a child, two brothers and the van. "More…" has 31
    - A leg through something solid or along shunned prints has a reason and no figure, and so do both legs at a turn in shunned prints. For a person, so do both legs at a turn right against a wall, unless the snow is trodden there. If it's in shunned prints too, that's the reason given. Such a way has no total. Two ways tie if their figures match, to the tenth that's shown.
    - An extra peg on a straight stretch changes no total. A peg counts as on it within a twenty-fifth of a pace, unless that slight bend is what gets the way clear of something, as it can be for a walker. If two pegs could each be the same bend, the one that's farther off the line is taken for it, which at a very slight bend can move the total a little.
    - A click within half a pace of a corner of a solid thing, an outline or a drawn trail pegs the nearest such corner, unless it's on a peg's ring whose middle is nearer. The arrows move the newest peg half a pace, or as far as the wall.
+   - Any other click within half a pace of a ticked trail that the person doesn't shun pegs the middle of the nearest such trail. Failing that, one within a pace of a track in the picture pegs the track's middle.
    - "Measure it" takes out the tape with everything ticked, keeps the dashed way, and pegs the ringed trail at its doors and bends. With the answer in the notebook, that press and one untick give all of the hint's figures.
    - It measures as the person whom the hint names, who is Pip or Otto. If it names nobody, that's whoever has the trail's two doors in the notebook, either way round, and the earliest if there are several. Failing that, it's Nobody.
    - "Untick to check" goes beside the van's box, or beside the first box whose trail has the other trail's two doors, and is Felix's if the hint says so. It follows the notebook, and stays until "Start again" or until the tape is put away.
@@ -67,7 +68,7 @@ These hold for every input, on calls that return. It isn't proved that the code 
 - **Rule 5.** A person finds the replay's trails for the rows above theirs that have both doors, less just those that are unticked. Their snow comes from the function that the replay uses, with the doors at the way's ends as their own.
   - For a person, the tape passes over some pegs that are within a twenty-fifth of a pace of a straight line, and gives the replay's own sum for the way through the rest. There's a total exactly when each step of that way is allowed, and it doesn't turn in shunned prints, or against a wall off a trail. A step has as many marks as it has hops and near misses.
   - **It isn't proved that the tape gives a replayed trail the figure that its walker paid.** Passing over a very slight bend can change the total, and with a wrong theory it can double it (see REVIEWS.md).
-  - A click on the snow within half a pace of a listed corner pegs the nearest. The arrows move a peg exactly half a pace where there's room, and never out of the square.
+  - A click on the snow within half a pace of a listed corner pegs the nearest. Any other that's within half a pace of a ticked trail that the person doesn't shun pegs the nearest place on such a trail. The arrows move a peg exactly half a pace where there's room, and never out of the square.
   - For a hint about a swerve, "Measure it" picks the walker who swerved. For any other, it picks someone whose row has the trail's two doors, and Nobody just when no row has. It marks the van's box just when the hint is about the van and one is parked, and a person's box only if their trail has the other trail's doors.
   - Only tested: which pegs are passed over, the legs' labels, Nobody's figures, which reason is given, which way is called easier, where marks go, listing the corners, and clicks on a ring. For "Measure it": laying out the tape, choosing among several rows, and that a person's box is marked when there is one.
 - **Rule 6.** A kept dashed way and the pegs of "Measure it" are put in the same order whichever way the trail was walked. Two hints of the same kind about the same doors get the same walker and the same box, whoever really walked and whichever way, unless they're about different people's swerves. The rest of the rule is only tested.

@@ -62,7 +62,7 @@ view TapeLesson() {
     </li>
     <li>
       <b>"Pegs "</b>
-      "go on any corner that's within half a pace of your click, and the arrow buttons move the newest by half a pace. An extra peg on a straight stretch changes nothing."
+      "go on any corner that's within half a pace of your click, or else in the middle of a ticked trail that's as near, unless it's shunned. The arrow buttons move the newest by half a pace. An extra peg on a straight stretch changes nothing."
     </li>
     <li>
       <b>"Measure it "</b>

@@ -51,7 +51,13 @@ pub fn legs_to_follow(setting: Setting) -> List<Leg> {
     .flat_map(trail => legs_of(trail.points))
 }
 
-// A peg that's put near a corner goes right on it, and one near a track goes in its middle.
+fn middle_near(legs: [Leg], reach: Int, point: Point) -> Point? {
+  middles = legs.map(leg => leg.nearest_to(point))
+  middles.filter(it => distance(it, point) <= reach).min_by(it => distance(it, point))
+}
+
+// A peg that's put near a corner goes right on it. One near a trail goes in its middle, and failing
+// that, so does one near a track.
 pub fn snap(evidence: Evidence, corners: [Point], trails: [Leg], point: Point) -> Point {
   claim every corner in corners {
     if distance(corner, point) <= 50 {
@@ -69,8 +75,8 @@ pub fn snap(evidence: Evidence, corners: [Point], trails: [Leg], point: Point) -
   }
 
   if corner_near(corners, point) is some(corner) { return corner }
-  on_tracks = evidence.tracks.map(track => track.leg.nearest_to(point))
-  on_tracks.filter(it => distance(it, point) <= pace).min_by(it => distance(it, point)) else point
+  if middle_near(trails, pace / 2, point) is some(middle) { return middle }
+  middle_near(evidence.tracks.map(track => track.leg), pace, point) else point
 }
 
 // A landmark's ring is big enough for a finger, so it can cover a corner that was meant instead.

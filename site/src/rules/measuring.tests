@@ -25,6 +25,29 @@ test "a peg within half a pace of a corner goes on the nearest, even beside a tr
   expect snap(evidence, corners, [], Point(735, 1060)) == Point(760, 1060)
 }
 
+test "a peg within half a pace of a trail goes on the nearest, before a track but not a corner" {
+  track = Track { leg: Leg(Point(0, 1000), Point(4400, 1000)), walkers: 1 }
+  evidence = Evidence { square: lantern_square, cast: [:ada], has_van: false, tracks: [track] }
+  trails = [1120, 1060].map(y => Leg(Point(0, y), Point(4400, y)))
+  for (clicked, pegged) in [(1009, 1000), (1010, 1060), (1095, 1120), (1170, 1120), (1171, 1171)] {
+    expect snap(evidence, [], trails, Point(700, clicked)) == Point(700, pegged)
+  }
+
+  expect snap(evidence, [Point(740, 1060)], trails, Point(700, 1060)) == Point(740, 1060)
+}
+
+// On night 9, Bruno and Felix come before Pip, and Ada between her and Otto.
+test "a trail that's shunned or unticked draws no peg, and Nobody has no trails" {
+  story = story_for(9)
+  theory = written_down(story.answer)
+  expect legs_to_follow(Setting(story.square, theory, each(none, some(people.Person.pip))))
+    .is_empty()
+  otto = Setting(story.square, theory, :otto)
+  [bruno, _, pip, ada] = otto.trails else panic("four people come before Otto")
+  expect legs_to_follow(otto) == model.legs_in([bruno, pip, ada])
+  expect legs_to_follow(otto.without([:trail(:pip)])) == model.legs_in([bruno, ada])
+}
+
 // A click that's up to a third of a pace across and down from somewhere along the leg.
 fn click_on(leg: Leg, edit rng: random.Rng) -> Point {
   Point { x, y } = point_along(leg, rng.float() * gap(leg.from, leg.to))
