@@ -1,5 +1,5 @@
 import test_tabs { css, open_tab }
-import ../helpers { give_doors, headline, solve_first_night }
+import ../helpers { give_doors, headline, solve_first_night, walk_out, write_rows }
 import ../rules/calendar { last_night, story_for }
 import ../rules/geometry { Point }
 import ../rules/hints { conclusion, reasoning }
@@ -48,6 +48,27 @@ test "the same hint is counted once" {
   tab.click("Hint")
   tab.click("Hint")
   solve_first_night(tab)
+  expect tab.texts(css(".stamp small")) == ["1 walk, 1 hint"]
+}
+
+test "with Felix on the wrong trail, the only hint is the one that names him" {
+  tab = open_tab("/")
+  tab.click("Night 6")
+  write_rows(tab, [
+    "Dov: Garage to Radio Shop",
+    "Felix: Fish Bar to Radio Shop",
+    "Bruno: Fish Bar to Billiards",
+    "Otto: Diner to Fish Bar",
+  ])
+  for _ in 0..3 {
+    tab.click("Hint")
+    expect headline(tab)
+      == "The Fish Bar–Diner trail is Otto's, and came after Felix's Fish Bar–Billiards trail."
+  }
+
+  tab.click("Not Felix?")
+  tab.click("Trade trails with Bruno")
+  walk_out(tab)
   expect tab.texts(css(".stamp small")) == ["1 walk, 1 hint"]
 }
 
