@@ -1,4 +1,6 @@
-import ./calendar { story_for }
+import ./calendar { last_night, story_for }
+import ./evening { play }
+import ./rulebook { any_theory }
 import ./stories { written }
 
 fn conclusions(number: Int, proposed: Evening) -> List<Text> {
@@ -34,6 +36,71 @@ test "brothers who are swapped are shown Otto's swerve" {
   proposed.crossings[3].walker = :felix
   expect conclusions(6, proposed)
     .has("The Fish Bar–Diner trail is Otto's, and came after Felix's Fish Bar–Billiards trail.")
+}
+
+// How each hint would start that says nothing new to someone with this notebook.
+fn old_news(proposed: Evening, real_van: Van?) -> List<Text> {
+  var sentences = List<Text>()
+  for i, row in proposed.crossings {
+    own = "The {trail_name(row)} trail"
+    if proposed.van == real_van { sentences.push("{own} went round the van's") }
+    for above in proposed.crossings[..i] {
+      other = "{trail_name(above)} trail."
+      sentences.push("{own} came after the {other}")
+      if row.walker == :pip { sentences.push("{own} is Pip's, and came after the {other}") }
+      if (row.walker, above.walker) == (:otto, :felix) {
+        sentences.push("{own} is Otto's, and came after Felix's {other}")
+      }
+    }
+  }
+
+  sentences
+}
+
+// The answer with any two people traded, and then with any one other slip or none.
+fn near_answers(story: night.Story) -> List<Evening> {
+  var found = List<Evening>()
+  for i, one in story.answer.crossings {
+    for j, other in story.answer.crossings[..i + 1] {
+      var traded = copy story.answer
+      traded.crossings[i].walker = other.walker
+      traded.crossings[j].walker = one.walker
+      drawn = any_theory(story, found.size)
+      var (swapped, astray) = (copy traded, copy traded)
+      swapped.crossings.swap(i, (j + 1) % traded.crossings.size)
+      astray.crossings[j] = Crossing { ..drawn.crossings[0], walker: one.walker }
+      found.append([
+        traded,
+        swapped,
+        astray,
+        Evening { ..traded, crossings: traded.crossings[..i + 1] },
+        Evening { ..traded, van: drawn.van },
+      ])
+    }
+  }
+
+  found
+}
+
+test "while a theory goes against any hint, it's never given one that it already explains" {
+  set_time_limit(5m)
+  puzzle = Night(story_for(each(1..=last_night)))
+  for proposed in near_answers(puzzle.story) {
+    known = old_news(proposed, puzzle.story.answer.van)
+    trails = play(puzzle.story.square, proposed)
+    explained = puzzle.clues.filter(clue => {
+      known.any(start => conclusion(puzzle, clue).starts_with(start))
+        and trails.any(it => it.crossing.has_doors_of(clue.crossing) and it.points.has(clue.bend()))
+    })
+
+    disputed = puzzle.clues.filter(clue => {
+      not known.any(start => conclusion(puzzle, clue).starts_with(start))
+    })
+
+    given = hints_for(puzzle, proposed)
+    expect disputed.all(clue => given.has(clue))
+    if explained.size < puzzle.clues.size { expect given.all(clue => not explained.has(clue)) }
+  }
 }
 
 test "no hint quotes the effort of a way that's barred" {
