@@ -36,6 +36,7 @@ Nine written nights bring in a child, two brothers and the van. "More…" has 31
 3. **Each night has exactly one answer, which reasoning can reach.** The picture shows where people walked and how many they were, but not who or which way. Shopkeepers never lie.
 4. **A hint points to a bend, and explains what it proves.** If its dashed way treads in shunned prints, it says so, and doesn't price that.
    - "Without the other trail" means that the snow which that walker broke is fresh again, even where others went on to follow it. Those others' prints are still shunned. A hint says so where it matters, and says when its figures count hops or near misses.
+   - A theory explains a hint if the notebook agrees with its words, and the replay of that trail turns inside its ring. Such a hint is given only once the theory explains them all.
 5. **The tape prices a way just as that person does in the replay.** With the answer in the notebook, it can give every figure of every hint.
    - A person finds the trails of the rows above theirs that have both doors, as the replay would lay them. Unticking one takes it out as a hint does, and unticking the van removes only the obstacle. A tick goes with the person's name, whoever is measuring.
    - The doors at a way's two ends count as the walker's own. Each of two ways has its own, and they're compared even if their ends differ. A kept way is measured afresh too. It has no labels, and for Nobody it keeps the legs that were supposed trodden.
@@ -64,7 +65,8 @@ These hold for every input, on calls that return. It isn't proved that the code 
   - Only tested: whether half a theory is said to fit so far, which stretches are marked red or dashed, and that nobody is counted twice on a stretch.
 - **Rule 4.** If the night has any hints, you get one of them, whatever your theory. Its ring is where the trail turns by 15° or more, and where the dashed way doesn't turn.
   - The dashed way joins the same doors, and is the way that the walker would choose without the bend's cause. The figures are the efforts of those two ways. The bend loses without its cause, and wins with it.
-  - Only tested: taking the cause out of the snow, choosing a hint that your theory has yet to explain, its words, and that its conclusion follows.
+  - While any hint is found to be unexplained, you get one that is. Telling whether a notebook agrees with a hint's words is only tested.
+  - Only tested: taking the cause out of the snow, a hint's words, and that its conclusion follows.
 - **Rule 5.** A person finds the replay's trails for the rows above theirs that have both doors, less just those that are unticked. Their snow comes from the function that the replay uses, with the doors at the way's ends as their own.
   - For a person, the tape passes over some pegs that are within a twenty-fifth of a pace of a straight line, and gives the replay's own sum for the way through the rest. There's a total exactly when each step of that way is allowed, and it doesn't turn in shunned prints, or against a wall off a trail. A step has as many marks as it has hops and near misses.
   - **It isn't proved that the tape gives a replayed trail the figure that its walker paid.** Passing over a very slight bend can change the total, and with a wrong theory it can double it (see REVIEWS.md).
@@ -81,6 +83,7 @@ These hold for every input, on calls that return. It isn't proved that the code 
 - **Rule 3, on all 40 nights.** A solver that sees only what the player sees tries every order, pair of doors and parking place, and finds just one evening that suits the remarks. The hints' conclusions and the remarks reach that evening with no replaying. The solver is itself compared with brute force on two squares of four doors, one of which has three on a wall.
   - **Shopkeepers' own words** are read by a small reader that isn't shown the fact, and have to come to just that fact. It goes by names, denials and a list of phrases, so a new remark still needs a person to read it.
 - **Rule 4, on all 40 nights.** Each has clues, and each conclusion is true of every evening that would leave that picture. All 170 hints are read back. The model works out each printed figure, assuming only what the hint says, and agrees on which dashed ways tread in shunned prints, that each is the easiest without its cause, and that each ring is on the kind of bend that its hint says.
+  - **With any two people traded,** and up to one other slip, each hint that the notebook disputes is on offer, and none that it explains.
 - **Rule 2, on all 40 nights.** The answer is judged solved, and isn't once any one person is turned round, moved by a place or left without a door. In 400 drawn replays, the walkers are counted again at each half pace that's clear of a fork or a crossing.
 - **Rule 1.** Walkers turn only at whole paces along a trail and at a few other places, so "easiest" is rounded. On random evenings, nobody walks through anything or along shunned prints, and a trail doesn't show its direction.
   - **On the real evenings and 1,000 drawn theories,** the model finds the same corners, and the same effort to a tenth of a pace for the steps that were walked and for others drawn at random. Under a tenth of those steps are left out, because they or the shunned trails come within a hair of other prints, or they skirt a near miss.

@@ -1,14 +1,40 @@
 // Chooses the bends that a theory has most to learn from, and puts them into words.
 import ./clues { Clue }
-import ./evening { Crossing, Evening, Van }
+import ./evening { Crossing, Evening, Trail, Van, play }
+import ./geometry { distance }
 import ./ground { in_paces }
 import ./night { Night }
+import ./people { shuns }
 
-// Whether an evening agrees with what the bend proves.
+// A hint's ring is drawn this far round its bend.
+pub const ring_radius = 170
+
+// Whether an evening has the bend's trails in the right order, with the right kinds of walker.
 fn heeds(proposed: Evening, clue: Clue, real_van: Van?) -> Bool {
   place = proposed.crossings.find_where(it => it.looks_like(clue.crossing)) else return false
   earlier = clue.earlier() else return proposed.van == real_van
   proposed.crossings[..place].any(it => it.looks_like(earlier))
+}
+
+// Whether it agrees with the hint's words. Those name a walker only for a swerve, and name the
+// other trail's only if that's Felix.
+fn agrees_with(proposed: Evening, clue: Clue, real_van: Van?) -> Bool {
+  is_swerve = clue.cause is :shunned(_)
+  place = proposed.crossings.find_last_where(it => {
+    it.has_doors_of(clue.crossing) and (not is_swerve or it.walker == clue.crossing.walker)
+  }) else return false
+
+  earlier = clue.earlier() else return proposed.van == real_van
+  proposed.crossings[..place].any(it => {
+    it.has_doors_of(earlier) and (not is_swerve or shuns(clue.crossing.walker, it.walker))
+  })
+}
+
+fn makes_bend(replay: [Trail], clue: Clue) -> Bool {
+  replay.any(trail => {
+    trail.crossing.has_doors_of(clue.crossing)
+      and trail.points.any(turn => distance(turn, clue.bend()) <= ring_radius)
+  })
 }
 
 // These are the bends that the theory doesn't yet account for. If there are none, they're the
@@ -17,9 +43,24 @@ pub fn hints_for(puzzle: Night, proposed: Evening) -> List<Clue> {
   claim result.is_empty() == puzzle.clues.is_empty()
   claim every hint in result { puzzle.clues.has(hint) }
 
+  // While the theory has anything to learn from one hint, none is spent on a bend that it explains.
+  spec van = puzzle.story.answer.van
+  spec walked = play(puzzle.story.square, proposed)
+  claim every clue in puzzle.clues {
+    (agrees_with(proposed, clue, van) and makes_bend(walked, clue)) or every hint in result {
+      not (agrees_with(proposed, hint, van) and makes_bend(walked, hint))
+    }
+  }
+
   real = puzzle.story.answer
-  unheeded = puzzle.clues.filter(clue => not heeds(proposed, clue, real.van))
+  replay = play(puzzle.story.square, proposed)
+  unexplained = puzzle.clues.filter(clue => {
+    not (agrees_with(proposed, clue, real.van) and makes_bend(replay, clue))
+  })
+
+  unheeded = unexplained.filter(clue => not heeds(proposed, clue, real.van))
   if not unheeded.is_empty() { return unheeded }
+  if not unexplained.is_empty() { return unexplained }
 
   missed = real.crossings.filter(it => proposed.crossings.find(it) != real.crossings.find(it))
   nearby =

@@ -1,5 +1,4 @@
 import ./calendar { last_night, story_for }
-import ./evening { play }
 import ./rulebook { any_theory }
 import ./stories { written }
 
@@ -28,6 +27,14 @@ test "a misplaced van is shown by its corner" {
   proposed = Evening { ..written[6].answer, van: Van { column: 5, row: 5 } }
   expect conclusions(7, proposed)[0]
     == "The Arcade–Billiards trail went round the van's top right corner."
+}
+
+// Pip would never join Dov's trail, though the notebook has the two in the order that's hinted.
+test "a bend that the wrong walker doesn't make is still hinted at" {
+  var proposed = copy written[3].answer
+  proposed.crossings[1].walker = :pip
+  proposed.crossings[2].walker = :celeste
+  expect conclusions(4, proposed).has("The Hotel–Café trail came after the Florist–Baths trail.")
 }
 
 test "brothers who are swapped are shown Otto's swerve" {
