@@ -1,5 +1,5 @@
 import test_tabs { BoundingBox, BrowserTab, css, open_blank_tab, open_tab, wait }
-import ../helpers { give_doors, walk_out }
+import ../helpers { give_doors, totals, walk_out, write_rows }
 import ../rules/town { Shop }
 
 with test_tabs
@@ -90,6 +90,50 @@ test "a click that's still waiting doesn't park the van on another night, or in 
   tab.click(next)
   wait(1s)
   expect tab.count(css(".van")) == 0
+}
+
+test "a click on the snow is pegged before a ring or a button that's pressed just after it" {
+  tab = open_tab("/")
+  tab.resize(1600, 1200)
+  tab.click("Tape")
+  tab.click("Peg 6 across, 0 down")
+  click_quickly(tab, 2000.0, 800.0)
+  wait(200ms)
+  tab.click("Peg 35 across, 28 down")
+  wait(1s)
+  expect totals(tab) == ["41.1", "40.3"]
+
+  for target in ["Start again", "Peg 6 across, 0 down", "Peg 35 across, 28 down"] {
+    tab.click(target)
+  }
+
+  click_quickly(tab, 4000.0, 2200.0)
+  wait(200ms)
+  tab.click("Keep this way")
+  wait(1s)
+  expect tab.texts(css(".way")) == ["Kept: 48.1 paces."]
+  expect tab.attribute(css(".tape"), "d") == ""
+}
+
+fn open_night_seven() -> BrowserTab {
+  tab = open_tab("/")
+  tab.click("Night 7")
+  write_rows(tab, [
+    "Bruno: Billiards to Arcade",
+    "Celeste: Tailor to Garage",
+    "Ada: Diner to Tailor",
+    "Dov: Arcade to Radio Shop",
+  ])
+  tab
+}
+
+test "a van that's parked just before the walk is there for it" {
+  tab = open_night_seven()
+  click_quickly(tab, 2400.0, 1800.0)
+  wait(200ms)
+  tab.click("Walk it out")
+  wait(10s)
+  expect tab.texts(css(".stamp small")) == ["1 walk, 0 hints"]
 }
 
 test "no wall runs behind the zoom buttons" {
