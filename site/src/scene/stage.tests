@@ -136,6 +136,93 @@ test "a van that's parked just before the walk is there for it" {
   expect tab.texts(css(".stamp small")) == ["1 walk, 0 hints"]
 }
 
+// `press` goes by where a control is, as a hand does, even if it's disabled until the click counts.
+type Move =
+  | press(Text)
+  | key(Text)
+  | choose(Text, Text)
+  | drag_row
+  | look(Gesture)
+  | click_elsewhere
+
+fn make(tab: BrowserTab, move: Move) {
+  match move {
+    :press(target) => {
+      BoundingBox { x, y, width, height } = tab.bounding_box(target)
+      tab.point_at(css("html"), x + width / 2.0, y + height / 2.0)
+      tab.pointer_down()
+      tab.pointer_up()
+    }
+    :key(target) => tab.press_in(target, "enter")
+    :choose(target, option) => tab.type(target, option)
+    :drag_row => tab.drag("Move Celeste", "Move Ada")
+    :look(gesture) => look_closer(tab, gesture)
+    :click_elsewhere => click_quickly(tab, 3000.0, 400.0)
+  }
+}
+
+// What comes of a click on Ada's trail and then a move, with this long between them.
+fn outcome(presses: [Str], move: Move, pause: Duration) -> (Text?, Text?, Text) {
+  tab = open_tab("/", browser: "after {pause}")
+  tab.click("Night 7")
+  give_doors(tab, "Ada", "Diner", "Billiards")
+  for target in presses { tab.click(target) }
+  if presses.has("Tape") { tab.type("Measure as", "Celeste") }
+  click_quickly(tab, 2400.0, 2770.0)
+  wait(pause)
+  make(tab, move)
+  wait(5s)
+  (tab.stored(:local, "casebook"), tab.attribute(css(".tape"), "d"), tab.screen())
+}
+
+fn expect_same_at_any_speed(presses: [Str], move: Move) {
+  expect outcome(presses, move, 0ms) == outcome(presses, move, 1s)
+}
+
+test "whatever follows a click that parks the van, it comes to the same however quickly" {
+  set_time_limit(5m)
+  expect_same_at_any_speed(
+    ["Park it"],
+    each(
+      Move.press("Walk it out"),
+      :key("Walk it out"),
+      :press("Hint"),
+      :press("Tape"),
+      :press("Move the van left"),
+      :press("Night 9"),
+      :choose("More nights", "Night 12"),
+      :look(:double_click),
+      :look(:double_tap),
+      :look(:drag),
+      :look(:pinch),
+      :click_elsewhere,
+    ),
+  )
+}
+
+test "whatever follows a click that pegs the tape, it comes to the same however quickly" {
+  set_time_limit(5m)
+  expect_same_at_any_speed(
+    ["Tape", "Peg 8 across, 0 down"],
+    each(
+      Move.press("Peg 23 across, 0 down"),
+      :key("Peg 23 across, 0 down"),
+      :press("Move the newest peg up"),
+      :press("Keep this way"),
+      :press("Start again"),
+      :press("Ada's trail"),
+      :press("Zoom in"),
+      :choose("Measure as", "Nobody"),
+      :choose("Ada to", "Tailor"),
+      :drag_row,
+    ),
+  )
+}
+
+test "an arrow moves the very first peg, however quickly it's pressed" {
+  expect_same_at_any_speed(["Tape"], :press("Move the newest peg up"))
+}
+
 test "no wall runs behind the zoom buttons" {
   tab = open_tab("/")
   (width, height) = each((1280, 720), (1440, 900))
