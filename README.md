@@ -19,7 +19,7 @@ The spec doesn't settle these.
 ## Playing
 
 - **Ask** the shopkeepers who have speech bubbles. Their remarks go in the notebook.
-- **Give each person two doors,** in the picture or the notebook, and drag the rows into order. A row's arrow turns the walk round, and its name trades trails with someone else. If there was a van, click the snow where it stood. A double click zooms, so a click on the snow takes a moment to count.
+- **Give each person two doors,** in the picture or the notebook, and drag the rows into order. A row's arrow turns the walk round, and its name trades trails with someone else. If there was a van, click the snow where it stood. A double click zooms, so a click on the snow takes a moment to show.
 - **Tape** measures a way as any of tonight's people, over the snow that your theory gives them, and compares it with the straight way or one that you've kept. As Nobody, click a leg's label to suppose that it was already trodden.
 - **Walk it out** replays your theory, or half of one, in glowing footprints, and marks where it differs from the tracks.
 - **Hint** rings a bend, draws the way that wasn't taken, and says what that proves. **Measure it** lays the tape along that trail, ready to check the hint's figures.
@@ -49,10 +49,11 @@ Nine written nights bring in a child, two brothers and the van. "More…" has 31
    - "Untick to check" goes beside the van's box, or beside the first box whose trail has the other trail's two doors, and is Felix's if the hint says so. It follows the notebook, and stays until "Start again" or until the tape is put away.
 6. **The tape gives nothing away, and changes nothing.** What it shows comes only from the picture, the notebook and a hint that's showing, and neither a kept dashed way nor the pegs of "Measure it" tell which way the trail was walked. Measuring never changes the theory, and is neither a walk nor a hint. Putting the tape away, or changing night, forgets the pegs, the kept way, the ticks and who was measuring.
 7. **Each night has its own title, which gives nothing away,** and an ending about who went where.
+8. **Clicks and presses take effect in the order that they were made,** however quickly. A click on the snow counts before whatever comes next, on the night and with the tool that it was made for. A double click, a drag or a pinch changes only the view.
 
 ## What's proved
 
-These hold for every input, on calls that return. It isn't proved that the code never panics, or that its loops end. The proofs are about the rules, so how the page takes clicks and shows the answers is only tested. So is the geometry beneath them: lengths, angles, and whether a point is on a line. Rules 3 and 7 aren't proved at all.
+These hold for every input, on calls that return. It isn't proved that the code never panics, or that its loops end. The proofs are about the rules, so how the page takes clicks and shows the answers is only tested. So is the geometry beneath them: lengths, angles, and whether a point is on a line. Rules 3, 7 and 8 aren't proved at all.
 
 - **Rule 1.** A trail joins its walker's two doors, and is the easiest way that turns only at a listed set of places. **It isn't proved to be the easiest of all ways,** and in the replay of a wrong theory Pip or Otto can miss a much easier one (see REVIEWS.md).
   - Over the same snow, a trail is the same whichever way it's walked. It never turns in prints that are listed as shunned, and only Pip, or Otto after Felix, has any.
@@ -94,6 +95,7 @@ These hold for every input, on calls that return. It isn't proved that the code 
   - **"Measure it"** is pressed on the page for all 170 hints, and with one untick the desk shows each figure in the hint's words.
   - **At each half pace of the walls,** the tape refuses just the turns that the model does, on the real evenings and 40 drawn theories, with any one trail unticked. That leaves out places within a hair of a trail's edge. On the real evenings, a way with one turn, at any half pace of a wall, saves nobody a quarter of a pace.
 - **Rules 6 and 7.** Two nights with different answers show the same tape for the same notebook, and using each of the tape's controls leaves the saved notes as they were. No two nights share a title or an ending. An invented night's title names no person or shop, and its ending has everyone in order, with their doors.
+- **Rule 8.** A click on the snow is followed by each of some twenty presses, keys, choices and gestures, at once and after a second. The notes, the tape and the screen come out the same.
 - **The page.** Tests read back the tracks, footprints, tape, notebook and every hint, and try interrupted walks, two tabs, damaged saves, choosing doors by keyboard, each way of zooming, a phone's width, the tape's labels and the room for its controls on night 9, and random clicking.
 
 ## The code

@@ -1,4 +1,5 @@
 // The picture, with everything that's drawn on it or can be pressed in it.
+import browser
 import icons { Icon }
 import extra/zoomable { Zoom, Zoomable }
 import ../rules/evening { Van }
@@ -24,12 +25,16 @@ import ./their_snow { TheirSnow }
 // This is a little longer than the two halves of a double click can be apart.
 const double_click_time = 400ms
 
-fn mark_snow(point: Point) {
+// What a click on the snow is for. That's settled as it's made, though it may count a moment later.
+type Click = peg(Point) | park(Van)
+
+fn click_at(point: Point) -> Click? {
+  evidence = casebook.tonight.evidence
   if tape.is_out {
-    tape.peg(snap(casebook.tonight.evidence, tape.corners, legs_to_follow(tape.setting), point))
-  } else if casebook.tonight.evidence.has_van and replay.outcome != :solved {
-    casebook.park(Van.nearest(point))
+    return :peg(snap(evidence, tape.corners, legs_to_follow(tape.setting), point))
   }
+
+  if evidence.has_van and replay.outcome != :solved { :park(Van.nearest(point)) } else { none }
 }
 
 pub view Stage() {
@@ -38,15 +43,30 @@ pub view Stage() {
     replay.showing is not none or hint.showing is not none or tape.walker is not none
   var zoom = Zoom()
   var zoom_at_press = Zoom()
+  var zoom_at_lift = Zoom()
+  var waiting: Click? = none
 
-  // A double click zooms, but it starts as a plain click. So a click counts only once the picture
-  // has stayed still, and only on the night and for the tool that it was meant for.
-  action click_snow(point: Point) {
-    overlap if running
+  fn count_click() {
+    match @waiting.take() else return {
+      :peg(at) => tape.peg(at)
+      :park(van) => casebook.park(van)
+    }
+  }
 
-    before = (@zoom_at_press, casebook.number, tape.is_out)
+  // A double click zooms, but it starts as a plain click. So a click waits to see whether the next
+  // lift of the pointer zooms. If the player does anything else, it counts before that's handled.
+  task wait_for_second_click {
+    run while @waiting is not none
+    restart on @waiting
+
+    window.on_pointerup(_ => @zoom_at_lift = @zoom, capture: true)
+    window.on_pointerup(_ => if @zoom == @zoom_at_lift { count_click() } else { @waiting = none })
+    window.on_click(_ => count_click(), capture: true)
+    window.on_change(_ => count_click(), capture: true)
+    window.on_keydown(key => if not key.repeat { count_click() }, capture: true)
+    window.on_pagehide(_ => count_click())
     await sleep(double_click_time)
-    if (@zoom, casebook.number, tape.is_out) == before { mark_snow(point) }
+    count_click()
   }
 
   <Zoomable label={@square.name} most={3.0} zoom={edit @zoom}>
@@ -60,9 +80,10 @@ pub view Stage() {
         role="presentation"
         aria-hidden="true"
         on.pointerdown={@zoom_at_press = @zoom}
-        on.click={click_snow(
-          frame.point_under(event.x / event.width, event.y / event.height) else return
-        )}
+        on.click={
+          point = frame.point_under(event.x / event.width, event.y / event.height) else return
+          if @zoom == @zoom_at_press { @waiting = click_at(point) }
+        }
       >
         if casebook.notes.theory.van is some(van) {
           <GhostVan van={van} is_solid={not tape.unticked.has(:van)}/>

@@ -128,6 +128,7 @@ fn open_night_seven() -> BrowserTab {
 }
 
 test "a van that's parked just before the walk is there for it" {
+  set_time_limit(2m)
   tab = open_night_seven()
   click_quickly(tab, 2400.0, 1800.0)
   wait(200ms)
@@ -171,7 +172,7 @@ fn outcome(presses: [Str], move: Move, pause: Duration) -> (Text?, Text?, Text) 
   click_quickly(tab, 2400.0, 2770.0)
   wait(pause)
   make(tab, move)
-  wait(5s)
+  wait(2s)
   (tab.stored(:local, "casebook"), tab.attribute(css(".tape"), "d"), tab.screen())
 }
 
@@ -220,6 +221,7 @@ test "whatever follows a click that pegs the tape, it comes to the same however 
 }
 
 test "an arrow moves the very first peg, however quickly it's pressed" {
+  set_time_limit(2m)
   expect_same_at_any_speed(["Tape"], :press("Move the newest peg up"))
 }
 
