@@ -374,6 +374,28 @@ test "clicks to either side of a colored trail peg its middle, and stay when it'
   expect tab.texts(css("output")) == ["28.0, 4.5"]
 }
 
+// Bruno follows Pip's trail over a very slight bend, and makes one of his own at 29.6, 8.2.
+test "a trail that the replay has walked reads what its walker paid, with or without more pegs" {
+  set_time_limit(2m)
+  tab = open_tab("/")
+  tab.resize(1600, 1200)
+  tab.type("More nights", "Night 11")
+  write_rows(tab, [
+    "Ada: Garage to Radio Shop",
+    "Pip: Jazz Club to Diner",
+    "Bruno: Jazz Club to Radio Shop",
+  ])
+  tab.click("Tape")
+  tab.type("Measure as", "Celeste")
+  peg_all(tab, [(37, 0)])
+  if each(none, some((29.6, 8.2)), some((18.8, 20.0))) is some((x, y)) { click_snow(tab, x, y) }
+  click_snow(tab, 17.5, 21.4)
+  peg_all(tab, [(22, 28)])
+  tab.type("Measure as", "Bruno")
+  expect totals(tab) == ["18.5", "31.8"]
+  expect tab.texts(css(".reading span")).all(footing => footing == "trodden")
+}
+
 test "a corner can be pegged even where a landmark's ring covers it" {
   tab = open_tab("/")
   tab.resize(320, 800)
