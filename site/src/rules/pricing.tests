@@ -1,6 +1,6 @@
 import random
 import ./calendar { last_night, story_for }
-import ./evening { Evening, ground_for, play }
+import ./evening { Crossing, Evening, Trail, ground_for, play }
 import ./geometry { Point, crossings }
 import ./measuring { landmarks }
 import ./model { Snow, is_slanting, steps_of }
@@ -9,6 +9,7 @@ import ./people { Person }
 import ./rulebook { any_theory }
 import ./supposing { Omission, written_down }
 import ./clues
+import ./town
 
 fn as_answered(number: calendar.NightNumber, walker: Person?) -> Setting {
   story = story_for(number)
@@ -303,5 +304,44 @@ test "extra pegs where a way crosses trails, or anywhere else along it, change n
 
       expect_same_total(setting, way, pegged)
     }
+  }
+}
+
+// Two legs that are a few hundredths of a pace out of line.
+fn slight_bend(edit rng: random.Rng) -> List<Point> {
+  (from, to) = (Point(0, 100 + rng.below(2600)), Point(4400, 100 + rng.below(2600)))
+  Point { x, y } = Leg(from, to).point_at(100 + rng.below(800), 1000)
+  [from, Point(x, y + rng.below(41) - 20), to]
+}
+
+// Drawn theories seldom have a bend that's too slight to see, so here the snow is made for them.
+test "beside a trail that's all but straight, the tape gives what was paid, with any extra peg" {
+  set_time_limit(5m)
+  var rng = random.new(each(0..200))
+  (earlier, crossing) = (slight_bend(edit rng), Crossing(:ada, :metro, :laundry))
+  trail = Trail { crossing, points: earlier, broken: legs_of(earlier) }
+  setting = Setting { square: town.lantern_square, walker: :bruno, trails: [trail], van: none }
+  [from, to] = [earlier[0], earlier[2]].map(end => Point(end.x, end.y + rng.below(21) - 10))
+    else panic("a way has two ends")
+
+  underfoot = setting.ground_for([from, to])
+  way = underfoot.easiest(from, to)
+  expect effort_in(measure(setting, pegs_at(way)).total) == underfoot.effort_of(way)
+  for share in 1..20 {
+    expect_same_total(setting, way, with_extra_pegs(way, step => [step.point_at(share, 20)]))
+  }
+}
+
+// The way cuts the corner of the van or of an outline, or misses it, by a few hundredths of a pace.
+test "an extra peg changes no total on a straight way that skirts something" {
+  set_time_limit(5m)
+  var rng = random.new(each(0..100))
+  setting = as_answered(9, each(none, some(Person.otto), some(Person.pip)))
+  underfoot = setting.ground_for([])
+  tip = rng.sample(measuring.corners_on(underfoot.obstacles, underfoot.corners, []), 1)[0]
+  (x, y) = (rng.below(801) - 400, rng.below(801) - 400)
+  way = [Point(tip.x - x, tip.y - y), Point(tip.x + x + rng.below(9) - 4, tip.y + y)]
+  for share in 1..20 {
+    expect_same_total(setting, way, with_extra_pegs(way, step => [step.point_at(share, 20)]))
   }
 }
