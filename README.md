@@ -41,7 +41,9 @@ Nine written nights bring in a child, two brothers and the van. "More…" has 31
    - A person finds the trails of the rows above theirs that have both doors, as the replay would lay them. Unticking one takes it out as a hint does, and unticking the van removes only the obstacle. A tick goes with the person's name, whoever is measuring.
    - The doors at a way's two ends count as the walker's own. Each of two ways has its own, and they're compared even if their ends differ. A kept way is measured afresh too. It has no labels, and for Nobody it keeps the legs that were supposed trodden.
    - A leg through something solid or along shunned prints has a reason and no figure, and so do both legs at a turn in shunned prints. For a person, so do both legs at a turn right against a wall, unless the snow is trodden there. If it's in shunned prints too, that's the reason given. Such a way has no total. Two ways tie if their figures match, to the tenth that's shown.
-   - An extra peg on a straight stretch changes no total. A peg counts as on it within a twenty-fifth of a pace, unless that slight bend is what gets the way clear of something, as it can be for a walker. If two pegs could each be the same bend, the one that's farther off the line is taken for it, which at a very slight bend can move the total a little.
+   - For any theory, the tape gives a replayed trail the figure that its walker paid, pegged from either end.
+   - An extra peg on a straight stretch changes no total. A peg counts as on it within a twenty-fifth of a pace. Walkers do make bends as slight as that, so the tape makes them too, pegged or not: where that gets a stretch clear of something, or makes it the easiest way between its ends.
+   - If two pegs could each be the same bend, it's the one at a walker's turning place, or else the one that's farther off the line. On a way that nobody walked, that choice can move the total.
    - A click within half a pace of a corner of a solid thing, an outline or a drawn trail pegs the nearest such corner, unless it's on a peg's ring whose middle is nearer. The arrows move the newest peg half a pace, or as far as the wall.
    - Any other click within half a pace of a ticked trail that the person doesn't shun pegs the middle of the nearest such trail. Failing that, one within a pace of a track in the picture pegs the track's middle.
    - "Measure it" takes out the tape with everything ticked, keeps the dashed way, and pegs the ringed trail at its doors and bends. With the answer in the notebook, that press and one untick give all of the hint's figures.

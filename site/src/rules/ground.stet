@@ -1,4 +1,5 @@
 // The square as one walker finds it, and the easiest way across it.
+import ./cutting { is_on }
 import ./easiest { Effort, easiest_way, is_way, total }
 import ./geometry { Leg, Length, Obstacle, Point, crossings, distance, legs_of, octagon, pace }
 import ./spans { Span, bare_length, uncovered }
@@ -113,11 +114,13 @@ fn Ground.fresh_length(self, step: Leg) -> Int {
   uncovered(@trodden_spans(step), 0, step.length())
 }
 
-// The same, for just the start of the step.
-pub fn Ground.fresh_until(self, step: Leg, reach: Length) -> Int {
+// The same, for just the start of some steps that are laid end to end.
+pub fn Ground.fresh_until(self, steps: [Leg], reach: Size) -> Int {
   claim 0 <= result <= reach
 
-  uncovered(@trodden_spans(step), 0, reach)
+  step = steps.first() else return 0
+  part = min(reach, step.length())
+  uncovered(@trodden_spans(step), 0, part) + @fresh_until(steps[1..], reach - part)
 }
 
 // It's an octagon and not a circle, so that the easiest way round it turns only at known places.
@@ -335,7 +338,7 @@ proof fn same_effort(
 }
 
 // Both doors, and then everywhere that someone going between them may turn.
-fn Ground.stops_for(self, doors: Leg) -> List<Point> {
+pub fn Ground.stops_for(self, doors: Leg) -> List<Point> {
   claim result == [doors.from, doors.to] + @turning_places() + @places_beside(doors)
 
   var stops: List<Point> = [doors.from, doors.to]
@@ -360,6 +363,29 @@ pub fn Ground.easiest(self, from: Point, to: Point) -> List<Point> {
 
   way = @easiest_by(@stops_for(Leg(from, to).undirected()))
   if to < from { way.reversed() } else { way }
+}
+
+fn Ground.trouble(self, way: [Point]) -> Int {
+  legs_of(way).sum(step => if @bars(step) { barred } else { @hops(step) })
+}
+
+// What looks like one straight step can have bends that are too slight to see. A walker makes them,
+// at any of these places, to clear something by a hair, or if no other way would be easier.
+pub fn Ground.way_along(self, step: Leg, places: [Point]) -> List<Point> {
+  claim result.size >= 2 and result[0] == step.from and result[result.size - 1] == step.to
+  claim every point in result {
+    point == step.from or point == step.to or (places.has(point) and is_on(step, point))
+  }
+
+  // No way takes less effort than its length, so a step along a trail needs no search.
+  (Leg { from, to }, effort) = (step.undirected(), @effort(step))
+  helpful = places.filter(it => step.holds(it) and distance(from, it) + distance(it, to) < effort)
+  bent = @easiest_by([from, to] + helpful)
+  is_walked = bent.size == 2
+    or @trouble(bent) < @trouble([from, to])
+    or @effort_of(bent) <= @effort_of(@easiest_by([from, to] + places))
+  if not is_walked { return [step.from, step.to] }
+  if step.to < step.from { bent.reversed() } else { bent }
 }
 
 pub proof fn a_way_hides_its_direction(underfoot: Ground, from: Point, to: Point) {

@@ -219,6 +219,11 @@ pub fn Snow.trodden_length(self, step: Leg) -> F64 { length_in(step, @trodden) }
 
 pub fn Snow.is_blocked(self, step: Leg) -> Bool { @solids.any(it => it.is_entered_by(step)) }
 
+// The tape may bend this step round something solid, by too little to see.
+pub fn Snow.is_blocked_by_a_hair(self, step: Leg) -> Bool {
+  @solids.any(it => it.is_entered_by(step) and it.tips().any(tip => gap_to(step, tip) <= 5.0))
+}
+
 // Nobody leaves the square, or stops to turn in prints that they shun.
 pub fn Snow.has_room_at(self, place: Point) -> Bool {
   0 <= place.x <= 4400

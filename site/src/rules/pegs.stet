@@ -40,31 +40,32 @@ spec fn skips_only_straight_pegs(turns: [Int], pegs: [Peg]) -> Bool {
 }
 
 // The positions of the first peg, of each that isn't on a straight stretch, and of the last. A
-// walker pays by the step, so the others would make a near miss count twice, or lose a hop.
-pub fn turns_among(pegs: [Peg], underfoot: Ground) -> List<Int> {
+// walker pays by the step, so the others would make a near miss count again, or lose a hop.
+pub fn turns_among(pegs: [Peg], underfoot: Ground, places: [Point]) -> List<Int> {
   claim skips_only_straight_pegs(result, pegs)
 
   var turns = List.filled_by(pegs.size, i => Int(i))
   loop {
     invariant skips_only_straight_pegs(turns, pegs)
 
-    // The straightest goes first, so that a peg just past a bend isn't taken for the bend.
     spare = List
       .filled_by(max(turns.size - 2, 0), i => i + 1)
-      .filter(i => is_spare(pegs[turns[i]].at, pegs[turns[i - 1]..turns[i + 1] + 1], underfoot))
-      .min_by(i => Leg(pegs[turns[i - 1]].at, pegs[turns[i + 1]].at).offset_of(pegs[turns[i]].at))
+      .filter(i => is_straight(pegs[turns[i - 1]..turns[i + 1] + 1]))
+      .min_by(i => {
+        step = Leg(pegs[turns[i - 1]].at, pegs[turns[i + 1]].at)
+        standing_of(pegs[turns[i]].at, step, underfoot, places)
+      })
+
     _ = turns.remove(spare else return turns)
   }
 }
 
-fn is_spare(middle: Point, stretch: [Peg], underfoot: Ground) -> Bool {
-  (from, to) = (stretch[0].at, stretch[stretch.size - 1].at)
-  if not is_straight(stretch) { return false }
-  if not underfoot.allows_turn_at(middle) { return true }
-
-  // Walkers do make bends that are too slight to see, to clear something by a hair.
-  trouble(underfoot, Leg(from, to))
-    <= trouble(underfoot, Leg(from, middle)) + trouble(underfoot, Leg(middle, to))
+// A peg just past a bend mustn't be taken for the bend. So the straightest goes first, and those at
+// a walker's turning places go last, starting with the one that saves least over the straight step.
+fn standing_of(middle: Point, step: Leg, underfoot: Ground, places: [Point]) -> (Bool, Int, Int) {
+  if not places.has(middle) { return (false, 0, step.offset_of(middle)) }
+  saving = underfoot.effort(step) - underfoot.effort_of([step.from, middle, step.to])
+  (true, saving, step.offset_of(middle))
 }
 
 // Whether the pegs keep to one line without doubling back, and its legs are all supposed alike.
@@ -74,8 +75,4 @@ fn is_straight(stretch: [Peg]) -> Bool {
     and legs_of(way_of(stretch))
       .all(leg => distance(step.from, leg.from) <= distance(step.from, leg.to))
     and stretch[1..].all(peg => peg.is_trodden == stretch[1].is_trodden)
-}
-
-fn trouble(underfoot: Ground, step: Leg) -> Int {
-  if underfoot.bars(step) { ground.barred } else { underfoot.hops(step) }
 }

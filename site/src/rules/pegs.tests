@@ -1,7 +1,5 @@
-import ./geometry { rectangle }
-
-fn turns(way: [(Int, Int)], underfoot: Ground = Ground {}) -> List<Int> {
-  turns_among(pegs_at(way.map(((x, y)) => Point(x, y))), underfoot)
+fn turns(way: [(Int, Int)], places: [Point] = []) -> List<Int> {
+  turns_among(pegs_at(way.map(((x, y)) => Point(x, y))), Ground {}, places)
 }
 
 expect turns([]).is_empty()
@@ -27,29 +25,14 @@ test "a gentle curve isn't straightened a peg at a time" {
   expect turns(curve).size > 2
 }
 
-test "the slightest bend is a turn if it clears something" {
-  way = [(0, 1003), (500, 1000), (1000, 999)]
-  expect turns(way) == [0, 2]
-  corner = Ground { obstacles: [rectangle(Point(600, 1100), 100, 100)] }
-  expect turns(way, underfoot: corner) == [0, 1, 2]
-}
-
-test "against a wall, such a bend clears nothing for a person, unless it's on a trail" {
-  way = [(0, 3), (500, 0), (1000, -1)]
-  corner = Ground { obstacles: [rectangle(Point(600, 100), 100, 100)] }
-  expect turns(way, underfoot: corner) == [0, 2]
-  expect turns(way, underfoot: Ground { ..corner, minds_walls: false }) == [0, 1, 2]
-  trail = Leg(Point(500, 0), Point(0, 900))
-  expect turns(way, underfoot: Ground { ..corner, trodden: [trail] }) == [0, 1, 2]
-}
-
-test "stopping on shunned prints doesn't clear them" {
-  prints = Ground { shunned: [Leg(Point(500, -500), Point(500, 500))] }
-  expect turns([(0, 0), (500, 0), (1000, 0)], underfoot: prints) == [0, 2]
+test "of two pegs that could each be the bend, one where a walker might turn is taken for it" {
+  way = [(0, 0), (995, 1), (1000, 0), (2000, 100)]
+  expect turns(way) == [0, 2, 3]
+  expect turns(way, places: [Point(995, 1)]) == [0, 1, 3]
 }
 
 test "a stretch ends where the supposing does" {
   var pegs = pegs_at([Point(0, 0), Point(300, 0), Point(600, 0), Point(900, 0)])
   pegs[1].is_trodden = true
-  expect turns_among(pegs, Ground {}) == [0, 1, 3]
+  expect turns_among(pegs, Ground {}, []) == [0, 1, 3]
 }

@@ -1,4 +1,5 @@
 // What the tape reads, for a whole way and for each of its legs.
+import ./cutting { is_on }
 import ./geometry { Leg, Point, distance, legs_of, pace }
 import ./ground { Ground, Mark, hop, in_paces }
 import ./pegs { Peg, pegs_at, turns_among, way_of }
@@ -36,10 +37,12 @@ spec fn is_walkable(way: [Point], underfoot: Ground, is_person: Bool) -> Bool {
 }
 
 pub fn measure(setting: Setting, supposed: [Peg]) -> Measure {
-  // For a person, it's the sum that the replay's search goes by, over the pegs where the way turns.
+  // For a person, it's the sum that the replay's search goes by, over the places where they'd turn.
   spec plain = pegs_at(way_of(supposed))
   spec found = setting.ground_for(way_of(supposed))
-  spec way = way_of(turns_among(plain, found).map(turn => plain[turn]))
+  spec known = places_for(plain, found)
+  spec way =
+    way_of(as_walked(turns_among(plain, found, known).map(turn => plain[turn]), found, known))
   claim setting.walker is none or (result.total is :paid(_, _)) == is_walkable(way, found, true)
   claim if setting.walker is not none and result.total is :paid(effort, _) {
     effort == found.whole_effort(way)
@@ -48,11 +51,47 @@ pub fn measure(setting: Setting, supposed: [Peg]) -> Measure {
   // Only Nobody has legs that are trodden by hand.
   pegs = if setting.walker is none { supposed.list() } else { pegs_at(way_of(supposed)) }
   underfoot = setting.ground_for(way_of(supposed))
-  turns = turns_among(pegs, underfoot)
+  places = places_for(pegs, underfoot)
+  turns = turns_among(pegs, underfoot, places)
+  walked = as_walked(turns.map(turn => pegs[turn]), underfoot, places)
   Measure {
-    readings: read_legs(setting, underfoot, pegs, turns),
-    total: total_of(setting, underfoot, turns.map(turn => pegs[turn])),
+    readings: read_legs(setting, underfoot, places, pegs, turns),
+    total: total_of(setting, underfoot, walked),
   }
+}
+
+// Where the replay would let someone turn, on their way between the tape's ends.
+fn places_for(pegs: [Peg], underfoot: Ground) -> List<Point> {
+  if pegs.size < 2 { return [] }
+  underfoot.stops_for(Leg(pegs[0].at, pegs[pegs.size - 1].at).undirected())[2..]
+}
+
+spec fn is_on_the_way(pegs: [Peg], point: Point) -> Bool {
+  (any peg in pegs { peg.at == point })
+    or any i in 1..pegs.size { is_on(Leg(pegs[i - 1].at, pegs[i].at), point) }
+}
+
+// The slightest bends are the walker's own to make. So none is lost along with a spare peg, and a
+// spare peg can't add one.
+fn as_walked(turns: [Peg], underfoot: Ground, places: [Point]) -> List<Peg> {
+  claim result.first() == turns.first() and result.last() == turns.last()
+  claim every peg in turns { result.has(peg) }
+  claim every peg in result { is_on_the_way(turns, peg.at) }
+  claim if every peg in turns { not peg.is_trodden } {
+    every peg in result { not peg.is_trodden }
+  }
+
+  var walked: List<Peg> = [turns.first() else return []]
+  for i in 1..turns.size {
+    invariant every peg in walked { is_on_the_way(turns, peg.at) }
+
+    way = underfoot.way_along(Leg(turns[i - 1].at, turns[i].at), places)
+    prove every point in way { is_on_the_way(turns, point) }
+    walked.append(way[1..way.size - 1].map(at => Peg { ..turns[i], at }))
+    walked.push(turns[i])
+  }
+
+  walked
 }
 
 fn total_of(setting: Setting, underfoot: Ground, turns: [Peg]) -> Price {
@@ -83,10 +122,16 @@ fn total_of(setting: Setting, underfoot: Ground, turns: [Peg]) -> Price {
   :paid(underfoot.effort_of(way) - saved.sum(), steps.flat_map(step => underfoot.marks(step)))
 }
 
-fn read_legs(setting: Setting, underfoot: Ground, pegs: [Peg], turns: [Int]) -> List<Reading> {
+fn read_legs(
+  setting: Setting,
+  underfoot: Ground,
+  places: [Point],
+  pegs: [Peg],
+  turns: [Int],
+) -> List<Reading> {
   var readings = List<Reading>()
   for i in 1..turns.size {
-    readings.append(read_stretch(setting, underfoot, pegs[turns[i - 1]..turns[i] + 1]))
+    readings.append(read_stretch(setting, underfoot, places, pegs[turns[i - 1]..turns[i] + 1]))
   }
 
   for i in 1..turns.size - 1 {
@@ -101,18 +146,21 @@ fn read_legs(setting: Setting, underfoot: Ground, pegs: [Peg], turns: [Int]) -> 
   readings
 }
 
-// A straight stretch is one step to a walker. So it's priced as one, and shared among its legs.
-fn read_stretch(setting: Setting, found: Ground, stretch: [Peg]) -> List<Reading> {
+// A straight stretch is priced as a whole, as it would be walked, and shared among its legs.
+fn read_stretch(setting: Setting, found: Ground, places: [Point], stretch: [Peg]) -> List<Reading> {
   step = Leg(stretch[0].at, stretch[stretch.size - 1].at)
+  walked = legs_of(found.way_along(step, places))
   is_supposed = stretch[1].is_trodden
-  underfoot = if is_supposed { Ground { ..found, trodden: [step] } } else { found }
+  underfoot = if is_supposed { Ground { ..found, trodden: walked } } else { found }
   legs = legs_of(way_of(stretch))
-  bars = bars_along(setting, underfoot, step, legs)
-  marks = underfoot.marks(step)
+  bars = bars_along(setting, underfoot, walked, legs)
+  marks = walked.flat_map(part => underfoot.marks(part))
+  reaches =
+    legs.map(leg => Int(distance(step.from, leg.from))) + [walked.sum(it => Int(it.length()))]
 
   List.filled_by(legs.size, i => {
-    (start, stop) = (distance(step.from, legs[i].from), distance(step.from, legs[i].to))
-    fresh = underfoot.fresh_until(step, stop) - underfoot.fresh_until(step, start)
+    (start, stop) = (reaches[i], reaches[i + 1])
+    fresh = underfoot.fresh_until(walked, stop) - underfoot.fresh_until(walked, start)
     own = marks.filter(mark => leg_with(mark, legs) == i)
     Reading {
       leg: legs[i],
@@ -138,9 +186,9 @@ fn footing_of(fresh: Int, length: Int) -> Footing {
   if length - fresh <= pace / 10 { :fresh } else { :mixed }
 }
 
-// If the step is barred, the legs that are to blame give the reason, or else they all do.
-fn bars_along(setting: Setting, underfoot: Ground, step: Leg, legs: [Leg]) -> List<Bar?> {
-  if not underfoot.bars(step) { return legs.map(_ => none) }
+// If a step is barred, the legs that are to blame give the reason, or else they all do.
+fn bars_along(setting: Setting, underfoot: Ground, steps: [Leg], legs: [Leg]) -> List<Bar?> {
+  step = steps.first_where(it => underfoot.bars(it)) else return legs.map(_ => none)
   if not legs.any(leg => underfoot.bars(leg)) { return legs.map(_ => some(bar_to(step, setting))) }
   legs.map(leg => if underfoot.bars(leg) { some(bar_to(leg, setting)) } else { none })
 }
