@@ -96,6 +96,15 @@ test "the legs of one straight stretch each say what they're on" {
     == [:fresh, :mixed, :trodden]
 }
 
+// Bruno's long step passes a hair from the end of Ada's trail, so it's trodden as far as that.
+test "a trail reads the same from either end, even a hair from another" {
+  trodden = [Leg(Point(2847, 2170), Point(4400, 1700))]
+  ada = Trail { crossing: Crossing(:ada, :noodles, :laundry), points: [], broken: trodden }
+  setting = Setting { square: town.lantern_square, walker: :bruno, trails: [ada], van: none }
+  way = [(4400, 1700), (3429, 1994), (700, 2800)]
+  expect in_paces(effort_in(along(setting, each(way, way.reversed())).total)) == "30.5"
+}
+
 // The places where someone turns who follows these pegs.
 fn turns_on(underfoot: Ground, way: [(Int, Int)]) -> List<(Int, Int)> {
   pegs = pegs_at(way.map(((x, y)) => Point(x, y)))
