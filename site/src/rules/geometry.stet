@@ -89,6 +89,10 @@ pub fn Leg.is_within(self, reach: Int, point: Point) -> Bool {
 
 pub fn Leg.holds(self, point: Point) -> Bool { @is_within(2 * rounding, point) }
 
+pub proof fn a_leg_holds_the_same_either_way(leg: Leg, point: Point) {
+  claim leg.holds(point) == Leg(leg.to, leg.from).holds(point)
+}
+
 pub fn Leg.covers(self, other: Leg) -> Bool { @holds(other.from) and @holds(other.to) }
 
 // The part of this leg that runs along the other, no farther from it than `reach`. Legs that only

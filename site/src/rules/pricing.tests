@@ -166,8 +166,9 @@ test "the tape prices everyone's trail just as they did in the replay" {
       }
 
       underfoot = ground_for(story.square, proposed.van, trails[..i], trail.crossing)
-      expect effort_in(measure(setting, pegs_at(trail.points)).total)
-        == underfoot.effort_of(trail.points)
+      for way in [trail.points, trail.points.reversed()] {
+        expect effort_in(measure(setting, pegs_at(way)).total) == underfoot.effort_of(trail.points)
+      }
     }
   }
 }
@@ -373,7 +374,10 @@ test "beside a trail that's all but straight, the tape gives what was paid, with
 
   underfoot = setting.ground_for([from, to])
   way = underfoot.easiest(from, to)
-  expect effort_in(measure(setting, pegs_at(way)).total) == underfoot.effort_of(way)
+  for pegged in [way, way.reversed()] {
+    expect effort_in(measure(setting, pegs_at(pegged)).total) == underfoot.effort_of(way)
+  }
+
   for share in 1..20 {
     expect_same_total(setting, way, with_extra_pegs(way, step => [step.point_at(share, 20)]))
   }
