@@ -84,7 +84,9 @@ pub fn Leg.is_within(self, reach: Int, point: Point) -> Bool {
 
   if point.x + reach < min(@from.x, @to.x) or point.x - reach > max(@from.x, @to.x) { return false }
   if point.y + reach < min(@from.y, @to.y) or point.y - reach > max(@from.y, @to.y) { return false }
-  squared_distance(@nearest_to(point), point) <= reach * reach
+
+  // The nearest point is rounded toward the leg's start, so that's always taken to be the same end.
+  squared_distance(@undirected().nearest_to(point), point) <= reach * reach
 }
 
 pub fn Leg.holds(self, point: Point) -> Bool { @is_within(2 * rounding, point) }
@@ -159,7 +161,7 @@ proof fn held_point_is_near_the_line(leg: Leg, point: Point) {
   spec x = leg.to.x - leg.from.x
   spec y = leg.to.y - leg.from.y
   prove if leg.holds(point) returns true { leg.is_in_line_with(point, 5) } by {
-    spec near = leg.nearest_to(point)
+    spec near = leg.undirected().nearest_to(point)
     prove (near.x - point.x).abs() <= 4 and (near.y - point.y).abs() <= 4
     prove (x * (near.y - leg.from.y) - y * (near.x - leg.from.x)).abs() <= x.abs() + y.abs()
     prove (x * (point.y - near.y)).abs() <= 4 * x.abs()
