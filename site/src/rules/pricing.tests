@@ -142,6 +142,37 @@ test "stopping on shunned prints doesn't clear them" {
   expect turns_on(Ground { trodden: prints, shunned: prints }, way).is_empty()
 }
 
+// What the last person pays in the replay of these rows, and what the tape reads for another way.
+fn paid_and_taped(proposed: Evening, way: [(Int, Int)]) -> (Int, Int) {
+  var trails = play(town.lantern_square, proposed)
+  last = trails.pop() else panic("somebody has to cross")
+  setting = Setting(town.lantern_square, written_down(proposed), last.crossing.walker)
+  paid = ground_for(town.lantern_square, proposed.van, trails, last.crossing).effort_of(last.points)
+  (paid, effort_in(along(setting, way).total))
+}
+
+test "Otto turns in open snow if that saves him a hop" {
+  crossings = [
+    Crossing(:bruno, :metro, :pharmacy), Crossing(:ada, :barber, :bakery),
+    Crossing(:felix, :barber, :pharmacy), Crossing(:otto, :pharmacy, :bakery),
+  ]
+  (paid, taped) = paid_and_taped(Evening { crossings }, [(2200, 0), (1700, 150), (700, 2800)])
+  expect in_paces(taped) == "53.6" and paid <= taped
+}
+
+test "Pip slips between an outline and the wall if that saves her two near misses" {
+  crossings = [
+    Crossing(:bruno, :pharmacy, :laundry), Crossing(:felix, :laundry, :metro),
+    Crossing(:otto, :pharmacy, :barber), Crossing(:celeste, :bakery, :pharmacy),
+    Crossing(:pip, :pharmacy, :bakery),
+  ]
+  (paid, taped) = paid_and_taped(Evening { crossings, van: evening.Van { column: 10, row: 4 } }, [
+    (2200, 0), (1825, 20), (1427, 250), (1250, 427), (700, 2800),
+  ])
+
+  expect in_paces(taped) == "95.2" and paid <= taped
+}
+
 test "ways tie just when their figures match" {
   expect compare(:paid(3991, []), :paid(4009, [])) == :tie
   expect compare(:paid(4009, []), :paid(4011, [])) == :first
