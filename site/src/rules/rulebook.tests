@@ -1,7 +1,7 @@
 // Checks walks and hints against the plain model of the rules that's in model.tests.
 import random
 import ./calendar { last_night, story_for }
-import ./evening { Crossing, Evening, ground_for, parking_places, play }
+import ./evening { Crossing, Evening, Trail, Van, ground_for, parking_places, play, walk }
 import ./geometry { Leg, Point }
 import ./ground { Ground }
 import ./hints { reasoning }
@@ -72,16 +72,20 @@ test "a hint says that its dashed way treads in shunned prints just when it does
   }
 }
 
+fn expect_easiest_after(square: Square, van: Van?, earlier: [Trail], trail: Trail) {
+  snow = Snow(square, van, earlier, trail)
+  effort = snow.effort_of(trail.points) else panic("the rules don't allow this way")
+
+  // The game's own turning places are only more ways for the model to try.
+  suggested = ground_for(square, van, earlier, trail.crossing).turning_places()
+  rounding = if snow.shunned.is_empty() { 200 / 4 } else { 200 / 3 }
+  expect not snow.has_way_under(effort - rounding, trail.points, suggested: suggested)
+}
+
 fn expect_easiest(square: Square, proposed: Evening) {
   trails = play(square, proposed)
   for i, trail in trails {
-    snow = Snow(square, proposed.van, trails[..i], trail)
-    effort = snow.effort_of(trail.points) else panic("the rules don't allow this way")
-
-    // The game's own turning places are only more ways for the model to try.
-    suggested = ground_for(square, proposed.van, trails[..i], trail.crossing).turning_places()
-    rounding = if snow.shunned.is_empty() { 200 / 4 } else { 200 / 3 }
-    expect not snow.has_way_under(effort - rounding, trail.points, suggested: suggested)
+    expect_easiest_after(square, proposed.van, trails[..i], trail)
   }
 }
 
@@ -109,6 +113,53 @@ test "in any theory, everyone takes the easiest way that the rules allow" {
   seed = each(0..4 * last_night)
   story = story_for(seed % last_night + 1)
   expect_easiest(story.square, any_theory(story, seed))
+}
+
+// A search of 24,000 drawn theories found that these are the hardest on Pip and Otto.
+test "they do in theories that hem them in with outlines, prints, walls and the van" {
+  set_time_limit(5m)
+  (number, seed) = each(
+    (9, 19806),
+    (9, 1802),
+    (9, 2196),
+    (27, 19827),
+    (9, 22006),
+    (9, 14120),
+    (9, 17284),
+    (9, 2136),
+    (9, 9050),
+    (13, 3973),
+  )
+  story = story_for(number)
+  expect_easiest(story.square, any_theory(story, seed))
+}
+
+// Drawn theories seldom crowd a door with outlines, so here Felix bends twice near one.
+test "someone who shuns a trail that bends by their door takes the easiest way that the rules allow" {
+  set_time_limit(10m)
+  seed = each(0..120)
+  square = town.lantern_square
+  var rng = random.new(seed)
+  doors = rng.sample(square.doors, 4)
+  door = doors[0].point()
+  bends = List.filled_by(
+    2,
+    _ => Point(
+      (door.x + rng.below(1201) - 600).clamp(50, 4350),
+      (door.y + rng.below(1201) - 600).clamp(50, 2750),
+    ),
+  )
+
+  start = doors[if seed % 2 == 0 { 0 } else { 2 }]
+  points = [start.point()] + bends + [doors[3].point()]
+  felix = Trail {
+    crossing: Crossing(:felix, start.shop, doors[3].shop),
+    points,
+    broken: steps_of(points),
+  }
+
+  otto = walk(square, none, [felix], Crossing(:otto, doors[0].shop, doors[1].shop))
+  expect_easiest_after(square, none, [felix], otto)
 }
 
 // Drawn theories seldom put two people on one line, so this tries every way to do it along a wall.
