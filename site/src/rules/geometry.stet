@@ -64,7 +64,7 @@ pub fn Leg.point_at(self, part: Int, whole: Int) -> Point {
 }
 
 // Positive to the right of the leg as it's seen on the screen, negative to its left.
-fn Leg.side_of(self, point: Point) -> Int {
+pub fn Leg.side_of(self, point: Point) -> Int {
   (@to.x - @from.x) * (point.y - @from.y) - (@to.y - @from.y) * (point.x - @from.x)
 }
 
@@ -203,7 +203,7 @@ fn Leg.separates(self, other: Leg) -> Bool {
 }
 
 // Legs that only touch don't cross.
-fn Leg.crosses(self, other: Leg) -> Bool { @separates(other) and other.separates(self) }
+pub fn Leg.crosses(self, other: Leg) -> Bool { @separates(other) and other.separates(self) }
 
 // Whether this leg would go over the other if it were a hair to its own left, and to its right.
 fn Leg.passes_over(self, other: Leg) -> (Bool, Bool) {
@@ -285,6 +285,12 @@ pub fn Obstacle.blocks(self, leg: Leg) -> Bool {
     if side.side_of(leg.from) <= 0 and side.side_of(leg.to) <= 0 { return false }
   }
 
+  @is_on_both_sides_of(leg)
+}
+
+pub fn Obstacle.is_on_both_sides_of(self, leg: Leg) -> Bool {
   @corners.any(corner => leg.side_of(corner) < 0)
     and @corners.any(corner => leg.side_of(corner) > 0)
 }
+
+pub fn Obstacle.sides(self) -> List<Leg> { legs_of(@corners + @corners[..1]) }

@@ -3,6 +3,7 @@ import ./cutting { is_on }
 import ./easiest { Effort, easiest_way, is_way, total }
 import ./geometry { Leg, Length, Obstacle, Point, crossings, distance, legs_of, octagon, pace }
 import ./spans { Span, bare_length, uncovered }
+import ./threading { finer_places, way_under }
 
 pub const square_width = 44 * pace
 pub const square_height = 28 * pace
@@ -126,8 +127,30 @@ pub fn Ground.fresh_until(self, steps: [Leg], reach: Size) -> Int {
 // It's an octagon and not a circle, so that the easiest way round it turns only at known places.
 pub fn berth_of(corner: Point) -> Obstacle { octagon(corner, berth) }
 
+// An outline's corners are `berth` from its middle one way, and this far the other.
+const flank = berth_of(Point(0, 0)).corners[1].x
+
+fn keeps_out(start: Int, stop: Int, reach: Int) -> Bool {
+  min(start, stop) >= reach or max(start, stop) <= -reach
+}
+
+// This is `berth_of(corner).blocks(step)`, worked out directly, since the searches spend most of
+// their time on it.
 fn brushes(step: Leg, corner: Point) -> Bool {
-  step.is_within(berth * 5 / 4, corner) and berth_of(corner).blocks(step)
+  (x, y) = (step.from.x - corner.x, step.from.y - corner.y)
+  (to_x, to_y) = (step.to.x - corner.x, step.to.y - corner.y)
+  if keeps_out(x, to_x, berth) or keeps_out(y, to_y, berth) { return false }
+  (across, down) = ((to_x - x).abs(), (to_y - y).abs())
+  (x * to_y - y * to_x).abs() < berth * max(across, down) + flank * min(across, down)
+    and not keeps_out(x + y, to_x + to_y, berth + flank)
+    and not keeps_out(x - y, to_x - to_y, berth + flank)
+}
+
+pub fn Ground.outlines_round(self, place: Point) -> Int {
+  @corners.count(corner => {
+    (across, down) = ((place.x - corner.x).abs(), (place.y - corner.y).abs())
+    max(across, down) < berth and across + down < berth + flank
+  })
 }
 
 // Brushing past a corner of the shunned prints is as bad as hopping over them.
@@ -185,6 +208,10 @@ pub fn Ground.effort_of(self, way: [Point]) -> Int {
   }
 
   sum
+}
+
+pub fn is_in_square(point: Point) -> Bool {
+  0 <= point.x <= square_width and 0 <= point.y <= square_height
 }
 
 fn is_clear_of_walls(point: Point) -> Bool {
@@ -337,13 +364,39 @@ proof fn same_effort(
   }
 }
 
-// Both doors, and then everywhere that someone going between them may turn.
-pub fn Ground.stops_for(self, doors: Leg) -> List<Point> {
-  claim result == [doors.from, doors.to] + @turning_places() + @places_beside(doors)
+// Everywhere that someone may turn between two doors. The finer places are for threading between
+// outlines.
+pub data Places { usual: List<Point> = [], finer: List<Point> = [] }
 
-  var stops: List<Point> = [doors.from, doors.to]
-  stops.append(@turning_places() + @places_beside(doors))
-  stops
+pub fn Places.has(self, point: Point) -> Bool { @usual.has(point) or @finer.has(point) }
+
+pub fn Ground.places_between(self, doors: Leg) -> Places {
+  claim result.usual == @turning_places() + @places_beside(doors)
+  claim every place in result.usual + result.finer { not @is_shunned(place) }
+
+  Places { usual: @turning_places() + @places_beside(doors), finer: finer_places(self, doors) }
+}
+
+fn Ground.easiest_among(self, ends: Leg, places: Places) -> List<Point> {
+  claim result.size >= 2 and result[0] == ends.from and result[result.size - 1] == ends.to
+  claim every point in result { point == ends.from or point == ends.to or places.has(point) }
+  claim every other: List<Point> {
+    if goes_by(other, [ends.from, ends.to] + places.usual) {
+      @whole_effort(result) <= @whole_effort(other)
+    }
+  }
+
+  way = @easiest_by([ends.from, ends.to] + places.usual)
+  if places.finer.is_empty() or ends.from == ends.to { return way }
+
+  // The finer search isn't proved, so what it finds is checked.
+  limit = @effort_of(way)
+  threaded = way_under(self, limit, ends, places) else return way
+  is_sound = threaded.first() == ends.from
+    and threaded.last() == ends.to
+    and threaded.all(point => point == ends.from or point == ends.to or places.has(point))
+    and @effort_of(threaded) < limit
+  if is_sound { threaded } else { panic("the finer search went wrong") }
 }
 
 // The way is always planned from the same end, so that a trail doesn't show which way it was
@@ -351,17 +404,21 @@ pub fn Ground.stops_for(self, doors: Leg) -> List<Point> {
 pub fn Ground.easiest(self, from: Point, to: Point) -> List<Point> {
   claim result.size >= 2 and result[0] == from and result[result.size - 1] == to
 
-  spec places = @stops_for(Leg(from, to).undirected())
+  spec ends = Leg(from, to).undirected()
+  spec places = @places_between(ends)
   spec planned = if to < from { result.reversed() } else { result }
-  claim goes_by(planned, places)
+  claim every point in result { point == from or point == to or places.has(point) }
   claim every other: List<Point> {
-    if goes_by(other, places) { @whole_effort(planned) <= @whole_effort(other) }
+    if goes_by(other, [ends.from, ends.to] + places.usual) {
+      @whole_effort(planned) <= @whole_effort(other)
+    }
   }
 
   // Someone who stopped in shunned prints would get over them without paying for a hop.
   claim every point in result { point == from or point == to or not @is_shunned(point) }
 
-  way = @easiest_by(@stops_for(Leg(from, to).undirected()))
+  doors = Leg(from, to).undirected()
+  way = @easiest_among(doors, @places_between(doors))
   if to < from { way.reversed() } else { way }
 }
 
@@ -371,21 +428,31 @@ fn Ground.trouble(self, way: [Point]) -> Int {
 
 // What looks like one straight step can have bends that are too slight to see. A walker makes them,
 // at any of these places, to clear something by a hair, or if no other way would be easier.
-pub fn Ground.way_along(self, step: Leg, places: [Point]) -> List<Point> {
+pub fn Ground.way_along(self, step: Leg, places: Places) -> List<Point> {
   claim result.size >= 2 and result[0] == step.from and result[result.size - 1] == step.to
   claim every point in result {
     point == step.from or point == step.to or (places.has(point) and is_on(step, point))
   }
 
-  // No way takes less effort than its length, so a step along a trail needs no search.
-  (Leg { from, to }, effort) = (step.undirected(), @effort(step))
-  helpful = places.filter(it => step.holds(it) and distance(from, it) + distance(it, to) < effort)
-  bent = @easiest_by([from, to] + helpful)
+  ends = step.undirected()
+  bent = @easiest_among(ends, Places {
+    usual: @of_use_along(step, places.usual),
+    finer: @of_use_along(step, places.finer),
+  })
+
   is_walked = bent.size == 2
-    or @trouble(bent) < @trouble([from, to])
-    or @effort_of(bent) <= @effort_of(@easiest_by([from, to] + places))
+    or @trouble(bent) < @trouble([ends.from, ends.to])
+    or @effort_of(bent) <= @effort_of(@easiest_among(ends, places))
   if not is_walked { return [step.from, step.to] }
   if step.to < step.from { bent.reversed() } else { bent }
+}
+
+// No way takes less effort than its length, so a step that's all trodden has no use for any.
+fn Ground.of_use_along(self, step: Leg, places: [Point]) -> List<Point> {
+  claim every place in result { places.has(place) and is_on(step, place) }
+
+  effort = @effort(step)
+  places.filter(it => step.holds(it) and distance(step.from, it) + distance(it, step.to) < effort)
 }
 
 pub proof fn a_way_hides_its_direction(underfoot: Ground, from: Point, to: Point) {

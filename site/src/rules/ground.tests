@@ -81,3 +81,21 @@ test "going exactly over a bend is marked as one hop, and only touching it as no
     expect marks.all(mark => mark.at == Point(2400, 1000))
   }
 }
+
+type Offset = Int where -700 <= it <= 700
+
+test "a step is a near miss just when it enters the outline" (offsets: [Offset; 4]) {
+  corner = Point(2000, 1000)
+  [a, b, c, d] = offsets
+  for from in [Point(2000 + a, 1000 + b)] + berth_of(corner).corners {
+    for to in [Point(2000 + c, 1000 + d)] + berth_of(corner).corners {
+      expect brushes(Leg(from, to), corner) == berth_of(corner).blocks(Leg(from, to))
+    }
+
+    // Any step from inside an outline is a near miss, even one that heads straight out.
+    out = Leg(from, Leg(corner, from).point_at(2, 1))
+    if from != corner {
+      expect (Ground { corners: [corner] }.outlines_round(from) == 1) == brushes(out, corner)
+    }
+  }
+}

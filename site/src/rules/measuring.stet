@@ -1,7 +1,7 @@
 // Where the tape can be pegged.
 import ./evening { Trail }
 import ./geometry { Leg, Obstacle, Point, crossings, distance, legs_of, pace }
-import ./ground { berth_of, distinct, square_height, square_width }
+import ./ground { berth_of, distinct, is_in_square, square_height, square_width }
 import ./people { shuns }
 import ./solver { Evidence }
 import ./supposing { Setting }
@@ -11,10 +11,6 @@ pub fn landmarks(evidence: Evidence) -> List<Point> {
   legs = evidence.tracks.map(track => track.leg)
   doors = evidence.square.doors.map(door => door.point())
   distinct(doors + legs.flat_map(leg => [leg.from, leg.to]) + crossings(legs))
-}
-
-fn is_in_square(point: Point) -> Bool {
-  0 <= point.x <= square_width and 0 <= point.y <= square_height
 }
 
 // The corners of the solid things, of the outlines round `shunned` places, and of these trails.

@@ -1,7 +1,7 @@
 // The tape's pegs, and which of them a walker would have to turn at.
 import ./cutting { is_on }
 import ./geometry { Leg, Point, distance, legs_of }
-import ./ground { Ground }
+import ./ground { Ground, Places }
 
 // `is_trodden` is about the leg that leads to this peg. It's the player's supposition.
 pub data Peg { at: Point, is_trodden: Bool = false }
@@ -41,7 +41,7 @@ spec fn skips_only_straight_pegs(turns: [Int], pegs: [Peg]) -> Bool {
 
 // The positions of the first peg, of each that isn't on a straight stretch, and of the last. A
 // walker pays by the step, so the others would make a near miss count again, or lose a hop.
-pub fn turns_among(pegs: [Peg], underfoot: Ground, places: [Point]) -> List<Int> {
+pub fn turns_among(pegs: [Peg], underfoot: Ground, places: Places) -> List<Int> {
   claim skips_only_straight_pegs(result, pegs)
 
   var turns = List.filled_by(pegs.size, i => Int(i))
@@ -62,7 +62,7 @@ pub fn turns_among(pegs: [Peg], underfoot: Ground, places: [Point]) -> List<Int>
 
 // A peg just past a bend mustn't be taken for the bend. So the straightest goes first, and those at
 // a walker's turning places go last, starting with the one that saves least over the straight step.
-fn standing_of(middle: Point, step: Leg, underfoot: Ground, places: [Point]) -> (Bool, Int, Int) {
+fn standing_of(middle: Point, step: Leg, underfoot: Ground, places: Places) -> (Bool, Int, Int) {
   if not places.has(middle) { return (false, 0, step.offset_of(middle)) }
   saving = underfoot.effort(step) - underfoot.effort_of([step.from, middle, step.to])
   (true, saving, step.offset_of(middle))

@@ -1,5 +1,5 @@
 fn turns(way: [(Int, Int)], places: [Point] = []) -> List<Int> {
-  turns_among(pegs_at(way.map(((x, y)) => Point(x, y))), Ground {}, places)
+  turns_among(pegs_at(way.map(((x, y)) => Point(x, y))), Ground {}, Places { usual: places })
 }
 
 expect turns([]).is_empty()
@@ -34,5 +34,5 @@ test "of two pegs that could each be the bend, one where a walker might turn is 
 test "a stretch ends where the supposing does" {
   var pegs = pegs_at([Point(0, 0), Point(300, 0), Point(600, 0), Point(900, 0)])
   pegs[1].is_trodden = true
-  expect turns_among(pegs, Ground {}, []) == [0, 1, 3]
+  expect turns_among(pegs, Ground {}, Places {}) == [0, 1, 3]
 }

@@ -1,7 +1,7 @@
 // What the tape reads, for a whole way and for each of its legs.
 import ./cutting { is_on }
 import ./geometry { Leg, Point, distance, legs_of, pace }
-import ./ground { Ground, Mark, hop, in_paces }
+import ./ground { Ground, Mark, Places, hop, in_paces }
 import ./pegs { Peg, pegs_at, turns_among, way_of }
 import ./supposing { Setting }
 
@@ -61,9 +61,9 @@ pub fn measure(setting: Setting, supposed: [Peg]) -> Measure {
 }
 
 // Where the replay would let someone turn, on their way between the tape's ends.
-fn places_for(pegs: [Peg], underfoot: Ground) -> List<Point> {
-  if pegs.size < 2 { return [] }
-  underfoot.stops_for(Leg(pegs[0].at, pegs[pegs.size - 1].at).undirected())[2..]
+fn places_for(pegs: [Peg], underfoot: Ground) -> Places {
+  if pegs.size < 2 { return Places {} }
+  underfoot.places_between(Leg(pegs[0].at, pegs[pegs.size - 1].at).undirected())
 }
 
 spec fn is_on_the_way(pegs: [Peg], point: Point) -> Bool {
@@ -73,7 +73,7 @@ spec fn is_on_the_way(pegs: [Peg], point: Point) -> Bool {
 
 // The slightest bends are the walker's own to make. So none is lost along with a spare peg, and a
 // spare peg can't add one.
-fn as_walked(turns: [Peg], underfoot: Ground, places: [Point]) -> List<Peg> {
+fn as_walked(turns: [Peg], underfoot: Ground, places: Places) -> List<Peg> {
   claim result.first() == turns.first() and result.last() == turns.last()
   claim every peg in turns { result.has(peg) }
   claim every peg in result { is_on_the_way(turns, peg.at) }
@@ -125,7 +125,7 @@ fn total_of(setting: Setting, underfoot: Ground, turns: [Peg]) -> Price {
 fn read_legs(
   setting: Setting,
   underfoot: Ground,
-  places: [Point],
+  places: Places,
   pegs: [Peg],
   turns: [Int],
 ) -> List<Reading> {
@@ -147,7 +147,7 @@ fn read_legs(
 }
 
 // A straight stretch is priced as a whole, as it would be walked, and shared among its legs.
-fn read_stretch(setting: Setting, found: Ground, places: [Point], stretch: [Peg]) -> List<Reading> {
+fn read_stretch(setting: Setting, found: Ground, places: Places, stretch: [Peg]) -> List<Reading> {
   step = Leg(stretch[0].at, stretch[stretch.size - 1].at)
   walked = legs_of(found.way_along(step, places))
   is_supposed = stretch[1].is_trodden
