@@ -132,7 +132,9 @@ test "a van that's parked just before the walk is there for it" {
   tab = open_night_seven()
   click_quickly(tab, 2400.0, 1800.0)
   wait(200ms)
-  tab.click("Walk it out")
+
+  // A screen reader can press a button with no pointer or key before it.
+  if each(false, true) { tab.fire_event("Walk it out", "click") } else { tab.click("Walk it out") }
   wait(10s)
   expect tab.texts(css(".stamp small")) == ["1 walk, 0 hints"]
 }
