@@ -8,14 +8,6 @@ It's written in Stet, whose pages are experimental, and has only been tried in C
     stet test
     stet prove
 
-## Open questions
-
-The spec doesn't settle these.
-
-- **Should a bend that's too slight to see count for a near miss?** Any bend does. In 28 of 40,000 drawn wrong theories, one of a degree or so sent Pip or Otto a longer way, by up to 19 paces. The alternative is a least angle.
-- **Should a near miss count twice for someone who turns during it?** It does, and the Rules dialog says so. That's in no real trail, and in one hint's figure, on night 8.
-- **Should "Measure it" know who really walked the trail?** It doesn't, since rule 6 says that the tape gives nothing away. So on a blank notebook it measures as Nobody, unless the hint names Pip or Otto.
-
 ## Playing
 
 - **Ask** the shopkeepers who have speech bubbles. Their remarks go in the notebook.
@@ -31,7 +23,7 @@ Nine written nights bring in a child, two brothers and the van. "More…" has 31
 1. **Walkers follow their habits.** Each crosses once, by the easiest way. A trodden pace counts half. Pip shuns everyone's prints, and Otto shuns Felix's: they never walk along them, and count 20 paces for each hop over them and each pass within about three paces of a place where they bend, meet or end, but for their own doors. Nobody walks through the fountain, the kiosk or the van.
    - A trail along a wall is like any other. It can be joined or left anywhere, even at somebody else's door, and passing a door isn't using it. Off a trail, nobody turns right against a wall.
    - A straight stretch that's partly on a trail counts half for that part. One that's partly along shunned prints isn't allowed, and nor is one that's still in them a pace after leaving a door.
-   - A near miss counts twice for someone who turns during it. Going exactly over a bend in shunned prints is a hop too, but passing their very end, as on a doorstep, is only a near miss.
+   - Any bend makes a near miss, however slight, and each turn during a near miss counts it once more. Going exactly over a bend in shunned prints is a hop too, but passing their very end, as on a doorstep, is only a near miss.
 2. **The replay obeys the same rules as the real evening.**
 3. **Each night has exactly one answer, which reasoning can reach.** The picture shows where people walked and how many they were, but not who or which way. Shopkeepers never lie.
 4. **A hint points to a bend, and explains what it proves.** If its dashed way treads in shunned prints, it says so, and doesn't price that.
@@ -47,7 +39,7 @@ Nine written nights bring in a child, two brothers and the van. "More…" has 31
    - A click within half a pace of a corner of a solid thing, an outline or a drawn trail pegs the nearest such corner, unless it's on a peg's ring whose middle is nearer. The arrows move the newest peg half a pace, or as far as the wall.
    - Any other click within half a pace of a ticked trail that the person doesn't shun pegs the middle of the nearest such trail. Failing that, one within a pace of a track in the picture pegs the track's middle.
    - "Measure it" takes out the tape with everything ticked, keeps the dashed way, and pegs the ringed trail at its doors and bends. With the answer in the notebook, that press and one untick give all of the hint's figures.
-   - It measures as the person whom the hint names, who is Pip or Otto. If it names nobody, that's whoever has the trail's two doors in the notebook, either way round, and the earliest if there are several. Failing that, it's Nobody.
+   - It measures as the person whom the hint names, who is Pip or Otto. If it names nobody, that's whoever has the trail's two doors in the notebook, either way round, and the earliest if there are several. Failing that, it's Nobody. It never knows who really walked.
    - "Untick to check" goes beside the van's box, or beside the first box whose trail has the other trail's two doors, and is Felix's if the hint says so. It follows the notebook, and stays until "Start again" or until the tape is put away.
 6. **The tape gives nothing away, and changes nothing.** What it shows comes only from the picture, the notebook and a hint that's showing, and neither a kept dashed way nor the pegs of "Measure it" tell which way the trail was walked. Measuring never changes the theory, and is neither a walk nor a hint. Putting the tape away, or changing night, forgets the pegs, the kept way, the ticks and who was measuring.
 7. **Each night has its own title, which gives nothing away,** and an ending about who went where.

@@ -148,10 +148,10 @@ test "the rules open and close" {
 }
 
 // Night 8's last hint counts a near miss twice, and on night 9 Pip sets out from Felix's door.
-test "the rules say when a near miss counts twice, and when it doesn't count" {
+test "the rules say when a near miss counts again, and when it doesn't count" {
   tab = open_tab("/")
   tab.click("Rules")
-  expect tab.has_text(css(".handbook"), "counts twice for someone who turns during it")
+  expect tab.has_text(css(".handbook"), "Each turn during a near miss counts it once more.")
   expect tab.has_text(css(".handbook"), "other than the walker's own doors")
 }
 

@@ -24,7 +24,7 @@ pub view Handbook() {
         "Each person crossed once, from one door to another, and one at a time. A trodden pace is half as hard as a fresh one, however many have trodden it. So a bend onto a trail proves that the trail was already there. Nobody turns right against a wall, unless a trail runs there."
       </Lesson>
       <Lesson title="Some prints are shunned" earlier="M35 4L60 42L85 4" later="M5 30L60 62L115 30">
-        "Pip shuns everyone's, and Otto shuns Felix's. They never walk along those prints. Hopping over them feels like 20 more paces, and so does each near miss: passing within about three paces of a place where they bend, meet or end, other than the walker's own doors. A near miss counts twice for someone who turns during it. Trails that run together take just one hop."
+        "Pip shuns everyone's, and Otto shuns Felix's. They never walk along those prints. Hopping over them feels like 20 more paces, and so does each near miss: passing within about three paces of a place where they bend, meet or end, other than the walker's own doors. Each turn during a near miss counts it once more. Trails that run together take just one hop."
       </Lesson>
       <Lesson
         title="Solid things are walked round"

@@ -61,6 +61,13 @@ test "both legs at a turn against any wall lose their figures, but not for Nobod
   expect along(as_answered(1, :bruno), [way[0], way[1], inside, way[3]]).total is :paid(_, _)
 }
 
+// Each way goes through the Florist's outline once, and touches no other.
+test "each turn during a near miss counts it once more" {
+  (turns, misses) = each(([(3500, 200)].list(), 2), ([(3500, 200), (3700, 200)].list(), 3))
+  total = along(as_answered(4, :pip), [(3000, 400)] + turns + [(4200, 400)]).total
+  expect total.marks().count(mark => mark.upset == :near_miss) == misses
+}
+
 test "a way may start on a wall, keep along it and end on it" {
   expect shown(along(as_answered(1, :bruno), [(100, 0), (600, 0), (1900, 0)])) == ["5.0", "13.0"]
 }
