@@ -146,11 +146,14 @@ fn brushes(step: Leg, corner: Point) -> Bool {
     and not keeps_out(x - y, to_x - to_y, berth + flank)
 }
 
-pub fn Ground.outlines_round(self, place: Point) -> Int {
-  @corners.count(corner => {
-    (across, down) = ((place.x - corner.x).abs(), (place.y - corner.y).abs())
-    max(across, down) < berth and across + down < berth + flank
-  })
+fn is_in_outline(place: Point, corner: Point) -> Bool {
+  (across, down) = ((place.x - corner.x).abs(), (place.y - corner.y).abs())
+  max(across, down) < berth and across + down < berth + flank
+}
+
+// No way between these two places can avoid a near miss for an outline that either is inside.
+pub fn Ground.least_misses(self, from: Point, to: Point) -> Int {
+  @corners.count(corner => is_in_outline(from, corner) or is_in_outline(to, corner))
 }
 
 // Brushing past a corner of the shunned prints is as bad as hopping over them.

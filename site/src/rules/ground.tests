@@ -94,8 +94,6 @@ test "a step is a near miss just when it enters the outline" (offsets: [Offset; 
 
     // Any step from inside an outline is a near miss, even one that heads straight out.
     out = Leg(from, Leg(corner, from).point_at(2, 1))
-    if from != corner {
-      expect (Ground { corners: [corner] }.outlines_round(from) == 1) == brushes(out, corner)
-    }
+    if from != corner { expect is_in_outline(from, corner) == brushes(out, corner) }
   }
 }

@@ -93,13 +93,14 @@ pub fn way_under(underfoot: Ground, limit: Int, ends: Leg, places: Places) -> Li
   tolls = ([ends.to] + places.usual).map(at => (at, 0)) + places.finer.map(at => (at, least_saving))
   var open = tolls.filter_map(((at, toll)) => {
     if rate * (distance(ends.from, at) + distance(at, ends.to)) >= limit { return none }
-    misses = hop * underfoot.outlines_round(at)
-    left = if at == ends.to { 0 } else { misses + rate * distance(at, ends.to) }
+    misses = hop * underfoot.least_misses(at, at)
+    rest = hop * underfoot.least_misses(at, ends.to) + rate * distance(at, ends.to)
+    left = if at == ends.to { 0 } else { rest }
     Stop { at, misses, toll, left, spent: limit - left }
   })
 
   start = ends.from
-  var here = Stop { at: start, misses: hop * underfoot.outlines_round(start), way: [start] }
+  var here = Stop { at: start, misses: hop * underfoot.least_misses(start, start), way: [start] }
   while here.at != ends.to {
     var likeliest: Int? = none, least = limit
     for i, edit next in open {
