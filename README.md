@@ -49,7 +49,8 @@ Nine written nights bring in a child, two brothers and the van. "More…" has 31
 
 These hold for every input, on calls that return. It isn't proved that the code never panics, or that its loops end. The proofs are about the rules, so how the page takes clicks and shows the answers is only tested. So is the geometry beneath them: lengths, angles, and whether a point is on a line. Rules 3, 7 and 8 aren't proved at all.
 
-- **Rule 1.** A trail joins its walker's two doors, and is the easiest way that turns only at a listed set of places. **It isn't proved to be the easiest of all ways,** and in the replay of a wrong theory Pip or Otto can miss a much easier one (see REVIEWS.md).
+- **Rule 1.** A trail joins its walker's two doors, and is at least as easy as every way that turns only at a listed set of places. **It isn't proved to be the easiest of all ways.**
+  - Pip and Otto also search a finer set of places, to thread between outlines. That search is only tested, but each way that it finds is checked to be easier.
   - Over the same snow, a trail is the same whichever way it's walked. It never turns in prints that are listed as shunned, and only Pip, or Otto after Felix, has any.
   - A straight step that's allowed counts half for the parts that are found to be trodden, in full for the rest, and 20 paces for each hop or near miss. A step that lies wholly on one listed stretch of trodden snow counts half, and one that only crosses trails counts in full.
   - Only tested: listing the turning places and the trodden and shunned prints; finding the trodden parts of any other step; spotting a hop or a near miss; and that nobody walks through something solid or along shunned prints.
@@ -60,14 +61,14 @@ These hold for every input, on calls that return. It isn't proved that the code 
   - Only tested: whether half a theory is said to fit so far, which stretches are marked red or dashed, and that nobody is counted twice on a stretch.
 - **Rule 4.** If the night has any hints, you get one of them, whatever your theory. Its ring is where the trail turns by 15° or more, and where the dashed way doesn't turn.
   - The dashed way joins the same doors, and is the way that the walker would choose without the bend's cause. The figures are the efforts of those two ways. The bend loses without its cause, and wins with it.
-  - While any hint is found to be unexplained, you get one that is. Telling whether a notebook agrees with a hint's words is only tested.
+  - While any hint is found to be unexplained, you only get such hints. Telling whether a theory explains a hint is only tested.
   - Only tested: taking the cause out of the snow, a hint's words, and that its conclusion follows.
 - **Rule 5.** A person finds the replay's trails for the rows above theirs that have both doors, less just those that are unticked. Their snow comes from the function that the replay uses, with the doors at the way's ends as their own.
-  - For a person, the tape passes over some pegs that are within a twenty-fifth of a pace of a straight line, and gives the replay's own sum for the way through the rest. There's a total exactly when each step of that way is allowed, and it doesn't turn in shunned prints, or against a wall off a trail. A step has as many marks as it has hops and near misses.
-  - **It isn't proved that the tape gives a replayed trail the figure that its walker paid.** Passing over a very slight bend can change the total, and with a wrong theory it can double it (see REVIEWS.md).
-  - A click on the snow within half a pace of a listed corner pegs the nearest. Any other that's within half a pace of a ticked trail that the person doesn't shun pegs the nearest place on such a trail. The arrows move a peg exactly half a pace where there's room, and never out of the square.
+  - For a person, the tape passes over some pegs that are within a twenty-fifth of a pace of a straight line, and gives the replay's own sum for a way through the rest, which turns nowhere else but as near to those lines. There's a total exactly when each step of that way is allowed, and it doesn't turn in shunned prints, or against a wall off a trail. A step has as many marks as it has hops and near misses.
+  - **It isn't proved that the tape gives a replayed trail the figure that its walker paid.** Nor is it proved that an extra peg changes no total. Both are tested.
+  - A click on the snow within half a pace of a listed corner pegs the nearest. Any other that's within half a pace of a ticked trail that the person doesn't shun pegs the middle of the nearest such trail. The arrows move a peg exactly half a pace where there's room, and never out of the square.
   - For a hint about a swerve, "Measure it" picks the walker who swerved. For any other, it picks someone whose row has the trail's two doors, and Nobody just when no row has. It marks the van's box just when the hint is about the van and one is parked, and a person's box only if their trail has the other trail's doors.
-  - Only tested: which pegs are passed over, the legs' labels, Nobody's figures, which reason is given, which way is called easier, where marks go, listing the corners, and clicks on a ring. For "Measure it": laying out the tape, choosing among several rows, and that a person's box is marked when there is one.
+  - Only tested: which pegs are passed over, which slight bends are made, the legs' labels, Nobody's figures, which reason is given, which way is called easier, where marks go, listing the corners, and clicks on a ring. For "Measure it": laying out the tape, choosing among several rows, and that a person's box is marked when there is one.
 - **Rule 6.** A kept dashed way and the pegs of "Measure it" are put in the same order whichever way the trail was walked. Two hints of the same kind about the same doors get the same walker and the same box, whoever really walked and whichever way, unless they're about different people's swerves. The rest of the rule is only tested.
 - **The notebook.** Nobody has the same door at both ends. Choosing a door from a list changes no other door, and clicking one loses no other unless it starts that walk over. Reordering loses nobody and changes no doors.
 
@@ -84,8 +85,10 @@ These hold for every input, on calls that return. It isn't proved that the code 
   - **On the real evenings and 1,000 drawn theories,** the model finds the same corners, and the same effort to a tenth of a pace for the steps that were walked and for others drawn at random. Under a tenth of those steps are left out, because they or the shunned trails come within a hair of other prints, or they skirt a near miss.
   - **On all 40 real evenings,** letting them also turn at any whole pace of the open square saves nobody a quarter of a pace.
   - **In replays of wrong theories,** the model may turn there and at every quarter of a pace of a trail. That saves nobody a quarter of a pace, or a third if they have prints to shun. The tests try 160 drawn theories, and every pair of walks along a wall.
-  - **There are rare exceptions,** when Pip is hemmed in by several trails. One run of 10,000 drawn theories had three. Two were under a pace. In the third the model saved 13 paces, by a last step so close to shunned prints that the game bars it.
-- **Rule 5, on all 40 nights.** The tape gives every figure of all 170 hints exactly, pegged from either end, and prices each trail of the real evenings and 400 drawn theories as its walker did. On drawn ways between doors, the model gives each leg the same figure, hops and near misses, leaving out under a fifth that come within a hair of something. Extra pegs at crossings, forks and drawn places change no total, if they're over a tenth of a pace from a bend, and the labels add up to it.
+  - **Where outlines crowd them,** Pip and Otto miss by no more than half a pace. The tests try over 100 trails that bend by a door, and ten hard theories.
+  - **The largest miss that's known is 4.9 paces.** A search outside the tests tried 250,000 drawn theories for the nights with Pip or Otto, with turns anywhere in the snow. It found seven misses of over a pace. The worst is on night 9, with the van at 22, 6, and Bruno: Record Shop to Metro; Celeste: Pharmacy to Record Shop; Ada: Pharmacy to Metro; Felix: Pharmacy to Record Shop; Otto: Record Shop to Pharmacy; Pip: Pharmacy to Record Shop. Pip pays 56.9, and could squeeze between two trails by turning at 24.12, 1.12 and 28.62, 5.62.
+- **Rule 5, on all 40 nights.** The tape gives every figure of all 170 hints exactly, pegged from either end, and prices each trail of the real evenings and 400 drawn theories as its walker did. So it does in 200 drawn snows that are made for bends too slight to see. On drawn ways between doors, the model gives each leg the same figure, hops and near misses, leaving out under a fifth that come within a hair of something. Extra pegs at crossings, forks and drawn places change no total, even on a way that skirts a corner, if they're over a tenth of a pace from a bend, and the labels add up to it.
+  - **In 200 drawn theories,** the tape between two clicks beside a trail reads as trodden, unless another trail is as near.
   - **"Measure it"** is pressed on the page for all 170 hints, and with one untick the desk shows each figure in the hint's words.
   - **At each half pace of the walls,** the tape refuses just the turns that the model does, on the real evenings and 40 drawn theories, with any one trail unticked. That leaves out places within a hair of a trail's edge. On the real evenings, a way with one turn, at any half pace of a wall, saves nobody a quarter of a pace.
 - **Rules 6 and 7.** Two nights with different answers show the same tape for the same notebook, and using each of the tape's controls leaves the saved notes as they were. No two nights share a title or an ending. An invented night's title names no person or shop, and its ending has everyone in order, with their doors.
@@ -96,7 +99,7 @@ These hold for every input, on calls that return. It isn't proved that the code 
 
 | | |
 |-|-|
-| site/src/rules | The rules, with no vars or views. Start at ground.stet, evening.stet and clues.stet, and for the tape at pricing.stet |
+| site/src/rules | The rules, with no vars or views. Start at ground.stet, evening.stet and clues.stet, for Pip's and Otto's finer search at threading.stet, and for the tape at pricing.stet |
 | site/src/state | What the page remembers |
 | site/src/scene | The picture, and the marks on it |
 | site/src/desk | The notebook and the tools |
