@@ -1,7 +1,24 @@
 import test_tabs { css, open_tab, wait }
-import ./helpers { give_doors, headline }
+import ./helpers { give_doors, headline, move_up, walk_out }
 
 with test_tabs
+
+test "the first night goes as README.md shows it" {
+  tab = open_tab("/")
+  for keeper in ["Mrs Lin", "Mrs Kowal"] { tab.click("Talk to {keeper}") }
+  expect tab.texts(css(".fact"))
+    == ["Ada set out from the Noodle Bar.", "Nobody set out from the Laundry."]
+  give_doors(tab, "Ada", "Noodle Bar", "Record Shop")
+  give_doors(tab, "Bruno", "Metro", "Laundry")
+  walk_out(tab)
+  expect headline(tab) == "That evening would have left different tracks."
+  tab.click("Hint")
+  expect headline(tab) == "The Noodle Bar–Record Shop trail came after the Metro–Laundry trail."
+  move_up(tab, "Bruno")
+  walk_out(tab)
+  expect headline(tab) == "That's just how it happened."
+  expect tab.texts(css(".stamp small")) == ["2 walks, 1 hint"]
+}
 
 test "the first night shows five tracks, one of them walked twice" {
   tab = open_tab("/")

@@ -3,7 +3,7 @@ import random
 import ./calendar { last_night, story_for }
 import ./evening { Crossing, Evening, Trail, Van, ground_for, parking_places, play, walk }
 import ./geometry { Leg, Point }
-import ./ground { Ground }
+import ./ground { Ground, in_paces }
 import ./hints { reasoning }
 import ./model { Snow, blur, gap, is_slanting, point_along, steps_of }
 import ./night { Night }
@@ -147,6 +147,25 @@ test "Pip and Otto take the easiest way even when they're hemmed in" {
   [some(paid), some(least)] =
     [own, rival].map(way => snow.effort_of(way)) else panic("the rules don't allow these ways")
   expect paid <= least + threading_slack
+}
+
+test "the largest miss that's known is the one in README.md" {
+  crossings = [
+    Crossing(:bruno, :records, :metro), Crossing(:celeste, :pharmacy, :records),
+    Crossing(:ada, :pharmacy, :metro), Crossing(:felix, :pharmacy, :records),
+    Crossing(:otto, :records, :pharmacy), Crossing(:pip, :pharmacy, :records),
+  ]
+  (square, van) = (story_for(9).square, Van { column: 11, row: 3 })
+  trails = play(square, Evening { crossings, van })
+  (otto, pip) = (trails[4].points, trails[5].points)
+  expect otto[1..otto.size - 1] == [Point(2950, 227), Point(2773, 50)]
+  expect in_paces(ground_for(square, van, trails[..4], crossings[4]).effort_of(otto)) == "34.6"
+
+  underfoot = ground_for(square, van, trails[..5], crossings[5])
+  expect pip[1..pip.size - 1] == [Point(1750, 350), Point(1750, 850), Point(3155, 2382)]
+  expect in_paces(underfoot.effort_of(pip)) == "56.9"
+  squeezed = [Point(2200, 0), Point(2412, 112), Point(2862, 562), Point(3500, 2800)]
+  expect in_paces(underfoot.effort_of(squeezed)) == "52.0"
 }
 
 // Drawn theories seldom crowd a door with outlines, so here Felix bends twice near one.

@@ -1,5 +1,6 @@
 import test_tabs { BoundingBox, BrowserTab, css, open_blank_tab, open_tab, wait }
-import ../helpers { give_doors, totals, walk_out, write_rows }
+import ../helpers { click_snow, give_doors, headline, totals, walk_out, write_rows }
+import ../rules/calendar { story_for }
 import ../rules/town { Shop }
 
 with test_tabs
@@ -137,6 +138,35 @@ test "a van that's parked just before the walk is there for it" {
   if each(false, true) { tab.fire_event("Walk it out", "click") } else { tab.click("Walk it out") }
   wait(10s)
   expect tab.texts(css(".stamp small")) == ["1 walk, 0 hints"]
+}
+
+test "a click that's still waiting parks the van before the page is reloaded" {
+  tab = open_tab("/")
+  tab.click("Night 7")
+  click_quickly(tab, 2400.0, 1800.0)
+  tab.reload()
+  expect tab.texts(css(".van-row span")) == ["24 across, 18 down"]
+}
+
+test "a key that's held down through a double click doesn't make its first half count" {
+  tab = open_tab("/")
+  tab.click("Night 7")
+  tab.key_down("a")
+  click_quickly(tab, 3300.0, 900.0)
+  tab.key_repeat("a")
+  click_quickly(tab, 3300.0, 900.0)
+  wait(1s)
+  expect tab.is_enabled("Zoom out") and tab.count(css(".van")) == 0
+}
+
+test "a click on the snow leaves a solved night's van and its ending alone" {
+  set_time_limit(2m)
+  tab = open_night_seven()
+  click_snow(tab, 24.0, 18.0)
+  walk_out(tab)
+  click_snow(tab, 10.0, 8.0)
+  expect tab.texts(css(".van-row span")) == ["24 across, 18 down"]
+  expect headline(tab) == "That's just how it happened." and tab.is_visible(story_for(7).ending)
 }
 
 // `press` goes by where a control is, as a hand does, even if it's disabled until the click counts.

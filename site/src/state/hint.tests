@@ -1,5 +1,5 @@
 import test_tabs { css, open_tab }
-import ../helpers { give_doors, headline, solve_first_night, walk_out, write_rows }
+import ../helpers { give_doors, headline, move_up, solve_first_night, walk_out, write_rows }
 import ../rules/calendar { last_night, story_for }
 import ../rules/geometry { Point }
 import ../rules/hints { conclusion, reasoning }
@@ -68,6 +68,22 @@ test "with Felix on the wrong trail, the only hint is the one that names him" {
 
   tab.click("Not Felix?")
   tab.click("Trade trails with Bruno")
+  walk_out(tab)
+  expect tab.texts(css(".stamp small")) == ["1 walk, 1 hint"]
+}
+
+// The replay doesn't make Pip's swerve either, but the notebook has her in the right place.
+test "a bend that's missing only because of another mistake waits for that one's hint" {
+  set_time_limit(2m)
+  tab = open_tab("/")
+  tab.click("Night 4")
+  write_rows(tab, ["Celeste: Café to Hotel", "Dov: Florist to Baths", "Pip: Cinema to Pawnshop"])
+  for _ in 0..3 {
+    tab.click("Hint")
+    expect headline(tab) == "The Hotel–Café trail came after the Florist–Baths trail."
+  }
+
+  move_up(tab, "Dov")
   walk_out(tab)
   expect tab.texts(css(".stamp small")) == ["1 walk, 1 hint"]
 }

@@ -40,6 +40,23 @@ test "the tape shows that Ada's detour pays only if its middle was trodden" {
   expect tab.count(css(".reading")) == 0
 }
 
+test "one leg of a straight way can be supposed trodden, but only for Nobody" {
+  tab = open_tab("/")
+  tab.click("Tape")
+  peg_all(tab, [(0, 12), (12, 13), (29, 15), (44, 17)])
+  tie: List<Text> = [
+    "The tape's way ties with the straight way.",
+    "Tape: 44.3 paces.",
+    "Straight: 44.3 paces.",
+  ]
+  expect desk(tab) == tie
+  tab.click(css(".reading b", text: "17.1"))
+  expect labels(tab) == "12.1, fresh, 8.6, trodden, 15.1, fresh"
+  expect desk(tab) == ["The tape's way is easier.", "Tape: 35.7 paces.", "Straight: 44.3 paces."]
+  tab.type("Measure as", "Ada")
+  expect desk(tab) == tie
+}
+
 test "the tape can be pegged in open snow, even zoomed in, but not on a roof" {
   tab = open_tab("/")
 
@@ -138,6 +155,14 @@ test "Pip may peg a crossing on her way, but can't turn there" {
   expect desk(tab)[..2]
     == ["The tape's way can't be walked.", "Tape: no total, since it turns in shunned prints."]
   expect labels(tab) == "it turns in shunned prints, it turns in shunned prints"
+}
+
+test "the desk gives a turn in shunned prints as its reason, even after a turn against a wall" {
+  tab = measure_as_pip()
+  peg_all(tab, [(44, 11), (7, 0), (17, 8), (21, 0)])
+  expect labels(tab)
+    == "it turns against a wall, it turns against a wall, it turns in shunned prints"
+  expect desk(tab)[1] == "Tape: no total, since it turns in shunned prints."
 }
 
 test "Pip can't turn against a wall, so she had no easier way on night 11" {
