@@ -3,7 +3,7 @@ import test_tabs { BrowserTab, css, open_tab }
 import ../helpers { ask_until, desk, give_doors, headline, totals, walk_out }
 import ../rules/calendar { NightNumber, last_night, story_for }
 import ../rules/night { Night }
-import ../rules/supposing { written_down }
+import ../rules/samples { written_down }
 
 with test_tabs
 

@@ -2,7 +2,7 @@ import ./calendar { NightNumber, last_night, story_for }
 import ./evening { Crossing, Van }
 import ./hints { conclusion }
 import ./night { Night }
-import ./supposing { written_down }
+import ./samples { written_down }
 
 fn clue_that_says(number: NightNumber, words: Str) -> Clue {
   puzzle = Night(story_for(number))

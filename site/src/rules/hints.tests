@@ -1,5 +1,5 @@
 import ./calendar { last_night, story_for }
-import ./rulebook { any_theory }
+import ./samples { drawn_evening }
 import ./stories { written }
 
 fn conclusions(number: Int, proposed: Evening) -> List<Text> {
@@ -72,7 +72,7 @@ fn near_answers(story: night.Story) -> List<Evening> {
       var traded = copy story.answer
       traded.crossings[i].walker = other.walker
       traded.crossings[j].walker = one.walker
-      drawn = any_theory(story, found.size)
+      drawn = drawn_evening(story, found.size)
       var (swapped, astray) = (copy traded, copy traded)
       swapped.crossings.swap(i, (j + 1) % traded.crossings.size)
       astray.crossings[j] = Crossing { ..drawn.crossings[0], walker: one.walker }

@@ -4,8 +4,7 @@ import ./model { gap, gap_to, point_along }
 import ./night { Night }
 import ./pegs { pegs_at }
 import ./pricing { measure }
-import ./rulebook { any_theory }
-import ./supposing { written_down }
+import ./samples { drawn_evening, written_down }
 import ./town { lantern_square }
 import ./tracks { Track }
 
@@ -59,7 +58,7 @@ test "in any theory, the tape between two clicks on a trail that a person may us
   number = each(1..=last_night)
   (story, evidence) = (story_for(number), Night(story_for(number)).evidence)
   var rng = random.new(number), compared = 0
-  for proposed in List.filled_by(5, i => any_theory(story, 1000 * number + i)) {
+  for proposed in List.filled_by(5, i => drawn_evening(story, 1000 * number + i)) {
     for crossing in proposed.crossings.filter(it => it.walker.is_ordinary()) {
       setting = Setting(story.square, written_down(proposed), crossing.walker)
       legs = model.legs_in(setting.trails)

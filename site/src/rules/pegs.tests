@@ -1,5 +1,7 @@
+import ./samples { points_at }
+
 fn turns(way: [(Int, Int)], places: [Point] = []) -> List<Int> {
-  turns_among(pegs_at(way.map(((x, y)) => Point(x, y))), Ground {}, Places { usual: places })
+  turns_among(pegs_at(points_at(way)), Ground {}, Places { usual: places })
 }
 
 expect turns([]).is_empty()

@@ -1,13 +1,13 @@
 import random
 import ./calendar { last_night, story_for }
-import ./evening { Crossing, Evening, Trail, ground_for, play }
+import ./evening { Crossing, Trail, ground_for, play }
 import ./geometry { Point, crossings }
 import ./measuring { landmarks }
 import ./model { Snow, is_slanting, steps_of }
 import ./night { Night }
 import ./people { Person }
-import ./rulebook { any_theory }
-import ./supposing { Omission, written_down }
+import ./samples { drawn_evening, points_at, written_down }
+import ./supposing { Omission }
 import ./clues
 import ./town
 
@@ -17,7 +17,7 @@ fn as_answered(number: calendar.NightNumber, walker: Person?) -> Setting {
 }
 
 fn along(setting: Setting, way: [(Int, Int)]) -> Measure {
-  measure(setting, pegs_at(way.map(((x, y)) => Point(x, y))))
+  measure(setting, pegs_at(points_at(way)))
 }
 
 fn effort_in(price: Price) -> Int {
@@ -114,7 +114,7 @@ test "a trail reads the same from either end, even a hair from another" {
 
 // The places where someone turns who follows these pegs.
 fn turns_on(underfoot: Ground, way: [(Int, Int)]) -> List<(Int, Int)> {
-  pegs = pegs_at(way.map(((x, y)) => Point(x, y)))
+  pegs = pegs_at(points_at(way))
   places = places_for(pegs, underfoot)
   walked =
     as_walked(turns_among(pegs, underfoot, places).map(turn => pegs[turn]), underfoot, places)
@@ -149,37 +149,6 @@ test "stopping on shunned prints doesn't clear them" {
   expect turns_on(Ground { trodden: prints, shunned: prints }, way).is_empty()
 }
 
-// What the last person pays in the replay of these rows, and what the tape reads for another way.
-fn paid_and_taped(proposed: Evening, way: [(Int, Int)]) -> (Int, Int) {
-  var trails = play(town.lantern_square, proposed)
-  last = trails.pop() else panic("somebody has to cross")
-  setting = Setting(town.lantern_square, written_down(proposed), last.crossing.walker)
-  paid = ground_for(town.lantern_square, proposed.van, trails, last.crossing).effort_of(last.points)
-  (paid, effort_in(along(setting, way).total))
-}
-
-test "Otto turns in open snow if that saves him a hop" {
-  crossings = [
-    Crossing(:bruno, :metro, :pharmacy), Crossing(:ada, :barber, :bakery),
-    Crossing(:felix, :barber, :pharmacy), Crossing(:otto, :pharmacy, :bakery),
-  ]
-  (paid, taped) = paid_and_taped(Evening { crossings }, [(2200, 0), (1700, 150), (700, 2800)])
-  expect in_paces(taped) == "53.6" and paid <= taped
-}
-
-test "Pip slips between an outline and the wall if that saves her two near misses" {
-  crossings = [
-    Crossing(:bruno, :pharmacy, :laundry), Crossing(:felix, :laundry, :metro),
-    Crossing(:otto, :pharmacy, :barber), Crossing(:celeste, :bakery, :pharmacy),
-    Crossing(:pip, :pharmacy, :bakery),
-  ]
-  (paid, taped) = paid_and_taped(Evening { crossings, van: evening.Van { column: 10, row: 4 } }, [
-    (2200, 0), (1825, 20), (1427, 250), (1250, 427), (700, 2800),
-  ])
-
-  expect in_paces(taped) == "95.2" and paid <= taped
-}
-
 test "ways tie just when their figures match" {
   expect compare(:paid(3991, []), :paid(4009, [])) == :tie
   expect compare(:paid(4009, []), :paid(4011, [])) == :first
@@ -193,7 +162,8 @@ test "the tape prices everyone's trail just as they did in the replay" {
   set_time_limit(5m)
   number = each(1..=last_night)
   story = story_for(number)
-  for proposed in [story.answer] + List.filled_by(10, i => any_theory(story, 1000 * number + i)) {
+  for proposed in [story.answer]
+      + List.filled_by(10, i => drawn_evening(story, 1000 * number + i)) {
     trails = play(story.square, proposed)
     for i, trail in trails {
       setting = Setting {
@@ -245,7 +215,7 @@ test "between any two doors, the model gives each leg the same figure, hops and 
   number = each(1..=last_night)
   story = story_for(number)
   var rng = random.new(number), drawn = 0, compared = 0
-  for proposed in [story.answer, any_theory(story, number), any_theory(story, 100 + number)] {
+  for proposed in [story.answer, drawn_evening(story, number), drawn_evening(story, 100 + number)] {
     for crossing in proposed.crossings {
       setting = Setting(story.square, written_down(proposed), crossing.walker)
       for _ in 0..10 {
@@ -287,7 +257,7 @@ test "at each half pace of the walls, the tape refuses just the turns that the m
   set_time_limit(5m)
   number = each(1..=last_night)
   story = story_for(number)
-  for proposed in [story.answer, any_theory(story, number)] {
+  for proposed in [story.answer, drawn_evening(story, number)] {
     for trail in play(story.square, proposed) {
       setting = Setting(story.square, written_down(proposed), trail.crossing.walker)
       for left_out in [none] + setting.trails.map(it => some(it.crossing)) {

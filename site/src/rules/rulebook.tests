@@ -1,13 +1,17 @@
 // Checks walks and hints against the plain model of the rules that's in model.tests.
 import random
 import ./calendar { last_night, story_for }
-import ./evening { Crossing, Evening, Trail, Van, ground_for, parking_places, play, walk }
+import ./evening { Crossing, Evening, Trail, Van, ground_for, play, walk }
 import ./geometry { Leg, Point }
 import ./ground { Ground, in_paces }
 import ./hints { reasoning }
 import ./model { Snow, blur, gap, is_slanting, point_along, steps_of }
 import ./night { Night }
+import ./pegs { pegs_at }
 import ./people { Person }
+import ./pricing { measure }
+import ./samples { drawn_evening, points_at, written_down }
+import ./supposing { Setting }
 import ./town { Square }
 
 type Across = Int where 0 <= it <= 4400
@@ -90,19 +94,6 @@ fn expect_easiest(square: Square, proposed: Evening) {
   }
 }
 
-// Anything that a player could enter for this night: any order, any doors and any parking place.
-pub fn any_theory(story: night.Story, seed: Int) -> Evening {
-  var rng = random.new(seed), crossings = List<Crossing>()
-  for real in story.answer.crossings {
-    doors = rng.sample(story.square.doors, 2)
-    crossings.push(Crossing(real.walker, doors[0].shop, doors[1].shop))
-  }
-
-  rng.shuffle(edit crossings)
-  van = rng.sample(parking_places(), 1)[0]
-  Evening { crossings, van: story.answer.van.map(_ => van) }
-}
-
 test "on every real evening, everyone takes the easiest way that the rules allow" {
   set_time_limit(5m)
   story = story_for(each(1..=last_night))
@@ -113,7 +104,39 @@ test "in any theory, everyone takes the easiest way that the rules allow" {
   set_time_limit(15m)
   seed = each(0..4 * last_night)
   story = story_for(seed % last_night + 1)
-  expect_easiest(story.square, any_theory(story, seed))
+  expect_easiest(story.square, drawn_evening(story, seed))
+}
+
+// What the last person pays in the replay of these rows, and what the tape reads for another way.
+fn paid_and_taped(proposed: Evening, way: [(Int, Int)]) -> (Int, Int) {
+  var trails = play(town.lantern_square, proposed)
+  last = trails.pop() else panic("somebody has to cross")
+  setting = Setting(town.lantern_square, written_down(proposed), last.crossing.walker)
+  paid = ground_for(town.lantern_square, proposed.van, trails, last.crossing).effort_of(last.points)
+  :paid(taped, _) = measure(setting, pegs_at(points_at(way))).total else panic("the way is barred")
+  (paid, taped)
+}
+
+test "Otto turns in open snow if that saves him a hop" {
+  crossings = [
+    Crossing(:bruno, :metro, :pharmacy), Crossing(:ada, :barber, :bakery),
+    Crossing(:felix, :barber, :pharmacy), Crossing(:otto, :pharmacy, :bakery),
+  ]
+  (paid, taped) = paid_and_taped(Evening { crossings }, [(2200, 0), (1700, 150), (700, 2800)])
+  expect in_paces(taped) == "53.6" and paid <= taped
+}
+
+test "Pip slips between an outline and the wall if that saves her two near misses" {
+  crossings = [
+    Crossing(:bruno, :pharmacy, :laundry), Crossing(:felix, :laundry, :metro),
+    Crossing(:otto, :pharmacy, :barber), Crossing(:celeste, :bakery, :pharmacy),
+    Crossing(:pip, :pharmacy, :bakery),
+  ]
+  (paid, taped) = paid_and_taped(Evening { crossings, van: Van { column: 10, row: 4 } }, [
+    (2200, 0), (1825, 20), (1427, 250), (1250, 427), (700, 2800),
+  ])
+
+  expect in_paces(taped) == "95.2" and paid <= taped
 }
 
 // The places along an outline are two fifths of a pace apart, and a sharp turn can lose all of
@@ -138,11 +161,11 @@ const hemmed_in: List<(Int, Int, Person, List<(Int, Int)>)> = [
 test "Pip and Otto take the easiest way even when they're hemmed in" {
   (number, seed, walker, found) = each(hemmed_in)
   story = story_for(number)
-  proposed = any_theory(story, seed)
+  proposed = drawn_evening(story, seed)
   trails = play(story.square, proposed)
   place = trails.find_where(it => it.crossing.walker == walker) else panic("they're out tonight")
   snow = Snow(story.square, proposed.van, trails[..place], trails[place])
-  (own, rival) = (trails[place].points, found.map(((x, y)) => Point(x, y)))
+  (own, rival) = (trails[place].points, points_at(found))
   expect own.has(rival[0]) and own.has(rival[rival.size - 1])
   [some(paid), some(least)] =
     [own, rival].map(way => snow.effort_of(way)) else panic("the rules don't allow these ways")
@@ -268,7 +291,8 @@ test "the game and the model find the same corners, and give each step the same 
   number = each(1..=last_night)
   story = story_for(number)
   var rng = random.new(number), drawn = 0, compared = 0
-  for proposed in [story.answer] + List.filled_by(25, i => any_theory(story, 1000 * number + i)) {
+  for proposed in [story.answer]
+      + List.filled_by(25, i => drawn_evening(story, 1000 * number + i)) {
     counts = expect_same_efforts(story.square, proposed, edit rng)
     drawn += counts.0
     compared += counts.1

@@ -1,24 +1,12 @@
 import ./calendar { last_night, story_for }
-import ./evening { Evening, ground_for }
-import ./rulebook { any_theory }
-
-// The notebook of a player who believes in this evening.
-pub fn written_down(proposed: Evening) -> Theory {
-  var theory = Theory(proposed.crossings.map(it => it.walker))
-  for crossing in proposed.crossings {
-    theory.set_door(crossing.walker, :from, crossing.from)
-    theory.set_door(crossing.walker, :to, crossing.to)
-  }
-
-  theory.van = proposed.van
-  theory
-}
+import ./evening { ground_for }
+import ./samples { drawn_evening, written_down }
 
 test "between their own doors, a person finds just the ground that they do in the replay" {
   set_time_limit(2m)
   number = each(1..=last_night)
   story = story_for(number)
-  proposed = each(story.answer, any_theory(story, number))
+  proposed = each(story.answer, drawn_evening(story, number))
   trails = play(story.square, proposed)
   for i, trail in trails {
     setting = Setting(story.square, written_down(proposed), trail.crossing.walker)

@@ -2,11 +2,10 @@ import ./calendar { last_night, story_for }
 import ./evening { Crossing, play }
 import ./geometry { Point }
 import ./model { gap, gap_to, legs_in, point_along }
-import ./rulebook { any_theory }
+import ./samples { drawn_evening, points_at }
 
 fn trail(corners: [(Int, Int)]) -> Trail {
-  points = corners.map(((x, y)) => Point(x, y))
-  Trail { crossing: Crossing(:ada, :metro, :laundry), points, broken: [] }
+  Trail { crossing: Crossing(:ada, :metro, :laundry), points: points_at(corners), broken: [] }
 }
 
 fn counts(stretches: [Stretch]) -> List<(Int, Int, Int, Int)> {
@@ -71,7 +70,7 @@ test "at any spot, the picture and the comparison have as many walkers as went o
   shown = picture(real)
   var checked = 0.0, walked = 0.0
   for seed in 0..10 {
-    replay = play(story.square, any_theory(story, 100 * number + seed))
+    replay = play(story.square, drawn_evening(story, 100 * number + seed))
     stretches = overlay(shown, replay)
     spots = spots_on(legs_in(real + replay))
     checked += F64(spots.size) * 50.0

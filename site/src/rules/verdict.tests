@@ -1,22 +1,12 @@
 import ./calendar { last_night, story_for }
-import ./evening { Crossing, Evening }
+import ./evening { Evening }
+import ./samples { written_down }
 import ./stories { written }
-
-pub fn theory_of(account: Evening) -> Theory {
-  var made = Theory(account.crossings.map(it => it.walker))
-  for crossing in account.crossings {
-    made.set_door(crossing.walker, :from, crossing.from)
-    made.set_door(crossing.walker, :to, crossing.to)
-  }
-
-  made.van = account.van
-  made
-}
 
 test "the answer solves its night, and no single slip in it does" {
   set_time_limit(2m)
   puzzle = Night(story_for(each(1..=last_night)))
-  right = theory_of(puzzle.story.answer)
+  right = written_down(puzzle.story.answer)
   expect judge(puzzle, right).verdict == :solved
   for i, guess in right.guesses {
     var turned = copy right, moved = copy right, blank = copy right
@@ -31,6 +21,6 @@ test "the answer solves its night, and no single slip in it does" {
 
 test "the right people without the van leave the wrong tracks" {
   puzzle = Night(written[6])
-  expect judge(puzzle, theory_of(Evening { ..puzzle.story.answer, van: none })).verdict
+  expect judge(puzzle, written_down(Evening { ..puzzle.story.answer, van: none })).verdict
     == :wrong_tracks
 }

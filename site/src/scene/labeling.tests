@@ -6,7 +6,8 @@ import ../rules/measuring { landmarks }
 import ../rules/night { Night }
 import ../rules/pegs { pegs_at }
 import ../rules/pricing { measure }
-import ../rules/supposing { Setting, written_down }
+import ../rules/samples { written_down }
+import ../rules/supposing { Setting }
 
 fn are_apart(boxes: [BoundingBox]) -> Bool {
   boxes.all(box => boxes.count(other => other.overlaps(box)) == 1)
