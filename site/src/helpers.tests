@@ -58,11 +58,18 @@ pub fn solve_first_night(tab: BrowserTab) {
   walk_out(tab)
 }
 
-// Clicks the picture this many paces across and down from the square's top left corner.
-pub fn click_snow(tab: BrowserTab, across: F64, down: F64) {
-  wait(1s)
+// Clicks the picture this many paces across and down from the square's top left corner. The click
+// is still waiting afterward, in case it's half of a double click.
+pub fn click_quickly(tab: BrowserTab, across: F64, down: F64) {
   tab.point_at(css(".marks"), across * 100.0, down * 100.0)
   tab.pointer_down()
   tab.pointer_up()
-  wait(500ms)
+  wait(100ms)
+}
+
+// The same, but it lets the picture settle first, and then waits for the click to count.
+pub fn click_snow(tab: BrowserTab, across: F64, down: F64) {
+  wait(1s)
+  click_quickly(tab, across, down)
+  wait(400ms)
 }

@@ -1,18 +1,14 @@
 import test_tabs { BrowserTab, css, open_tab }
-import ../helpers { click_snow, give_doors, headline, move_up, walk_out }
+import ../helpers { click_snow, headline, walk_out, write_rows }
 import ../rules/calendar { story_for }
 
 with test_tabs
 
 fn enter_answer(tab: BrowserTab, number: NightNumber) {
   answer = story_for(number).answer
-  for place, crossing in answer.crossings {
-    name = crossing.walker.title
-    give_doors(tab, name, crossing.from.title, crossing.to.title)
-    now = tab.texts(css(".who b")).find(name) else panic("{name} isn't in the notebook")
-    if now > place { move_up(tab, name, places: now - place) }
-  }
-
+  rows: List<Text> =
+    answer.crossings.map(it => "{it.walker.title}: {it.from.title} to {it.to.title}")
+  write_rows(tab, rows.map(row => row[..]))
   if answer.van is some(van) { click_snow(tab, F64(van.column * 2), F64(van.row * 2)) }
 }
 

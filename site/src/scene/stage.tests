@@ -1,5 +1,5 @@
 import test_tabs { BoundingBox, BrowserTab, css, open_blank_tab, open_tab, wait }
-import ../helpers { click_snow, give_doors, headline, totals, walk_out, write_rows }
+import ../helpers { click_quickly, click_snow, give_doors, headline, totals, walk_out, write_rows }
 import ../rules/calendar { story_for }
 import ../rules/town { Shop }
 
@@ -7,7 +7,8 @@ with test_tabs
 
 type Gesture = double_click | double_tap | drag | pinch
 
-// The points are in open snow, and a hand never lands in quite the same place twice.
+// The points are in open snow, in hundredths of a pace. A hand never lands in quite the same place
+// twice.
 fn look_closer(tab: BrowserTab, gesture: Gesture) {
   snow = css(".marks")
   match gesture {
@@ -67,17 +68,10 @@ test "no way of looking closer changes the notes, the replay or the tape" {
   expect players_work(tab) == before
 }
 
-fn click_quickly(tab: BrowserTab, x: F64, y: F64) {
-  tab.point_at(css(".marks"), x, y)
-  tab.pointer_down()
-  tab.pointer_up()
-  wait(100ms)
-}
-
 test "quick clicks in different places are all pegged, in order" {
   tab = open_tab("/")
   tab.click("Tape")
-  for (x, y) in [(2000.0, 500.0), (3000.0, 500.0), (3000.0, 1000.0)] { click_quickly(tab, x, y) }
+  for (x, y) in [(20.0, 5.0), (30.0, 5.0), (30.0, 10.0)] { click_quickly(tab, x, y) }
   wait(1s)
   expect tab.texts(css(".reading b")) == ["10.0", "5.0"]
 }
@@ -87,7 +81,7 @@ test "a click that's still waiting doesn't park the van on another night, or in 
   tab.click("Night 7")
   next = each("Night 9", "Tape")
   if next == "Tape" { tab.click("Tape") }
-  click_quickly(tab, 3300.0, 900.0)
+  click_quickly(tab, 33.0, 9.0)
   tab.click(next)
   wait(1s)
   expect tab.count(css(".van")) == 0
@@ -98,7 +92,7 @@ test "a click on the snow is pegged before a ring or a button that's pressed jus
   tab.resize(1600, 1200)
   tab.click("Tape")
   tab.click("Peg 6 across, 0 down")
-  click_quickly(tab, 2000.0, 800.0)
+  click_quickly(tab, 20.0, 8.0)
   wait(200ms)
   tab.click("Peg 35 across, 28 down")
   wait(1s)
@@ -108,7 +102,7 @@ test "a click on the snow is pegged before a ring or a button that's pressed jus
     tab.click(target)
   }
 
-  click_quickly(tab, 4000.0, 2200.0)
+  click_quickly(tab, 40.0, 22.0)
   wait(200ms)
   tab.click("Keep this way")
   wait(1s)
@@ -131,7 +125,7 @@ fn open_night_seven() -> BrowserTab {
 test "a van that's parked just before the walk is there for it" {
   set_time_limit(2m)
   tab = open_night_seven()
-  click_quickly(tab, 2400.0, 1800.0)
+  click_quickly(tab, 24.0, 18.0)
   wait(200ms)
 
   // A screen reader can press a button with no pointer or key before it.
@@ -143,7 +137,7 @@ test "a van that's parked just before the walk is there for it" {
 test "a click that's still waiting parks the van before the page is reloaded" {
   tab = open_tab("/")
   tab.click("Night 7")
-  click_quickly(tab, 2400.0, 1800.0)
+  click_quickly(tab, 24.0, 18.0)
   tab.reload()
   expect tab.texts(css(".van-row span")) == ["24 across, 18 down"]
 }
@@ -152,9 +146,9 @@ test "a key that's held down through a double click doesn't make its first half 
   tab = open_tab("/")
   tab.click("Night 7")
   tab.key_down("a")
-  click_quickly(tab, 3300.0, 900.0)
+  click_quickly(tab, 33.0, 9.0)
   tab.key_repeat("a")
-  click_quickly(tab, 3300.0, 900.0)
+  click_quickly(tab, 33.0, 9.0)
   wait(1s)
   expect tab.is_enabled("Zoom out") and tab.count(css(".van")) == 0
 }
@@ -190,7 +184,7 @@ fn make(tab: BrowserTab, move: Move) {
     :choose(target, option) => tab.type(target, option)
     :drag_row => tab.drag("Move Celeste", "Move Ada")
     :look(gesture) => look_closer(tab, gesture)
-    :click_elsewhere => click_quickly(tab, 3000.0, 400.0)
+    :click_elsewhere => click_quickly(tab, 30.0, 4.0)
   }
 }
 
@@ -201,7 +195,7 @@ fn outcome(presses: [Str], move: Move, pause: Duration) -> (Text?, Text?, Text) 
   give_doors(tab, "Ada", "Diner", "Billiards")
   for target in presses { tab.click(target) }
   if presses.has("Tape") { tab.type("Measure as", "Celeste") }
-  click_quickly(tab, 2400.0, 2770.0)
+  click_quickly(tab, 24.0, 27.7)
   wait(pause)
   make(tab, move)
   wait(2s)
