@@ -1,7 +1,7 @@
 // Works out what each bend proves, by taking its cause away and letting the walker choose again.
 import ./evening { Crossing, Trail, Van, ground_for }
 import ./geometry { Leg, Point, legs_of, turn_at }
-import ./ground { Ground, berth, fresh_pace }
+import ./ground { Ground, outline_reach, fresh_pace }
 import ./people { shuns }
 import ./town { Square }
 
@@ -26,7 +26,7 @@ pub type Clue {
   pub readonly shortcut: List<Point>,
   pub readonly without_cause: Efforts,
   pub readonly with_cause: Efforts,
-  pub readonly has_hops: Bool,
+  pub readonly has_upsets: Bool,
   pub readonly has_followers: Bool,
 }
   // It's about a place where the trail visibly turns, and where the shortcut doesn't.
@@ -86,7 +86,7 @@ fn follows(other: Trail, leg: Leg) -> Bool { other.broken.any(broken => leg.runs
 
 // A swerve is a turn in open snow, just clear of the other's prints.
 fn is_swerve(real: Ground, other: Trail, at: Point) -> Bool {
-  legs_of(other.points).any(leg => leg.is_within(berth * 5 / 4, at))
+  legs_of(other.points).any(leg => leg.is_within(outline_reach, at))
     and not real.trodden.any(leg => leg.holds(at))
     and not real.obstacles.any(obstacle => obstacle.corners.has(at))
 }
@@ -140,7 +140,7 @@ fn clue(
       shortcut,
       without_cause,
       with_cause,
-      has_hops: steps.any(step => without.hops(step) > 0),
+      has_upsets: steps.any(step => without.upsets(step) > 0),
       has_followers: steps.any(step => followed.any(leg => step.runs_along(leg))),
     }
   }

@@ -1,6 +1,6 @@
 // Plays out an evening. The real one and the player's theory both go through `play`.
 import ./geometry { Leg, Obstacle, Point, legs_of, pace, rectangle }
-import ./ground { Ground, corners_of }
+import ./ground { Ground, middles_of_outlines }
 import ./people { Person, shuns }
 import ./town { Shop, Square }
 
@@ -64,7 +64,7 @@ pub fn ground_for(square: Square, van: Van?, earlier: [Trail], crossing: Crossin
   // Only Pip has prints to shun, and Otto once his brother has crossed.
   spec is_wary = crossing.walker == :pip
     or (crossing.walker == :otto and any trail in earlier { trail.crossing.walker == :felix })
-  claim is_wary or (result.shunned.is_empty() and result.corners.is_empty())
+  claim is_wary or (result.shunned.is_empty() and result.outline_middles.is_empty())
 
   ground_between(square, van, earlier, crossing.walker, doorsteps(square, crossing))
 }
@@ -84,7 +84,7 @@ pub fn ground_between(
     obstacles: obstacles_on(square, van),
     trodden: earlier.flat_map(trail => trail.broken),
     shunned,
-    corners: corners_of(shunned, own_doors, ends: ends),
+    outline_middles: middles_of_outlines(shunned, own_doors, ends: ends),
   }
 }
 

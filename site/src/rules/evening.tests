@@ -85,12 +85,12 @@ test "a trail counts half for Otto right up to his brother's door" {
   expect last_walk(lantern_square, crossings) == "600,0 3800,0 for 44.0"
 }
 
-test "Felix's prints have no corner where he carried straight on" {
+test "Felix's prints have no outline where he carried straight on" {
   trails = play(lantern_square, Evening {
     crossings: [along_the_wall, Crossing(:felix, :noodles, :dance)],
   })
 
-  expect ground_for(lantern_square, none, trails, Crossing(:otto, :metro, :laundry)).corners
+  expect ground_for(lantern_square, none, trails, Crossing(:otto, :metro, :laundry)).outline_middles
     == [Point(600, 0), Point(3800, 0)]
 }
 
@@ -178,16 +178,16 @@ fn visible_corners(way: [Point]) -> List<Point> {
   found
 }
 
-test "every visible bend and end of a shunned trail is a corner, but for one's own doors" (
+test "every visible bend and end of a shunned trail has an outline, but for one's own doors" (
   which: u8,
   plans: [Plan; 9],
 ) {
   square = squares[which % 3]
   trails = play(square, evening_of(square, plans.filter(plan => plan.walker != :pip), none))
   (from, to) = (square.doors[3], square.doors[4])
-  corners = ground_for(square, none, trails, Crossing(:pip, from.shop, to.shop)).corners
+  middles = ground_for(square, none, trails, Crossing(:pip, from.shop, to.shop)).outline_middles
   for point in trails.flat_map(trail => visible_corners(trail.points)) {
-    expect corners.any(corner => geometry.distance(corner, point) < pace / 4)
+    expect middles.any(middle => geometry.distance(middle, point) < pace / 4)
       or point == from.point()
       or point == to.point()
   }

@@ -10,28 +10,34 @@ pub const square_height = 28 * pace
 
 // Effort is counted so that a trodden pace is exactly half as hard as a fresh one.
 pub const fresh_pace = 2 * pace
-pub const hop = 20 * fresh_pace
+
+// This is for each hop over shunned prints, and for each near miss.
+pub const upset_effort = 20 * fresh_pace
 
 // This is far more than any walk adds up to, so a barred step is never part of the easiest way
 // while there's another.
 pub const barred = 1_000_000_000
 
-// Someone who shuns a trail likes to stay this far from its corners.
-pub const berth = 3 * pace
+// Someone who shuns a trail likes to stay this far from the places where it bends, meets or ends.
+pub const outline_radius = 3 * pace
 
-// `shunned` has the prints that this walker won't tread in, and `corners` has the places where
-// those turn, meet or end. Only the tape's Nobody doesn't mind turning against a wall.
+// An outline's corners are a little farther from its middle than its sides are. This reaches past
+// them, and past the places just beside them, so it's a quick test for being at or in an outline.
+pub const outline_reach = outline_radius * 5 / 4
+
+// `shunned` has the prints that this walker won't tread in, and `outline_middles` has the places
+// where those bend, meet or end. Only the tape's Nobody doesn't mind turning against a wall.
 pub data Ground {
   obstacles: List<Obstacle> = [],
   trodden: List<Leg> = [],
   shunned: List<Leg> = [],
-  corners: List<Point> = [],
+  outline_middles: List<Point> = [],
   minds_walls: Bool = true,
 }
 
-// A walker's own doors aren't among the corners, since everyone has to use them. `ends` has the
-// shunned trails' doors, which along a wall can be in the middle of a leg.
-pub fn corners_of(shunned: [Leg], own_doors: [Point], ends: [Point] = []) -> List<Point> {
+// A walker's own doors have no outlines, since everyone has to use them. `ends` has the shunned
+// trails' doors, which along a wall can be in the middle of a leg.
+pub fn middles_of_outlines(shunned: [Leg], own_doors: [Point], ends: [Point] = []) -> List<Point> {
   all = shunned.flat_map(leg => [leg.from, leg.to]) + crossings(shunned) + ends
   distinct(all.filter(point => not own_doors.has(point)))
 }
@@ -125,66 +131,66 @@ pub fn Ground.fresh_until(self, steps: [Leg], reach: Size) -> Int {
 }
 
 // It's an octagon and not a circle, so that the easiest way round it turns only at known places.
-pub fn berth_of(corner: Point) -> Obstacle { octagon(corner, berth) }
+pub fn outline_round(middle: Point) -> Obstacle { octagon(middle, outline_radius) }
 
-// An outline's corners are `berth` from its middle one way, and this far the other.
-const flank = berth_of(Point(0, 0)).corners[1].x
+// An outline's corners are `outline_radius` from its middle one way, and this far the other.
+const flank = outline_round(Point(0, 0)).corners[1].x
 
 fn keeps_out(start: Int, stop: Int, reach: Int) -> Bool {
   min(start, stop) >= reach or max(start, stop) <= -reach
 }
 
-// This is `berth_of(corner).blocks(step)`, worked out directly, since the searches spend most of
-// their time on it.
-fn brushes(step: Leg, corner: Point) -> Bool {
-  (x, y) = (step.from.x - corner.x, step.from.y - corner.y)
-  (to_x, to_y) = (step.to.x - corner.x, step.to.y - corner.y)
-  if keeps_out(x, to_x, berth) or keeps_out(y, to_y, berth) { return false }
+// This is `outline_round(middle).blocks(step)`, worked out directly, since the searches spend most
+// of their time on it.
+fn enters_outline(step: Leg, middle: Point) -> Bool {
+  (x, y) = (step.from.x - middle.x, step.from.y - middle.y)
+  (to_x, to_y) = (step.to.x - middle.x, step.to.y - middle.y)
+  if keeps_out(x, to_x, outline_radius) or keeps_out(y, to_y, outline_radius) { return false }
   (across, down) = ((to_x - x).abs(), (to_y - y).abs())
-  (x * to_y - y * to_x).abs() < berth * max(across, down) + flank * min(across, down)
-    and not keeps_out(x + y, to_x + to_y, berth + flank)
-    and not keeps_out(x - y, to_x - to_y, berth + flank)
+  (x * to_y - y * to_x).abs() < outline_radius * max(across, down) + flank * min(across, down)
+    and not keeps_out(x + y, to_x + to_y, outline_radius + flank)
+    and not keeps_out(x - y, to_x - to_y, outline_radius + flank)
 }
 
-fn is_in_outline(place: Point, corner: Point) -> Bool {
-  (across, down) = ((place.x - corner.x).abs(), (place.y - corner.y).abs())
-  max(across, down) < berth and across + down < berth + flank
+fn is_in_outline(place: Point, middle: Point) -> Bool {
+  (across, down) = ((place.x - middle.x).abs(), (place.y - middle.y).abs())
+  max(across, down) < outline_radius and across + down < outline_radius + flank
 }
 
 // No way between these two places can avoid a near miss for an outline that either is inside.
-pub fn Ground.least_misses(self, from: Point, to: Point) -> Int {
-  @corners.count(corner => is_in_outline(from, corner) or is_in_outline(to, corner))
+pub fn Ground.least_near_misses(self, from: Point, to: Point) -> Int {
+  @outline_middles.count(middle => is_in_outline(from, middle) or is_in_outline(to, middle))
 }
 
-// Brushing past a corner of the shunned prints is as bad as hopping over them.
-pub fn Ground.hops(self, step: Leg) -> Int {
-  step.times_over(@shunned) + @corners.count(corner => brushes(step, corner))
+// Counts the hops over shunned prints, and the near misses, which are steps that enter an outline.
+pub fn Ground.upsets(self, step: Leg) -> Int {
+  step.times_over(@shunned) + @outline_middles.count(middle => enters_outline(step, middle))
 }
 
 // A hop is at the place where the step goes over the prints, and a near miss is at the place where
-// it comes nearest to the corner.
+// it comes nearest to the outline's middle.
 pub type Upset = hop | near_miss
 pub data Mark { upset: Upset, at: Point }
 
 pub fn Ground.marks(self, step: Leg) -> List<Mark> {
-  claim result.size == @hops(step)
+  claim result.size == @upsets(step)
 
-  missed = @corners.filter(corner => brushes(step, corner))
-  prove missed.size == @corners.count(corner => brushes(step, corner))
+  missed = @outline_middles.filter(middle => enters_outline(step, middle))
+  prove missed.size == @outline_middles.count(middle => enters_outline(step, middle))
   step.places_over(@shunned).map(at => Mark { upset: :hop, at })
-    + missed.map(corner => Mark { upset: :near_miss, at: step.nearest_to(corner) })
+    + missed.map(middle => Mark { upset: :near_miss, at: step.nearest_to(middle) })
 }
 
 // Each part of a step counts once, and the fresh parts count again.
 pub fn Ground.effort(self, step: Leg) -> Effort {
   claim if @bars(step) { result == barred }
   claim if not @bars(step) {
-    result == @hops(step) * hop + step.length() + @fresh_length(step)
+    result == @upsets(step) * upset_effort + step.length() + @fresh_length(step)
   }
 
   // Trails never make a step harder, and at best they halve it. One that it only crosses does
   // nothing, and one that it follows all the way does halve it, whatever others there are.
-  spec walking = result - @hops(step) * hop
+  spec walking = result - @upsets(step) * upset_effort
   claim if not @bars(step) { step.length() <= walking <= 2 * step.length() }
   claim if not @bars(step) and is_clear_of(step, @trodden) { walking == 2 * step.length() }
   claim every prints in @trodden {
@@ -192,7 +198,7 @@ pub fn Ground.effort(self, step: Leg) -> Effort {
   }
 
   if @bars(step) { return barred }
-  step.length() + @fresh_length(step) + @hops(step) * hop
+  step.length() + @fresh_length(step) + @upsets(step) * upset_effort
 }
 
 pub spec fn Ground.whole_effort(self, way: [Point]) -> Int {
@@ -235,7 +241,7 @@ pub fn Ground.turning_places(self) -> List<Point> {
 
   on_trails = @trodden.flat_map(leg => @places_on(leg.undirected())) + crossings(@trodden)
   off_trails = @obstacles.flat_map(obstacle => obstacle.corners)
-    + @corners.flat_map(corner => @places_round(corner))
+    + @outline_middles.flat_map(middle => @places_round(middle))
   places = on_trails + off_trails.filter(is_clear_of_walls)
   distinct(places.filter(place => not @is_shunned(place)))
 }
@@ -258,8 +264,8 @@ fn Ground.places_on(self, trail: Leg) -> List<Point> {
 }
 
 // If the place to turn happens to be in the shunned prints, the snow just next to it will do.
-fn Ground.places_round(self, corner: Point) -> List<Point> {
-  berth_of(corner).corners.flat_map(place => {
+fn Ground.places_round(self, middle: Point) -> List<Point> {
+  outline_round(middle).corners.flat_map(place => {
     if @is_shunned(place) { octagon(place, pace / 8).corners } else { [place] }
   })
 }
@@ -426,7 +432,7 @@ pub fn Ground.easiest(self, from: Point, to: Point) -> List<Point> {
 }
 
 fn Ground.trouble(self, way: [Point]) -> Int {
-  legs_of(way).sum(step => if @bars(step) { barred } else { @hops(step) })
+  legs_of(way).sum(step => if @bars(step) { barred } else { @upsets(step) })
 }
 
 // What looks like one straight step can have bends that are too slight to see. A walker makes them,

@@ -29,14 +29,14 @@ test "a walker goes round the nearer side of an obstacle" {
 
 fn shunning(prints: [Point]) -> Ground {
   legs = legs_of(prints)
-  Ground { trodden: legs, shunned: legs, corners: corners_of(legs, [west, east]) }
+  Ground { trodden: legs, shunned: legs, outline_middles: middles_of_outlines(legs, [west, east]) }
 }
 
 test "shunned prints are walked round when that's easier than hopping them twice" {
   ground = shunning([Point(1500, 0), Point(2200, 1400), Point(2900, 0)])
   way = ground.easiest(west, east)
   expect way.any(point => point.y > 1500)
-  expect legs_of(way).all(step => ground.hops(step) == 0)
+  expect legs_of(way).all(step => ground.upsets(step) == 0)
 }
 
 test "shunned prints that go from wall to wall are hopped once" {
@@ -65,7 +65,7 @@ test "a pace counts half once, however many have trodden it and in whatever orde
   expect in_paces(underfoot.effort(each(road, Leg(road.to, road.from)))) == "34.5"
 }
 
-test "a hop is marked where the prints are crossed, and a near miss beside its corner" {
+test "a hop is marked where the prints are crossed, and a near miss beside its outline's middle" {
   ground = shunning([Point(1000, 0), Point(1600, 1200), Point(1600, 2800)])
   expect ground.marks(Leg(west, east)) == [
     Mark { upset: :hop, at: Point(1500, 1000) },
@@ -85,15 +85,17 @@ test "going exactly over a bend is marked as one hop, and only touching it as no
 type Offset = Int where -700 <= it <= 700
 
 test "a step is a near miss just when it enters the outline" (offsets: [Offset; 4]) {
-  corner = Point(2000, 1000)
+  middle = Point(2000, 1000)
   [a, b, c, d] = offsets
-  for from in [Point(2000 + a, 1000 + b)] + berth_of(corner).corners {
-    for to in [Point(2000 + c, 1000 + d)] + berth_of(corner).corners {
-      expect brushes(Leg(from, to), corner) == berth_of(corner).blocks(Leg(from, to))
+  for from in [Point(2000 + a, 1000 + b)] + outline_round(middle).corners {
+    for to in [Point(2000 + c, 1000 + d)] + outline_round(middle).corners {
+      expect enters_outline(Leg(from, to), middle) == outline_round(middle).blocks(Leg(from, to))
     }
 
     // Any step from inside an outline is a near miss, even one that heads straight out.
-    out = Leg(from, Leg(corner, from).point_at(2, 1))
-    if from != corner { expect is_in_outline(from, corner) == brushes(out, corner) }
+    out = Leg(from, Leg(middle, from).point_at(2, 1))
+    if from != middle {
+      expect is_in_outline(from, middle) == enters_outline(out, middle)
+    }
   }
 }

@@ -97,16 +97,16 @@ pub fn reasoning(puzzle: Night, clue: Clue) -> Text {
   without = "Without the other trail{followed}, {bend_loses}."
   match clue.cause {
     :joined(_) => "See it bend at the ring. {without} "
-      + "With that trail there to follow, {bend_wins(clue)}.{note_on_hops(clue)}"
+      + "With that trail there to follow, {bend_wins(clue)}.{note_on_upsets(clue)}"
     :shunned(_) =>
       "At the ring it swerves in open snow. {without} {why_swerve(clue)} {who_would(puzzle, clue)}"
     :van => "See it bend at the ring, although {bend_loses}. "
-      + "Something was standing in the way.{note_on_hops(clue)}"
+      + "Something was standing in the way.{note_on_upsets(clue)}"
   }
 }
 
-fn note_on_hops(clue: Clue) -> Str {
-  if clue.has_hops { " This walker counts 20 paces for each hop or near miss." } else { "" }
+fn note_on_upsets(clue: Clue) -> Str {
+  if clue.has_upsets { " This walker counts 20 paces for each hop or near miss." } else { "" }
 }
 
 fn bend_wins(clue: Clue) -> Text {
@@ -115,7 +115,7 @@ fn bend_wins(clue: Clue) -> Text {
 
 fn why_swerve(clue: Clue) -> Text {
   if clue.with_cause.shortcut >= ground.barred {
-    return "But the dashed way treads in those prints.{note_on_hops(clue)}"
+    return "But the dashed way treads in those prints.{note_on_upsets(clue)}"
   }
 
   "With it there, and 20 paces for each hop or near miss, {bend_wins(clue)}."

@@ -1,7 +1,7 @@
 // What the tape reads, for a whole way and for each of its legs.
 import ./cutting { is_on }
 import ./geometry { Leg, Point, distance, legs_of, pace }
-import ./ground { Ground, Mark, Places, hop, in_paces }
+import ./ground { Ground, Mark, Places, upset_effort, in_paces }
 import ./pegs { Peg, pegs_at, turns_among, way_of }
 import ./supposing { Setting }
 
@@ -168,7 +168,7 @@ fn read_stretch(setting: Setting, found: Ground, places: Places, stretch: [Peg])
       price: if bars[i] is some(bar) {
         :barred(bar)
       } else {
-        :paid(stop - start + fresh + own.size * hop, own)
+        :paid(stop - start + fresh + own.size * upset_effort, own)
       },
     }
   })

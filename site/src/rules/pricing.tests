@@ -2,7 +2,7 @@ import random
 import ./calendar { last_night, story_for }
 import ./evening { Crossing, Trail, ground_for, play }
 import ./geometry { Point, crossings }
-import ./measuring { landmarks }
+import ./peg_placement { landmarks }
 import ./model { Snow, is_slanting, steps_of }
 import ./night { Night }
 import ./people { Person }
@@ -397,7 +397,10 @@ test "an extra peg changes no total on a straight way that skirts something" {
   var rng = random.new(each(0..100))
   setting = as_answered(9, each(none, some(Person.otto), some(Person.pip)))
   underfoot = setting.ground_for([])
-  tip = rng.sample(measuring.corners_on(underfoot.obstacles, underfoot.corners, []), 1)[0]
+  tip = rng.sample(
+    peg_placement.corners_on(underfoot.obstacles, underfoot.outline_middles, []),
+    1,
+  )[0]
   (x, y) = (rng.below(801) - 400, rng.below(801) - 400)
   way = [Point(tip.x - x, tip.y - y), Point(tip.x + x + rng.below(9) - 4, tip.y + y)]
   for share in 1..20 {

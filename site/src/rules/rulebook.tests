@@ -59,7 +59,7 @@ test "nobody gets to the other side of shunned prints without hopping them" (
   // A step along a wall only passes the trail's end.
   if from.y == to.y and rows[0] is 0 | 4 { return }
   changes_side = (from.x < zigzag[rows[0]].x) != (to.x < zigzag[rows[1]].x)
-  expect (underfoot.hops(Leg(from, to)) % 2 == 1) == changes_side
+  expect (underfoot.upsets(Leg(from, to)) % 2 == 1) == changes_side
 }
 
 test "a hint says that its dashed way treads in shunned prints just when it does" {
@@ -270,8 +270,10 @@ fn expect_same_efforts(square: Square, proposed: Evening, edit rng: random.Rng) 
 
     // Where shunned trails part too slowly to see, there's no saying where their corner is.
     if snow.shunned.any(leg => is_slanting(leg, snow.shunned)) { continue }
-    expect underfoot.corners.size == snow.corners.size
-    expect snow.corners.all(corner => underfoot.corners.any(it => gap(it, corner) <= F64(blur)))
+    expect underfoot.outline_middles.size == snow.corners.size
+    expect snow.corners.all(
+      corner => underfoot.outline_middles.any(it => gap(it, corner) <= F64(blur))
+    )
 
     for step in walked + others.filter(it => not snow.is_skirting(it)) {
       if is_slanting(step, snow.trodden) { continue }

@@ -40,7 +40,7 @@ test "a door at a way's end is no near miss, but one in its middle is, and so is
   story = story_for(4)
   setting = Setting(story.square, written_down(story.answer), :pip)
   (baths, hotel, bend) = (Point(0, 1600), Point(2100, 0), setting.trails[1].points[1])
-  corners = setting.ground_for([baths, hotel, bend]).corners
-  expect not corners.has(baths) and corners.has(hotel) and corners.has(bend)
-  expect setting.ground_for([]).corners.has(baths)
+  middles = setting.ground_for([baths, hotel, bend]).outline_middles
+  expect not middles.has(baths) and middles.has(hotel) and middles.has(bend)
+  expect setting.ground_for([]).outline_middles.has(baths)
 }

@@ -1,7 +1,9 @@
 // Turning inside an outline counts as another near miss. So where outlines overlap each other, a
 // wall or some prints, their corners are poor places to turn, and a walker threads between them.
 import ./geometry { Leg, Obstacle, Point, distance, legs_of, octagon, pace }
-import ./ground { Ground, Places, berth, berth_of, distinct, fresh_pace, hop, is_in_square }
+import ./ground {
+  Ground, Places, outline_reach, outline_round, distinct, fresh_pace, upset_effort, is_in_square,
+}
 
 // A side of an outline is about two and a half paces long.
 const parts_of_a_side = 6
@@ -24,9 +26,9 @@ pub fn finer_places(underfoot: Ground, doors: Leg) -> List<Point> {
 
   if underfoot.shunned.is_empty() { return [] }
   lines = edges_of_gaps(underfoot, doors)
-  on_outlines = underfoot.corners.flat_map(corner => {
-    nearby = lines.filter(line => line.is_within(berth * 5 / 4, corner))
-    berth_of(corner).sides().flat_map(side => places_on(side, nearby))
+  on_outlines = underfoot.outline_middles.flat_map(middle => {
+    nearby = lines.filter(line => line.is_within(outline_reach, middle))
+    outline_round(middle).sides().flat_map(side => places_on(side, nearby))
   })
 
   solid_corners = underfoot.obstacles.flat_map(obstacle => obstacle.corners)
@@ -42,7 +44,7 @@ fn clear_of_prints(underfoot: Ground, points: [Point], aside: Int) -> List<Point
 
 // It can matter a lot which side of one of these lines someone turns on.
 fn edges_of_gaps(underfoot: Ground, doors: Leg) -> List<Leg> {
-  outlines = underfoot.corners.map(berth_of)
+  outlines = underfoot.outline_middles.map(outline_round)
   prolonged_sides = outlines
     .flat_map(outline => outline.sides())
     .map(side => Leg(side.point_at(-1, 1), side.point_at(2, 1)))
@@ -74,15 +76,26 @@ fn places_on(side: Leg, lines: [Leg]) -> List<Point> {
   (evenly + by_lines).map(part => side.point_at(part, units))
 }
 
-// Any step to or from here counts at least `misses`, and the rest of the way takes at least `left`.
-// A way to here is of use only if it takes less than `spent`. `way` is the best so far, if any.
+// A place that the search hasn't come to yet.
 data Stop {
   at: Point,
-  misses: Int,
-  toll: Int = 0,
-  left: Int = 0,
-  spent: Int = 0,
+  // The near misses of any step to or from here take at least this much effort.
+  near_miss_effort: Int,
+  // This is charged for turning here, but only while searching.
+  toll: Int,
+  // The rest of the way takes at least this much.
+  left: Int,
+  // A way to here is of use only if it takes less than this. Each one that's found lowers it.
+  ceiling: Int,
+  // The easiest way to here that has been found, or nothing.
   way: List<Point> = [],
+}
+
+// The place that the search has come to, the easiest way there, and the effort of that way.
+data Arrival { at: Point, near_miss_effort: Int, way: List<Point>, spent: Int }
+
+fn effort_of_near_misses(underfoot: Ground, from: Point, to: Point) -> Int {
+  upset_effort * underfoot.least_near_misses(from, to)
 }
 
 // The easiest way by these places, if one takes less than `limit`. There are too many to price
@@ -93,29 +106,39 @@ pub fn way_under(underfoot: Ground, limit: Int, ends: Leg, places: Places) -> Li
   tolls = ([ends.to] + places.usual).map(at => (at, 0)) + places.finer.map(at => (at, least_saving))
   var open = tolls.filter_map(((at, toll)) => {
     if rate * (distance(ends.from, at) + distance(at, ends.to)) >= limit { return none }
-    misses = hop * underfoot.least_misses(at, at)
-    rest = hop * underfoot.least_misses(at, ends.to) + rate * distance(at, ends.to)
+    near_miss_effort = effort_of_near_misses(underfoot, at, at)
+    rest = effort_of_near_misses(underfoot, at, ends.to) + rate * distance(at, ends.to)
     left = if at == ends.to { 0 } else { rest }
-    Stop { at, misses, toll, left, spent: limit - left }
+    Stop { at, near_miss_effort, toll, left, ceiling: limit - left }
   })
 
-  start = ends.from
-  var here = Stop { at: start, misses: hop * underfoot.least_misses(start, start), way: [start] }
+  var here = Arrival {
+    at: ends.from,
+    near_miss_effort: effort_of_near_misses(underfoot, ends.from, ends.from),
+    way: [ends.from],
+    spent: 0,
+  }
+
   while here.at != ends.to {
     var likeliest: Int? = none, least = limit
     for i, edit next in open {
       // The quickest reasons to skip a step are tried first.
       step = Leg(here.at, next.at)
-      to_spare = next.spent - here.spent - rate * step.length()
-      if max(here.misses, next.misses) < to_spare and hop * underfoot.hops(step) < to_spare {
+      to_spare = next.ceiling - here.spent - rate * step.length()
+      if max(here.near_miss_effort, next.near_miss_effort) < to_spare
+          and upset_effort * underfoot.upsets(step) < to_spare {
         spent = here.spent + underfoot.effort(step) + next.toll
-        if spent < next.spent { next = Stop { ..next, spent, way: here.way + [next.at] } }
+        if spent < next.ceiling {
+          next = Stop { ..next, ceiling: spent, way: here.way + [next.at] }
+        }
       }
 
-      if next.spent + next.left < least { (likeliest, least) = (i, next.spent + next.left) }
+      if next.ceiling + next.left < least { (likeliest, least) = (i, next.ceiling + next.left) }
     }
 
-    here = open.remove(try likeliest)
+    // Only a stop that a way has been found to can be the likeliest, and that way set its ceiling.
+    Stop { at, near_miss_effort, way, ceiling, .. } = open.remove(try likeliest)
+    here = Arrival { at, near_miss_effort, way, spent: ceiling }
   }
 
   here.way

@@ -2,7 +2,7 @@ import test_tabs { BoundingBox, css, open_tab, wait }
 import ../helpers { click_snow, write_rows }
 import ../rules/calendar { last_night, story_for }
 import ../rules/evening { play }
-import ../rules/measuring { landmarks }
+import ../rules/peg_placement { landmarks }
 import ../rules/night { Night }
 import ../rules/pegs { pegs_at }
 import ../rules/pricing { measure }

@@ -33,7 +33,7 @@ pub view Photo(square: Square, shown: List<Track>) {
       />
     }
     <Slush square={square} shown={shown}/>
-    for i, fixture in square.fixtures key i { <Landmark fixture={fixture}/> }
+    for i, fixture in square.fixtures key i { <FixtureDrawing fixture={fixture}/> }
     <Buildings square={square}/>
   </svg>
 }
@@ -72,10 +72,10 @@ view Textures() {
   </pattern>
 }
 
-view Landmark(fixture: Fixture) {
-  live outline = frame.line_through(fixture.obstacle().corners) + "Z"
+view FixtureDrawing(fixture: Fixture) {
+  live plinth = frame.line_through(fixture.obstacle().corners) + "Z"
 
-  <path class="plinth" d={@outline}/>
+  <path class="plinth" d={@plinth}/>
   match fixture {
     :fountain(center) => {
       <g transform="translate({center.x} {center.y})">

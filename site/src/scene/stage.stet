@@ -4,7 +4,7 @@ import icons { Icon }
 import extra/zoomable { Zoom, Zoomable }
 import ../rules/evening { Van }
 import ../rules/geometry { Point }
-import ../rules/measuring { legs_to_follow, snap }
+import ../rules/peg_placement { legs_to_follow, snap }
 import ../state/casebook
 import ../state/hint
 import ../state/pencil

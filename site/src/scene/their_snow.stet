@@ -1,7 +1,7 @@
 // The snow as the person on the tape finds it: the earlier trails, and what they keep clear of.
 import ../rules/evening { Trail }
 import ../rules/geometry { Leg, Point, legs_of }
-import ../rules/ground { Ground, berth_of, square_height, square_width }
+import ../rules/ground { Ground, outline_round, square_height, square_width }
 import ./footprints { lane }
 import ./frame { line_through, shifted }
 
@@ -9,8 +9,8 @@ import ./frame { line_through, shifted }
 pub view TheirSnow(trails: List<Trail>, ticked: List<Trail>, underfoot: Ground) {
   <clipPath id="open-square"><rect width={square_width} height={square_height}/></clipPath>
   <g clip-path="url(#open-square)">
-    for corner in underfoot.corners key corner {
-      <path class="outline" d={line_through(berth_of(corner).corners) + "Z"}/>
+    for middle in underfoot.outline_middles key middle {
+      <path class="outline" d={line_through(outline_round(middle).corners) + "Z"}/>
     }
   </g>
   <path class="shunned" d={lines(underfoot.shunned)}/>

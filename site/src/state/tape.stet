@@ -3,7 +3,7 @@ import ../rules/checking { box_for, walker_for }
 import ../rules/clues { Clue }
 import ../rules/evening { obstacles_on }
 import ../rules/geometry { Point }
-import ../rules/measuring { corners_on, nudged }
+import ../rules/peg_placement { corners_on, nudged }
 import ../rules/pegs { Peg, pegs_at, straight_between, way_of, without_direction }
 import ../rules/people { Person }
 import ../rules/pricing { measure }
@@ -32,7 +32,7 @@ pub live underfoot = @setting.ground_for(way_of(if @pegs.is_empty() { @rival_peg
 
 // An unticked van is still drawn, so its corners can still be pegged.
 pub live corners =
-  corners_on(obstacles_on(@square, @on_offer.van), @underfoot.corners, @setting.trails)
+  corners_on(obstacles_on(@square, @on_offer.van), @underfoot.outline_middles, @setting.trails)
 
 pub live measured = measure(@setting, @pegs)
 

@@ -1,7 +1,7 @@
 // Where the tape can be pegged.
 import ./evening { Trail }
 import ./geometry { Leg, Obstacle, Point, crossings, distance, legs_of, pace }
-import ./ground { berth_of, distinct, is_in_square, square_height, square_width }
+import ./ground { outline_round, distinct, is_in_square, square_height, square_width }
 import ./people { shuns }
 import ./solver { Evidence }
 import ./supposing { Setting }
@@ -13,12 +13,12 @@ pub fn landmarks(evidence: Evidence) -> List<Point> {
   distinct(doors + legs.flat_map(leg => [leg.from, leg.to]) + crossings(legs))
 }
 
-// The corners of the solid things, of the outlines round `shunned` places, and of these trails.
-pub fn corners_on(solids: [Obstacle], shunned: [Point], trails: [Trail]) -> List<Point> {
+// The corners of the solid things, of the outlines round `middles`, and of these trails.
+pub fn corners_on(solids: [Obstacle], middles: [Point], trails: [Trail]) -> List<Point> {
   claim every corner in result { is_in_square(corner) }
 
   all = solids.flat_map(solid => solid.corners)
-    + shunned.flat_map(place => berth_of(place).corners)
+    + middles.flat_map(middle => outline_round(middle).corners)
     + trails.flat_map(trail => trail.points)
   all.filter(is_in_square)
 }
