@@ -1,7 +1,8 @@
 import ./easiest { easiest_way }
+import ./efforts { fresh_pace }
 import ./evening { ground_for, play }
 import ./geometry { Leg, Point }
-import ./ground { Ground, fresh_pace }
+import ./ground { Ground }
 
 test "each invented night has exactly one answer, and reasoning reaches it" {
   set_time_limit(5m)

@@ -1,7 +1,9 @@
 // Works out what each bend proves, by taking its cause away and letting the walker choose again.
+import ./efforts { barred, fresh_pace }
 import ./evening { Crossing, Trail, Van, ground_for }
 import ./geometry { Leg, Point, legs_of, turn_at }
-import ./ground { Ground, outline_reach, fresh_pace }
+import ./ground { Ground }
+import ./outlines { outline_reach }
 import ./people { shuns }
 import ./town { Square }
 
@@ -124,7 +126,7 @@ fn clue(
   shortcut = without.easiest(way[0], way[way.size - 1])
   without_cause = Efforts { walked: without.effort_of(way), shortcut: without.effort_of(shortcut) }
   with_cause = Efforts { walked: real.effort_of(way), shortcut: real.effort_of(shortcut) }
-  if without_cause.walked >= ground.barred { return none }
+  if without_cause.walked >= barred { return none }
   if without_cause.walked - without_cause.shortcut < least_detour { return none }
   if with_cause.shortcut - with_cause.walked < least_detour { return none }
 

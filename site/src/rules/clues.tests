@@ -1,3 +1,4 @@
+import ./efforts { barred }
 import ./evening { Evening, play }
 import ./town { Door }
 
@@ -35,5 +36,5 @@ test "a bend in open snow gives away a corner of the van" {
   [found] =
     clues_after([bruno], van: Van { column: 4, row: 5 }) else panic("there should be one clue")
   expect found.cause == :van and found.bend().x == 350
-  expect found.with_cause.shortcut >= ground.barred
+  expect found.with_cause.shortcut >= barred
 }

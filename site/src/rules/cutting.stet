@@ -1,6 +1,6 @@
 // Cuts legs that overlap into pieces that don't, so that each piece has one count of walkers.
-import ./geometry { Leg, Length, Point, distance, legs_of }
-import ./ground { distinct }
+import ./geometry { Leg, Length, Point, distance, is_on, legs_of }
+import ./lists { distinct }
 
 // Anything shorter than this is left over from rounding.
 const sliver = 10
@@ -32,10 +32,6 @@ spec fn is_there(leg: Leg, at: Int, cuts: [Point], parts: [Leg]) -> Bool {
         and (distance(a, b) < 10 or parts.has(Leg(a, b).undirected()))
     }
   }
-}
-
-pub spec fn is_on(leg: Leg, point: Point) -> Bool {
-  leg.holds(point) returns _ and leg.holds(point)
 }
 
 // The piece lies along the leg, and nobody joins or leaves in the middle of it.

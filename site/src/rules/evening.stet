@@ -1,6 +1,7 @@
 // Plays out an evening. The real one and the player's theory both go through `play`.
 import ./geometry { Leg, Obstacle, Point, legs_of, pace, rectangle }
-import ./ground { Ground, middles_of_outlines }
+import ./ground { Ground }
+import ./outlines { middles_of_outlines }
 import ./people { Person, shuns }
 import ./town { Shop, Square }
 

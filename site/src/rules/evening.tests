@@ -1,4 +1,5 @@
 import ./clues { least_turn }
+import ./efforts { in_paces }
 import ./town { fountain_court, lantern_square, old_market }
 
 const diagonal = Crossing(:felix, :metro, :laundry)
@@ -34,7 +35,7 @@ fn last_walk(square: Square, crossings: List<Crossing>, van: Van? = none) -> Tex
   var trails = play(square, Evening { crossings, van })
   last = trails.pop() else panic("somebody has to cross")
   effort = ground_for(square, van, trails, last.crossing).effort_of(last.points)
-  "{last.points.map(point => "{point.x},{point.y}").join(" ")} for {ground.in_paces(effort)}"
+  "{last.points.map(point => "{point.x},{point.y}").join(" ")} for {in_paces(effort)}"
 }
 
 const along_the_wall = Crossing(:ada, :noodles, :pharmacy)
@@ -69,8 +70,7 @@ test "the end of a trail along a wall can lead on to another trail" {
   van = Van { column: 17, row: 5 }
   earlier = play(old_market, Evening { crossings: crossings[..3], van })
   straight = Leg(Point(500, 2800), Point(3700, 2800))
-  expect ground.in_paces(ground_for(old_market, van, earlier, crossings[3]).effort(straight))
-    == "23.5"
+  expect in_paces(ground_for(old_market, van, earlier, crossings[3]).effort(straight)) == "23.5"
   expect last_walk(old_market, crossings, van: van)
     == "500,2800 2200,2800 3337,2450 3700,2800 for 22.9"
 }

@@ -91,6 +91,10 @@ pub fn Leg.is_within(self, reach: Int, point: Point) -> Bool {
 
 pub fn Leg.holds(self, point: Point) -> Bool { @is_within(2 * rounding, point) }
 
+pub spec fn is_on(leg: Leg, point: Point) -> Bool {
+  leg.holds(point) returns _ and leg.holds(point)
+}
+
 pub proof fn a_leg_holds_the_same_either_way(leg: Leg, point: Point) {
   claim leg.holds(point) == Leg(leg.to, leg.from).holds(point)
 }

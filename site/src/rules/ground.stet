@@ -1,29 +1,12 @@
 // The square as one walker finds it, and the easiest way across it.
-import ./cutting { is_on }
 import ./easiest { Effort, easiest_way, is_way, total }
-import ./geometry { Leg, Length, Obstacle, Point, crossings, distance, legs_of, octagon, pace }
+import ./efforts { barred, upset_effort }
+import ./geometry { Leg, Obstacle, Point, crossings, distance, is_on, legs_of, octagon, pace }
+import ./lists { distinct }
+import ./outlines { enters_outline, is_in_outline, outline_round }
 import ./spans { Span, bare_length, uncovered }
 import ./threading { finer_places, way_under }
-
-pub const square_width = 44 * pace
-pub const square_height = 28 * pace
-
-// Effort is counted so that a trodden pace is exactly half as hard as a fresh one.
-pub const fresh_pace = 2 * pace
-
-// This is for each hop over shunned prints, and for each near miss.
-pub const upset_effort = 20 * fresh_pace
-
-// This is far more than any walk adds up to, so a barred step is never part of the easiest way
-// while there's another.
-pub const barred = 1_000_000_000
-
-// Someone who shuns a trail likes to stay this far from the places where it bends, meets or ends.
-pub const outline_radius = 3 * pace
-
-// An outline's corners are a little farther from its middle than its sides are. This reaches past
-// them, and past the places just beside them, so it's a quick test for being at or in an outline.
-pub const outline_reach = outline_radius * 5 / 4
+import ./town { is_clear_of_walls }
 
 // `shunned` has the prints that this walker won't tread in, and `outline_middles` has the places
 // where those bend, meet or end. Only the tape's Nobody doesn't mind turning against a wall.
@@ -33,33 +16,6 @@ pub data Ground {
   shunned: List<Leg> = [],
   outline_middles: List<Point> = [],
   minds_walls: Bool = true,
-}
-
-// A walker's own doors have no outlines, since everyone has to use them. `ends` has the shunned
-// trails' doors, which along a wall can be in the middle of a leg.
-pub fn middles_of_outlines(shunned: [Leg], own_doors: [Point], ends: [Point] = []) -> List<Point> {
-  all = shunned.flat_map(leg => [leg.from, leg.to]) + crossings(shunned) + ends
-  distinct(all.filter(point => not own_doors.has(point)))
-}
-
-pub fn distinct<T: Ordered + Equal + Copy + Owned>(items: [T]) -> List<T> {
-  claim every item in items { result.has(item) }
-  claim every item in result { items.has(item) }
-  claim result.all_distinct(item => item)
-
-  in_order = items.sorted()
-  var kept = List<T>()
-  for i, item in in_order {
-    invariant every it in in_order[..i] { kept.has(it) }
-    invariant kept.last() == in_order[..i].last()
-    invariant every later in 0..kept.size {
-      every sooner in 0..later { kept[sooner] < kept[later] }
-    }
-
-    if kept.last() != item { kept.push(item) }
-  }
-
-  kept
 }
 
 pub fn Ground.bars(self, step: Leg) -> Bool {
@@ -130,33 +86,6 @@ pub fn Ground.fresh_until(self, steps: [Leg], reach: Size) -> Int {
   uncovered(@trodden_spans(step), 0, part) + @fresh_until(steps[1..], reach - part)
 }
 
-// It's an octagon and not a circle, so that the easiest way round it turns only at known places.
-pub fn outline_round(middle: Point) -> Obstacle { octagon(middle, outline_radius) }
-
-// An outline's corners are `outline_radius` from its middle one way, and this far the other.
-const flank = outline_round(Point(0, 0)).corners[1].x
-
-fn keeps_out(start: Int, stop: Int, reach: Int) -> Bool {
-  min(start, stop) >= reach or max(start, stop) <= -reach
-}
-
-// This is `outline_round(middle).blocks(step)`, worked out directly, since the searches spend most
-// of their time on it.
-fn enters_outline(step: Leg, middle: Point) -> Bool {
-  (x, y) = (step.from.x - middle.x, step.from.y - middle.y)
-  (to_x, to_y) = (step.to.x - middle.x, step.to.y - middle.y)
-  if keeps_out(x, to_x, outline_radius) or keeps_out(y, to_y, outline_radius) { return false }
-  (across, down) = ((to_x - x).abs(), (to_y - y).abs())
-  (x * to_y - y * to_x).abs() < outline_radius * max(across, down) + flank * min(across, down)
-    and not keeps_out(x + y, to_x + to_y, outline_radius + flank)
-    and not keeps_out(x - y, to_x - to_y, outline_radius + flank)
-}
-
-fn is_in_outline(place: Point, middle: Point) -> Bool {
-  (across, down) = ((place.x - middle.x).abs(), (place.y - middle.y).abs())
-  max(across, down) < outline_radius and across + down < outline_radius + flank
-}
-
 // No way between these two places can avoid a near miss for an outline that either is inside.
 pub fn Ground.least_near_misses(self, from: Point, to: Point) -> Int {
   @outline_middles.count(middle => is_in_outline(from, middle) or is_in_outline(to, middle))
@@ -217,14 +146,6 @@ pub fn Ground.effort_of(self, way: [Point]) -> Int {
   }
 
   sum
-}
-
-pub fn is_in_square(point: Point) -> Bool {
-  0 <= point.x <= square_width and 0 <= point.y <= square_height
-}
-
-fn is_clear_of_walls(point: Point) -> Bool {
-  0 < point.x < square_width and 0 < point.y < square_height
 }
 
 fn places_along(leg: Leg, spacing: Int) -> List<Point> {
@@ -468,6 +389,3 @@ pub proof fn a_way_hides_its_direction(underfoot: Ground, from: Point, to: Point
   require from != to
   claim underfoot.easiest(from, to) == underfoot.easiest(to, from).reversed()
 }
-
-// An effort, as the number of fresh paces that it feels like.
-pub fn in_paces(effort: Int) -> Text { (F64(effort) / F64(fresh_pace)).to_fixed(1) }

@@ -1,8 +1,8 @@
 // Chooses the bends that a theory has most to learn from, and puts them into words.
 import ./clues { Clue }
+import ./efforts { barred, in_paces }
 import ./evening { Crossing, Evening, Trail, Van, play }
 import ./geometry { distance }
-import ./ground { in_paces }
 import ./night { Night }
 import ./people { shuns }
 
@@ -114,7 +114,7 @@ fn bend_wins(clue: Clue) -> Text {
 }
 
 fn why_swerve(clue: Clue) -> Text {
-  if clue.with_cause.shortcut >= ground.barred {
+  if clue.with_cause.shortcut >= barred {
     return "But the dashed way treads in those prints.{note_on_upsets(clue)}"
   }
 

@@ -1,10 +1,12 @@
 // Where the tape can be pegged.
 import ./evening { Trail }
 import ./geometry { Leg, Obstacle, Point, crossings, distance, legs_of, pace }
-import ./ground { outline_round, distinct, is_in_square, square_height, square_width }
+import ./lists { distinct }
+import ./outlines { outline_round }
 import ./people { shuns }
 import ./solver { Evidence }
 import ./supposing { Setting }
+import ./town { is_in_square, square_height, square_width }
 
 // The doors, and the places where tracks bend, fork or cross.
 pub fn landmarks(evidence: Evidence) -> List<Point> {

@@ -1,6 +1,5 @@
 // The tape's pegs, and which of them a walker would have to turn at.
-import ./cutting { is_on }
-import ./geometry { Leg, Point, distance, legs_of }
+import ./geometry { Leg, Point, distance, is_on, legs_of }
 import ./ground { Ground, Places }
 
 // `is_trodden` is about the leg that leads to this peg. It's the player's supposition.

@@ -1,7 +1,7 @@
 // What the tape reads, for a whole way and for each of its legs.
-import ./cutting { is_on }
-import ./geometry { Leg, Point, distance, legs_of, pace }
-import ./ground { Ground, Mark, Places, upset_effort, in_paces }
+import ./efforts { in_paces, upset_effort }
+import ./geometry { Leg, Point, distance, is_on, legs_of, pace }
+import ./ground { Ground, Mark, Places }
 import ./pegs { Peg, pegs_at, turns_among, way_of }
 import ./supposing { Setting }
 

@@ -1,5 +1,6 @@
 import random
 import ./calendar { last_night, story_for }
+import ./efforts { barred }
 import ./evening { Crossing, Trail, ground_for, play }
 import ./geometry { Point, crossings }
 import ./peg_placement { landmarks }
@@ -21,7 +22,7 @@ fn along(setting: Setting, way: [(Int, Int)]) -> Measure {
 }
 
 fn effort_in(price: Price) -> Int {
-  if price is :paid(effort, _) { effort } else { ground.barred }
+  if price is :paid(effort, _) { effort } else { barred }
 }
 
 fn shown(measured: Measure) -> List<Text> {
@@ -198,7 +199,7 @@ fn agrees_with_model(setting: Setting, snow: Snow, way: [Point]) -> Bool {
 
   for i, step in steps {
     price = measured.readings[i].price
-    expect (effort_in(price) - (snow.effort(step) else ground.barred)).abs() <= 20
+    expect (effort_in(price) - (snow.effort(step) else barred)).abs() <= 20
     if price is :paid(_, marks) {
       expect marks.count(mark => mark.upset == :hop) == snow.hops(step)
       expect marks.count(mark => mark.upset == :near_miss) == snow.near_misses(step)
@@ -298,7 +299,7 @@ test "with the answer in the notebook, the tape gives every figure of every hint
       (without_cause, clue.shortcut, clue.without_cause.shortcut),
     ] {
       for pegged in [way, way.reversed()] {
-        expect effort_in(measure(setting, pegs_at(pegged)).total) == min(effort, ground.barred)
+        expect effort_in(measure(setting, pegs_at(pegged)).total) == min(effort, barred)
       }
     }
   }
@@ -322,7 +323,7 @@ fn expect_same_total(setting: Setting, way: [Point], pegged: [Point]) {
 
   // Every leg has a label, and the labels add up to the total.
   expect measured.readings.map(it => it.leg) == legs_of(pegged)
-  expect min(measured.readings.sum(it => effort_in(it.price)), ground.barred) == effort_in(extra)
+  expect min(measured.readings.sum(it => effort_in(it.price)), barred) == effort_in(extra)
   expect effort_in(extra) == effort_in(plain)
   expect extra.marks().sorted_by(mark => mark.at) == plain.marks().sorted_by(mark => mark.at)
 }

@@ -1,9 +1,10 @@
 // Checks walks and hints against the plain model of the rules that's in model.tests.
 import random
 import ./calendar { last_night, story_for }
+import ./efforts { barred, in_paces }
 import ./evening { Crossing, Evening, Trail, Van, ground_for, play, walk }
 import ./geometry { Leg, Point }
-import ./ground { Ground, in_paces }
+import ./ground { Ground }
 import ./hints { reasoning }
 import ./model { Snow, blur, gap, is_slanting, point_along, steps_of }
 import ./night { Night }
@@ -281,7 +282,7 @@ fn expect_same_efforts(square: Square, proposed: Evening, edit rng: random.Rng) 
 
       // The model overlooks up to a fifth of a pace of prints, which is a tenth of a pace of
       // effort.
-      expect (underfoot.effort(step) - (snow.effort(step) else ground.barred)).abs() <= 20
+      expect (underfoot.effort(step) - (snow.effort(step) else barred)).abs() <= 20
     }
   }
 

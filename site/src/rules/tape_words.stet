@@ -1,5 +1,6 @@
 // What the tape's labels and the desk say about a price.
-import ./ground { Mark, in_paces }
+import ./efforts { in_paces }
+import ./ground { Mark }
 import ./pricing { Bar, Comparison, Price }
 
 pub table reason(bar: Bar) -> Str {

@@ -1,9 +1,11 @@
 // Turning inside an outline counts as another near miss. So where outlines overlap each other, a
 // wall or some prints, their corners are poor places to turn, and a walker threads between them.
+import ./efforts { fresh_pace, upset_effort }
 import ./geometry { Leg, Obstacle, Point, distance, legs_of, octagon, pace }
-import ./ground {
-  Ground, Places, outline_reach, outline_round, distinct, fresh_pace, upset_effort, is_in_square,
-}
+import ./ground { Ground, Places }
+import ./lists { distinct }
+import ./outlines { outline_reach, outline_round }
+import ./town { is_in_square, square_height, square_width }
 
 // A side of an outline is about two and a half paces long.
 const parts_of_a_side = 6
@@ -13,9 +15,9 @@ const least_saving = fresh_pace / 20
 
 const walls = legs_of([
   Point(0, 0),
-  Point(ground.square_width, 0),
-  Point(ground.square_width, ground.square_height),
-  Point(0, ground.square_height),
+  Point(square_width, 0),
+  Point(square_width, square_height),
+  Point(0, square_height),
   Point(0, 0),
 ])
 

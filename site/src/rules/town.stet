@@ -1,6 +1,16 @@
 // The town's three squares, and the shops round them.
 import ./geometry { Obstacle, Point, octagon, pace, rectangle }
-import ./ground { square_height, square_width }
+
+pub const square_width = 44 * pace
+pub const square_height = 28 * pace
+
+pub fn is_in_square(point: Point) -> Bool {
+  0 <= point.x <= square_width and 0 <= point.y <= square_height
+}
+
+pub fn is_clear_of_walls(point: Point) -> Bool {
+  0 < point.x < square_width and 0 < point.y < square_height
+}
 
 pub table Shop | title: Str    | keeper: Str   | neon: Literal {
   noodles      | "Noodle Bar"  | "Mrs Lin"     | "#ff6b4a"

@@ -1,8 +1,8 @@
 // What the snow shows: tracks, and how many people walked each. It doesn't show who they were,
 // which way they went, or which tracks make up one person's trail.
 import ./evening { Trail }
-import ./cutting { ends_of, is_cut_into, is_on, is_piece_of, pieces }
-import ./geometry { Leg, legs_of }
+import ./cutting { ends_of, is_cut_into, is_piece_of, pieces }
+import ./geometry { Leg, is_on, legs_of }
 
 pub data Track { key leg: Leg, walkers: Int }
 

@@ -1,7 +1,6 @@
 // The shops. We face those on the north side, and look down on the roofs of the rest.
 import icons { Icon }
-import ../rules/ground { square_height, square_width }
-import ../rules/town { Door, Shop, Square }
+import ../rules/town { Door, Shop, Square, square_height, square_width }
 import ./frame { pavement }
 
 table emblem(shop: Shop) -> icons.Drawing {

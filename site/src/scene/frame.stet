@@ -1,7 +1,7 @@
 // Where things go in the picture. It's drawn in the rules' own units, with the buildings outside
 // the square's edges.
 import ../rules/geometry { Leg, Point }
-import ../rules/ground { square_height, square_width }
+import ../rules/town { square_height, square_width }
 
 pub const left = -600
 pub const top = -800

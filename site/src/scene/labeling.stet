@@ -1,8 +1,9 @@
 // Where the tape's labels and badges go, so that they don't hide each other or the pegs.
 import ../rules/geometry { Leg, Point, distance, octagon, rectangle }
-import ../rules/ground { Mark, square_height, square_width }
+import ../rules/ground { Mark }
 import ../rules/pricing { Reading }
 import ../rules/tape_words { tallies }
+import ../rules/town { square_height, square_width }
 
 // How big things are in the picture's units, as tape_marks.css draws them. They take up more of a
 // small picture.

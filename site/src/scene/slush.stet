@@ -1,8 +1,7 @@
 // The tracks, with the neon shining in them. A track has one row of prints for each person who
 // walked it. This is given no trails, so it can't betray which tracks belong together.
 import ../rules/geometry { Point, distance }
-import ../rules/ground { square_height, square_width }
-import ../rules/town { Square }
+import ../rules/town { Square, square_height, square_width }
 import ../rules/tracks { Track }
 import ./frame { line_through, shifted }
 

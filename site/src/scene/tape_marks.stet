@@ -1,6 +1,7 @@
 // The tape as it lies on the picture, and the places where it can be pegged.
+import ../rules/efforts { in_paces }
 import ../rules/geometry { Point, pace }
-import ../rules/ground { Mark, in_paces }
+import ../rules/ground { Mark }
 import ../rules/peg_placement { landmarks, snap_in_ring }
 import ../rules/pegs { Peg, way_of }
 import ../rules/pricing { Measure, Reading }

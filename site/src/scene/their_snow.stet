@@ -1,7 +1,9 @@
 // The snow as the person on the tape finds it: the earlier trails, and what they keep clear of.
 import ../rules/evening { Trail }
 import ../rules/geometry { Leg, Point, legs_of }
-import ../rules/ground { Ground, outline_round, square_height, square_width }
+import ../rules/ground { Ground }
+import ../rules/outlines { outline_round }
+import ../rules/town { square_height, square_width }
 import ./footprints { lane }
 import ./frame { line_through, shifted }
 
