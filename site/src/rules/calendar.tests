@@ -3,6 +3,7 @@ import ./efforts { fresh_pace }
 import ./evening { ground_for, play }
 import ./geometry { Leg, Point }
 import ./ground { Ground }
+import ./turning_places { places_in_snow }
 
 test "each invented night has exactly one answer, and reasoning reaches it" {
   set_time_limit(5m)
@@ -33,7 +34,7 @@ test "what a night's opening says of who was out is true" {
 // the square as well, as a player with the tape could.
 fn least_effort(underfoot: Ground, from: Point, to: Point) -> Int {
   var stops: List<Point> = [from, to]
-  stops.append(underfoot.turning_places())
+  stops.append(places_in_snow(underfoot))
   for x in 1..44 {
     for y in 1..28 {
       stop = Point(x * 100, y * 100)

@@ -6,6 +6,7 @@ import ./ground { Ground }
 import ./outlines { outline_reach }
 import ./people { shuns }
 import ./town { Square }
+import ./walking { way_taken }
 
 // A clue has to be big enough for a person to see and to measure.
 pub const least_turn = 15
@@ -114,7 +115,7 @@ fn clue(
 ) -> Clue? {
   claim if result is some(made) {
     made.way == trail.points
-      and made.shortcut == without.easiest(made.way[0], made.way[made.way.size - 1])
+      and made.shortcut == way_taken(without, made.way[0], made.way[made.way.size - 1])
       and made.without_cause.walked == without.whole_effort(made.way)
       and made.without_cause.shortcut == without.whole_effort(made.shortcut)
       and made.with_cause.walked == real.whole_effort(made.way)
@@ -123,7 +124,7 @@ fn clue(
 
   if corners.is_empty() { return none }
   way = trail.points
-  shortcut = without.easiest(way[0], way[way.size - 1])
+  shortcut = way_taken(without, way[0], way[way.size - 1])
   without_cause = Efforts { walked: without.effort_of(way), shortcut: without.effort_of(shortcut) }
   with_cause = Efforts { walked: real.effort_of(way), shortcut: real.effort_of(shortcut) }
   if without_cause.walked >= barred { return none }

@@ -4,6 +4,7 @@ import ./ground { Ground }
 import ./outlines { middles_of_outlines }
 import ./people { Person, shuns }
 import ./town { Shop, Square }
+import ./walking { way_taken }
 
 pub data Crossing { walker: Person, from: Shop, to: Shop }
 
@@ -120,11 +121,14 @@ pub fn walk(square: Square, van: Van?, earlier: [Trail], crossing: Crossing) -> 
   claim result.crossing == crossing
   claim result.points.first() == square.doorstep(crossing.from)
   claim result.points.last() == square.doorstep(crossing.to)
-  claim result.points == ground_for(square, van, earlier, crossing)
-    .easiest(square.doorstep(crossing.from), square.doorstep(crossing.to))
+  claim result.points == way_taken(
+    ground_for(square, van, earlier, crossing),
+    square.doorstep(crossing.from),
+    square.doorstep(crossing.to),
+  )
 
   underfoot = ground_for(square, van, earlier, crossing)
-  points = underfoot.easiest(square.doorstep(crossing.from), square.doorstep(crossing.to))
+  points = way_taken(underfoot, square.doorstep(crossing.from), square.doorstep(crossing.to))
   broken = undirected_legs(points).flat_map(leg => leg.without(underfoot.trodden))
   Trail { crossing, points, broken }
 }

@@ -1,6 +1,7 @@
 // The tape's pegs, and which of them a walker would have to turn at.
 import ./geometry { Leg, Point, distance, is_on, legs_of }
-import ./ground { Ground, Places }
+import ./ground { Ground }
+import ./turning_places { Places }
 
 // `is_trodden` is about the leg that leads to this peg. It's the player's supposition.
 pub data Peg { at: Point, is_trodden: Bool = false }

@@ -1,9 +1,11 @@
 // What the tape reads, for a whole way and for each of its legs.
 import ./efforts { in_paces, upset_effort }
 import ./geometry { Leg, Point, distance, is_on, legs_of, pace }
-import ./ground { Ground, Mark, Places }
+import ./ground { Ground, Mark }
 import ./pegs { Peg, pegs_at, turns_among, way_of }
+import ./slight_bends { with_slight_bends }
 import ./supposing { Setting }
+import ./turning_places { Places, places_between }
 
 // Why a way can't be walked.
 pub type Bar = fountain | kiosk | van | along_prints | turn_in_prints | turn_at_wall
@@ -63,7 +65,7 @@ pub fn measure(setting: Setting, supposed: [Peg]) -> Measure {
 // Where the replay would let someone turn, on their way between the tape's ends.
 fn places_for(pegs: [Peg], underfoot: Ground) -> Places {
   if pegs.size < 2 { return Places {} }
-  underfoot.places_between(Leg(pegs[0].at, pegs[pegs.size - 1].at).undirected())
+  places_between(underfoot, Leg(pegs[0].at, pegs[pegs.size - 1].at).undirected())
 }
 
 spec fn is_on_the_way(pegs: [Peg], point: Point) -> Bool {
@@ -85,7 +87,7 @@ fn as_walked(turns: [Peg], underfoot: Ground, places: Places) -> List<Peg> {
   for i in 1..turns.size {
     invariant every peg in walked { is_on_the_way(turns, peg.at) }
 
-    way = underfoot.way_along(Leg(turns[i - 1].at, turns[i].at), places)
+    way = with_slight_bends(underfoot, Leg(turns[i - 1].at, turns[i].at), places)
     prove every point in way { is_on_the_way(turns, point) }
     walked.append(way[1..way.size - 1].map(at => Peg { ..turns[i], at }))
     walked.push(turns[i])
@@ -149,7 +151,7 @@ fn read_legs(
 // A straight stretch is priced as a whole, as it would be walked, and shared among its legs.
 fn read_stretch(setting: Setting, found: Ground, places: Places, stretch: [Peg]) -> List<Reading> {
   step = Leg(stretch[0].at, stretch[stretch.size - 1].at)
-  walked = legs_of(found.way_along(step, places))
+  walked = legs_of(with_slight_bends(found, step, places))
   is_supposed = stretch[1].is_trodden
   underfoot = if is_supposed { Ground { ..found, trodden: walked } } else { found }
   legs = legs_of(way_of(stretch))

@@ -11,6 +11,7 @@ import ./samples { drawn_evening, points_at, written_down }
 import ./supposing { Omission }
 import ./clues
 import ./town
+import ./walking { way_taken }
 
 fn as_answered(number: calendar.NightNumber, walker: Person?) -> Setting {
   story = story_for(number)
@@ -382,7 +383,7 @@ test "beside a trail that's all but straight, the tape gives what was paid, with
     else panic("a way has two ends")
 
   underfoot = setting.ground_for([from, to])
-  way = underfoot.easiest(from, to)
+  way = way_taken(underfoot, from, to)
   for pegged in [way, way.reversed()] {
     expect effort_in(measure(setting, pegs_at(pegged)).total) == underfoot.effort_of(way)
   }

@@ -14,6 +14,7 @@ import ./pricing { measure }
 import ./samples { drawn_evening, points_at, written_down }
 import ./supposing { Setting }
 import ./town { Square }
+import ./turning_places { places_in_snow }
 
 type Across = Int where 0 <= it <= 4400
 type Eighth = Int where 0 <= it <= 8
@@ -83,7 +84,7 @@ fn expect_easiest_after(square: Square, van: Van?, earlier: [Trail], trail: Trai
   effort = snow.effort_of(trail.points) else panic("the rules don't allow this way")
 
   // The game's own turning places are only more ways for the model to try.
-  suggested = ground_for(square, van, earlier, trail.crossing).turning_places()
+  suggested = places_in_snow(ground_for(square, van, earlier, trail.crossing))
   rounding = if snow.shunned.is_empty() { 200 / 4 } else { slack }
   expect not snow.has_way_under(effort - rounding, trail.points, suggested: suggested)
 }

@@ -1,11 +1,24 @@
 // Inputs that the tests of several rules share. The page tests' steps are in ../helpers.tests.
 import random
 import ./evening { Crossing, Evening, parking_places }
-import ./geometry { Point }
+import ./geometry { Leg, Point, legs_of }
+import ./ground { Ground }
 import ./night { Story }
+import ./outlines { middles_of_outlines }
 import ./theory { Theory }
 
 pub fn points_at(pairs: [(Int, Int)]) -> List<Point> { pairs.map(((x, y)) => Point(x, y)) }
+
+// Two doors that face each other, and a line from wall to wall that's five paces south of them.
+pub const west = Point(0, 1000)
+pub const east = Point(4400, 1000)
+pub const road = Leg(Point(0, 1500), Point(4400, 1500))
+
+// The snow for someone who goes between those doors, and shuns this trail.
+pub fn shunning(prints: [Point]) -> Ground {
+  legs = legs_of(prints)
+  Ground { trodden: legs, shunned: legs, outline_middles: middles_of_outlines(legs, [west, east]) }
+}
 
 // Anything that a player could propose for this night: any order, any doors and any parking place.
 pub fn drawn_evening(story: Story, seed: Int) -> Evening {
