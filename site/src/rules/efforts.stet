@@ -11,5 +11,10 @@ pub const upset_effort = 20 * fresh_pace
 // while there's another.
 pub const barred = 1_000_000_000
 
+// All of a length counts once, and the part that's fresh counts again.
+pub fn effort_for(length: Int, fresh_length: Int, upsets: Int) -> Int {
+  length + fresh_length + upsets * upset_effort
+}
+
 // An effort, as the number of fresh paces that it feels like.
 pub fn in_paces(effort: Int) -> Text { (F64(effort) / F64(fresh_pace)).to_fixed(1) }

@@ -1,6 +1,6 @@
 // The square as one walker finds it: where they may step and turn, and the effort of each step.
 import ./easiest { Effort }
-import ./efforts { barred, upset_effort }
+import ./efforts { barred, effort_for, upset_effort }
 import ./geometry { Leg, Obstacle, Point, distance }
 import ./outlines { enters_outline, is_in_outline }
 import ./spans { Span, bare_length, uncovered }
@@ -117,7 +117,6 @@ pub fn Ground.marks(self, step: Leg) -> List<Mark> {
     + missed.map(middle => Mark { upset: :near_miss, at: step.nearest_to(middle) })
 }
 
-// Each part of a step counts once, and the fresh parts count again.
 pub fn Ground.effort(self, step: Leg) -> Effort {
   claim if @bars(step) { result == barred }
   claim if not @bars(step) {
@@ -134,7 +133,7 @@ pub fn Ground.effort(self, step: Leg) -> Effort {
   }
 
   if @bars(step) { return barred }
-  step.length() + @fresh_length(step) + @upsets(step) * upset_effort
+  effort_for(step.length(), @fresh_length(step), @upsets(step))
 }
 
 pub spec fn Ground.whole_effort(self, way: [Point]) -> Int {

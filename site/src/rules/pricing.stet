@@ -1,11 +1,11 @@
-// What the tape reads, for a whole way and for each of its legs.
-import ./efforts { in_paces, upset_effort }
-import ./geometry { Leg, Point, distance, is_on, legs_of, pace }
+// What the tape reads. Each straight stretch is priced once, as it would be walked. The total adds
+// those prices up, and the labels share each one among its legs.
+import ./efforts { effort_for, in_paces }
+import ./geometry { Leg, Point, distance, legs_of, pace }
 import ./ground { Ground, Mark }
-import ./pegs { Peg, pegs_at, turns_among, way_of }
-import ./slight_bends { with_slight_bends }
+import ./pegs { Peg, pegs_at, way_of }
+import ./stretches { TapeStretch, stretches_of }
 import ./supposing { Setting }
-import ./turning_places { Places, places_between }
 
 // Why a way can't be walked.
 pub type Bar = fountain | kiosk | van | along_prints | turn_in_prints | turn_at_wall
@@ -31,21 +31,25 @@ spec fn is_against_a_wall_off_trails(place: Point, underfoot: Ground) -> Bool {
     and every trail in underfoot.trodden { not trail.holds(place) }
 }
 
-spec fn is_walkable(way: [Point], underfoot: Ground, is_person: Bool) -> Bool {
-  (every step in legs_of(way) { not underfoot.bars(step) }) and every i in 1..way.size - 1 {
-    not underfoot.is_shunned(way[i])
-      and not (is_person and is_against_a_wall_off_trails(way[i], underfoot))
-  }
+spec fn is_walkable(way: [Point], underfoot: Ground) -> Bool {
+  (every i in 1..way.size { not underfoot.bars(Leg(way[i - 1], way[i])) })
+    and every i in 1..way.size - 1 {
+      not underfoot.is_shunned(way[i]) and not is_against_a_wall_off_trails(way[i], underfoot)
+    }
+}
+
+// The stretches' ways, laid end to end.
+spec fn as_walked(parts: [TapeStretch]) -> [Point] {
+  last = parts.last() else return []
+  if parts.size == 1 or last.way.is_empty() { return last.way }
+  as_walked(parts[..parts.size - 1]) + last.way[1..]
 }
 
 pub fn measure(setting: Setting, supposed: [Peg]) -> Measure {
   // For a person, it's the sum that the replay's search goes by, over the places where they'd turn.
-  spec plain = pegs_at(way_of(supposed))
   spec found = setting.ground_for(way_of(supposed))
-  spec known = places_for(plain, found)
-  spec way =
-    way_of(as_walked(turns_among(plain, found, known).map(turn => plain[turn]), found, known))
-  claim setting.walker is none or (result.total is :paid(_, _)) == is_walkable(way, found, true)
+  spec way = as_walked(stretches_of(pegs_at(way_of(supposed)), found))
+  claim setting.walker is none or (result.total is :paid(_, _)) == is_walkable(way, found)
   claim if setting.walker is not none and result.total is :paid(effort, _) {
     effort == found.whole_effort(way)
   }
@@ -53,124 +57,85 @@ pub fn measure(setting: Setting, supposed: [Peg]) -> Measure {
   // Only Nobody has legs that are trodden by hand.
   pegs = if setting.walker is none { supposed.list() } else { pegs_at(way_of(supposed)) }
   underfoot = setting.ground_for(way_of(supposed))
-  places = places_for(pegs, underfoot)
-  turns = turns_among(pegs, underfoot, places)
-  walked = as_walked(turns.map(turn => pegs[turn]), underfoot, places)
+  var whole = Measure { readings: [], total: :paid(0, []) }
+  for i, stretch in stretches_of(pegs, underfoot) {
+    turn = if i == 0 { none } else { bar_to_turn(underfoot, stretch.way[0]) }
+    whole.go_on(turn, measure_stretch(setting, underfoot, stretch))
+  }
+
+  whole
+}
+
+fn bar_to_turn(underfoot: Ground, place: Point) -> Bar? {
+  if underfoot.allows_turn_at(place) { return none }
+  if underfoot.is_shunned(place) { :turn_in_prints } else { :turn_at_wall }
+}
+
+// Adds the next stretch. If the turn onto it is barred, so are the total and the legs on each side.
+fn Measure.go_on(edit self, turn: Bar?, next: Measure) {
+  joint = @readings.size
+  @readings.extend(next.readings)
+  @total = added(@total, next.total)
+
+  bar = turn else return
+  @total = added(@total, :barred(bar))
+  for edit reading in @readings[joint - 1..joint + 1] {
+    if reading.price is :paid(_, _) { reading.price = :barred(bar) }
+  }
+}
+
+// If there are two reasons of the same rank, the earlier is given.
+table added(earlier: Price, later: Price) -> Price {
+  :paid(a, marks) | :paid(b, more) => :paid(a + b, marks + more)
+  :barred(a)      | :barred(b)     => :barred(if rank(b) < rank(a) { b } else { a })
+  :barred(bar)    | _              => :barred(bar)
+  _               | :barred(bar)   => :barred(bar)
+}
+
+// Turning in prints is often just how a way comes to go along them, so that reason comes second.
+table rank(bar: Bar) -> Int {
+  :fountain or :kiosk or :van or :along_prints => 1
+  :turn_in_prints                              => 2
+  :turn_at_wall                                => 3
+}
+
+fn measure_stretch(setting: Setting, found: Ground, stretch: TapeStretch) -> Measure {
+  steps = legs_of(stretch.way)
+  underfoot = if stretch.is_supposed_trodden { Ground { ..found, trodden: steps } } else { found }
+  bar = steps.first_where(step => underfoot.bars(step)).map(step => bar_to(step, setting))
+  marks = steps.flat_map(step => underfoot.marks(step))
   Measure {
-    readings: read_legs(setting, underfoot, places, pegs, turns),
-    total: total_of(setting, underfoot, walked),
+    total: if bar is some(reason) {
+      :barred(reason)
+    } else {
+      :paid(underfoot.effort_of(stretch.way), marks)
+    },
+    readings: share_out(stretch, underfoot, marks, blame(bar, stretch.legs, setting, underfoot)),
   }
 }
 
-// Where the replay would let someone turn, on their way between the tape's ends.
-fn places_for(pegs: [Peg], underfoot: Ground) -> Places {
-  if pegs.size < 2 { return Places {} }
-  places_between(underfoot, Leg(pegs[0].at, pegs[pegs.size - 1].at).undirected())
-}
-
-spec fn is_on_the_way(pegs: [Peg], point: Point) -> Bool {
-  (any peg in pegs { peg.at == point })
-    or any i in 1..pegs.size { is_on(Leg(pegs[i - 1].at, pegs[i].at), point) }
-}
-
-// The slightest bends are the walker's own to make. So none is lost along with a spare peg, and a
-// spare peg can't add one.
-fn as_walked(turns: [Peg], underfoot: Ground, places: Places) -> List<Peg> {
-  claim result.first() == turns.first() and result.last() == turns.last()
-  claim every peg in turns { result.has(peg) }
-  claim every peg in result { is_on_the_way(turns, peg.at) }
-  claim if every peg in turns { not peg.is_trodden } {
-    every peg in result { not peg.is_trodden }
-  }
-
-  var walked: List<Peg> = [turns.first() else return []]
-  for i in 1..turns.size {
-    invariant every peg in walked { is_on_the_way(turns, peg.at) }
-
-    way = with_slight_bends(underfoot, Leg(turns[i - 1].at, turns[i].at), places)
-    prove every point in way { is_on_the_way(turns, point) }
-    walked.append(way[1..way.size - 1].map(at => Peg { ..turns[i], at }))
-    walked.push(turns[i])
-  }
-
-  walked
-}
-
-fn total_of(setting: Setting, underfoot: Ground, turns: [Peg]) -> Price {
-  claim (result is :paid(_, _)) == is_walkable(way_of(turns), underfoot, underfoot.minds_walls)
-  claim if result is :paid(effort, _) and every peg in turns { not peg.is_trodden } {
-    effort == underfoot.whole_effort(way_of(turns))
-  }
-
-  way = way_of(turns)
-  steps = legs_of(way)
-  if steps.first_where(step => underfoot.bars(step)) is some(step) {
-    return :barred(bar_to(step, setting))
-  }
-
-  // Turning in prints is often just how a way comes to go along them, so this reason comes second.
-  if way.size > 2 {
-    bends = way[1..way.size - 1]
-    if bends.any(place => underfoot.is_shunned(place)) { return :barred(:turn_in_prints) }
-    if bends.any(place => not underfoot.allows_turn_at(place)) { return :barred(:turn_at_wall) }
-  }
-
-  saved = List.filled_by(steps.size, i => if turns[i + 1].is_trodden {
-    Int(steps[i].length())
-  } else {
-    0
-  })
-
-  :paid(underfoot.effort_of(way) - saved.sum(), steps.flat_map(step => underfoot.marks(step)))
-}
-
-fn read_legs(
-  setting: Setting,
+// Each leg gets the part of the stretch's way that's beside it, and the marks on that part.
+fn share_out(
+  stretch: TapeStretch,
   underfoot: Ground,
-  places: Places,
-  pegs: [Peg],
-  turns: [Int],
+  marks: [Mark],
+  bars: [Bar?],
 ) -> List<Reading> {
-  var readings = List<Reading>()
-  for i in 1..turns.size {
-    readings.append(read_stretch(setting, underfoot, places, pegs[turns[i - 1]..turns[i] + 1]))
-  }
-
-  for i in 1..turns.size - 1 {
-    place = pegs[turns[i]].at
-    if underfoot.allows_turn_at(place) { continue }
-    bar: Bar = if underfoot.is_shunned(place) { :turn_in_prints } else { :turn_at_wall }
-    for edit reading in readings[turns[i] - 1..turns[i] + 1] {
-      if reading.price is :paid(_, _) { reading.price = :barred(bar) }
-    }
-  }
-
-  readings
-}
-
-// A straight stretch is priced as a whole, as it would be walked, and shared among its legs.
-fn read_stretch(setting: Setting, found: Ground, places: Places, stretch: [Peg]) -> List<Reading> {
-  step = Leg(stretch[0].at, stretch[stretch.size - 1].at)
-  walked = legs_of(with_slight_bends(found, step, places))
-  is_supposed = stretch[1].is_trodden
-  underfoot = if is_supposed { Ground { ..found, trodden: walked } } else { found }
-  legs = legs_of(way_of(stretch))
-  bars = bars_along(setting, underfoot, walked, legs)
-  marks = walked.flat_map(part => underfoot.marks(part))
+  (legs, steps) = (stretch.legs, legs_of(stretch.way))
   reaches =
-    legs.map(leg => Int(distance(step.from, leg.from))) + [walked.sum(it => Int(it.length()))]
+    legs.map(leg => Int(distance(legs[0].from, leg.from))) + [steps.sum(it => Int(it.length()))]
 
   List.filled_by(legs.size, i => {
     (start, stop) = (reaches[i], reaches[i + 1])
-    fresh = underfoot.fresh_until(walked, stop) - underfoot.fresh_until(walked, start)
+    fresh = underfoot.fresh_until(steps, stop) - underfoot.fresh_until(steps, start)
     own = marks.filter(mark => leg_with(mark, legs) == i)
     Reading {
       leg: legs[i],
-      footing: if is_supposed { :trodden } else { footing_of(fresh, stop - start) },
+      footing: if stretch.is_supposed_trodden { :trodden } else { footing_of(fresh, stop - start) },
       price: if bars[i] is some(bar) {
         :barred(bar)
       } else {
-        :paid(stop - start + fresh + own.size * upset_effort, own)
+        :paid(effort_for(stop - start, fresh, own.size), own)
       },
     }
   })
@@ -188,10 +153,9 @@ fn footing_of(fresh: Int, length: Int) -> Footing {
   if length - fresh <= pace / 10 { :fresh } else { :mixed }
 }
 
-// If a step is barred, the legs that are to blame give the reason, or else they all do.
-fn bars_along(setting: Setting, underfoot: Ground, steps: [Leg], legs: [Leg]) -> List<Bar?> {
-  step = steps.first_where(it => underfoot.bars(it)) else return legs.map(_ => none)
-  if not legs.any(leg => underfoot.bars(leg)) { return legs.map(_ => some(bar_to(step, setting))) }
+// If a stretch is barred, the legs that are to blame give their reasons, or else they all give its.
+fn blame(bar: Bar?, legs: [Leg], setting: Setting, underfoot: Ground) -> List<Bar?> {
+  if bar is none or not legs.any(leg => underfoot.bars(leg)) { return legs.map(_ => bar) }
   legs.map(leg => if underfoot.bars(leg) { some(bar_to(leg, setting)) } else { none })
 }
 

@@ -114,41 +114,11 @@ test "a trail reads the same from either end, even a hair from another" {
   expect in_paces(effort_in(along(setting, each(way, way.reversed())).total)) == "30.5"
 }
 
-// The places where someone turns who follows these pegs.
-fn turns_on(underfoot: Ground, way: [(Int, Int)]) -> List<(Int, Int)> {
-  pegs = pegs_at(points_at(way))
-  places = places_for(pegs, underfoot)
-  walked =
-    as_walked(turns_among(pegs, underfoot, places).map(turn => pegs[turn]), underfoot, places)
-  walked[1..walked.size - 1].map(peg => (peg.at.x, peg.at.y))
-}
-
-test "the slightest bend is made if it clears something, whether or not it's pegged" {
-  way: List<(Int, Int)> = each([(0, 1003), (500, 1000), (1000, 999)], [(0, 1003), (1000, 999)])
-  expect turns_on(Ground {}, way).is_empty()
-  corner = Ground { obstacles: [geometry.rectangle(Point(600, 1100), 100, 100)] }
-  expect turns_on(corner, way) == [(500, 1000)]
-}
-
 // The leg cuts the fountain's corner at 25.4, 15.39 by a thirtieth of a pace.
 test "a leg that a hair's bend gets past the fountain has a figure" {
   setting = as_answered(3, none)
   expect shown(along(setting, [(3600, 0), (1823, 2570)])) == ["31.3"]
   expect shown(along(setting, [(3600, 0), (1813, 2570)])) == ["fountain"]
-}
-
-test "against a wall, such a bend clears nothing, unless it's on a trail" {
-  way = [(0, 3), (500, 0), (1000, -1)]
-  corner = Ground { obstacles: [geometry.rectangle(Point(600, 100), 100, 100)] }
-  expect turns_on(corner, way).is_empty()
-  trail = Leg(Point(500, 0), Point(0, 900))
-  expect turns_on(Ground { ..corner, trodden: [trail] }, way) == [(500, 0)]
-}
-
-test "stopping on shunned prints doesn't clear them" {
-  prints = [Leg(Point(500, 500), Point(500, 1500))]
-  way = [(0, 1000), (500, 1000), (1000, 1000)]
-  expect turns_on(Ground { trodden: prints, shunned: prints }, way).is_empty()
 }
 
 test "ways tie just when their figures match" {

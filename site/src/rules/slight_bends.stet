@@ -21,7 +21,8 @@ pub fn with_slight_bends(underfoot: Ground, step: Leg, places: Places) -> List<P
 
   is_walked = bent.size == 2
     or trouble(underfoot, bent) < trouble(underfoot, [ends.from, ends.to])
-    or underfoot.effort_of(bent) <= underfoot.effort_of(search_usual_then_finer(underfoot, ends, places))
+    or underfoot.effort_of(bent)
+      <= underfoot.effort_of(search_usual_then_finer(underfoot, ends, places))
   if not is_walked { return [step.from, step.to] }
   if step.to < step.from { bent.reversed() } else { bent }
 }

@@ -15,8 +15,12 @@ pub fn Places.has(self, point: Point) -> Bool { @usual.has(point) or @finer.has(
 pub fn places_between(underfoot: Ground, doors: Leg) -> Places {
   claim result.usual == places_in_snow(underfoot) + places_beside(underfoot, doors)
   claim every place in result.usual + result.finer { not underfoot.is_shunned(place) }
+  claim every place in result.usual + result.finer { underfoot.allows_turn_at(place) }
 
-  Places { usual: places_in_snow(underfoot) + places_beside(underfoot, doors), finer: finer_places(underfoot, doors) }
+  Places {
+    usual: places_in_snow(underfoot) + places_beside(underfoot, doors),
+    finer: finer_places(underfoot, doors),
+  }
 }
 
 // The places where turning could make a walk easier: at an obstacle's corner, at any pace of a
@@ -24,13 +28,14 @@ pub fn places_between(underfoot: Ground, doors: Leg) -> Places {
 // against a wall. They're sorted, so that a tie can't be settled by the order in which earlier
 // people came.
 pub fn places_in_snow(underfoot: Ground) -> List<Point> {
-  claim every place in result { not underfoot.is_shunned(place) }
+  claim every place in result { underfoot.allows_turn_at(place) }
 
-  on_trails = underfoot.trodden.flat_map(leg => places_on(underfoot, leg.undirected())) + crossings(underfoot.trodden)
+  on_trails = underfoot.trodden.flat_map(leg => places_on(underfoot, leg.undirected()))
+    + crossings(underfoot.trodden)
   off_trails = underfoot.obstacles.flat_map(obstacle => obstacle.corners)
     + underfoot.outline_middles.flat_map(middle => places_round(underfoot, middle))
   places = on_trails + off_trails.filter(is_clear_of_walls)
-  distinct(places.filter(place => not underfoot.is_shunned(place)))
+  distinct(places.filter(place => underfoot.allows_turn_at(place)))
 }
 
 fn places_along(leg: Leg, spacing: Int) -> List<Point> {
@@ -55,7 +60,7 @@ fn places_round(underfoot: Ground, middle: Point) -> List<Point> {
 
 // A walker whose own straight way is in shunned prints can turn a little to one side of its middle.
 fn places_beside(underfoot: Ground, straight: Leg) -> List<Point> {
-  claim every place in result { not underfoot.is_shunned(place) }
+  claim every place in result { underfoot.allows_turn_at(place) }
 
   if not underfoot.shunned.any(prints => straight.runs_along(prints)) { return [] }
   aside = min(straight.length() / 16, 2 * pace)
