@@ -2,6 +2,7 @@
 // only by what the hint's words say, and by the notebook.
 import ./clues { Clue }
 import ./evening { Crossing, Evening }
+import ./mentions { other_trail, ringed_trail }
 import ./people { Person }
 import ./supposing { Omission, Setting }
 
@@ -9,7 +10,7 @@ spec fn join_same_doors(a: Crossing, b: Crossing) -> Bool {
   (a.from == b.from and a.to == b.to) or (a.from == b.to and a.to == b.from)
 }
 
-// Only a hint about a swerve says whose trail it is.
+// It's whoever the hint names, or else whoever has the ringed trail's doors in the notebook.
 pub fn walker_for(clue: Clue, proposed: Evening) -> Person? {
   spec is_named = clue.cause is :shunned(_)
   spec rows = proposed.crossings
@@ -22,8 +23,8 @@ pub fn walker_for(clue: Clue, proposed: Evening) -> Person? {
     }
   }
 
-  if clue.cause is :shunned(_) { return clue.crossing.walker }
-  proposed.crossings.first_where(it => it.has_doors_of(clue.crossing))?.walker
+  ringed = ringed_trail(clue)
+  ringed.walker else proposed.crossings.first_where(row => ringed.fits(row))?.walker
 }
 
 // The tick box of the bend's cause, if this setting has one.
@@ -35,12 +36,8 @@ pub fn box_for(clue: Clue, on_offer: Setting) -> Omission? {
     }
   }
 
-  other = clue.earlier() else return on_offer.van.map(_ => Omission.van)
-  names_felix = clue.cause is :shunned(_) and clue.crossing.walker == :otto
-  trail = try on_offer.trails.first_where(
-    it => it.crossing.has_doors_of(other) and (it.crossing.walker == :felix or not names_felix)
-  )
-
+  other = other_trail(clue) else return on_offer.van.map(_ => Omission.van)
+  trail = try on_offer.trails.first_where(it => other.fits(it.crossing))
   :trail(trail.crossing.walker)
 }
 

@@ -1,33 +1,79 @@
 // Chooses the bends that a theory has most to learn from, and puts them into words.
 import ./clues { Clue }
 import ./efforts { barred, in_paces }
-import ./evening { Crossing, Evening, Trail, Van, play }
+import ./evening { Evening, Trail, Van, play }
 import ./geometry { distance }
+import ./mentions { Mention, other_trail, ringed_trail }
 import ./night { Night }
-import ./people { shuns }
 
 // A hint's ring is drawn this far round its bend.
 pub const ring_radius = 170
 
-// Whether an evening has the bend's trails in the right order, with the right kinds of walker.
-fn heeds(proposed: Evening, clue: Clue, real_van: Van?) -> Bool {
-  place = proposed.crossings.find_where(it => it.looks_like(clue.crossing)) else return false
-  earlier = clue.earlier() else return proposed.van == real_van
-  proposed.crossings[..place].any(it => it.looks_like(earlier))
+// How much a theory has to learn from a hint, from most to least.
+type Need =
+  // It doesn't explain the bend, and is wrong about the bend's own trails or the van.
+  | wrong_about_it
+  // It's right about those, but a mistake elsewhere keeps the replay from making the bend.
+  | spoiled_by_another
+  // It explains the bend, but has the wrong person, direction or place for one of those trails.
+  | near_a_slip
+  | nothing_to_learn
+
+// These are the hints that the theory needs most.
+pub fn hints_for(puzzle: Night, proposed: Evening) -> List<Clue> {
+  claim result.is_empty() == puzzle.clues.is_empty()
+  claim every hint in result { puzzle.clues.has(hint) }
+
+  // While the theory has anything to learn from one hint, none is spent on a bend that it explains.
+  spec van = puzzle.story.answer.van
+  spec walked = play(puzzle.story.square, proposed)
+  claim every clue in puzzle.clues {
+    (agrees_with_words(proposed, clue, van) and makes_bend(walked, clue)) or every hint in result {
+      not (agrees_with_words(proposed, hint, van) and makes_bend(walked, hint))
+    }
+  }
+
+  replay = play(puzzle.story.square, proposed)
+  needs = puzzle.clues.map(clue => need_for(clue, proposed, replay, puzzle.story.answer))
+  greatest = needs.min_by(need => Int(need))
+  var hints = List<Clue>()
+  for i, clue in puzzle.clues {
+    if needs[i] == greatest { hints.push(clue) }
+  }
+
+  hints
 }
 
-// Whether it agrees with the hint's words. Those name a walker only for a swerve, and name the
-// other trail's only if that's Felix.
-fn agrees_with(proposed: Evening, clue: Clue, real_van: Van?) -> Bool {
-  is_swerve = clue.cause is :shunned(_)
-  place = proposed.crossings.find_last_where(it => {
-    it.has_doors_of(clue.crossing) and (not is_swerve or it.walker == clue.crossing.walker)
-  }) else return false
+// A hint's words say less than its clue knows, so a theory is compared with each. The words decide
+// whether a hint would be news to the player. The clue decides which news comes first, since a row
+// can fit the words and still have the wrong kind of walker, such as Pip on a trail that joins one.
+fn need_for(clue: Clue, proposed: Evening, replay: [Trail], real: Evening) -> Need {
+  is_explained = agrees_with_words(proposed, clue, real.van) and makes_bend(replay, clue)
+  if not is_explained and agrees_with_clue(proposed, clue, real.van) { return :spoiled_by_another }
+  if not is_explained { return :wrong_about_it }
 
-  earlier = clue.earlier() else return proposed.van == real_van
-  proposed.crossings[..place].any(it => {
-    it.has_doors_of(earlier) and (not is_swerve or shuns(clue.crossing.walker, it.walker))
-  })
+  trails = [clue.crossing, clue.earlier() else clue.crossing]
+  has_slip = trails.any(it => proposed.crossings.find(it) != real.crossings.find(it))
+  if has_slip { :near_a_slip } else { :nothing_to_learn }
+}
+
+// Any row that fits will do, and the last has the most rows above it.
+fn agrees_with_words(proposed: Evening, clue: Clue, real_van: Van?) -> Bool {
+  ringed = ringed_trail(clue)
+  place = proposed.crossings.find_last_where(row => ringed.fits(row)) else return false
+  has_cause(proposed, place, other_trail(clue), real_van)
+}
+
+// Here it's the first row that's like the real one, which is the row that would break the trail.
+fn agrees_with_clue(proposed: Evening, clue: Clue, real_van: Van?) -> Bool {
+  place = proposed.crossings.find_where(row => row.looks_like(clue.crossing)) else return false
+  has_cause(proposed, place, clue.earlier().map(it => Mention(it, it.walker)), real_van)
+}
+
+// Whether the row at this place has the other trail above it, or else the van where it stood.
+fn has_cause(proposed: Evening, place: Size, other: Mention?, real_van: Van?) -> Bool {
+  trail = other else return proposed.van == real_van
+  proposed.crossings[..place].any(row => trail.fits(row))
 }
 
 fn makes_bend(replay: [Trail], clue: Clue) -> Bool {
@@ -37,57 +83,20 @@ fn makes_bend(replay: [Trail], clue: Clue) -> Bool {
   })
 }
 
-// These are the bends that the theory doesn't yet account for. If there are none, they're the
-// bends on the trails where it has the wrong person, direction or place.
-pub fn hints_for(puzzle: Night, proposed: Evening) -> List<Clue> {
-  claim result.is_empty() == puzzle.clues.is_empty()
-  claim every hint in result { puzzle.clues.has(hint) }
-
-  // While the theory has anything to learn from one hint, none is spent on a bend that it explains.
-  spec van = puzzle.story.answer.van
-  spec walked = play(puzzle.story.square, proposed)
-  claim every clue in puzzle.clues {
-    (agrees_with(proposed, clue, van) and makes_bend(walked, clue)) or every hint in result {
-      not (agrees_with(proposed, hint, van) and makes_bend(walked, hint))
-    }
-  }
-
-  real = puzzle.story.answer
-  replay = play(puzzle.story.square, proposed)
-  unexplained = puzzle.clues.filter(clue => {
-    not (agrees_with(proposed, clue, real.van) and makes_bend(replay, clue))
-  })
-
-  unheeded = unexplained.filter(clue => not heeds(proposed, clue, real.van))
-  if not unheeded.is_empty() { return unheeded }
-  if not unexplained.is_empty() { return unexplained }
-
-  missed = real.crossings.filter(it => proposed.crossings.find(it) != real.crossings.find(it))
-  nearby =
-    puzzle.clues.filter(clue => missed.any(it => it == clue.crossing or it == clue.earlier()))
-  if nearby.is_empty() { puzzle.clues } else { nearby }
-}
-
-// The doors are named in a fixed order, so as not to tell which way the trail was walked.
-fn trail_name(crossing: Crossing) -> Text {
-  [crossing.from, crossing.to].sorted_by(shop => Int(shop)).map(shop => shop.title).join("–")
-}
-
 pub fn conclusion(puzzle: Night, clue: Clue) -> Text {
-  trail = trail_name(clue.crossing)
-  match clue.cause {
-    :joined(earlier) => "The {trail} trail came after the {trail_name(earlier)} trail."
-    :shunned(earlier) if clue.crossing.walker == :otto =>
-      "The {trail} trail is Otto's, and came after Felix's {trail_name(earlier)} trail."
-    :shunned(earlier) =>
-      "The {trail} trail is Pip's, and came after the {trail_name(earlier)} trail."
-    :van => {
-      middle = puzzle.story.answer.van?.center() else panic("a van clue needs a van")
-      row = if clue.bend().y < middle.y { "top" } else { "bottom" }
-      side = if clue.bend().x < middle.x { "left" } else { "right" }
-      "The {trail} trail went round the van's {row} {side} corner."
-    }
-  }
+  ringed = ringed_trail(clue)
+  trail = "The {ringed.name()} trail"
+  other = other_trail(clue) else return "{trail} went round the van's {van_corner(puzzle, clue)}."
+  owned = if ringed.walker is some(who) { " is {who.title}'s, and" } else { "" }
+  whose = if other.walker is some(who) { "{who.title}'s" } else { "the" }
+  "{trail}{owned} came after {whose} {other.name()} trail."
+}
+
+fn van_corner(puzzle: Night, clue: Clue) -> Text {
+  middle = puzzle.story.answer.van?.center() else panic("a van clue needs a van")
+  row = if clue.bend().y < middle.y { "top" } else { "bottom" }
+  side = if clue.bend().x < middle.x { "left" } else { "right" }
+  "{row} {side} corner"
 }
 
 pub fn reasoning(puzzle: Night, clue: Clue) -> Text {

@@ -1,4 +1,5 @@
 import ./calendar { last_night, story_for }
+import ./evening { Crossing }
 import ./samples { drawn_evening }
 import ./stories { written }
 
@@ -43,6 +44,10 @@ test "brothers who are swapped are shown Otto's swerve" {
   proposed.crossings[3].walker = :felix
   expect conclusions(6, proposed)
     .has("The Fish Bar–Diner trail is Otto's, and came after Felix's Fish Bar–Billiards trail.")
+}
+
+fn trail_name(row: Crossing) -> Text {
+  [row.from, row.to].sorted_by(shop => Int(shop)).map(shop => shop.title).join("–")
 }
 
 // How each hint would start that says nothing new to someone with this notebook.
