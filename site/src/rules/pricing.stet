@@ -85,7 +85,7 @@ fn Measure.go_on(edit self, turn: Bar?, next: Measure) {
 }
 
 // If there are two reasons of the same rank, the earlier is given.
-table added(earlier: Price, later: Price) -> Price {
+table added(take earlier: Price, later: Price) -> Price {
   :paid(a, marks) | :paid(b, more) => :paid(a + b, marks + more)
   :barred(a)      | :barred(b)     => :barred(if rank(b) < rank(a) { b } else { a })
   :barred(bar)    | _              => :barred(bar)
