@@ -20,7 +20,7 @@ const walls = legs_of([
 // These are all along the outlines, and just clear of a door or a solid corner that's in shunned
 // prints.
 pub fn finer_places(underfoot: Ground, doors: Leg) -> List<Point> {
-  claim every place in result { underfoot.allows_turn_at(place) }
+  claim every place in result { not underfoot.is_shunned(place) }
 
   if underfoot.shunned.is_empty() { return [] }
   lines = edges_of_gaps(underfoot, doors)

@@ -38,6 +38,8 @@ pub fn hints_for(puzzle: Night, proposed: Evening) -> List<Clue> {
   greatest = needs.min_by(need => Int(need))
   var hints = List<Clue>()
   for i, clue in puzzle.clues {
+    invariant hints.is_empty() == every need in needs[..i] { need != greatest }
+
     if needs[i] == greatest { hints.push(clue) }
   }
 

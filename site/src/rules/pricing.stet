@@ -4,8 +4,9 @@ import ./efforts { effort_for, in_paces }
 import ./geometry { Leg, Point, distance, legs_of, pace }
 import ./ground { Ground, Mark }
 import ./pegs { Peg, pegs_at, way_of }
-import ./stretches { TapeStretch, stretches_of }
+import ./stretches { TapeStretch, join_up, stretches_of }
 import ./supposing { Setting }
+import ./walkable { as_walked, efforts_add_up, is_walkable, may_turn_at, walks_join }
 
 // Why a way can't be walked.
 pub type Bar = fountain | kiosk | van | along_prints | turn_in_prints | turn_at_wall
@@ -26,30 +27,11 @@ pub data Reading { leg: Leg, footing: Footing, price: Price }
 
 pub data Measure { readings: List<Reading>, total: Price }
 
-spec fn is_against_a_wall_off_trails(place: Point, underfoot: Ground) -> Bool {
-  (place.x <= 0 or place.x >= 4400 or place.y <= 0 or place.y >= 2800)
-    and every trail in underfoot.trodden { not trail.holds(place) }
-}
-
-spec fn is_walkable(way: [Point], underfoot: Ground) -> Bool {
-  (every i in 1..way.size { not underfoot.bars(Leg(way[i - 1], way[i])) })
-    and every i in 1..way.size - 1 {
-      not underfoot.is_shunned(way[i]) and not is_against_a_wall_off_trails(way[i], underfoot)
-    }
-}
-
-// The stretches' ways, laid end to end.
-spec fn as_walked(parts: [TapeStretch]) -> [Point] {
-  last = parts.last() else return []
-  if parts.size == 1 or last.way.is_empty() { return last.way }
-  as_walked(parts[..parts.size - 1]) + last.way[1..]
-}
-
 pub fn measure(setting: Setting, supposed: [Peg]) -> Measure {
   // For a person, it's the sum that the replay's search goes by, over the places where they'd turn.
   spec found = setting.ground_for(way_of(supposed))
   spec way = as_walked(stretches_of(pegs_at(way_of(supposed)), found))
-  claim setting.walker is none or (result.total is :paid(_, _)) == is_walkable(way, found)
+  claim setting.walker is none or (result.total is :paid(_, _)) == is_walkable(way, found, true)
   claim if setting.walker is not none and result.total is :paid(effort, _) {
     effort == found.whole_effort(way)
   }
@@ -57,22 +39,54 @@ pub fn measure(setting: Setting, supposed: [Peg]) -> Measure {
   // Only Nobody has legs that are trodden by hand.
   pegs = if setting.walker is none { supposed.list() } else { pegs_at(way_of(supposed)) }
   underfoot = setting.ground_for(way_of(supposed))
+  measure_stretches(setting, underfoot, stretches_of(pegs, underfoot))
+}
+
+fn measure_stretches(setting: Setting, underfoot: Ground, parts: [TapeStretch]) -> Measure {
+  proved require join_up(parts)
+  claim (result.total is :paid(_, _))
+    == is_walkable(as_walked(parts), underfoot, underfoot.minds_walls)
+  claim if result.total is :paid(effort, _)
+      and every part in parts { not part.is_supposed_trodden } {
+    effort == underfoot.whole_effort(as_walked(parts))
+  }
+
   var whole = Measure { readings: [], total: :paid(0, []) }
-  for i, stretch in stretches_of(pegs, underfoot) {
-    turn = if i == 0 { none } else { bar_to_turn(underfoot, stretch.way[0]) }
-    whole.go_on(turn, measure_stretch(setting, underfoot, stretch))
+  for i, part in parts {
+    invariant (whole.total is :paid(_, _))
+      == is_walkable(as_walked(parts[..i]), underfoot, underfoot.minds_walls)
+    invariant if whole.total is :paid(effort, _)
+        and every it in parts { not it.is_supposed_trodden } {
+      effort == underfoot.whole_effort(as_walked(parts[..i]))
+    }
+
+    proof if i > 0 {
+      efforts_add_up(as_walked(parts[..i]), part.way, underfoot)
+      walks_join(as_walked(parts[..i]), part.way, underfoot, underfoot.minds_walls)
+    }
+
+    turn = if i == 0 { none } else { bar_to_turn(underfoot, part.way[0]) }
+    whole.go_on(turn, measure_stretch(setting, underfoot, part))
   }
 
   whole
 }
 
 fn bar_to_turn(underfoot: Ground, place: Point) -> Bar? {
+  claim (result is none) == may_turn_at(place, underfoot, underfoot.minds_walls)
+
   if underfoot.allows_turn_at(place) { return none }
   if underfoot.is_shunned(place) { :turn_in_prints } else { :turn_at_wall }
 }
 
 // Adds the next stretch. If the turn onto it is barred, so are the total and the legs on each side.
 fn Measure.go_on(edit self, turn: Bar?, next: Measure) {
+  claim (@total is :paid(_, _))
+    == (old @total is :paid(_, _) and turn is none and next.total is :paid(_, _))
+  claim if @total is :paid(sum, _) and old @total is :paid(a, _) and next.total is :paid(b, _) {
+    sum == a + b
+  }
+
   joint = @readings.size
   @readings.extend(next.readings)
   @total = added(@total, next.total)
@@ -100,9 +114,15 @@ table rank(bar: Bar) -> Int {
 }
 
 fn measure_stretch(setting: Setting, found: Ground, stretch: TapeStretch) -> Measure {
+  proved require stretch.way.size >= 2
+  claim (result.total is :paid(_, _)) == is_walkable(stretch.way, found, found.minds_walls)
+  claim if result.total is :paid(effort, _) and not stretch.is_supposed_trodden {
+    effort == found.whole_effort(stretch.way)
+  }
+
   steps = legs_of(stretch.way)
   underfoot = if stretch.is_supposed_trodden { Ground { ..found, trodden: steps } } else { found }
-  bar = steps.first_where(step => underfoot.bars(step)).map(step => bar_to(step, setting))
+  bar = bar_along(stretch.way, setting, found)
   marks = steps.flat_map(step => underfoot.marks(step))
   Measure {
     total: if bar is some(reason) {
@@ -112,6 +132,18 @@ fn measure_stretch(setting: Setting, found: Ground, stretch: TapeStretch) -> Mea
     },
     readings: share_out(stretch, underfoot, marks, blame(bar, stretch.legs, setting, underfoot)),
   }
+}
+
+// Why a stretch can't be walked, if it can't.
+fn bar_along(way: [Point], setting: Setting, underfoot: Ground) -> Bar? {
+  proved require way.size >= 2
+  claim (result is none) == is_walkable(way, underfoot, underfoot.minds_walls)
+
+  if legs_of(way).first_where(step => underfoot.bars(step)) is some(step) {
+    return bar_to(step, setting)
+  }
+
+  way[1..way.size - 1].filter_map(bend => bar_to_turn(underfoot, bend)).first()
 }
 
 // Each leg gets the part of the stretch's way that's beside it, and the marks on that part.
@@ -153,7 +185,7 @@ fn footing_of(fresh: Int, length: Int) -> Footing {
   if length - fresh <= pace / 10 { :fresh } else { :mixed }
 }
 
-// If a stretch is barred, the legs that are to blame give their reasons, or else they all give its.
+// If a stretch is barred, the legs that are to blame give their reasons, or else they all do.
 fn blame(bar: Bar?, legs: [Leg], setting: Setting, underfoot: Ground) -> List<Bar?> {
   if bar is none or not legs.any(leg => underfoot.bars(leg)) { return legs.map(_ => bar) }
   legs.map(leg => if underfoot.bars(leg) { some(bar_to(leg, setting)) } else { none })

@@ -17,13 +17,10 @@ spec fn keeps_to(way: [Point], line: Leg) -> Bool {
     and every point in way { point == line.from or point == line.to or is_on(line, point) }
 }
 
-// Each stretch starts where the one before it ends, and bends only where a turn is allowed.
-pub spec fn join_up(stretches: [TapeStretch], underfoot: Ground) -> Bool {
-  every i, stretch in stretches {
-    stretch.way.size >= 2
-      and (i == 0 or stretches[i - 1].way.last() == stretch.way[0])
-      and every bend in 1..stretch.way.size - 1 { underfoot.allows_turn_at(stretch.way[bend]) }
-  }
+// Each stretch starts where the one before it ends.
+pub spec fn join_up(stretches: [TapeStretch]) -> Bool {
+  (every stretch in stretches { stretch.way.size >= 2 })
+    and every i in 1..stretches.size { stretches[i - 1].way.last() == stretches[i].way.first() }
 }
 
 pub fn stretches_of(pegs: [Peg], underfoot: Ground) -> List<TapeStretch> {
@@ -34,7 +31,7 @@ pub fn stretches_of(pegs: [Peg], underfoot: Ground) -> List<TapeStretch> {
     keeps_to(stretch.way, Leg(pegs[ends[i]].at, pegs[ends[i + 1]].at))
   }
 
-  claim join_up(result, underfoot)
+  claim join_up(result)
   claim if every peg in pegs { not peg.is_trodden } {
     every stretch in result { not stretch.is_supposed_trodden }
   }

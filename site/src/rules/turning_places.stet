@@ -15,7 +15,6 @@ pub fn Places.has(self, point: Point) -> Bool { @usual.has(point) or @finer.has(
 pub fn places_between(underfoot: Ground, doors: Leg) -> Places {
   claim result.usual == places_in_snow(underfoot) + places_beside(underfoot, doors)
   claim every place in result.usual + result.finer { not underfoot.is_shunned(place) }
-  claim every place in result.usual + result.finer { underfoot.allows_turn_at(place) }
 
   Places {
     usual: places_in_snow(underfoot) + places_beside(underfoot, doors),
@@ -28,14 +27,14 @@ pub fn places_between(underfoot: Ground, doors: Leg) -> Places {
 // against a wall. They're sorted, so that a tie can't be settled by the order in which earlier
 // people came.
 pub fn places_in_snow(underfoot: Ground) -> List<Point> {
-  claim every place in result { underfoot.allows_turn_at(place) }
+  claim every place in result { not underfoot.is_shunned(place) }
 
   on_trails = underfoot.trodden.flat_map(leg => places_on(underfoot, leg.undirected()))
     + crossings(underfoot.trodden)
   off_trails = underfoot.obstacles.flat_map(obstacle => obstacle.corners)
     + underfoot.outline_middles.flat_map(middle => places_round(underfoot, middle))
   places = on_trails + off_trails.filter(is_clear_of_walls)
-  distinct(places.filter(place => underfoot.allows_turn_at(place)))
+  distinct(places.filter(place => not underfoot.is_shunned(place)))
 }
 
 fn places_along(leg: Leg, spacing: Int) -> List<Point> {
@@ -60,7 +59,7 @@ fn places_round(underfoot: Ground, middle: Point) -> List<Point> {
 
 // A walker whose own straight way is in shunned prints can turn a little to one side of its middle.
 fn places_beside(underfoot: Ground, straight: Leg) -> List<Point> {
-  claim every place in result { underfoot.allows_turn_at(place) }
+  claim every place in result { not underfoot.is_shunned(place) }
 
   if not underfoot.shunned.any(prints => straight.runs_along(prints)) { return [] }
   aside = min(straight.length() / 16, 2 * pace)
