@@ -41,6 +41,12 @@ test "only the legs that are to blame lose their figures" {
   expect shown(market) == ["kiosk", "van"] and market.total == :barred(:kiosk)
 }
 
+test "the total's reason is a barred leg before a barred turn, even if the turn comes first" {
+  through = along(as_answered(3, :dov), [(300, 300), (0, 500), (1000, 1400), (3000, 1400)])
+  expect shown(through) == ["turn_at_wall", "turn_at_wall", "fountain"]
+  expect through.total == :barred(:fountain)
+}
+
 test "both legs at a turn in shunned prints lose their figures" {
   turned = along(as_answered(4, :pip), [(700, 0), (700, 400), (1714, 838), (2100, 0)])
   expect shown(turned) == ["4.0", "turn_in_prints", "turn_in_prints"]
