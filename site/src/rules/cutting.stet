@@ -75,9 +75,10 @@ fn split(leg: Leg, cuts: [Point]) -> List<Leg> {
   points = cuts_along(leg, cuts)
   parts = pieces_between(points)
 
-  // The cuts run from one end of the leg to the other, so any place is between two neighbors.
   spec marks = points.map(point => distance(leg.from, point))
   prove points.has(leg.from) and points.has(leg.to)
+
+  // The cuts run from one end of the leg to the other, so any place is between two neighbors.
   prove marks[0] == 0 and marks[marks.size - 1] >= leg.length()
   prove every at in 0..leg.length() { is_there(leg, at, cuts, parts) } by {
     spec i = next_mark(marks, at)

@@ -167,6 +167,8 @@ proof fn held_point_is_near_the_line(leg: Leg, point: Point) {
   prove if leg.holds(point) returns true { leg.is_in_line_with(point, 5) } by {
     spec near = leg.undirected().nearest_to(point)
     prove (near.x - point.x).abs() <= 4 and (near.y - point.y).abs() <= 4
+
+    // The nearest point is in line, and the point is only a little way from that.
     prove (x * (near.y - leg.from.y) - y * (near.x - leg.from.x)).abs() <= x.abs() + y.abs()
     prove (x * (point.y - near.y)).abs() <= 4 * x.abs()
     prove (y * (point.x - near.x)).abs() <= 4 * y.abs()

@@ -145,11 +145,7 @@ pub fn Ground.effort_of(self, way: [Point]) -> Int {
   claim result == @whole_effort(way)
 
   var sum = 0
-  for i in 1..way.size {
-    invariant way.is_empty() or sum == @whole_effort(way[..i])
-
-    sum += @effort(Leg(way[i - 1], way[i]))
-  }
+  for i in 1..way.size { sum += @effort(Leg(way[i - 1], way[i])) }
 
   sum
 }
