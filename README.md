@@ -1,108 +1,154 @@
 # Who Crossed the Snow First
 
-A detective puzzle, in HTML and SVG. You have one picture of a snowy square. Everyone who crossed it took the easiest way, and trodden snow is easier than fresh, so each bend in the tracks shows who was there before. Work out who went where, and in what order.
+This is a detective puzzle that you play in a browser. You have one picture of a snowy square. Everyone who crossed it took the easiest way, and trodden snow is easier than fresh, so each bend in the tracks shows who was there before. Your job is to work out who went where, and in what order.
 
-It's written in Stet, whose pages are experimental, and has only been tried in Chromium.
+Nine written nights bring in a child called Pip, the brothers Otto and Felix, and a van that has since driven off. "More…" has 31 nights that a program invented. You can play them in any order, and your notes are kept in the browser.
 
-    stet run --watch    # serves it at http://127.0.0.1:8080, and needs Node 22.15 or later
-    stet test
-    stet prove
+## Running it
 
-## Playing
+The game is HTML and SVG, written in Stet, whose pages are experimental. It has only been tried in Chromium, and serving it needs Node 22.15 or later.
 
-- **Ask** the shopkeepers who have speech bubbles. Their remarks go in the notebook.
-- **Give each person two doors,** in the picture or the notebook, and drag the rows into order. A row's arrow turns the walk round, and its name trades trails with someone else. If there was a van, click the snow where it stood. A double click zooms, so a click on the snow takes a moment to show.
-- **Tape** measures a way as any of tonight's people, over the snow that your theory gives them, and compares it with the straight way or one that you've kept. As Nobody, click a leg's label to suppose that it was already trodden.
-- **Walk it out** replays your theory, or half of one, in glowing footprints, and marks where it differs from the tracks.
-- **Hint** rings a bend, draws the way that wasn't taken, and says what that proves. **Measure it** lays the tape along that trail, ready to check the hint's figures.
+    stet run --watch    # serves the game at http://127.0.0.1:8080
+    stet test           # runs the tests
+    stet prove          # proves the claims
 
-Nine written nights bring in a child, two brothers and the van. "More…" has 31 that a program invented. They can be played in any order, and your notes are kept in the browser.
+## Solving a night
 
-## The rules that it keeps
+A new browser opens at night 1, when Ada and Bruno crossed.
 
-1. **Walkers follow their habits.** Each crosses once, by the easiest way. A trodden pace counts half. Pip shuns everyone's prints, and Otto shuns Felix's: they never walk along them, and count 20 paces for each hop over them and each pass within about three paces of a place where they bend, meet or end, but for their own doors. Nobody walks through the fountain, the kiosk or the van.
-   - A trail along a wall is like any other. It can be joined or left anywhere, even at somebody else's door, and passing a door isn't using it. Off a trail, nobody turns right against a wall.
-   - A straight stretch that's partly on a trail counts half for that part. One that's partly along shunned prints isn't allowed, and nor is one that's still in them a pace after leaving a door.
-   - Any bend makes a near miss, however slight, and each turn during a near miss counts it once more. Going exactly over a bend in shunned prints is a hop too, but passing their very end, as on a doorstep, is only a near miss.
-2. **The replay obeys the same rules as the real evening.**
-3. **Each night has exactly one answer, which reasoning can reach.** The picture shows where people walked and how many they were, but not who or which way. Shopkeepers never lie.
-4. **A hint points to a bend, and explains what it proves.** If its dashed way treads in shunned prints, it says so, and doesn't price that.
-   - "Without the other trail" means that the snow which that walker broke is fresh again, even where others went on to follow it. Those others' prints are still shunned. A hint says so where it matters, and says when its figures count hops or near misses.
-   - A theory explains a hint if the notebook agrees with its words, and the replay of that trail turns inside its ring. Such a hint is given only once the theory explains them all.
-5. **The tape prices a way just as that person does in the replay.** With the answer in the notebook, it can give every figure of every hint.
-   - A person finds the trails of the rows above theirs that have both doors, as the replay would lay them. Unticking one takes it out as a hint does, and unticking the van removes only the obstacle. A tick goes with the person's name, whoever is measuring.
-   - The doors at a way's two ends count as the walker's own. Each of two ways has its own, and they're compared even if their ends differ. A kept way is measured afresh too. It has no labels, and for Nobody it keeps the legs that were supposed trodden.
-   - A leg through something solid or along shunned prints has a reason and no figure, and so do both legs at a turn in shunned prints. For a person, so do both legs at a turn right against a wall, unless the snow is trodden there. If it's in shunned prints too, that's the reason given. Such a way has no total. Two ways tie if their figures match, to the tenth that's shown.
-   - For any theory, the tape gives a replayed trail the figure that its walker paid, pegged from either end.
-   - An extra peg on a straight stretch changes no total. A peg counts as on it within a twenty-fifth of a pace. Walkers do make bends as slight as that, so the tape makes them too, pegged or not: where that gets a stretch clear of something, or makes it the easiest way between its ends.
-   - If two pegs could each be the same bend, it's the one at a walker's turning place, or else the one that's farther off the line. On a way that nobody walked, that choice can move the total.
-   - A click within half a pace of a corner of a solid thing, an outline or a drawn trail pegs the nearest such corner, unless it's on a peg's ring whose middle is nearer. The arrows move the newest peg half a pace, or as far as the wall.
-   - Any other click within half a pace of a ticked trail that the person doesn't shun pegs the middle of the nearest such trail. Failing that, one within a pace of a track in the picture pegs the track's middle.
-   - "Measure it" takes out the tape with everything ticked, keeps the dashed way, and pegs the ringed trail at its doors and bends. With the answer in the notebook, that press and one untick give all of the hint's figures.
-   - It measures as the person whom the hint names, who is Pip or Otto. If it names nobody, that's whoever has the trail's two doors in the notebook, either way round, and the earliest if there are several. Failing that, it's Nobody. It never knows who really walked.
-   - "Untick to check" goes beside the van's box, or beside the first box whose trail has the other trail's two doors, and is Felix's if the hint says so. It follows the notebook, and stays until "Start again" or until the tape is put away.
-6. **The tape gives nothing away, and changes nothing.** What it shows comes only from the picture, the notebook and a hint that's showing, and neither a kept dashed way nor the pegs of "Measure it" tell which way the trail was walked. Measuring never changes the theory, and is neither a walk nor a hint. Putting the tape away, or changing night, forgets the pegs, the kept way, the ticks and who was measuring.
-7. **Each night has its own title, which gives nothing away,** and an ending about who went where.
-8. **Clicks and presses take effect in the order that they were made,** however quickly. A click on the snow counts before whatever comes next, on the night and with the tool that it was made for. A double click, a drag or a pinch changes only the view.
+1. Click the speech bubbles of Mrs Lin and Mrs Kowal. The notebook says "Ada set out from the Noodle Bar." and "Nobody set out from the Laundry."
+2. Give each person two doors, in the picture or the notebook. Send Ada from the Noodle Bar to the Record Shop, and Bruno from the Metro to the Laundry.
+3. Press "Walk it out". Your theory is replayed in glowing footprints, with marks where it differs from the tracks. The desk says "That evening would have left different tracks."
+4. Press "Hint". It rings a bend, and says "The Noodle Bar–Record Shop trail came after the Metro–Laundry trail."
+5. The notebook's rows go from earliest to latest, so drag Bruno above Ada, and walk it out again. The desk says "That's just how it happened.", and the stamp says "2 walks, 1 hint".
+
+On later nights, a row's arrow turns its walk round, and its name trades trails with someone else. If there was a van, click the snow where it stood. You can walk out half a theory, and double-click to zoom. Press "Tape" and peg out a way to see what it would cost someone, or press "Measure it" to check a hint's figures.
+
+## The rules
+
+### Walkers
+
+Each person crosses once, by the easiest way, and the replay obeys the same rules as the real evening.
+
+- **Trodden snow** counts half, even if it's only part of a straight stretch.
+- **Solid things** can't be walked through. They are the fountain, the kiosk and the van.
+- **Walls.** Off a trail, nobody turns right against a wall. A trail along a wall is like any other, so it can be joined or left anywhere, even at somebody else's door. Passing a door isn't using it.
+- **Shunned prints.** Pip shuns everyone's prints, and Otto shuns Felix's. They never turn in those prints, walk any part of a stretch along them, or are still in them a pace after leaving a door.
+- **A hop** over shunned prints counts 20 paces. Going exactly over a bend in them is a hop, but passing their very end, as on a doorstep, is only a near miss.
+- **A near miss** counts 20 paces too. It's a pass through the *outline* that lies about three paces round each place where shunned prints meet, end or bend, however slightly. A walker's own doors have no outlines. Each turn during a near miss counts it once more.
+
+### Nights
+
+- Each night has exactly one answer, which reasoning can reach. The picture shows where people walked and how many they were, but not who or which way. Shopkeepers never lie.
+- A theory solves the night when everyone has both doors, each stretch has as many walkers as in the picture, and every remark holds.
+- Each night has its own title, which gives nothing away, and an ending about who went where.
+
+### Hints
+
+A hint rings a bend, draws the way that wasn't taken as a dashed line, and explains what that proves.
+
+- If the dashed way treads in shunned prints, the hint says so, and doesn't price that. It also says when its figures count hops or near misses.
+- "Without the other trail" means that the snow which that walker broke is fresh again, even where others went on to follow it. Those others' prints are still shunned. A hint says so where it matters.
+- A theory explains a hint if the notebook agrees with its words, and the replay of that trail turns inside its ring. Such a hint is given only once the theory explains them all.
+
+### The tape
+
+The tape prices a way just as a person does in the replay. So for any theory, it gives a replayed trail the figure that its walker paid, pegged from either end.
+
+**Whose snow it measures**
+
+- A person finds the trails of the rows above theirs that have both doors, as the replay would lay them. The doors at a way's two ends count as their own.
+- Nobody finds no trails, and may turn against a wall. As Nobody, click a leg's label to suppose that it was already trodden.
+- Unticking a trail takes it out as a hint does, and unticking the van removes only the obstacle. A tick goes with the person's name, whoever is measuring.
+
+**Where a peg goes**
+
+- A click within half a pace of a corner of a solid thing, an outline or a drawn trail pegs the nearest such corner, unless it's on a peg's ring whose middle is nearer.
+- Any other click within half a pace of a ticked trail that the person doesn't shun pegs the middle of the nearest such trail. Failing that, one within a pace of a track in the picture pegs the track's middle.
+- The arrows move the newest peg half a pace, or as far as the wall.
+
+**What it reads**
+
+- A leg that a walker couldn't take has a reason and no figure, and so do both legs at a turn that they couldn't make. Such a way has no total. If a turn is both in shunned prints and against a wall, the prints are the reason given.
+- An extra peg on a straight stretch changes no total, and a peg counts as on it within a twenty-fifth of a pace. Walkers do make bends as slight as that, so the tape makes them too, pegged or not, where that gets a stretch clear of something or makes it the easiest way between its ends.
+- If two pegs could each be the same bend, it's the one at a walker's turning place, or else the one that's farther off the line. On a way that nobody walked, that choice can move the total.
+
+**Comparing two ways**
+
+- The tape's way is compared with the straight way, or with one that you've kept, even if their ends differ. They tie if their figures match, to the tenth that's shown.
+- A kept way is measured afresh, with its own doors. It has no labels, and for Nobody it keeps the legs that were supposed trodden.
+
+**Checking a hint**
+
+- "Measure it" takes out the tape with everything ticked, keeps the dashed way, and pegs the ringed trail at its doors and bends. With the answer in the notebook, that press and one untick give all of the hint's figures.
+- It measures as the person whom the hint names, who is Pip or Otto. If it names nobody, that's the earliest row with the trail's two doors, either way round. Failing that, it's Nobody.
+- "Untick to check" goes beside the van's box, or beside the first box whose trail has the other trail's two doors, and is Felix's if the hint says so. It follows the notebook, and stays until "Start again" or until the tape is put away.
+
+**What it never does**
+
+- It gives nothing away. What it shows comes only from the picture, the notebook and a hint that's showing. Neither a kept dashed way nor the pegs of "Measure it" tell which way a trail was walked.
+- It never changes the theory, and measuring is neither a walk nor a hint. Putting the tape away, or changing night, forgets the pegs, the kept way, the ticks and who was measuring.
+
+### Clicks
+
+Clicks and presses take effect in the order that they were made, however quickly. A click on the snow takes a moment to show, but counts before whatever comes next, on the night and with the tool that it was made for. A double click, a drag or a pinch changes only the view.
 
 ## What's proved
 
-These hold for every input, on calls that return. It isn't proved that the code never panics, or that its loops end. The proofs are about the rules, so how the page takes clicks and shows the answers is only tested. So is the geometry beneath them: lengths, angles, and whether a point is on a line. Rules 3, 7 and 8 aren't proved at all.
+These hold for every input, on calls that return. It isn't proved that the code never panics, or that its loops end.
 
-- **Rule 1.** A trail joins its walker's two doors, and is at least as easy as every way that turns only at a listed set of places. **It isn't proved to be the easiest of all ways.**
-  - Pip and Otto also search a finer set of places, to thread between outlines. That search is only tested, but each way that it finds is checked to be easier.
-  - Over the same snow, a trail is the same whichever way it's walked. It never turns in prints that are listed as shunned, and only Pip, or Otto after Felix, has any.
-  - A straight step that's allowed counts half for the parts that are found to be trodden, in full for the rest, and 20 paces for each hop or near miss. A step that lies wholly on one listed stretch of trodden snow counts half, and one that only crosses trails counts in full.
-  - Only tested: listing the turning places and the trodden and shunned prints; finding the trodden parts of any other step; spotting a hop or a near miss; and that nobody walks through something solid or along shunned prints.
-- **Rule 2.** The picture and the replay come from one function, in which each person crosses once, after just those who are ahead of them. A finished theory is played as it's written.
-  - A theory is solved exactly when everyone has both doors, each stretch has as many walkers as in the picture, and every remark holds. It's said to be unfinished, to leave different tracks, or to go against a shopkeeper, only when that's so.
-  - To compare them, trails are cut into stretches wherever one of them turns or ends. No stretch is made up or listed twice, and none is lost unless it's under a tenth of a pace. Its walkers are counted from the trails that cover it, and compared with a track that covers it, or with nobody if none does.
-  - For any theory that the notebook accepts, a remark holds just when its sentence is true. `Fact.meaning` in facts.stet sets each sentence beside what it means, and only a reader can check that English.
-  - Only tested: whether half a theory is said to fit so far, which stretches are marked red or dashed, and that nobody is counted twice on a stretch.
-- **Rule 4.** If the night has any hints, you get one of them, whatever your theory. Its ring is where the trail turns by 15° or more, and where the dashed way doesn't turn.
-  - The dashed way joins the same doors, and is the way that the walker would choose without the bend's cause. The figures are the efforts of those two ways. The bend loses without its cause, and wins with it.
-  - While any hint is found to be unexplained, you only get such hints. Telling whether a theory explains a hint is only tested.
-  - Only tested: taking the cause out of the snow, a hint's words, and that its conclusion follows.
-- **Rule 5.** A person finds the replay's trails for the rows above theirs that have both doors, less just those that are unticked. Their snow comes from the function that the replay uses, with the doors at the way's ends as their own.
-  - For a person, the tape passes over some pegs that are within a twenty-fifth of a pace of a straight line, and gives the replay's own sum for a way through the rest, which turns nowhere else but as near to those lines. There's a total exactly when each step of that way is allowed, and it doesn't turn in shunned prints, or against a wall off a trail. A step has as many marks as it has hops and near misses.
-  - **It isn't proved that the tape gives a replayed trail the figure that its walker paid.** Nor is it proved that an extra peg changes no total. Both are tested.
-  - A click on the snow within half a pace of a listed corner pegs the nearest. Any other that's within half a pace of a ticked trail that the person doesn't shun pegs the middle of the nearest such trail. The arrows move a peg exactly half a pace where there's room, and never out of the square.
-  - For a hint about a swerve, "Measure it" picks the walker who swerved. For any other, it picks someone whose row has the trail's two doors, and Nobody just when no row has. It marks the van's box just when the hint is about the van and one is parked, and a person's box only if their trail has the other trail's doors.
-  - Only tested: which pegs are passed over, which slight bends are made, the legs' labels, Nobody's figures, which reason is given, which way is called easier, where marks go, listing the corners, and clicks on a ring. For "Measure it": laying out the tape, choosing among several rows, and that a person's box is marked when there is one.
-- **Rule 6.** A kept dashed way and the pegs of "Measure it" are put in the same order whichever way the trail was walked. Two hints of the same kind about the same doors get the same walker and the same box, whoever really walked and whichever way, unless they're about different people's swerves. The rest of the rule is only tested.
+- **Walkers.** The picture and the replay come from one function, in which each person crosses once, after just those who are ahead of them. A trail joins its walker's two doors, is the same whichever way it's walked, and is at least as easy as every way that turns only at a listed set of places. It never turns in prints that are listed as shunned, and only Pip, or Otto after Felix, has any. An allowed step counts half for the parts that are found to be trodden, in full for the rest, and 20 paces for each hop or near miss that's found.
+- **Verdicts.** A finished theory is played as it's written, and solves the night just when the rule above says. It's said to be unfinished, to leave different tracks, or to go against a shopkeeper, only when that's so. When trails are cut into stretches to compare them, none is made up, listed twice, or lost unless it's under a tenth of a pace. A remark holds just when its meaning is true, though only a reader can check that `Fact.meaning` matches the English.
+- **Hints.** If the night has any hints, you get one, and while any is found to be unexplained, you get only those. The ring is where the trail turns by 15° or more and the dashed way doesn't. The dashed way is the one that the walker would choose without the bend's cause. The figures are the efforts of those two ways, and the bend loses without its cause and wins with it.
+- **The tape's totals.** A person finds the replay's trails for the rows above theirs, less just those that are unticked. Their total is the replay's own sum for a way through the pegs, which skips only pegs within a twenty-fifth of a pace of a straight line, and turns nowhere else but as near to that line. There's a total exactly when each step and turn of that way is allowed.
+- **Pegs.** A click on the snow near a listed corner, or else near a ticked trail, is pegged as the rules say. The arrows move a peg exactly half a pace where there's room, and never out of the square.
+- **"Measure it."** It picks the walker who swerved, or else someone whose row has the trail's doors, and Nobody just when no row has. It marks the van's box just when the hint is about the van and one is parked, and a person's box only if their trail has the other trail's doors. Two hints that read alike get the same walker and the same box, and the order of the pegs doesn't depend on which way a trail was walked.
 - **The notebook.** Nobody has the same door at both ends. Choosing a door from a list changes no other door, and clicking one loses no other unless it starts that walk over. Reordering loses nobody and changes no doors.
 
 ## What's only tested
 
-"The model" is a plain version of the rules, in site/src/rules/model.tests. It has its own geometry, obstacles, corners, hops and near misses, and calls none of the game's code.
+Everything else is only tested. Many of the tests compare the game with a plain model of the rules, in site/src/rules/model.tests, which calls none of the game's code.
 
-- **Rule 3, on all 40 nights.** A solver that sees only what the player sees tries every order, pair of doors and parking place, and finds just one evening that suits the remarks. The hints' conclusions and the remarks reach that evening with no replaying. The solver is itself compared with brute force on two squares of four doors, one of which has three on a wall.
-  - **Shopkeepers' own words** are read by a small reader that isn't shown the fact, and have to come to just that fact. It goes by names, denials and a list of phrases, so a new remark still needs a person to read it.
-- **Rule 4, on all 40 nights.** Each has clues, and each conclusion is true of every evening that would leave that picture. All 170 hints are read back. The model works out each printed figure, assuming only what the hint says, and agrees on which dashed ways tread in shunned prints, that each is the easiest without its cause, and that each ring is on the kind of bend that its hint says.
-  - **With any two people traded,** and up to one other slip, each hint that the notebook disputes is on offer, and none that it explains.
-- **Rule 2, on all 40 nights.** The answer is judged solved, and isn't once any one person is turned round, moved by a place or left without a door. In 400 drawn replays, the walkers are counted again at each half pace that's clear of a fork or a crossing.
-- **Rule 1.** Walkers turn only at whole paces along a trail and at a few other places, so "easiest" is rounded. On random evenings, nobody walks through anything or along shunned prints, and a trail doesn't show its direction.
-  - **On the real evenings and 1,000 drawn theories,** the model finds the same corners, and the same effort to a tenth of a pace for the steps that were walked and for others drawn at random. Under a tenth of those steps are left out, because they or the shunned trails come within a hair of other prints, or they skirt a near miss.
-  - **On all 40 real evenings,** letting them also turn at any whole pace of the open square saves nobody a quarter of a pace.
-  - **In replays of wrong theories,** the model may turn there and at every quarter of a pace of a trail. That saves nobody a quarter of a pace, or a third if they have prints to shun. The tests try 160 drawn theories, and every pair of walks along a wall.
-  - **Where outlines crowd them,** Pip and Otto miss by no more than half a pace. The tests try over 100 trails that bend by a door, and ten hard theories.
-  - **The largest miss that's known is 4.9 paces.** A search outside the tests tried 250,000 drawn theories for the nights with Pip or Otto, with turns anywhere in the snow. It found seven misses of over a pace. The worst is on night 9, with the van at 22, 6, and Bruno: Record Shop to Metro; Celeste: Pharmacy to Record Shop; Ada: Pharmacy to Metro; Felix: Pharmacy to Record Shop; Otto: Record Shop to Pharmacy; Pip: Pharmacy to Record Shop. Pip pays 56.9, and could squeeze between two trails by turning at 24.12, 1.12 and 28.62, 5.62.
-- **Rule 5, on all 40 nights.** The tape gives every figure of all 170 hints exactly, pegged from either end, and prices each trail of the real evenings and 400 drawn theories as its walker did. So it does in 200 drawn snows that are made for bends too slight to see. On drawn ways between doors, the model gives each leg the same figure, hops and near misses, leaving out under a fifth that come within a hair of something. Extra pegs at crossings, forks and drawn places change no total, even on a way that skirts a corner, if they're over a tenth of a pace from a bend, and the labels add up to it.
-  - **In 200 drawn theories,** the tape between two clicks beside a trail reads as trodden, unless another trail is as near.
-  - **"Measure it"** is pressed on the page for all 170 hints, and with one untick the desk shows each figure in the hint's words.
-  - **At each half pace of the walls,** the tape refuses just the turns that the model does, on the real evenings and 40 drawn theories, with any one trail unticked. That leaves out places within a hair of a trail's edge. On the real evenings, a way with one turn, at any half pace of a wall, saves nobody a quarter of a pace.
-- **Rules 6 and 7.** Two nights with different answers show the same tape for the same notebook, and using each of the tape's controls leaves the saved notes as they were. No two nights share a title or an ending. An invented night's title names no person or shop, and its ending has everyone in order, with their doors.
-- **Rule 8.** A click on the snow is followed by each of some twenty presses, keys, choices and gestures, at once and after a second. The notes, the tape and the screen come out the same.
-- **The page.** Tests read back the tracks, footprints, tape, notebook and every hint, and try interrupted walks, two tabs, damaged saves, choosing doors by keyboard, each way of zooming, a phone's width, the tape's labels and the room for its controls on night 9, and random clicking.
+- **Each night's single answer** is checked on all 40 nights, by a solver that sees only what the player sees. So are the titles, the endings and the shopkeepers' own words, though a new remark still needs a person to read it.
+- **The geometry** beneath the proofs is tested against the model. That covers lengths and angles, listing turning places, corners and prints, finding the trodden parts of a step, spotting hops and near misses, and keeping out of solid things and shunned prints.
+- **Every hint** is read back for its words, its figures and its conclusion. Taking a cause out of the snow, and telling whether a theory explains a hint, are only tested.
+- **The tape** is only tested to give a replayed trail the figure that its walker paid, and to ignore an extra peg. The same goes for its slight bends, its labels and reasons, and Nobody's figures.
+- **The page** is only tested: how it takes clicks, saves notes, and shows tracks, marks and answers.
+- **That a trail is the easiest of all ways** is tested to within a fraction of a pace, and isn't always so. Walkers turn only at listed places. Pip and Otto also search finer ones, and each way that's found there is checked on every call to be easier.
+
+**The largest miss that's known is 4.9 paces,** and it's in a wrong theory for night 9. Park the van at 22 across, 6 down, and enter these rows:
+
+    Bruno: Record Shop to Metro
+    Celeste: Pharmacy to Record Shop
+    Ada: Pharmacy to Metro
+    Felix: Pharmacy to Record Shop
+    Otto: Record Shop to Pharmacy
+    Pip: Pharmacy to Record Shop
+
+Pip pays 56.9, but could squeeze between two trails by turning at 24.12, 1.12 and 28.62, 5.62.
 
 ## The code
 
-| | |
+| Where | What's there |
 |-|-|
-| site/src/rules | The rules, with no vars or views. Start at ground.stet, evening.stet and clues.stet, for Pip's and Otto's finer search at threading.stet, and for the tape at pricing.stet |
+| site/src/rules | The rules, with no vars or views |
 | site/src/state | What the page remembers |
-| site/src/scene | The picture, and the marks on it |
+| site/src/scene | The picture and the marks on it. snow_clicks.stet keeps clicks in order |
 | site/src/desk | The notebook and the tools |
 | src/fill_shoebox.stet | Invents nights 10 to 40. Running it again may replace them, so do that only if a change makes them unfair |
 
-It uses Stet's look, icons, sortable, zoomable, dialog, menus and tooltips. It leaves out data_table, since the theory is a list to drag and not a table to sort; toasts, since a verdict has to stay beside the picture that it's about; tabs, since the theory and the remarks are read together; combobox, since the tape's few people and ticks fit a plain list and boxes; and shortcuts, since there are only three commands.
+In site/src/rules, read each row's files from left to right. The first row is the place to start.
+
+| To learn | Read |
+|-|-|
+| What a step costs | geometry, town, efforts, outlines, ground |
+| Which way someone walks | finer_places, turning_places, threading, easiest, walking |
+| How an evening is played and judged | evening, cutting, tracks, theory, verdict |
+| Where hints come from | clues, mentions, hints |
+| What the tape reads | supposing, pegs, slight_bends, stretches, walkable, pricing |
+| Where its pegs go, and "Measure it" | peg_placement, checking |
+| How nights are made | facts, solver, fairness, night, stories, inventor, calendar |
+
+Tests sit beside the code that they check, and share their steps in site/src/helpers.tests and their inputs in site/src/rules/samples.tests. The spec functions and the model repeat the rules on purpose, so never merge them with the code that they check.
+
+The page uses Stet's look, icons, sortable, zoomable, dialog, menus and tooltips. It leaves out data_table, since the theory is a list to drag and not a table to sort; toasts, since a verdict has to stay beside the picture that it's about; tabs, since the theory and the remarks are read together; combobox, since the tape's few people and ticks fit a plain list and boxes; and shortcuts, since there are only three commands.

@@ -1,5 +1,5 @@
-// The terms of the claims in pricing.stet, and their lemmas. None of this is ever run. It states the
-// rules a second time on purpose, so that one slip can't change both the code and its claims.
+// The terms of the claims in pricing.stet, and their lemmas. None of this is ever run. It states
+// the rules a second time on purpose, so that one slip can't change both the code and its claims.
 import ./geometry { Leg, Point }
 import ./ground { Ground }
 import ./stretches { TapeStretch, join_up }

@@ -1,4 +1,4 @@
-// Clicks on the snow, which count in the order that they were made (rule 8 in README.md).
+// Clicks on the snow, which count in the order that they were made.
 //
 // A double click zooms, but it starts as a plain click. So a click waits a moment, to see whether
 // it's the first half of one. If the player does anything else meanwhile, it counts before that.
